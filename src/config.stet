@@ -1,0 +1,50 @@
+// The config file, which lists the zones to serve.
+import json { Json }
+import settings
+import ./names { Name }
+import ./zones { Authority }
+
+type NameText = Text where names.parse(it) is not none, "must be a domain name"
+type Ttl = Int where 0 <= it <= 0x7fff_ffff
+
+data ZoneEntry is Json {
+  name: NameText,
+  name_servers: List<NameText>,
+  contact: NameText,
+  ttl: Ttl = 300,
+} where not name_servers.is_empty(), "a zone needs a name server"
+
+data ConfigFile is Json { zones: List<ZoneEntry> }
+
+pub data ZoneConfig { authority: Authority }
+
+pub data Config { zones: Map<Name, ZoneConfig> }
+
+fn name_of(text: NameText) -> Name { names.parse(text) else panic("its type says that it parses") }
+
+pub fn read(path: Path) -> Config {
+  var zones = Map<Name, ZoneConfig>()
+  for entry in settings.json_file<ConfigFile>(path).zones {
+    apex = name_of(entry.name)
+    if zones.has(apex) {
+      fail settings.invalid("--config", "lists {entry.name} twice")
+    }
+
+    authority = Authority {
+      primary: name_of(entry.name_servers[0]),
+      contact: name_of(entry.contact),
+      ttl: u32(entry.ttl),
+    }
+
+    zones[apex] = ZoneConfig { authority }
+  }
+
+  Config { zones }
+}
+
+// Returns the apex of the innermost zone that the name is in.
+pub fn Config.zone_of(self, name: Name) -> Name? {
+  var apex = copy name
+  while not @zones.has(apex) { apex = try apex.parent() }
+  apex
+}

@@ -1,0 +1,54 @@
+// dns --listen HOST:PORT --config FILE --data FOLDER
+//
+// An authoritative DNS server over UDP, whose zones are changed by dynamic updates (RFC 2136).
+import cli
+import error
+import net
+import serving
+import system
+import tasks
+import server/rules
+import server/saved_state
+import ./config { Config }
+import ./state { database }
+import ./talk
+
+data Options is cli.Cli {
+  listen: net.Address,  // where to receive queries and updates
+  config: cli.File,     // the JSON file that lists the zones
+  data: cli.File,       // the folder that holds the zones and their journal
+}
+
+fn configure_zones(served: Config) {
+  database.change(rules.no_caller(), (state, _) => {
+    for apex, zone in served.zones { state.zones.configure(apex, zone.authority) }
+  })
+}
+
+fn serve_until_stopped(address: net.Address, served: Config) {
+  _serving = serving.begin()
+  socket = net.listen_udp(address.host, address.port)
+  Console.line("listening on {address}")
+  was_told_to_stop = tasks.cancel_when(
+    () => {
+      talk.serve(socket, served)
+      tasks.is_canceled()
+    },
+    () => { _ = Signal.wait_for_term() },
+  )
+  if not was_told_to_stop { fail error.other("the socket failed") }
+}
+
+// The exit code is 2 for a bad option or config, 3 if the data is in use, 4 if it's damaged, and 1
+// for any other failure.
+fn main() {
+  system.private_file_modes()
+  options = cli.read<Options>("dns")
+  served = config.read(options.config.path())
+  with saved_state.Store = database.open_in(options.data.path()) {
+    database.upkeep().run(() => {
+      configure_zones(served)
+      serve_until_stopped(options.listen, served)
+    })
+  }
+}

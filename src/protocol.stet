@@ -1,0 +1,21 @@
+// The protocol's numbers, and the parts that requests and replies share.
+import ./names { Name }
+
+pub const header_size = 12
+
+// A record's type. One that isn't named here is stored and served all the same (RFC 3597).
+pub type Kind = u16
+
+pub const soa: Kind = 6
+
+pub const class_internet: u16 = 1
+
+pub table Rcode   | number: u16 {
+  no_error        | 0
+  format_error    | 1
+  not_implemented | 4
+  refused         | 5
+}
+
+// A record in the class IN. Any names in its value are in lower case, and aren't compressed.
+pub data Record { name: Name, kind: Kind, ttl: u32, value: List<u8> }
