@@ -2,6 +2,8 @@
 import server/scenarios {
   checkpoint, run_command, send_sigterm, start, udp_connect_to, write_bytes, write_file,
 }
+import ./client { Received, query, receive, with_edns, with_signature }
+import ./protocol { Kind }
 
 with scenarios
 
@@ -30,21 +32,29 @@ fn send(client: Str, message: [u8]) -> List<u8> {
   write_bytes(client, message, 10s).bytes()
 }
 
-const soa_query: [u8] = [
-  0, 7, 1, 0, 0, 1, 0, 0, 0, 0, 0, 0, 1, 'A', 4, 't', 'e', 's', 't', 0, 0, 6, 0, 1,
-]
+fn look_up(name: Str, kind: Kind) -> Received { receive(send("reader", query(name, kind))) }
 
-fn serial() -> u32? {
-  reply = send("reader", soa_query)
-  reply.be32(reply.size - 20)
+fn serial(zone: Str = "a.test") -> u32? {
+  soa = look_up(zone, protocol.soa).answers[0].value
+  soa.be32(soa.size - 20)
 }
 
 test "a zone in the config has an SOA record" {
   with_server(() => {
+    soa_query = query("A.test", protocol.soa)
     reply = send("reader", soa_query)
     expect reply[..12] == [0, 7, 0x85, 0, 0, 1, 0, 1, 0, 0, 0, 0]
     expect reply[12..24] == soa_query[12..]
     expect serial() == 1
+  })
+}
+
+test "an unknown version of EDNS and a signature are turned away" {
+  with_server(() => {
+    soa_query = query("a.test", protocol.soa)
+    expect receive(send("client", with_edns(soa_query, 1232))).rcode == :no_error
+    expect receive(send("client", with_edns(soa_query, 1232, version: 1))).rcode == :bad_version
+    expect receive(send("client", with_signature(soa_query))).rcode == :not_authorized
   })
 }
 
@@ -59,6 +69,7 @@ test "a restart advances the serial only if the config changed the SOA record" {
 
 test "a reply or a scrap gets no reply, and other bad requests get an error" {
   with_server(() => {
+    soa_query = query("a.test", protocol.soa)
     expect send("client", send("client", soa_query)).is_empty()
     expect send("client", soa_query[..11]).is_empty()
     expect send("client", soa_query[..23]) == [0, 7, 0x81, 1, 0, 0, 0, 0, 0, 0, 0, 0]

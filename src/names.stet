@@ -82,6 +82,18 @@ pub fn parse(text: Str) -> Name? {
   from_labels(labels)
 }
 
+// Returns the position after the name at `start`, without following its pointer.
+pub fn skip(message: [u8], start: Size) -> Size? {
+  var at = start
+  loop {
+    length = Int(try message.get(at))
+    if length == 0 { return at + 1 }
+    if length >= 0xc0 { return at + 2 }
+    if length > max_label_size { return none }
+    at += 1 + length
+  }
+}
+
 // Reads the name at `start`, following its compression pointers. Returns it with the position of
 // the next field, or none if it's malformed.
 pub fn read(message: [u8], start: Size) -> (Name, Size)? {

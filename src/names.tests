@@ -1,4 +1,4 @@
-fn named(text: Str) -> Name { parse(text) else panic("not a name") }
+import ./client { named }
 
 // Puts a header's worth of bytes first, so that `body` starts at 12.
 fn message_of(body: [u8]) -> List<u8> { concat([[u8(0); 12][..], body]) }

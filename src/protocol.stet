@@ -2,11 +2,15 @@
 import ./names { Name }
 
 pub const header_size = 12
+pub const max_reply_size = 4_096
 
 // A record's type. One that isn't named here is stored and served all the same (RFC 3597).
 pub type Kind = u16
 
 pub const soa: Kind = 6
+pub const sig: Kind = 24
+pub const opt: Kind = 41
+pub const tsig: Kind = 250
 
 pub const class_internet: u16 = 1
 
@@ -15,6 +19,8 @@ pub table Rcode   | number: u16 {
   format_error    | 1
   not_implemented | 4
   refused         | 5
+  not_authorized  | 9
+  bad_version     | 16
 }
 
 // A record in the class IN. Any names in its value are in lower case, and aren't compressed.

@@ -1,21 +1,53 @@
 // Writes replies.
-import ./protocol { Rcode, Record }
+import ./names { Name }
+import ./protocol { Rcode, Record, header_size, max_reply_size }
 import ./requests { Header, Request }
 
 const is_reply_flag: u16 = 0x8000
 const is_authoritative_flag: u16 = 0x0400
-const repeated_flags: u16 = 0x7900  // The opcode, and whether recursion was desired.
+const is_truncated_flag: u16 = 0x0200
+const repeated_flags: u16 = 0x7910  // The opcode, "recursion desired" and "checking disabled".
+
+const plain_reply_size = 512  // What every client can take.
+const opt_size = 11
 
 pub data Reply {
   rcode: Rcode = :no_error,
   is_authoritative: Bool = false,
   answers: List<Record> = [],
+  authority: List<Record> = [],
+  additional: List<Record> = [],
+}
+
+// `offsets` has where each name was first written, for later ones to point to.
+type Writer { bytes: List<u8>, offsets: Map<Name, Int> = Map() }
+
+fn Writer.put_name(edit self, name: Name) {
+  var rest = copy name
+  for label in name.labels() {
+    if @offsets.get(rest) is some(offset) { return @bytes.put_be16(0xc000 | u16(offset)) }
+    @offsets[rest] = @bytes.size
+    @bytes.push(u8(label.size))
+    @bytes.extend(label)
+    rest = rest.parent() else panic("a name with a label has a parent")
+  }
+
+  @bytes.push(0)
+}
+
+fn Writer.put_record(edit self, record: Record, class: u16) {
+  @put_name(record.name)
+  @bytes.put_be16(record.kind)
+  @bytes.put_be16(class)
+  @bytes.put_be32(record.ttl)
+  @bytes.put_be16(u16(record.value.size))
+  @bytes.extend(record.value)
 }
 
 fn write_header(header: Header, rcode: Rcode, flags: u16, counts: [Int; 4]) -> List<u8> {
   var bytes = List<u8>()
   bytes.put_be16(header.id)
-  bytes.put_be16(is_reply_flag | (header.flags & repeated_flags) | flags | rcode.number)
+  bytes.put_be16(is_reply_flag | (header.flags & repeated_flags) | flags | (rcode.number & 0xf))
   for count in counts { bytes.put_be16(u16(count)) }
   bytes
 }
@@ -25,18 +57,45 @@ pub fn header_only(header: Header, rcode: Rcode) -> List<u8> {
   write_header(header, rcode, 0, [0; 4])
 }
 
+// A reply that's too large for the client is sent with no records, and marked as truncated, so that
+// part of a record set is never taken for all of it.
 pub fn write(request: Request, reply: Reply) -> List<u8> {
   flags = if reply.is_authoritative { is_authoritative_flag } else { 0 }
-  var bytes = write_header(request.header, reply.rcode, flags, [1, reply.answers.size, 0, 0])
-  bytes.extend(request.question.bytes)
-  for record in reply.answers {
-    bytes.extend(record.name.to_wire())
-    bytes.put_be16(record.kind)
-    bytes.put_be16(protocol.class_internet)
-    bytes.put_be32(record.ttl)
-    bytes.put_be16(u16(record.value.size))
-    bytes.extend(record.value)
+  if write_whole(request, reply, flags) is some(bytes) { return bytes }
+  write_whole(request, Reply { rcode: reply.rcode }, flags | is_truncated_flag)
+    else panic("a question fits in any reply")
+}
+
+// Returns how large a reply may be, less its OPT record.
+fn room_for(request: Request) -> Int {
+  edns = request.edns else return plain_reply_size
+  Int(edns.max_reply_size).clamp(plain_reply_size, max_reply_size) - opt_size
+}
+
+// Returns none if the records don't fit.
+fn write_whole(request: Request, reply: Reply, flags: u16) -> List<u8>? {
+  additional_count = reply.additional.size + Int(request.edns is not none)
+  counts = [1, reply.answers.size, reply.authority.size, additional_count]
+  var writer = Writer { bytes: write_header(request.header, reply.rcode, flags, counts) }
+
+  // The question is written for its offsets, and then replaced by the client's own spelling.
+  writer.put_name(request.question.name)
+  writer.bytes.truncate(header_size)
+  writer.bytes.extend(request.question.bytes)
+
+  for record in reply.answers + reply.authority + reply.additional {
+    writer.put_record(record, protocol.class_internet)
+    if writer.bytes.size > room_for(request) { return none }
   }
 
-  bytes
+  if request.edns is not none {
+    // An OPT record has the rcode's high bits in its TTL, and a size in its class.
+    ttl = u32(reply.rcode.number >> 4) << 24
+    writer.put_record(
+      Record { name: names.root, kind: protocol.opt, ttl, value: [] },
+      max_reply_size,
+    )
+  }
+
+  writer.bytes
 }

@@ -1,4 +1,5 @@
-// Reads a datagram's header and question.
+// Splits a datagram into its sections. The records' names aren't expanded here, since that's work
+// that any stranger could ask for.
 import ./names { Name }
 import ./protocol { Kind, header_size }
 
@@ -13,7 +14,20 @@ pub data Question {
   bytes: List<u8>,  // A reply repeats these, since some resolvers check the name's case.
 }
 
-pub data Request { header: Header, question: Question }
+// A record in a request, with the positions of its name and its value.
+pub data Entry { name_at: Size, kind: Kind, class: u16, ttl: u32, value_at: Size, end: Size }
+
+// What a client says of itself in an OPT record (RFC 6891).
+pub data Edns { max_reply_size: u16, version: u8 }
+
+pub data Request {
+  header: Header,
+  question: Question,
+  answers: List<Entry>,
+  authority: List<Entry>,
+  edns: Edns?,
+  is_signed: Bool,
+}
 
 pub fn Header.opcode(self) -> Opcode {
   if ((@flags >> 11) & 0xf) == 0 { :query } else { :other }
@@ -38,5 +52,42 @@ pub fn read(header: Header, message: [u8]) -> Request? {
     bytes: copy message[header_size..at + 4],
   }
 
-  Request { header, question }
+  var next = at + 4
+  answers = try read_section(message, edit next, try message.be16(6))
+  authority = try read_section(message, edit next, try message.be16(8))
+  additional = try read_section(message, edit next, try message.be16(10))
+  if next != message.size { return none }
+
+  var edns: Edns? = none
+  for entry in additional {
+    if entry.kind != protocol.opt { continue }
+    if edns is not none or message[entry.name_at] != 0 { return none }
+    edns = Edns { max_reply_size: entry.class, version: entry.ttl.be_bytes()[1] }
+  }
+
+  is_signed = additional.any(entry => entry.kind == protocol.tsig or entry.kind == protocol.sig)
+  Request { header, question, answers, authority, edns, is_signed }
+}
+
+// Reads `count` records, and moves `at` past them.
+pub fn read_section(message: [u8], edit at: Int, count: u16) -> List<Entry>? {
+  var entries = List<Entry>()
+  for _ in 0..count {
+    fields_at = try names.skip(message, at)
+    value_at = fields_at + 10
+    end = value_at + Int(try message.be16(fields_at + 8))
+    if end > message.size { return none }
+    entries.push(Entry {
+      name_at: at,
+      kind: try message.be16(fields_at),
+      class: try message.be16(fields_at + 2),
+      ttl: try message.be32(fields_at + 4),
+      value_at,
+      end,
+    })
+
+    at = end
+  }
+
+  entries
 }

@@ -3,7 +3,7 @@ import net
 import tasks
 import ./config { Config }
 import ./queries
-import ./replies
+import ./replies { Reply }
 import ./requests
 import ./state { database }
 
@@ -37,5 +37,14 @@ fn respond(config: Config, datagram: Datagram) -> List<u8>? {
   if header.opcode() is :other { return replies.header_only(header, :not_implemented) }
   request =
     requests.read(header, datagram.bytes) else return replies.header_only(header, :format_error)
+  if request.edns is some(edns) and edns.version != 0 {
+    return replies.write(request, Reply { rcode: :bad_version })
+  }
+
+  // There are no keys to check a signature with, and its sender wouldn't trust an unsigned reply.
+  if request.is_signed {
+    return replies.write(request, Reply { rcode: :not_authorized })
+  }
+
   replies.write(request, queries.answer(config, database.state().zones, request.question))
 }

@@ -1,0 +1,97 @@
+// A DNS client for the other tests. It builds requests, and reads replies.
+import ./names { Name }
+import ./protocol { Kind, Rcode, Record }
+import ./requests { Request }
+
+pub const txt: Kind = 16
+
+pub fn named(text: Str) -> Name { names.parse(text) else panic("not a name") }
+
+pub fn note(name: Str, text: Str) -> Record {
+  Record { name: named(name), kind: txt, ttl: 60, value: concat([[u8(text.size)][..], text]) }
+}
+
+// Begins a request with the ID 7. The name keeps its case.
+fn begin(flags: u16, name: Str, kind: Kind, counts: [Int; 2]) -> List<u8> {
+  var bytes = List<u8>()
+  for field in [7, Int(flags), 1, counts[0], counts[1], 0] { bytes.put_be16(u16(field)) }
+  for label in name.split('.') {
+    bytes.push(u8(label.size))
+    bytes.extend(label)
+  }
+
+  bytes.push(0)
+  bytes.put_be16(kind)
+  bytes.put_be16(1)
+  bytes
+}
+
+pub fn query(name: Str, kind: Kind) -> List<u8> { begin(0x0100, name, kind, [0, 0]) }
+
+// Returns a record's bytes, with any class.
+pub fn entry(name: Name, kind: Kind, class: u16, ttl: u32 = 0, value: [u8] = []) -> List<u8> {
+  var bytes = name.to_wire()
+  bytes.put_be16(kind)
+  bytes.put_be16(class)
+  bytes.put_be32(ttl)
+  bytes.put_be16(u16(value.size))
+  bytes.extend(value)
+  bytes
+}
+
+pub fn with_additional(message: [u8], record: [u8]) -> List<u8> {
+  var bytes = concat([message, record])
+  bytes[11] += 1
+  bytes
+}
+
+pub fn with_edns(message: [u8], size: u16, version: u32 = 0) -> List<u8> {
+  with_additional(message, entry(names.root, 41, size, version << 16))
+}
+
+pub fn with_signature(message: [u8]) -> List<u8> {
+  with_additional(message, entry(named("key"), 250, 255, 0, "signature"))
+}
+
+// Reads a request as the server does.
+pub fn parsed(message: [u8]) -> Request? {
+  requests.read(try requests.read_header(message), message)
+}
+
+pub data Received {
+  rcode: Rcode,
+  is_truncated: Bool,
+  answers: List<Record>,
+  authority: List<Record>,
+  additional: List<Record>,  // This leaves out the OPT record.
+}
+
+pub fn receive(reply: [u8]) -> Received { read_reply(reply) else panic("no reply, or a bad one") }
+
+fn read_reply(reply: [u8]) -> Received? {
+  var at = (try names.skip(reply, 12)) + 4, sections = List<List<Record>>()
+  var number = (try reply.be16(2)) & 0xf
+  for count_at in [6, 8, 10] {
+    var records = List<Record>()
+    for found in try requests.read_section(reply, edit at, try reply.be16(count_at)) {
+      (name, _) = try names.read(reply, found.name_at)
+      value = copy reply[found.value_at..found.end]
+      if found.kind == 41 {
+        number += u16(found.ttl >> 24) * 16
+      } else {
+        records.push(Record { name, kind: found.kind, ttl: found.ttl, value })
+      }
+    }
+
+    sections.push(records)
+  }
+
+  if at != reply.size { return none }
+  Received {
+    rcode: try Rcode.all.first_where(rcode => rcode.number == number),
+    is_truncated: (reply[2] & 2) != 0,
+    answers: sections[0],
+    authority: sections[1],
+    additional: sections[2],
+  }
+}
