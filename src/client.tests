@@ -3,12 +3,19 @@ import ./names { Name }
 import ./protocol { Kind, Rcode, Record }
 import ./requests { Request }
 
-pub const txt: Kind = 16
-
 pub fn named(text: Str) -> Name { names.parse(text) else panic("not a name") }
 
 pub fn note(name: Str, text: Str) -> Record {
-  Record { name: named(name), kind: txt, ttl: 60, value: concat([[u8(text.size)][..], text]) }
+  Record {
+    name: named(name),
+    kind: protocol.txt,
+    ttl: 60,
+    value: concat([[u8(text.size)][..], text]),
+  }
+}
+
+pub fn name_server(name: Str, host: Str) -> Record {
+  Record { name: named(name), kind: protocol.ns, ttl: 60, value: named(host).to_wire() }
 }
 
 // Begins a request with the ID 7. The name keeps its case.

@@ -16,7 +16,7 @@ data ZoneEntry is Json {
 
 data ConfigFile is Json { zones: List<ZoneEntry> }
 
-pub data ZoneConfig { authority: Authority }
+pub data ZoneConfig { authority: Authority, name_servers: List<Name> }
 
 pub data Config { zones: Map<Name, ZoneConfig> }
 
@@ -30,13 +30,14 @@ pub fn read(path: Path) -> Config {
       fail settings.invalid("--config", "lists {entry.name} twice")
     }
 
+    name_servers = entry.name_servers.map(text => name_of(text))
     authority = Authority {
-      primary: name_of(entry.name_servers[0]),
+      primary: name_servers[0],
       contact: name_of(entry.contact),
       ttl: u32(entry.ttl),
     }
 
-    zones[apex] = ZoneConfig { authority }
+    zones[apex] = ZoneConfig { authority, name_servers }
   }
 
   Config { zones }

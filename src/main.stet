@@ -21,7 +21,9 @@ data Options is cli.Cli {
 
 fn configure_zones(served: Config) {
   database.change(rules.no_caller(), (state, _) => {
-    for apex, zone in served.zones { state.zones.configure(apex, zone.authority) }
+    for apex, zone in served.zones {
+      state.zones.configure(apex, zone.authority, zone.name_servers)
+    }
   })
 }
 

@@ -7,16 +7,25 @@ pub const max_reply_size = 4_096
 // A record's type. One that isn't named here is stored and served all the same (RFC 3597).
 pub type Kind = u16
 
+pub const a: Kind = 1
+pub const ns: Kind = 2
+pub const cname: Kind = 5
 pub const soa: Kind = 6
+pub const txt: Kind = 16
 pub const sig: Kind = 24
 pub const opt: Kind = 41
 pub const tsig: Kind = 250
+pub const any_kind: Kind = 255
+
+// Whether this number means something only in a message, so that no stored record can have it.
+pub fn is_meta(kind: Kind) -> Bool { kind == 0 or kind == opt or 128 <= kind <= 255 }
 
 pub const class_internet: u16 = 1
 
 pub table Rcode   | number: u16 {
   no_error        | 0
   format_error    | 1
+  no_such_name    | 3
   not_implemented | 4
   refused         | 5
   not_authorized  | 9

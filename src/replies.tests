@@ -1,4 +1,5 @@
-import ./client { note, parsed, query, receive, txt, with_edns }
+import ./client { note, parsed, query, receive, with_edns }
+import ./protocol { txt }
 
 fn reply_to(message: [u8], reply: Reply) -> List<u8> {
   write(parsed(message) else panic("a bad request"), reply)

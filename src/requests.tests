@@ -1,4 +1,5 @@
-import ./client { entry, named, parsed, query, txt, with_additional, with_edns }
+import ./client { entry, named, parsed, query, with_additional, with_edns }
+import ./protocol { txt }
 
 test "a request is malformed if it's cut short, or has bytes left over" {
   whole = with_edns(query("a.test", txt), 1232)

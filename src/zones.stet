@@ -1,6 +1,7 @@
 // The stored zones. Other modules can change them only through the methods here.
 import server/store
 import ./names { Name }
+import ./nodes { Node }
 import ./protocol { Record }
 
 // The SOA's refresh, retry and expire times, in seconds. Only a secondary server would use them.
@@ -12,13 +13,26 @@ pub data Authority { primary: Name, contact: Name, ttl: u32 }
 
 pub data Zone { authority: Authority, serial: u32 }
 
-pub type Zones { pub readonly zones: store.Table<Name, Zone> = store.Table() }
+// A zone is known by its apex, which is the name at its top. A node's key is its zone's apex and
+// its own name, and a name with no records has no row.
+pub type Zones {
+  pub readonly zones: store.Table<Name, Zone> = store.Table(),
+  pub readonly nodes: store.Table<(Name, Name), Node> = store.Table(),
+}
+
 pub Zones is store.Tables
 
 pub fn Zones.new() -> Zones { Zones {} }
 
 pub fn Zones.zone(self, apex: Name) -> Zone {
   @zones.get(apex) else panic("each zone in the config is created at startup")
+}
+
+pub fn Zones.node(self, apex: Name, name: Name) -> Node { @nodes.get((apex, name)) else Node() }
+
+// Whether there are records at this name or below it, which is what makes it exist for a query.
+pub fn Zones.has_names_within(self, apex: Name, name: Name) -> Bool {
+  @nodes.all().under(apex).from((apex, name)).limit(1).keys().any(key => key.1.is_within(name))
 }
 
 pub fn Zones.soa(self, apex: Name) -> Record {
@@ -30,10 +44,21 @@ pub fn Zones.soa(self, apex: Name) -> Record {
   Record { name: apex, kind: protocol.soa, ttl: authority.ttl, value }
 }
 
-// Creates the zone if it's new, and otherwise brings its SOA record in line with the config.
-pub fn Zones.configure(edit self, apex: Name, authority: Authority) {
-  zone = @zones.get(apex) else return @zones.insert(apex, Zone { authority, serial: 1 })
-  if zone.authority != authority {
-    @zones.put(apex, Zone { ..zone, authority, serial: zone.serial +% 1 })
+// Creates the zone if it's new, and otherwise brings its SOA record in line with the config. The
+// name servers are only for a new zone, since updates may have changed them since.
+pub fn Zones.configure(edit self, apex: Name, authority: Authority, name_servers: [Name]) {
+  require not name_servers.is_empty()
+
+  if @zones.get(apex) is some(zone) {
+    if zone.authority != authority {
+      @zones.put(apex, Zone { ..zone, authority, serial: zone.serial +% 1 })
+    }
+
+    return
   }
+
+  var node = Node()
+  for host in name_servers { node.apply(:add(protocol.ns, authority.ttl, host.to_wire())) }
+  @nodes.put((apex, apex), node)
+  @zones.insert(apex, Zone { authority, serial: 1 })
 }

@@ -1,0 +1,53 @@
+// The records at one name, and the ways to edit them.
+import server/store
+import ./names { Name }
+import ./protocol { Kind, Record }
+
+// The records of one kind at one name. They share a TTL (RFC 2181), and have no order.
+pub data RecordSet { ttl: u32, values: Set<List<u8>> } where not values.is_empty()
+
+pub type Node { pub readonly sets: Map<Kind, RecordSet> = Map() }
+pub Node is store.Row
+
+pub type Edit =
+  | add(kind: Kind, ttl: u32, value: List<u8>)
+  | delete_record(kind: Kind, value: List<u8>)
+  | delete_set(kind: Kind)
+  | delete_all
+
+pub fn Node.new() -> Node { Node {} }
+
+pub fn Node.is_empty(self) -> Bool { @sets.is_empty() }
+
+pub fn Node.has(self, kind: Kind) -> Bool { @sets.has(kind) }
+
+// Returns the records of one kind, as they'd be at `name`.
+pub fn Node.records(self, name: Name, kind: Kind) -> List<Record> {
+  set = @sets.get(kind) else return []
+  set.values.map(value => Record { name, kind, ttl: set.ttl, value })
+}
+
+// Adding a record gives its whole set the new TTL, and adding an alias replaces the one before.
+// Deleting what isn't there does nothing.
+pub fn Node.apply(edit self, change: Edit) {
+  match change {
+    :add(kind, ttl, value) => {
+      var values = if kind == protocol.cname { Set<List<u8>>() } else { @take_values(kind) }
+      values.add(value)
+      @sets[kind] = RecordSet { ttl, values }
+    }
+    :delete_record(kind, value) => {
+      RecordSet { ttl, values } = @sets.swap_remove(kind) else return
+      var rest = values
+      rest.swap_remove(value)
+      if not rest.is_empty() { @sets[kind] = RecordSet { ttl, values: rest } }
+    }
+    :delete_set(kind) => _ = @sets.swap_remove(kind)
+    :delete_all => @sets.clear()
+  }
+}
+
+fn Node.take_values(edit self, kind: Kind) -> Set<List<u8>> {
+  set = @sets.swap_remove(kind) else return Set()
+  set.values
+}
