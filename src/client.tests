@@ -14,6 +14,14 @@ pub fn note(name: Str, text: Str) -> Record {
   }
 }
 
+pub fn address(name: Str, host: u8) -> Record {
+  Record { name: named(name), kind: protocol.a, ttl: 60, value: [192, 0, 2, host] }
+}
+
+pub fn alias(name: Str, target: Str) -> Record {
+  Record { name: named(name), kind: protocol.cname, ttl: 60, value: named(target).to_wire() }
+}
+
 pub fn name_server(name: Str, host: Str) -> Record {
   Record { name: named(name), kind: protocol.ns, ttl: 60, value: named(host).to_wire() }
 }

@@ -21,6 +21,12 @@ pub fn Node.is_empty(self) -> Bool { @sets.is_empty() }
 
 pub fn Node.has(self, kind: Kind) -> Bool { @sets.has(kind) }
 
+// Whether this has no alias, or else has one and nothing more.
+pub fn Node.keeps_alias_alone(self) -> Bool {
+  alias = @sets.get(protocol.cname) else return true
+  @sets.size == 1 and alias.values.size == 1
+}
+
 // Returns the records of one kind, as they'd be at `name`.
 pub fn Node.records(self, name: Name, kind: Kind) -> List<Record> {
   set = @sets.get(kind) else return []

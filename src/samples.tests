@@ -1,6 +1,8 @@
-// Zones for the other tests to start from.
+// Zones and changes for the other tests to start from.
 import ./client { named }
 import ./config { Config, ZoneConfig }
+import ./protocol { Kind, Record }
+import ./updates { Change, Update }
 import ./zones { Authority, Zones }
 
 pub fn config() -> Config {
@@ -17,3 +19,24 @@ pub fn new_zones() -> Zones {
   for apex, zone in config().zones { zones.configure(apex, zone.authority, zone.name_servers) }
   zones
 }
+
+// Returns new zones, with these records added to a.test.
+pub fn zones_with(records: [Record]) -> Zones {
+  var zones = new_zones()
+  zones.apply(Update { apex: named("a.test"), changes: records.map(record => add(record)) })
+  zones
+}
+
+pub fn add(record: Record) -> Change {
+  Change { name: record.name, action: :add(record.kind, record.ttl, record.value) }
+}
+
+pub fn delete(record: Record) -> Change {
+  Change { name: record.name, action: :delete_record(record.kind, record.value) }
+}
+
+pub fn delete_set(name: Str, kind: Kind) -> Change {
+  Change { name: named(name), action: :delete_set(kind) }
+}
+
+pub fn delete_name(name: Str) -> Change { Change { name: named(name), action: :delete_all } }

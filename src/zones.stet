@@ -3,6 +3,7 @@ import server/store
 import ./names { Name }
 import ./nodes { Node }
 import ./protocol { Record }
+import ./updates { Change, Refusal, Update }
 
 // The SOA's refresh, retry and expire times, in seconds. Only a secondary server would use them.
 const transfer_timers: [u32; 3] = [7_200, 3_600, 1_209_600]
@@ -61,4 +62,36 @@ pub fn Zones.configure(edit self, apex: Name, authority: Authority, name_servers
   for host in name_servers { node.apply(:add(protocol.ns, authority.ttl, host.to_wire())) }
   @nodes.put((apex, apex), node)
   @zones.insert(apex, Zone { authority, serial: 1 })
+}
+
+// ## Updates
+
+// Makes all of an update's changes, or fails and makes none.
+pub fn Zones.apply(edit self, update: Update) {
+  apex = update.apex
+  changed = @changed_nodes(apex, update.changes)
+  if changed.is_empty() { return }
+
+  for name, node in changed {
+    if not node.keeps_alias_alone() { fail Refusal.alias_not_alone }
+    if name == apex and not node.has(protocol.ns) { fail Refusal.no_name_server }
+  }
+
+  for name, node in changed {
+    if node.is_empty() { @nodes.remove((apex, name)) } else { @nodes.put((apex, name), node) }
+  }
+
+  zone = @zone(apex)
+  @zones.put(apex, Zone { ..zone, serial: zone.serial +% 1 })
+}
+
+// Returns what the changes would leave at each name that would end up different.
+fn Zones.changed_nodes(self, apex: Name, changes: [Change]) -> Map<Name, Node> {
+  var drafts = Map<Name, Node>()
+  for change in changes {
+    drafts.get_or_insert_by(change.name, () => @node(apex, change.name)).apply(change.action)
+  }
+
+  drafts.retain((name, node) => node != @node(apex, name))
+  drafts
 }

@@ -1,0 +1,95 @@
+import ./client { address, alias, name_server, named, note }
+import ./protocol { a, cname, ns, txt }
+import ./samples { add, delete, delete_name, delete_set, zones_with }
+
+const apex = Name("test.a.")
+
+fn Zones.change(edit self, changes: List<Change>) { @apply(Update { apex, changes }) }
+
+fn Zones.serial(self) -> u32 { @zone(apex).serial }
+
+fn Zones.at(self, name: Str, kind: protocol.Kind) -> List<Record> {
+  @node(apex, named(name)).records(named(name), kind)
+}
+
+fn Zones.is_same_as(self, other: Zones) -> Bool {
+  @zones.all().to_list() == other.zones.all().to_list()
+    and @nodes.all().to_list() == other.nodes.all().to_list()
+}
+
+test "an update's changes are made in order, and advance the serial once" {
+  var zones = samples.new_zones()
+  zones.change([
+    add(address("www.a.test", 1)),
+    delete_set("www.a.test", a),
+    add(address("www.a.test", 2)),
+    add(note("a.test", "hello")),
+  ])
+  expect zones.at("www.a.test", a) == [address("www.a.test", 2)]
+  expect zones.at("a.test", txt) == [note("a.test", "hello")]
+  expect zones.serial() == 2 and zones.zone(named("b.test")).serial == 1
+}
+
+test "an update that leaves the records as they were leaves the serial too" {
+  (first, second) = (address("www.a.test", 1), address("www.a.test", 2))
+  before = zones_with([first, second])
+  no_changes: List<List<Change>> = [
+    [],
+    [add(first)],
+    [delete(address("www.a.test", 3)), delete_name("old.a.test")],
+    [delete_name("www.a.test"), add(second), add(first)],
+    [add(note("new.a.test", "x")), delete_set("new.a.test", txt)],
+    [add(Record { ..first, ttl: 5 }), add(second)],
+  ]
+  for changes in no_changes {
+    var zones = copy before
+    zones.change(changes)
+    expect zones.is_same_as(before)
+  }
+}
+
+test "a new TTL is a change, and the serial wraps around" {
+  var zones = zones_with([address("www.a.test", 1)])
+  zones.zones.put(apex, Zone { ..zones.zone(apex), serial: 0xffff_ffff })
+  zones.change([add(Record { ..address("www.a.test", 1), ttl: 5 })])
+  expect zones.serial() == 0
+}
+
+test "an update that would break a rule makes none of its changes" {
+  before = zones_with([address("www.a.test", 1), alias("ftp.a.test", "www.a.test")])
+  for (change, refusal) in [
+    (add(alias("www.a.test", "b.test")), Refusal.alias_not_alone),
+    (add(note("ftp.a.test", "x")), Refusal.alias_not_alone),
+    (add(alias("a.test", "b.test")), Refusal.alias_not_alone),
+    (delete(name_server("a.test", "ns.test")), Refusal.no_name_server),
+    (delete_set("a.test", ns), Refusal.no_name_server),
+    (delete_name("a.test"), Refusal.no_name_server),
+  ] {
+    var zones = copy before
+    expect zones.change([add(note("new.a.test", "x")), change]) fails e and e == refusal
+    expect zones.is_same_as(before)
+  }
+}
+
+test "the rules are about the result, so one update can swap an alias or every name server" {
+  var zones = zones_with([address("www.a.test", 1)])
+  zones.change([add(alias("www.a.test", "b.test")), delete_set("www.a.test", a)])
+  expect zones.at("www.a.test", cname) == [alias("www.a.test", "b.test")]
+
+  zones.change([delete_set("a.test", ns), add(name_server("a.test", "ns2.test"))])
+  expect zones.at("a.test", ns) == [name_server("a.test", "ns2.test")]
+}
+
+test "a name goes with its last record, and a delegation may lose its last name server" {
+  var zones = zones_with([name_server("sub.a.test", "ns.test")])
+  zones.change([delete(name_server("sub.a.test", "ns.test"))])
+  expect not zones.has_names_within(apex, named("sub.a.test"))
+}
+
+test "the config doesn't bring back a name server that an update removed" {
+  var zones = zones_with([name_server("a.test", "ns2.test")])
+  zones.change([delete(name_server("a.test", "ns.test"))])
+  before = copy zones
+  zones.configure(apex, zones.zone(apex).authority, [named("ns.test")])
+  expect zones.is_same_as(before)
+}
