@@ -28,6 +28,9 @@ pub table Rcode   | number: u16 {
   no_such_name    | 3
   not_implemented | 4
   refused         | 5
+  name_exists     | 6
+  set_exists      | 7
+  no_such_set     | 8
   not_authorized  | 9
   bad_version     | 16
 }

@@ -2,8 +2,8 @@
 import server/store
 import ./names { Name }
 import ./nodes { Node }
-import ./protocol { Record }
-import ./updates { Change, Refusal, Update }
+import ./protocol { Kind, Record }
+import ./updates { Change, Condition, Refusal, Update }
 
 // The SOA's refresh, retry and expire times, in seconds. Only a secondary server would use them.
 const transfer_timers: [u32; 3] = [7_200, 3_600, 1_209_600]
@@ -69,6 +69,10 @@ pub fn Zones.configure(edit self, apex: Name, authority: Authority, name_servers
 // Makes all of an update's changes, or fails and makes none.
 pub fn Zones.apply(edit self, update: Update) {
   apex = update.apex
+  for condition in update.conditions {
+    if @objection(apex, condition) is some(refusal) { fail refusal }
+  }
+
   changed = @changed_nodes(apex, update.changes)
   if changed.is_empty() { return }
 
@@ -83,6 +87,23 @@ pub fn Zones.apply(edit self, update: Update) {
 
   zone = @zone(apex)
   @zones.put(apex, Zone { ..zone, serial: zone.serial +% 1 })
+}
+
+// Returns none if the condition holds.
+fn Zones.objection(self, apex: Name, condition: Condition) -> Refusal? {
+  match condition {
+    :name_in_use(name) if @node(apex, name).is_empty() => :name_missing
+    :name_unused(name) if not @node(apex, name).is_empty() => :name_present
+    :set_exists(name, kind) if @values(apex, name, kind).is_empty() => :set_missing
+    :set_absent(name, kind) if not @values(apex, name, kind).is_empty() => :set_present
+    :set_equals(name, kind, values) if @values(apex, name, kind) != values => :set_differs
+    else => none
+  }
+}
+
+fn Zones.values(self, apex: Name, name: Name, kind: Kind) -> Set<List<u8>> {
+  if name == apex and kind == protocol.soa { return Set.of([@soa(apex).value]) }
+  @node(apex, name).sets.get(kind)?.values else Set()
 }
 
 // Returns what the changes would leave at each name that would end up different.

@@ -93,3 +93,59 @@ test "the config doesn't bring back a name server that an update removed" {
   zones.configure(apex, zones.zone(apex).authority, [named("ns.test")])
   expect zones.is_same_as(before)
 }
+
+fn addresses_are(name: Str, hosts: [u8]) -> Condition {
+  :set_equals(named(name), a, Set.of(hosts.map(host => address(name, host).value)))
+}
+
+test "an update goes ahead if its conditions hold, and otherwise changes nothing" {
+  before = zones_with([
+    address("www.a.test", 1),
+    address("www.a.test", 2),
+    address("host.lab.a.test", 1),
+    address("*.a.test", 1),
+    alias("ftp.a.test", "www.a.test"),
+  ])
+  (www, unknown) = (named("www.a.test"), named("unknown.a.test"))
+  cases: List<(Condition, Refusal?)> = [
+    (:name_in_use(www), none),
+    (:name_in_use(unknown), :name_missing),
+    (:name_in_use(named("lab.a.test")), :name_missing),
+    (:name_unused(unknown), none),
+    (:name_unused(www), :name_present),
+    (:set_exists(www, a), none),
+    (:set_exists(apex, protocol.soa), none),
+    (:set_exists(www, txt), :set_missing),
+    (:set_exists(named("ftp.a.test"), a), :set_missing),
+    (:set_absent(www, txt), none),
+    (:set_absent(www, a), :set_present),
+    (addresses_are("www.a.test", [2, 1]), none),
+    (addresses_are("www.a.test", [1]), :set_differs),
+    (addresses_are("www.a.test", [1, 2, 3]), :set_differs),
+    (addresses_are("unknown.a.test", [1]), :set_differs),
+  ]
+  for (condition, expected) in cases {
+    var zones = copy before
+    update = Update {
+      apex,
+      conditions: [:name_in_use(apex), condition],
+      changes: [delete_name("www.a.test")],
+    }
+
+    if expected is some(refusal) {
+      expect zones.apply(update) fails e and e == refusal
+      expect zones.is_same_as(before)
+    } else {
+      zones.apply(update)
+      expect zones.at("www.a.test", a).is_empty()
+    }
+  }
+}
+
+test "a condition on the SOA record holds only until the zone changes" {
+  var zones = samples.new_zones()
+  unchanged = Condition.set_equals(apex, protocol.soa, Set.of([zones.soa(apex).value]))
+  update = Update { apex, conditions: [unchanged], changes: [add(address("www.a.test", 1))] }
+  zones.apply(update)
+  expect zones.apply(update) fails :set_differs
+}
