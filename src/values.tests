@@ -1,0 +1,44 @@
+import ./client { named, query }
+
+// Reads a value that comes after a question about A.test, whose name is at 12, and before some
+// zeros that aren't part of it.
+fn value_of(kind: Kind, value: [u8]) -> List<u8>? {
+  start = query("A.test", kind)
+  end = start.size + value.size
+  entry = Entry { name_at: 12, kind, class: 1, ttl: 0, value_at: start.size, end }
+  read(concat([start, value, [0, 0, 0, 0]]), entry)
+}
+
+test "a name in a value is expanded, and put in lower case" {
+  host = named("m.a.test").to_wire()
+  expect value_of(each(2, 5, 12), [1, 'M', 0xc0, 12]) == host
+  expect value_of(15, [0, 10, 1, 'M', 0xc0, 12]) == concat([[0, 10], host])
+  expect value_of(33, [0, 1, 0, 2, 0, 3, 1, 'M', 0xc0, 12]) == concat([[0, 1, 0, 2, 0, 3], host])
+}
+
+test "other values are kept as they came" {
+  cases: List<(Kind, List<u8>)> = [
+    (1, [192, 0, 2, 1]),
+    (28, List.filled(16, u8('A'))),
+    (16, [1, 'A', 0, 2, 0xc0, 12]),
+    (257, [0, 1, 'i', 'C', 'A']),
+    (65_280, [0xc0, 12]),
+    (65_280, []),
+  ]
+  for (kind, value) in cases { expect value_of(kind, value) == value }
+}
+
+test "a value that's too short or too long for its kind is malformed" {
+  cases: List<(Kind, List<u8>)> = [
+    (1, [192, 0, 2]),
+    (1, [192, 0, 2, 1, 0]),
+    (28, [192, 0, 2, 1]),
+    (5, []),
+    (5, [1, 'a']),
+    (5, [0, 0]),
+    (15, [0]),
+    (16, []),
+    (16, [1, 'a', 2, 'b']),
+  ]
+  for (kind, value) in cases { expect value_of(kind, value) is none }
+}
