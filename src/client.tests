@@ -2,6 +2,7 @@
 import ./names { Name }
 import ./protocol { Kind, Rcode, Record }
 import ./requests { Request }
+import ./updates { Change, Condition, Update }
 
 pub fn named(text: Str) -> Name { names.parse(text) else panic("not a name") }
 
@@ -51,6 +52,43 @@ pub fn entry(name: Name, kind: Kind, class: u16, ttl: u32 = 0, value: [u8] = [])
   bytes.put_be32(ttl)
   bytes.put_be16(u16(value.size))
   bytes.extend(value)
+  bytes
+}
+
+pub fn update_of(zone: Str, conditions: [List<u8>], changes: [List<u8>]) -> List<u8> {
+  var bytes = begin(0x2800, zone, 6, [conditions.size, changes.size])
+  for record in conditions { bytes.extend(record) }
+  for record in changes { bytes.extend(record) }
+  bytes
+}
+
+// The numbers here are from the tables in RFC 2136, sections 3.2.4 and 3.4.2.6.
+fn condition_entries(condition: Condition) -> List<List<u8>> {
+  match condition {
+    :name_in_use(name) => [entry(name, 255, 255)]
+    :name_unused(name) => [entry(name, 255, 254)]
+    :set_exists(name, kind) => [entry(name, kind, 255)]
+    :set_absent(name, kind) => [entry(name, kind, 254)]
+    :set_equals(name, kind, values) => values.map(value => entry(name, kind, 1, 0, value))
+  }
+}
+
+fn change_entry(change: Change) -> List<u8> {
+  match change.action {
+    :add(kind, ttl, value) => entry(change.name, kind, 1, ttl, value)
+    :delete_record(kind, value) => entry(change.name, kind, 254, 0, value)
+    :delete_set(kind) => entry(change.name, kind, 255)
+    :delete_all => entry(change.name, 255, 255)
+  }
+}
+
+pub fn encode(update: Update, id: u8 = 7) -> List<u8> {
+  var bytes = update_of(
+    update.apex.display().trim_suffix("."),
+    update.conditions.flat_map(condition => condition_entries(condition)),
+    update.changes.map(change => change_entry(change)),
+  )
+  bytes[1] = id
   bytes
 }
 

@@ -1,4 +1,5 @@
 // The config file, which lists the zones to serve.
+import addr
 import json { Json }
 import settings
 import ./names { Name }
@@ -12,11 +13,16 @@ data ZoneEntry is Json {
   name_servers: List<NameText>,
   contact: NameText,
   ttl: Ttl = 300,
+  allow_updates: List<addr.Net>,
 } where not name_servers.is_empty(), "a zone needs a name server"
 
 data ConfigFile is Json { zones: List<ZoneEntry> }
 
-pub data ZoneConfig { authority: Authority, name_servers: List<Name> }
+pub data ZoneConfig {
+  authority: Authority,
+  name_servers: List<Name>,
+  allow_updates: List<addr.Net>,
+}
 
 pub data Config { zones: Map<Name, ZoneConfig> }
 
@@ -37,7 +43,7 @@ pub fn read(path: Path) -> Config {
       ttl: u32(entry.ttl),
     }
 
-    zones[apex] = ZoneConfig { authority, name_servers }
+    zones[apex] = ZoneConfig { authority, name_servers, allow_updates: entry.allow_updates }
   }
 
   Config { zones }

@@ -11,8 +11,10 @@ const flags: [Str] = ["--listen", "0.0.0.0:8090", "--config", "zones.json", "--d
 
 const config_file = """
   \{"zones": [
-    \{"name": "a.test", "name_servers": ["ns.test"], "contact": "ops.test"},
-    \{"name": "b.test", "name_servers": ["ns.test"], "contact": "ops.test"}
+    \{"name": "a.test", "name_servers": ["ns.test"], "contact": "ops.test",
+      "allow_updates": ["127.0.0.1/32"]},
+    \{"name": "b.test", "name_servers": ["ns.test"], "contact": "ops.test",
+      "allow_updates": ["10.9.0.0/16"]}
   ]}
   """
 
@@ -82,6 +84,7 @@ test "a bad config stops the server from starting" {
     ("b.test", "A.test.", "twice"),
     ("b.test", "b..test", "domain name"),
     (`["ns.test"]`, "[]", "name server"),
+    ("10.9.0.0/16", "10.9.0.0/33", "allow_updates"),
     ("contact", "contract", "contract"),
   )
   files: [(Str, [u8])] = [("zones.json", config_file.replace(good, bad))]

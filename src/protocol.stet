@@ -13,6 +13,7 @@ pub const cname: Kind = 5
 pub const soa: Kind = 6
 pub const txt: Kind = 16
 pub const sig: Kind = 24
+pub const dname: Kind = 39
 pub const opt: Kind = 41
 pub const tsig: Kind = 250
 pub const any_kind: Kind = 255
@@ -21,6 +22,8 @@ pub const any_kind: Kind = 255
 pub fn is_meta(kind: Kind) -> Bool { kind == 0 or kind == opt or 128 <= kind <= 255 }
 
 pub const class_internet: u16 = 1
+pub const class_none: u16 = 254
+pub const class_any: u16 = 255
 
 pub table Rcode   | number: u16 {
   no_error        | 0
@@ -32,6 +35,7 @@ pub table Rcode   | number: u16 {
   set_exists      | 7
   no_such_set     | 8
   not_authorized  | 9
+  not_in_zone     | 10
   bad_version     | 16
 }
 

@@ -1,17 +1,27 @@
 // Zones and changes for the other tests to start from.
+import addr
 import ./client { named }
 import ./config { Config, ZoneConfig }
 import ./protocol { Kind, Record }
 import ./updates { Change, Update }
 import ./zones { Authority, Zones }
 
-pub fn config() -> Config {
-  zone = ZoneConfig {
+fn zone_config(networks: Str) -> ZoneConfig {
+  ZoneConfig {
     authority: Authority { primary: named("ns.test"), contact: named("ops.test"), ttl: 60 },
     name_servers: [named("ns.test")],
+    allow_updates: addr.parse_nets(networks) catch _ { panic("not a list of networks") },
   }
+}
 
-  Config { zones: Map.of(["a.test", "b.test", "inner.a.test"], name => (named(name), zone)) }
+pub fn config() -> Config {
+  Config {
+    zones: Map.of_pairs([
+      (named("a.test"), zone_config("10.1.0.0/16,2001:db8::/32")),
+      (named("b.test"), zone_config("10.2.0.0/16")),
+      (named("inner.a.test"), zone_config("10.3.0.0/16")),
+    ]),
+  }
 }
 
 pub fn new_zones() -> Zones {
