@@ -1,9 +1,16 @@
 // These tests run the real main on a simulated network, disk and clock.
+import tasks
 import server/scenarios {
-  checkpoint, run_command, send_sigterm, start, udp_connect_to, write_bytes, write_file,
+  power_loss, set_disk_fault, wait, checkpoint, run_command, send_sigterm, start, udp_connect_to,
+  write_bytes, write_file,
 }
-import ./client { Received, query, receive, with_edns, with_signature }
-import ./protocol { Kind }
+import ./client {
+  Received, address, alias, encode, name_server, named, note, query, receive, with_edns,
+  with_signature,
+}
+import ./protocol { Kind, Rcode, a, ns, txt }
+import ./samples { add, delete }
+import ./updates { Change, Condition, Update }
 
 with scenarios
 
@@ -91,5 +98,133 @@ test "a bad config stops the server from starting" {
   scenarios.run(main, autostart: false, files: files, () => {
     result = run_command(flags.join(" "))
     expect result.exit_code == 2 and result.stderr.contains(complaint)
+  })
+}
+
+// ## Updates
+
+fn update(
+  changes: List<Change>,
+  conditions: List<Condition> = [],
+  id: u8 = 7,
+  zone: Str = "a.test",
+) -> List<u8> {
+  encode(Update { apex: named(zone), conditions, changes }, id)
+}
+
+// Returns none if there's no reply.
+fn verdict(client: Str, message: [u8]) -> Rcode? {
+  reply = send(client, message)
+  if reply.is_empty() { none } else { receive(reply).rcode }
+}
+
+// Gives www an address and a note, unless the name is taken.
+fn take_www(host: u8) -> List<u8> {
+  changes = [add(address("www.a.test", host)), add(note("who.a.test", "{host}"))]
+  update(changes, [:name_unused(named("www.a.test"))], id: host)
+}
+
+test "queries see a confirmed update, even after a power failure" {
+  with_server(() => {
+    since = checkpoint()
+    expect verdict("script", take_www(1)) == :no_error
+    expect since.was_logged("update of a.test. from 127.0.0.1: applied, serial 2")
+    expect look_up("WWW.a.test", a).answers == [address("www.a.test", 1)]
+
+    power_loss()
+    start([])
+    expect verdict("script", take_www(2)) == :name_exists
+    expect look_up("www.a.test", a).answers == [address("www.a.test", 1)]
+    expect look_up("who.a.test", txt).answers == [note("who.a.test", "1")]
+    expect serial() == 2 and serial("b.test") == 1
+  })
+}
+
+test "a stranger changes nothing, and learns nothing from a precondition" {
+  with_server(() => {
+    changes = [add(address("www.b.test", 1))]
+    expect verdict("stranger", update(changes, zone: "b.test")) == :refused
+    expect verdict("stranger", update(changes, [:name_unused(named("b.test"))], zone: "b.test"))
+      == :refused
+    expect verdict("stranger", update(changes, zone: "a.test")) == :not_in_zone
+    expect look_up("www.b.test", a).rcode == :no_such_name and serial("b.test") == 1
+  })
+}
+
+test "a signed update isn't applied" {
+  with_server(() => {
+    expect verdict("script", with_signature(take_www(1))) == :not_authorized
+    expect serial() == 1
+  })
+}
+
+test "when scripts race for a name, exactly one gets it" {
+  with_server(() => {
+    simulate(only: [], () => {
+      verdicts = tasks.map_index(3, i => verdict("script-{i}", take_www(u8(i))))
+      winner = verdicts.find(:no_error) else panic("nobody won")
+      expect verdicts.count(rcode => rcode == :name_exists) == 2
+      expect look_up("www.a.test", a).answers == [address("www.a.test", u8(winner))]
+      expect look_up("who.a.test", txt).answers == [note("who.a.test", "{winner}")]
+      expect serial() == 2
+    })
+  })
+}
+
+test "two updates that are fine alone can't break a rule together" {
+  with_server(() => {
+    expect verdict("script", update([add(name_server("a.test", "ns2.test"))])) == :no_error
+    changes = [
+      delete(name_server("a.test", "ns.test")),
+      delete(name_server("a.test", "ns2.test")),
+      add(alias("www.a.test", "b.test")),
+      add(address("www.a.test", 1)),
+    ]
+    simulate(only: [], () => {
+      verdicts = tasks.map_index(4, i => verdict("script-{i}", update([changes[i]])))
+      for pair in verdicts.chunks(2) { expect pair.has(:no_error) and pair.has(:refused) }
+      expect look_up("a.test", ns).answers.size == 1 and serial() == 4
+    })
+  })
+}
+
+test "with a full disk, an update fails and queries go on" {
+  with_server(() => {
+    set_disk_fault(:full)
+    expect verdict("script", take_www(1)) == :server_failure
+    expect look_up("www.a.test", a).rcode == :no_such_name
+
+    set_disk_fault(:ok)
+    expect verdict("script", take_www(1)) == :no_error
+  })
+}
+
+test "a query doesn't see an update that's still being saved, and a shutdown waits for it" {
+  with_server(() => {
+    set_disk_fault(:slow(1s))
+    since = checkpoint()
+    (rcode, _) = tasks.all(
+      () => verdict("script", take_www(1)),
+      () => {
+        wait(100ms)
+        expect look_up("www.a.test", a).rcode == :no_such_name
+        send_sigterm()
+      },
+    )
+    expect rcode == :no_error and since.exit_codes() == [0]
+  })
+}
+
+test "whatever fails, an update is whole or absent, and a confirmed one is kept" {
+  with_server(() => {
+    rcode = simulate(() => verdict("script", take_www(1)))
+
+    found =
+      (look_up("www.a.test", a).answers.size, look_up("who.a.test", txt).answers.size, serial())
+    match rcode {
+      some(:no_error) => expect found == (1, 1, 2)
+      some(:server_failure) => expect found == (0, 0, 1)
+      else => expect rcode is none and (found == (1, 1, 2) or found == (0, 0, 1))
+    }
   })
 }

@@ -28,6 +28,7 @@ pub const class_any: u16 = 255
 pub table Rcode   | number: u16 {
   no_error        | 0
   format_error    | 1
+  server_failure  | 2
   no_such_name    | 3
   not_implemented | 4
   refused         | 5

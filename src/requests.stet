@@ -3,7 +3,7 @@
 import ./names { Name }
 import ./protocol { Kind, header_size }
 
-pub type Opcode = query | other
+pub type Opcode = query | update | other
 
 pub data Header { id: u16, flags: u16 }
 
@@ -30,7 +30,11 @@ pub data Request {
 }
 
 pub fn Header.opcode(self) -> Opcode {
-  if ((@flags >> 11) & 0xf) == 0 { :query } else { :other }
+  match (@flags >> 11) & 0xf {
+    0 => :query
+    5 => :update
+    else => :other
+  }
 }
 
 // Returns none for a datagram that gets no reply. That includes a reply, since two servers that

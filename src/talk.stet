@@ -1,26 +1,42 @@
 // Receives datagrams, and replies to each.
+import addr { Addr }
+import error
 import net
+import semaphore { Semaphore }
 import tasks
+import server/rules
 import ./config { Config }
+import ./intake
+import ./protocol { Rcode }
 import ./queries
 import ./replies { Reply }
-import ./requests
+import ./requests { Request }
 import ./state { database }
+import ./updates { Refusal, Update }
 
 const max_datagram_size = 65_535
+const time_limit = 5s  // For each datagram. A shutdown waits for those that have begun.
+
+// Only so many updates may wait for the disk, so that a slow one leaves tasks for queries.
+const max_waiting_updates = 512
+shared port WaitingUpdates = Semaphore
 
 data Datagram { sender: net.Peer, bytes: List<u8> }
 
 // Runs until it's canceled, or the socket fails.
 pub fn serve(socket: net.Socket, config: Config) {
-  tasks.workers<Datagram>(
-    limits: tasks.request_limits,
-    () => next_datagram(socket),
-    datagram => {
-      // If a reply is lost, the client asks again.
-      if respond(config, datagram) is some(reply) { _ = Udp.reply(socket, datagram.sender, reply) }
-    },
-  )
+  with WaitingUpdates = Semaphore.new(max_waiting_updates) {
+    tasks.workers<Datagram>(
+      limits: tasks.request_limits,
+      () => next_datagram(socket),
+      datagram => tasks.uncanceled(time_limit, () => {
+        // If a reply is lost, the client asks again.
+        if respond(config, datagram) is some(reply) {
+          _ = Udp.reply(socket, datagram.sender, reply)
+        }
+      }),
+    )
+  }
 }
 
 fn next_datagram(socket: net.Socket) -> tasks.Next<Datagram> {
@@ -46,5 +62,44 @@ fn respond(config: Config, datagram: Datagram) -> List<u8>? {
     return replies.write(request, Reply { rcode: :not_authorized })
   }
 
-  replies.write(request, queries.answer(config, database.state().zones, request.question))
+  reply = if header.opcode() is :query {
+    queries.answer(config, database.state().zones, request.question)
+  } else {
+    Reply { rcode: try run_update(config, request, datagram) }
+  }
+
+  replies.write(request, reply)
+}
+
+// Returns none if there's to be no reply, so that the client sends the update again.
+fn run_update(config: Config, request: Request, datagram: Datagram) -> Rcode? {
+  caller = (datagram.sender.endpoint() else panic("a UDP sender has an address")).address.unmapped()
+  update = intake.admit(config, caller, request, datagram.bytes) catch refusal {
+    return refusal.rcode
+  }
+
+  semaphore.with_permit(WaitingUpdates, 0s, () => save(update, caller)) catch e {
+    match e {
+      tasks.CancelReason(_) => none
+      Refusal(refusal) => refusal.rcode
+      error.Error(failure) => {
+        Log.line("can't save an update of {update.apex.display()}: {failure}")
+
+        // An error would be a lie if the update is there after a restart.
+        if failure.had_no_effect() { :server_failure } else { none }
+      }
+    }
+  }
+}
+
+// Returns once the update is on disk. Updates take turns, so no other comes between this one's
+// preconditions and its changes.
+fn save(update: Update, caller: Addr) -> Rcode {
+  database.change(rules.no_caller(), (state, tx) => {
+    state.zones.apply(update)
+    serial = state.zones.zone(update.apex).serial
+    tx.log_after_commit("update of {update.apex.display()} from {caller}: applied, serial {serial}")
+  })
+
+  :no_error
 }
