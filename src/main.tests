@@ -1,15 +1,15 @@
 // These tests run the real main on a simulated network, disk and clock.
 import tasks
 import server/scenarios {
-  power_loss, set_disk_fault, wait, checkpoint, run_command, send_sigterm, start, udp_connect_to,
-  write_bytes, write_file,
+  move_clock, power_loss, set_disk_fault, wait, checkpoint, run_command, send_sigterm, start,
+  udp_connect_to, write_bytes, write_file,
 }
 import ./client {
   Received, address, alias, encode, name_server, named, note, query, receive, with_edns,
   with_signature,
 }
 import ./protocol { Kind, Rcode, a, ns, txt }
-import ./samples { add, delete }
+import ./samples { add, delete, delete_name }
 import ./updates { Change, Condition, Update }
 
 with scenarios
@@ -226,5 +226,89 @@ test "whatever fails, an update is whole or absent, and a confirmed one is kept"
       some(:server_failure) => expect found == (0, 0, 1)
       else => expect rcode is none and (found == (1, 1, 2) or found == (0, 0, 1))
     }
+  })
+}
+
+// ## Retransmissions
+
+fn free_www(id: u8) -> List<u8> { update([delete_name("www.a.test")], id: id) }
+
+test "a retransmission gets its first verdict, from any port and after a power failure" {
+  with_server(() => {
+    expect verdict("script", take_www(1)) == :no_error
+    expect verdict("script", take_www(2)) == :name_exists
+    expect verdict("script", take_www(1)) == :no_error
+    expect verdict("script", free_www(3)) == :no_error
+
+    power_loss()
+    start([])
+    expect verdict("new-socket", take_www(1)) == :no_error
+    expect verdict("new-socket", take_www(2)) == :name_exists
+    expect look_up("www.a.test", a).rcode == :no_such_name and serial() == 3
+  })
+}
+
+test "a verdict lasts five minutes, and isn't renewed by a retransmission" {
+  with_server(() => {
+    expect verdict("script", take_www(1)) == :no_error
+    move_clock(295s)
+    expect verdict("script", take_www(1)) == :no_error
+    move_clock(5s)
+    expect verdict("script", take_www(1)) == :name_exists
+  })
+}
+
+test "another ID or other contents make another update" {
+  with_server(() => {
+    expect verdict("script", free_www(1)) == :no_error
+    expect verdict("script", take_www(1)) == :no_error
+    expect look_up("www.a.test", a).answers.size == 1
+    expect verdict("script", free_www(2)) == :no_error
+    expect look_up("www.a.test", a).rcode == :no_such_name
+  })
+}
+
+test "a verdict stands when the disk is full, or the caller is no longer allowed" {
+  with_server(() => {
+    expect verdict("script", take_www(1)) == :no_error
+    set_disk_fault(:full)
+    expect verdict("script", take_www(2)) == :server_failure
+    expect verdict("script", take_www(1)) == :no_error
+
+    set_disk_fault(:ok)
+    restart_with(config_file.replace("127.0.0.1", "127.0.0.2"))
+    expect verdict("script", take_www(1)) == :no_error
+    expect verdict("script", free_www(3)) == :refused
+  })
+}
+
+test "copies that arrive together are applied once, and none is confirmed before it's saved" {
+  with_server(() => {
+    set_disk_fault(:slow(1s))
+    simulate(only: [], () => {
+      began = checkpoint().at
+      _ = tasks.map_index(3, i => {
+        wait(200ms * i)
+        expect verdict("copy-{i}", take_www(1)) == :no_error
+        expect checkpoint().at - began >= 1_000
+      })
+
+      expect serial() == 2
+    })
+  })
+}
+
+test "whatever fails, a script that keeps retransmitting succeeds once" {
+  with_server(() => {
+    simulate(() => {
+      for rcode in tasks.map_index(2, i => verdict("copy-{i}", take_www(1))) {
+        expect rcode is none | some(:no_error | :server_failure)
+      }
+    })
+
+    expect verdict("script", take_www(1)) == :no_error
+    power_loss()
+    start([])
+    expect look_up("www.a.test", a).answers == [address("www.a.test", 1)] and serial() == 2
   })
 }

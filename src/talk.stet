@@ -11,8 +11,9 @@ import ./protocol { Rcode }
 import ./queries
 import ./replies { Reply }
 import ./requests { Request }
-import ./state { database }
-import ./updates { Refusal, Update }
+import ./state { Outcome, database }
+import ./updates { Update }
+import ./verdicts { Fingerprint }
 
 const max_datagram_size = 65_535
 const time_limit = 5s  // For each datagram. A shutdown waits for those that have begun.
@@ -74,14 +75,19 @@ fn respond(config: Config, datagram: Datagram) -> List<u8>? {
 // Returns none if there's to be no reply, so that the client sends the update again.
 fn run_update(config: Config, request: Request, datagram: Datagram) -> Rcode? {
   caller = (datagram.sender.endpoint() else panic("a UDP sender has an address")).address.unmapped()
+  id = verdicts.fingerprint(request.question.name, caller, datagram.bytes)
+
+  // This comes first, so that a saved verdict stands even if the disk has since failed, or the
+  // config has changed.
+  if database.state().verdicts.recall(id, Clock.now()) is some(rcode) { return rcode }
+
   update = intake.admit(config, caller, request, datagram.bytes) catch refusal {
     return refusal.rcode
   }
 
-  semaphore.with_permit(WaitingUpdates, 0s, () => save(update, caller)) catch e {
+  semaphore.with_permit(WaitingUpdates, 0s, () => save(id, update, caller)) catch e {
     match e {
       tasks.CancelReason(_) => none
-      Refusal(refusal) => refusal.rcode
       error.Error(failure) => {
         Log.line("can't save an update of {update.apex.display()}: {failure}")
 
@@ -92,14 +98,24 @@ fn run_update(config: Config, request: Request, datagram: Datagram) -> Rcode? {
   }
 }
 
-// Returns once the update is on disk. Updates take turns, so no other comes between this one's
+// Returns once the verdict is on disk. Updates take turns, so no other comes between this one's
 // preconditions and its changes.
-fn save(update: Update, caller: Addr) -> Rcode {
+fn save(id: Fingerprint, update: Update, caller: Addr) -> Rcode {
   database.change(rules.no_caller(), (state, tx) => {
-    state.zones.apply(update)
+    outcome = state.settle(id, update, tx.now)
     serial = state.zones.zone(update.apex).serial
-    tx.log_after_commit("update of {update.apex.display()} from {caller}: applied, serial {serial}")
+    tx.log_after_commit(
+      "update of {update.apex.display()} from {caller}: {describe(outcome)}, serial {serial}"
+    )
+    outcome.rcode()
   })
+}
 
-  :no_error
+fn describe(outcome: Outcome) -> Str {
+  match outcome {
+    :applied => "applied"
+    :refused(refusal) => refusal.name
+    :repeated(_) => "repeated"
+    :no_room => "too_many_updates"
+  }
 }

@@ -1,0 +1,57 @@
+// Remembers what each update was told, so that a retransmission is told the same.
+import addr { Addr }
+import sha256
+import server/store
+import ./names { Name }
+import ./protocol { Rcode }
+
+pub const lifetime = 5m
+
+// Each zone has its own room, so one client's busy script can't lock out the others.
+const max_per_zone = 100_000
+
+// Each new verdict clears up to this many old ones, which keeps ahead of them with no long pause.
+const sweep_size = 16
+
+// Identifies an update: its zone's apex, and a hash of its caller's address and all of its bytes.
+pub type Fingerprint = (Name, [u8; 32])
+
+pub fn fingerprint(apex: Name, caller: Addr, message: [u8]) -> Fingerprint {
+  (apex, sha256.sha256(concat(["{caller} ", message])))
+}
+
+data Verdict { rcode: Rcode, expires: Moment }
+
+data VerdictIndexes { expiry: store.Index<(Name, Moment)> }
+
+VerdictIndexes is store.Indexes<Fingerprint, Verdict> {
+  fn add_keys(edit self, id: Fingerprint, verdict: Verdict) { @expiry.add((id.0, verdict.expires)) }
+}
+
+pub type Verdicts {
+  rows: store.Table<Fingerprint, Verdict, store.InMemory, VerdictIndexes> = store.Table(),
+}
+
+pub Verdicts is store.Tables
+
+pub fn Verdicts.new() -> Verdicts { Verdicts {} }
+
+pub fn Verdicts.recall(self, id: Fingerprint, now: Moment) -> Rcode? {
+  verdict = try @rows.get(id)
+  if now < verdict.expires { verdict.rcode } else { none }
+}
+
+// Clears some of a zone's expired verdicts, and returns whether there's room for another. A verdict
+// is never dropped early to make room.
+pub fn Verdicts.make_room(edit self, apex: Name, now: Moment, limit: Int = max_per_zone) -> Bool {
+  for id in @rows.all_by(it => it.expiry).under(apex).limit(sweep_size).keys() {
+    if @recall(id, now) is not none { break }
+    @rows.remove(id)
+  }
+
+  @rows.count_under(apex) < limit
+}
+
+pub fn Verdicts.remember(edit self, id: Fingerprint, rcode: Rcode, now: Moment) {
+  @rows.put(id, Verdict { rcode, expires: now + lifetime })
+}
