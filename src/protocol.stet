@@ -13,8 +13,10 @@ pub const cname: Kind = 5
 pub const soa: Kind = 6
 pub const txt: Kind = 16
 pub const sig: Kind = 24
+pub const aaaa: Kind = 28
 pub const dname: Kind = 39
 pub const opt: Kind = 41
+pub const ds: Kind = 43
 pub const tsig: Kind = 250
 pub const any_kind: Kind = 255
 

@@ -1,10 +1,13 @@
-// Answers ordinary queries.
+// Answers ordinary queries (RFC 1034, section 4.3.2, with wildcards as in RFC 4592).
 import ./config { Config }
 import ./names { Name }
+import ./nodes { Node }
 import ./protocol { Kind, Record }
 import ./replies { Reply }
 import ./requests { Question }
 import ./zones { Zones }
+
+const max_aliases = 16
 
 pub fn answer(config: Config, zones: Zones, question: Question) -> Reply {
   Question { name, kind, class, .. } = question
@@ -15,22 +18,80 @@ pub fn answer(config: Config, zones: Zones, question: Question) -> Reply {
 
   apex = config.zone_of(name) else return Reply { rcode: :refused }
 
-  if not zones.has_names_within(apex, name) {
-    return Reply { rcode: :no_such_name, is_authoritative: true, authority: [zones.soa(apex)] }
-  }
+  var reply = Reply { is_authoritative: true }, current = copy name
+  loop {
+    match locate(zones, apex, current, kind) {
+      :missing => return Reply { ..reply, rcode: :no_such_name, authority: [zones.soa(apex)] }
+      :delegated(cut) => return if reply.answers.is_empty() {
+        referral(zones, apex, cut)
+      } else {
+        reply
+      }
+      :found(node) => {
+        found = records_for(zones, apex, node, current, kind)
+        if not found.is_empty() { return Reply { ..reply, answers: reply.answers + found } }
+        [alias] = node.records(current, protocol.cname)[..]
+          else return Reply { ..reply, authority: [zones.soa(apex)] }
 
-  answers = records_for(zones, apex, name, kind)
-  Reply {
-    is_authoritative: true,
-    answers,
-    authority: if answers.is_empty() { [zones.soa(apex)] } else { [] },
+        // The resolver takes over from an alias that leaves the zone, loops or goes on too long.
+        current = target_of(alias)
+        reply.answers.push(alias)
+        is_loop = reply.answers.any(record => record.name == current)
+        if config.zone_of(current) != apex or is_loop or reply.answers.size == max_aliases {
+          return reply
+        }
+      }
+    }
   }
 }
 
+type Location = found(Node) | delegated(cut: Name) | missing
+
+// Walks down from the apex to the name. The first name on the way that has name servers begins
+// someone else's zone, and the first that doesn't exist is where a wildcard may stand in.
+fn locate(zones: Zones, apex: Name, name: Name, kind: Kind) -> Location {
+  var current = copy apex, node = zones.node(apex, apex)
+  labels = name.labels()
+  for _, label in reverse labels[..labels.size - apex.labels().size] {
+    child = current.child(label)
+    if not zones.has_names_within(apex, child) {
+      wildcard = current.child("*")
+      if not zones.has_names_within(apex, wildcard) { return :missing }
+      return :found(zones.node(apex, wildcard))
+    }
+
+    // A delegation's DS records belong to the parent.
+    node = zones.node(apex, child)
+    if node.has(protocol.ns) and not (child == name and kind == protocol.ds) {
+      return :delegated(child)
+    }
+
+    current = child
+  }
+
+  :found(node)
+}
+
 // A query for any kind gets just one set (RFC 8482), which keeps the reply small.
-fn records_for(zones: Zones, apex: Name, name: Name, kind: Kind) -> List<Record> {
+fn records_for(zones: Zones, apex: Name, node: Node, name: Name, kind: Kind) -> List<Record> {
   if name == apex and kind == protocol.soa { return [zones.soa(apex)] }
-  node = zones.node(apex, name)
   if kind != protocol.any_kind { return node.records(name, kind) }
   node.records(name, node.sets.keys().min() else return [])
+}
+
+// Returns a delegation's name servers, with those of their addresses that the zone has.
+fn referral(zones: Zones, apex: Name, cut: Name) -> Reply {
+  authority = zones.node(apex, cut).records(cut, protocol.ns)
+  additional = authority.flat_map(server => {
+    host = target_of(server)
+    node = zones.node(apex, host)
+    node.records(host, protocol.a) + node.records(host, protocol.aaaa)
+  })
+
+  Reply { authority, additional }
+}
+
+fn target_of(record: Record) -> Name {
+  (name, _) = names.read(record.value, 0) else panic("an alias or a name server holds a name")
+  name
 }

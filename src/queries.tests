@@ -1,6 +1,6 @@
-import ./client { name_server, named }
-import ./protocol { a, any_kind, ns, soa }
-import ./samples
+import ./client { address, alias, name_server, named, note }
+import ./protocol { a, any_kind, cname, ds, ns, soa, txt }
+import ./samples { zones_with }
 
 fn ask(zones: Zones, name: Str, kind: Kind, class: u16 = 1) -> Reply {
   answer(samples.config(), zones, Question { name: named(name), kind, class, bytes: [] })
@@ -34,4 +34,58 @@ test "other zones and classes are refused, and transfers aren't implemented" {
   expect ask(zones, each("test", "c.test", "aa.test"), a) == Reply { rcode: :refused }
   expect ask(zones, "a.test", ns, class: 3) == Reply { rcode: :refused }
   expect ask(zones, "a.test", each(251, 252)) == Reply { rcode: :not_implemented }
+}
+
+test "a name with only names below it exists" {
+  zones = zones_with([address("host.lab.a.test", 1), address("lab-2.a.test", 2)])
+  expect ask(zones, "lab.a.test", each(a, any_kind)) == nothing(zones, :no_error)
+  expect ask(zones, each("la.a.test", "x.lab.a.test"), a) == nothing(zones, :no_such_name)
+}
+
+test "aliases are followed inside the zone" {
+  chain = [alias("ftp.a.test", "web.a.test"), alias("web.a.test", "www.a.test")]
+  www = address("www.a.test", 1)
+  zones = zones_with([chain[0], chain[1], www])
+  expect ask(zones, "ftp.a.test", a) == answered([chain[0], chain[1], www])
+  expect ask(zones, "ftp.a.test", each(cname, any_kind)) == answered([chain[0]])
+  expect ask(zones, "ftp.a.test", txt) == Reply { ..nothing(zones, :no_error), answers: chain }
+
+  broken = zones_with(chain)
+  expect ask(broken, "ftp.a.test", a) == Reply { ..nothing(broken, :no_such_name), answers: chain }
+}
+
+test "an alias is the whole answer if it loops, leaves the zone or is delegated" {
+  www = alias("www.a.test", each("www.a.test", "b.test", "inner.a.test", "c.test", "x.sub.a.test"))
+  zones = zones_with([www, name_server("sub.a.test", "ns.test")])
+  expect ask(zones, "www.a.test", a) == answered([www])
+}
+
+test "a long chain of aliases is cut off" {
+  chain = List.filled_by(20, i => alias("{i}.a.test", "{i + 1}.a.test"))
+  expect ask(zones_with(chain), "0.a.test", a) == answered(chain[..16])
+}
+
+test "a wildcard stands in only for names that don't exist, below its own parent" {
+  zones = zones_with([
+    address("*.a.test", 1),
+    note("host.lab.a.test", "x"),
+    alias("*.apps.a.test", "www.a.test"),
+    note("x.*.empty.a.test", "x"),
+  ])
+  expect ask(zones, "x.y.a.test", a) == answered([address("x.y.a.test", 1)])
+  expect ask(zones, "x.y.a.test", txt) == nothing(zones, :no_error)
+  expect ask(zones, each("a.test", "lab.a.test", "host.lab.a.test", "y.empty.a.test"), a)
+    == nothing(zones, :no_error)
+  expect ask(zones, each("x.lab.a.test", "x.*.a.test"), a) == nothing(zones, :no_such_name)
+  expect ask(zones, "shop.apps.a.test", a)
+    == answered([alias("shop.apps.a.test", "www.a.test"), address("www.a.test", 1)])
+}
+
+test "a delegated name gets a referral, with its servers' addresses" {
+  (server, glue) = (name_server("sub.a.test", "ns.sub.a.test"), address("ns.sub.a.test", 1))
+  signer = Record { ..note("sub.a.test", "digest"), kind: ds }
+  zones = zones_with([server, glue, signer])
+  expect ask(zones, each("sub.a.test", "ns.sub.a.test", "x.y.sub.a.test"), each(a, ns))
+    == Reply { authority: [server], additional: [glue] }
+  expect ask(zones, "sub.a.test", ds) == answered([signer])
 }
