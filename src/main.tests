@@ -8,7 +8,7 @@ import ./client {
   Received, address, alias, encode, name_server, named, note, query, receive, with_edns,
   with_signature,
 }
-import ./protocol { Kind, Rcode, a, ns, txt }
+import ./protocol { Kind, Rcode, Record, a, ns, txt }
 import ./samples { add, delete, delete_name }
 import ./updates { Change, Condition, Update }
 
@@ -226,6 +226,17 @@ test "whatever fails, an update is whole or absent, and a confirmed one is kept"
       some(:server_failure) => expect found == (0, 0, 1)
       else => expect rcode is none and (found == (1, 1, 2) or found == (0, 0, 1))
     }
+  })
+}
+
+test "the largest set can be read at the longest name" {
+  name = [63, 63, 63, 54].map(size => "x".repeat(size)).join(".") + ".a.test"
+  record = Record { name: named(name), kind: 1_000, ttl: 60, value: List.filled(3_788, u8(1)) }
+  expect record.name.to_wire().size == 255
+  with_server(() => {
+    expect verdict("script", update([add(record)])) == :no_error
+    expect receive(send("reader", with_edns(query(name, 1_000), 4_096))).answers == [record]
+    expect look_up(name, 1_000).is_truncated
   })
 }
 

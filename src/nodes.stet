@@ -3,8 +3,18 @@ import server/store
 import ./names { Name }
 import ./protocol { Kind, Record }
 
+// There's no TCP to fall back on, so a set has to fit in the largest reply. This leaves room for
+// the header, the longest question and an OPT record.
+const max_set_size = 3_800
+
+// Each change to a name rewrites all of its records.
+const max_node_size = 16 << 10
+
 // The records of one kind at one name. They share a TTL (RFC 2181), and have no order.
 pub data RecordSet { ttl: u32, values: Set<List<u8>> } where not values.is_empty()
+
+// Returns how many bytes the set takes in a reply.
+fn RecordSet.size(self) -> Int { @values.keys().sum(value => 12 + value.size) }
 
 pub type Node { pub readonly sets: Map<Kind, RecordSet> = Map() }
 pub Node is store.Row
@@ -25,6 +35,12 @@ pub fn Node.has(self, kind: Kind) -> Bool { @sets.has(kind) }
 pub fn Node.keeps_alias_alone(self) -> Bool {
   alias = @sets.get(protocol.cname) else return true
   @sets.size == 1 and alias.values.size == 1
+}
+
+pub fn Node.size(self) -> Int { @sets.values().sum(set => set.size()) }
+
+pub fn Node.is_too_large(self) -> Bool {
+  @size() > max_node_size or @sets.any((_, set) => set.size() > max_set_size)
 }
 
 // Returns the records of one kind, as they'd be at `name`.

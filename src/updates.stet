@@ -31,4 +31,6 @@ pub table Refusal   | rcode: Rcode {
   set_differs       | :no_such_set
   alias_not_alone   | :refused
   no_name_server    | :refused
+  name_too_large    | :refused
+  zone_too_large    | :refused
 }

@@ -8,11 +8,19 @@ import ./updates { Change, Condition, Refusal, Update }
 // The SOA's refresh, retry and expire times, in seconds. Only a secondary server would use them.
 const transfer_timers: [u32; 3] = [7_200, 3_600, 1_209_600]
 
+// So that one client can't use up the memory that all of them share.
+const max_zone_size = 8 << 20
+
 // What the config says of a zone's SOA record. `ttl` is also how long a resolver may remember that
 // a record is absent.
 pub data Authority { primary: Name, contact: Name, ttl: u32 }
 
-pub data Zone { authority: Authority, serial: u32 }
+// `size` is the total `footprint` of the zone's nodes.
+pub data Zone { authority: Authority, serial: u32, size: Int }
+
+fn footprint(name: Name, node: Node) -> Int {
+  if node.is_empty() { 0 } else { Text(name).size + node.size() }
+}
 
 // A zone is known by its apex, which is the name at its top. A node's key is its zone's apex and
 // its own name, and a name with no records has no row.
@@ -60,8 +68,8 @@ pub fn Zones.configure(edit self, apex: Name, authority: Authority, name_servers
 
   var node = Node()
   for host in name_servers { node.apply(:add(protocol.ns, authority.ttl, host.to_wire())) }
+  @zones.insert(apex, Zone { authority, serial: 1, size: footprint(apex, node) })
   @nodes.put((apex, apex), node)
-  @zones.insert(apex, Zone { authority, serial: 1 })
 }
 
 // ## Updates
@@ -76,17 +84,22 @@ pub fn Zones.apply(edit self, update: Update) {
   changed = @changed_nodes(apex, update.changes)
   if changed.is_empty() { return }
 
+  zone = @zone(apex)
+  var size = zone.size
   for name, node in changed {
     if not node.keeps_alias_alone() { fail Refusal.alias_not_alone }
     if name == apex and not node.has(protocol.ns) { fail Refusal.no_name_server }
+    if node.is_too_large() { fail Refusal.name_too_large }
+    size += footprint(name, node) - footprint(name, @node(apex, name))
   }
+
+  if size > max_zone_size { fail Refusal.zone_too_large }
 
   for name, node in changed {
     if node.is_empty() { @nodes.remove((apex, name)) } else { @nodes.put((apex, name), node) }
   }
 
-  zone = @zone(apex)
-  @zones.put(apex, Zone { ..zone, serial: zone.serial +% 1 })
+  @zones.put(apex, Zone { ..zone, serial: zone.serial +% 1, size })
 }
 
 // Returns none if the condition holds.

@@ -149,3 +149,26 @@ test "a condition on the SOA record holds only until the zone changes" {
   zones.apply(update)
   expect zones.apply(update) fails :set_differs
 }
+
+fn filler(name: Str, kind: Kind, size: Int) -> Record {
+  Record { name: named(name), kind, ttl: 60, value: List.filled(size, u8(0)) }
+}
+
+test "a set and a name have a largest size" {
+  var zones = zones_with(List.filled_by(4, i => filler("big.a.test", u16(1_000 + i), 3_788)))
+  expect zones.change([add(filler("other.a.test", 1_000, 3_789))]) fails :name_too_large
+  expect zones.change([add(filler("big.a.test", 1_000, 0))]) fails :name_too_large
+  expect zones.change([add(filler("big.a.test", 1_004, 1_173))]) fails :name_too_large
+  zones.change([add(filler("big.a.test", 1_004, 1_172))])
+}
+
+test "a full zone takes a new record only in place of an old one" {
+  var zones = zones_with([address("old.a.test", 1)])
+  zones.zones.put(apex, Zone { ..zones.zone(apex), size: max_zone_size })
+  expect zones.change([add(address("new.a.test", 1))]) fails :zone_too_large
+  zones.change([add(address("new.a.test", 1)), delete_name("old.a.test")])
+  expect zones.zone(apex).size == max_zone_size
+
+  zones.change([delete_name("new.a.test")])
+  expect zones.zone(apex).size == max_zone_size - "new.a.test.".size - 16
+}
