@@ -1,0 +1,180 @@
+// Sends generated updates from their bytes to the State, and compares it with a plain list of
+// records. The world is small, so that updates often meet the same ones.
+import addr
+import ./client { encode, named, parsed }
+import ./intake
+import ./names { Name }
+import ./protocol { Kind, Rcode, Record }
+import ./samples
+import ./state { State }
+import ./updates { Change, Condition, Update }
+import ./verdicts
+
+table Owner | text: Str {
+  apex      | "a.test"
+  www       | "www.a.test"
+}
+
+table Type    | kind: Kind {
+  name_server | 2
+  alias       | 5
+  pointer     | 12
+}
+
+table Host | text: Str {
+  first    | "ns.test"
+  second   | "ns2.test"
+}
+
+data Fact { owner: Owner, of_type: Type, host: Host }
+
+type Test = in_use(Owner) | unused(Owner) | exists(Owner, Type) | absent(Owner, Type) | only(Fact)
+
+type Action =
+  | add(Fact, is_brief: Bool)
+  | remove(Fact)
+  | remove_set(Owner, Type)
+  | remove_name(Owner)
+
+data Message { test: Test?, actions: List<Action> }
+type Step = send(Message) | resend(u8) | wait_3_minutes
+
+fn Owner.full_name(self) -> Name { named(@text) }
+fn Host.value(self) -> List<u8> { named(@text).to_wire() }
+
+fn ttl_of(is_brief: Bool) -> u32 {
+  if is_brief { 5 } else { 60 }
+}
+
+// ## The model
+
+data Model { ttls: Map<Fact, u32>, serial: u32 = 1 }
+
+fn Model.set(self, owner: Owner, of_type: Type) -> List<Fact> {
+  @ttls.keys().filter(fact => fact.owner == owner and fact.of_type == of_type)
+}
+
+fn Model.count(self, owner: Owner) -> Int { @ttls.count((fact, _) => fact.owner == owner) }
+
+fn Model.judge(self, test: Test) -> Rcode {
+  (holds, otherwise) = match test {
+    :in_use(owner) => (@count(owner) > 0, Rcode.no_such_name)
+    :unused(owner) => (@count(owner) == 0, Rcode.name_exists)
+    :exists(owner, of_type) => (@set(owner, of_type).size > 0, Rcode.no_such_set)
+    :absent(owner, of_type) => (@set(owner, of_type).size == 0, Rcode.set_exists)
+    :only(fact) => (@set(fact.owner, fact.of_type) == [fact], Rcode.no_such_set)
+  }
+
+  if holds { :no_error } else { otherwise }
+}
+
+fn Model.act(edit self, action: Action) {
+  match action {
+    :add(fact, is_brief) => {
+      if fact.of_type is :alias { @act(:remove_set(fact.owner, :alias)) }
+      for other in @set(fact.owner, fact.of_type) + [fact] { @ttls[other] = ttl_of(is_brief) }
+    }
+    :remove(fact) => @ttls.retain((other, _) => other != fact)
+    :remove_set(owner, of_type) =>
+      @ttls.retain((fact, _) => (fact.owner, fact.of_type) != (owner, of_type))
+    :remove_name(owner) => @ttls.retain((fact, _) => fact.owner != owner)
+  }
+}
+
+fn Model.receive(edit self, message: Message) -> Rcode {
+  if message.test is some(test) and @judge(test) != :no_error { return @judge(test) }
+
+  var next = copy self
+  for action in message.actions { next.act(action) }
+  if next.set(:apex, :name_server).is_empty() { return :refused }
+  if next.ttls.any((fact, _) => fact.of_type is :alias and next.count(fact.owner) > 1) {
+    return :refused
+  }
+
+  if next.ttls != @ttls { next.serial += 1 }
+  self = next
+  :no_error
+}
+
+// ## The real thing
+
+fn condition_of(test: Test) -> Condition {
+  match test {
+    :in_use(owner) => :name_in_use(owner.full_name())
+    :unused(owner) => :name_unused(owner.full_name())
+    :exists(owner, of_type) => :set_exists(owner.full_name(), of_type.kind)
+    :absent(owner, of_type) => :set_absent(owner.full_name(), of_type.kind)
+    :only(fact) =>
+      :set_equals(fact.owner.full_name(), fact.of_type.kind, Set.of([fact.host.value()]))
+  }
+}
+
+fn record_of(fact: Fact, ttl: u32) -> Record {
+  Record { name: fact.owner.full_name(), kind: fact.of_type.kind, ttl, value: fact.host.value() }
+}
+
+fn change_of(action: Action) -> Change {
+  match action {
+    :add(fact, is_brief) => samples.add(record_of(fact, ttl_of(is_brief)))
+    :remove(fact) => samples.delete(record_of(fact, 0))
+    :remove_set(owner, of_type) => samples.delete_set(owner.text, of_type.kind)
+    :remove_name(owner) => samples.delete_name(owner.text)
+  }
+}
+
+fn deliver(edit state: State, message: Message, id: u8, now: Moment) -> Rcode {
+  (apex, caller) = (named("a.test"), addr.Addr.v4(0x0a01_0001))
+  conditions: List<Condition> = if message.test is some(test) { [condition_of(test)] } else { [] }
+  bytes = encode(
+    Update { apex, conditions, changes: message.actions.map(action => change_of(action)) },
+    id,
+  )
+  update = intake.admit(samples.config(), caller, parsed(bytes) else panic("malformed"), bytes)
+  state.settle(verdicts.fingerprint(apex, caller, bytes), update, now).rcode()
+}
+
+fn expect_same(state: State, model: Model) {
+  apex = named("a.test")
+  expect state.zones.zone(apex).serial == model.serial
+  for owner in Owner.all {
+    node = state.zones.node(apex, owner.full_name())
+    expect state.zones.nodes.has((apex, owner.full_name())) == (model.count(owner) > 0)
+    for of_type in Type.all {
+      expected = model.set(owner, of_type).map(fact => record_of(fact, model.ttls[fact]))
+      expect Set.of(node.records(owner.full_name(), of_type.kind)) == Set.of(expected)
+    }
+  }
+}
+
+data Sent { message: Message, rcode: Rcode, decided: Moment }
+
+test "updates and retransmissions agree with a plain list of records" (steps: List<Step>) {
+  var state = State { zones: samples.new_zones() }, sent = List<Sent>(), now = Moment.epoch()
+  var model = Model {
+    ttls: Map.of_pairs([(Fact { owner: :apex, of_type: :name_server, host: :first }, u32(60))]),
+  }
+
+  for step in steps.first_items(256) {
+    match step {
+      :send(message) => {
+        rcode = model.receive(message)
+        expect deliver(edit state, message, u8(sent.size), now) == rcode
+        sent.push(Sent { message, rcode, decided: now })
+      }
+      :resend(choice) => {
+        if sent.is_empty() { continue }
+        id = Int(choice) % sent.size
+        edit earlier = sent[id]
+        if now - earlier.decided >= 5m {
+          earlier.rcode = model.receive(earlier.message)
+          earlier.decided = now
+        }
+
+        expect deliver(edit state, earlier.message, u8(id), now) == earlier.rcode
+      }
+      :wait_3_minutes => now += 3m
+    }
+
+    expect_same(state, model)
+  }
+}
