@@ -27,12 +27,32 @@ pub type Edit =
 
 pub fn Node.new() -> Node { Node {} }
 
+pub fn Node.of_name_servers(hosts: [Name], ttl: u32) -> Node {
+  require not hosts.is_empty()
+  claim result.has(protocol.ns) and result.keeps_alias_alone()
+
+  var node = Node()
+  node.sets[protocol.ns] = RecordSet { ttl, values: Set.of(hosts.map(host => host.to_wire())) }
+  node
+}
+
 pub fn Node.is_empty(self) -> Bool { @sets.is_empty() }
 
 pub fn Node.has(self, kind: Kind) -> Bool { @sets.has(kind) }
 
+pub spec fn Node.holds(self, kind: Kind, value: List<u8>) -> Bool {
+  @sets.get(kind) is some(set) and set.values.has(value)
+}
+
 // Whether this has no alias, or else has one and nothing more.
 pub fn Node.keeps_alias_alone(self) -> Bool {
+  // Beside an alias there's no other record, not even another alias.
+  claim every target: List<u8>, kind: Kind, value: List<u8> {
+    if result and @holds(protocol.cname, target) and @holds(kind, value) {
+      kind == protocol.cname and value == target
+    }
+  }
+
   alias = @sets.get(protocol.cname) else return true
   @sets.size == 1 and alias.values.size == 1
 }

@@ -12,7 +12,23 @@ pub State is store.Tables
 pub const database = saved_state.Database<State>.new()
 
 pub State is saved_state.Stored {
-  fn rules(_before: State, _after: State, edit _tx: saved_state.Tx) {}
+  // This runs after every change, and nothing is saved if a rule is broken.
+  fn rules(before: State, after: State, edit tx: saved_state.Tx) {
+    aliases_are_alone = after.zones.nodes.all_changes(
+      before.zones.nodes,
+      (_, _, changed) => changed is not some(node) or node.keeps_alias_alone(),
+    )
+    kept_aliases = tx.keeps_rule("an alias never shares its name", aliases_are_alone)
+    proved require kept_aliases
+
+    has_name_servers = after.zones.nodes.all_changes(
+      before.zones.nodes,
+      ((apex, name), _, changed) => name != apex
+        or (changed is some(node) and node.has(protocol.ns)),
+    )
+    kept_name_servers = tx.keeps_rule("a zone never loses its last name server", has_name_servers)
+    proved require kept_name_servers
+  }
 }
 
 pub type Outcome =

@@ -66,8 +66,7 @@ pub fn Zones.configure(edit self, apex: Name, authority: Authority, name_servers
     return
   }
 
-  var node = Node()
-  for host in name_servers { node.apply(:add(protocol.ns, authority.ttl, host.to_wire())) }
+  node = Node.of_name_servers(name_servers, authority.ttl)
   @zones.insert(apex, Zone { authority, serial: 1, size: footprint(apex, node) })
   @nodes.put((apex, apex), node)
 }

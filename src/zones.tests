@@ -1,6 +1,8 @@
+import server/saved_state
 import ./client { address, alias, name_server, named, note }
 import ./protocol { a, cname, ns, txt }
 import ./samples { add, delete, delete_name, delete_set, zones_with }
+import ./state { State }
 
 const apex = Name("test.a.")
 
@@ -171,4 +173,26 @@ test "a full zone takes a new record only in place of an old one" {
 
   zones.change([delete_name("new.a.test")])
   expect zones.zone(apex).size == max_zone_size - "new.a.test.".size - 16
+}
+
+// Whether the store would save an edit of the apex that didn't go through `apply`.
+fn passes_rules(action: nodes.Edit) -> Bool {
+  before = State { zones: samples.new_zones() }
+  var after = copy before, node = before.zones.node(apex, apex)
+  var tx = saved_state.fake_tx("", Moment.epoch())
+  node.apply(action)
+  if node.is_empty() {
+    after.zones.nodes.remove((apex, apex))
+  } else {
+    after.zones.nodes.put((apex, apex), node)
+  }
+
+  saved_state.run_rules(before, after, edit tx)
+  tx.broken_rule is none
+}
+
+test "the store's own rules refuse a shared alias, and a zone with no name server" {
+  expect passes_rules(:add(txt, 60, [0]))
+  expect not passes_rules(:add(cname, 60, [0]))
+  expect not passes_rules(:delete_set(ns))
 }
