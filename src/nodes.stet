@@ -25,6 +25,18 @@ pub type Edit =
   | delete_set(kind: Kind)
   | delete_all
 
+// Whether a record is there after this edit of its name, given whether it was before.
+pub spec fn Edit.leaves(self, kind: Kind, value: List<u8>, was_there: Bool) -> Bool {
+  match self {
+    :add(added, _, new_value) if added == kind =>
+      new_value == value or (was_there and kind != protocol.cname)
+    :add(_, _, _) => was_there
+    :delete_record(deleted, old_value) => was_there and not (deleted == kind and old_value == value)
+    :delete_set(deleted) => was_there and deleted != kind
+    :delete_all => false
+  }
+}
+
 pub fn Node.new() -> Node { Node {} }
 
 pub fn Node.of_name_servers(hosts: [Name], ttl: u32) -> Node {
@@ -72,6 +84,10 @@ pub fn Node.records(self, name: Name, kind: Kind) -> List<Record> {
 // Adding a record gives its whole set the new TTL, and adding an alias replaces the one before.
 // Deleting what isn't there does nothing.
 pub fn Node.apply(edit self, change: Edit) {
+  claim every kind: Kind, value: List<u8> {
+    @holds(kind, value) == change.leaves(kind, value, (old self).holds(kind, value))
+  }
+
   match change {
     :add(kind, ttl, value) => {
       var values = if kind == protocol.cname { Set<List<u8>>() } else { @take_values(kind) }

@@ -75,6 +75,41 @@ pub fn Zones.configure(edit self, apex: Name, authority: Authority, name_servers
 
 // Makes all of an update's changes, or fails and makes none.
 pub fn Zones.apply(edit self, update: Update) {
+  // A refused update leaves every zone exactly as it was.
+  claim if fails { identical(self, old self) }
+
+  // An update goes ahead only if all of its preconditions held.
+  claim if succeeds {
+    every condition in update.conditions { (old self).meets(update.apex, condition) }
+  }
+
+  // Then each record is there exactly if the changes, taken in order, leave it there.
+  claim if succeeds {
+    every name: Name, kind: Kind, value: List<u8> {
+      @holds(update.apex, name, kind, value) == leave(
+        update.changes,
+        name,
+        kind,
+        value,
+        (old self).holds(update.apex, name, kind, value),
+      )
+    }
+  }
+
+  // No other zone changes.
+  claim @zones.differs_only_at((old self).zones, update.apex)
+  claim every other: Name, name: Name {
+    other == update.apex
+      or identical(@nodes.row((other, name)), (old self).nodes.row((other, name)))
+  }
+
+  // The serial advances by one if any name's records changed, and otherwise stays.
+  claim if (old self).zones.row(update.apex) is some(was) {
+    @zones.row(update.apex) is some(now)
+      and now.serial
+        == if @has_same_records(old self, update.apex) { was.serial } else { was.serial +% 1 }
+  }
+
   apex = update.apex
   for condition in update.conditions {
     if @objection(apex, condition) is some(refusal) { fail refusal }
@@ -103,6 +138,8 @@ pub fn Zones.apply(edit self, update: Update) {
 
 // Returns none if the condition holds.
 fn Zones.objection(self, apex: Name, condition: Condition) -> Refusal? {
+  claim (result is none) == @meets(apex, condition)
+
   match condition {
     :name_in_use(name) if @node(apex, name).is_empty() => :name_missing
     :name_unused(name) if not @node(apex, name).is_empty() => :name_present
@@ -120,11 +157,61 @@ fn Zones.values(self, apex: Name, name: Name, kind: Kind) -> Set<List<u8>> {
 
 // Returns what the changes would leave at each name that would end up different.
 fn Zones.changed_nodes(self, apex: Name, changes: [Change]) -> Map<Name, Node> {
+  claim every name, node in result { node != @node(apex, name) }
+  claim every name: Name, kind: Kind, value: List<u8> {
+    (result.get(name) else @node(apex, name)).holds(kind, value)
+      == leave(changes, name, kind, value, @holds(apex, name, kind, value))
+  }
+
   var drafts = Map<Name, Node>()
-  for change in changes {
+  for at, change in changes {
+    invariant every name: Name, kind: Kind, value: List<u8> {
+      (drafts.get(name) else @node(apex, name)).holds(kind, value)
+        == leave(changes[..at], name, kind, value, @holds(apex, name, kind, value))
+    }
+
     drafts.get_or_insert_by(change.name, () => @node(apex, change.name)).apply(change.action)
   }
 
   drafts.retain((name, node) => node != @node(apex, name))
   drafts
+}
+
+// ## The words that the claims use
+
+spec fn Zones.holds(self, apex: Name, name: Name, kind: Kind, value: List<u8>) -> Bool {
+  @nodes.row((apex, name)) is some(node) and node.holds(kind, value)
+}
+
+spec fn Zones.has_same_records(self, other: Zones, apex: Name) -> Bool {
+  every name: Name { @node(apex, name) == other.node(apex, name) }
+}
+
+// Whether a record is there after these changes, given whether it was before.
+spec fn leave(changes: [Change], name: Name, kind: Kind, value: List<u8>, was_there: Bool) -> Bool {
+  last = changes.last() else return was_there
+  so_far = leave(changes[..changes.size - 1], name, kind, value, was_there)
+  if last.name == name { last.action.leaves(kind, value, so_far) } else { so_far }
+}
+
+spec fn Zones.has_set(self, apex: Name, name: Name, kind: Kind) -> Bool {
+  (name == apex and kind == protocol.soa) or @node(apex, name).sets.has(kind)
+}
+
+// What each precondition means (RFC 2136, section 2.4).
+spec fn Zones.meets(self, apex: Name, condition: Condition) -> Bool {
+  match condition {
+    :name_in_use(name) => @node(apex, name).sets.size > 0
+    :name_unused(name) => @node(apex, name).sets.size == 0
+    :set_exists(name, kind) => @has_set(apex, name, kind)
+    :set_absent(name, kind) => not @has_set(apex, name, kind)
+    :set_equals(name, kind, values) => every value: List<u8> {
+      values.has(value)
+        == if name == apex and kind == protocol.soa {
+          value == @soa(apex).value
+        } else {
+          @holds(apex, name, kind, value)
+        }
+    }
+  }
 }
