@@ -14,6 +14,12 @@ const max_ttl = 0x7fff_ffff
 // In an update, the question names the zone, the answers are the preconditions, and the authority
 // section has the changes.
 pub fn admit(config: Config, caller: Addr, request: Request, message: [u8]) -> Update {
+  // An update gets through only for a zone that lists its caller's address.
+  claim if succeeds {
+    config.zones.get(result.apex) is some(zone)
+      and any network in zone.allow_updates { network.contains(caller) }
+  }
+
   apex = request.question.name
   if request.question.kind != protocol.soa { fail Refusal.malformed }
   if request.question.class != class_internet { fail Refusal.unknown_zone }

@@ -49,6 +49,27 @@ pub fn Outcome.rcode(self) -> Rcode {
 // Decides an update, unless it has been decided already. Its changes and its verdict are in one
 // change to the store, so a crash can't keep one and lose the other.
 pub fn State.settle(edit self, id: Fingerprint, update: Update, now: Moment) -> Outcome {
+  // A retransmission gets the verdict that's remembered, and changes nothing.
+  claim if (old self).verdicts.recall(id, now) is some(rcode) {
+    result == :repeated(rcode) and identical(self, old self)
+  }
+
+  // A verdict is remembered for five minutes, whichever other updates are settled meanwhile.
+  claim if result is :applied | :refused(_) {
+    every later: Moment {
+      if later < now + 5m { @verdicts.recall(id, later) == result.rcode() }
+    }
+  }
+
+  claim every other: Fingerprint, later: Moment {
+    if later >= now and (old self).verdicts.recall(other, later) is some(rcode) {
+      @verdicts.recall(other, later) == rcode
+    }
+  }
+
+  // A caller who is told of a failure can count on the zones being as they were.
+  claim if result.rcode() != :no_error { identical(@zones, (old self).zones) }
+
   if @verdicts.recall(id, now) is some(rcode) { return :repeated(rcode) }
   if not @verdicts.make_room(update.apex, now) { return :no_room }
 

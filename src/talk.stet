@@ -74,6 +74,11 @@ fn respond(config: Config, datagram: Datagram) -> List<u8>? {
 
 // Returns none if there's to be no reply, so that the client sends the update again.
 fn run_update(config: Config, request: Request, datagram: Datagram) -> Rcode? {
+  // Nothing is saved but an update that was admitted for this caller.
+  claim before save(_, saved, sender) {
+    last intake.admit(caller: sender) returned admitted and identical(admitted, saved)
+  }
+
   caller = (datagram.sender.endpoint() else panic("a UDP sender has an address")).address.unmapped()
   id = verdicts.fingerprint(request.question.name, caller, datagram.bytes)
 
