@@ -1,0 +1,191 @@
+#!/usr/bin/env python3
+"""Runs the built server on real sockets: eighty zones, a kill, the largest messages and junk.
+
+The messages are built here from the RFCs, and share no code with the server.
+"""
+import itertools
+import json
+import os
+import random
+import socket
+import struct
+import subprocess
+import time
+from concurrent.futures import ThreadPoolExecutor
+
+SERVER = ("127.0.0.1", int(os.environ["PORT"]))
+ZONES = [f"client{i}.test" for i in range(80)]
+A, NS, SOA, TXT, OPT, PRIVATE = 1, 2, 6, 16, 41, 65280
+IN, ANY = 1, 255
+NOERROR, REFUSED, NXRRSET = 0, 5, 8
+MAX_DATAGRAM = 65507
+ids = itertools.count()
+
+
+def wire(name):
+    return b"".join(bytes([len(label)]) + label.encode() for label in name.split(".")) + b"\0"
+
+
+def record(owner, kind, klass=IN, ttl=0, value=b""):
+    return owner + struct.pack(">HHIH", kind, klass, ttl, len(value)) + value
+
+
+def below_zone(label):
+    """A compressed name, which points to the zone's."""
+    return wire(label)[:-1] + b"\xc0\x0c"
+
+
+def update(zone, changes, conditions=()):
+    header = struct.pack(">6H", next(ids) % 65536, 0x2800, 1, len(conditions), len(changes), 0)
+    return header + wire(zone) + struct.pack(">HH", SOA, IN) + b"".join([*conditions, *changes])
+
+
+def exchange(message, source="127.0.0.1"):
+    """Retransmits until there's a reply, each time from a new socket."""
+    for _ in range(120):
+        with socket.socket(socket.AF_INET, socket.SOCK_DGRAM) as client:
+            client.bind((source, 0))
+            client.settimeout(0.5)
+            client.sendto(message, SERVER)
+            try:
+                reply = client.recv(65535)
+            except TimeoutError:
+                continue
+        assert reply[:2] == message[:2]
+        return reply
+    raise AssertionError("no reply")
+
+
+def rcode(message, source="127.0.0.1"):
+    return exchange(message, source)[3] & 15
+
+
+def look_up(name, kind):
+    question = wire(name) + struct.pack(">HH", kind, IN)
+    reply = exchange(struct.pack(">6H", 1, 0, 1, 0, 0, 1) + question + record(b"\0", OPT, 4096))
+    values, at = [], 12 + len(question)
+    for _ in range(int.from_bytes(reply[6:8], "big")):
+        assert reply[at:at + 2] == b"\xc0\x0c"
+        end = at + 12 + int.from_bytes(reply[at + 10:at + 12], "big")
+        values.append(reply[at + 12:end])
+        at = end
+    return values
+
+
+def serial(zone):
+    return int.from_bytes(look_up(zone, SOA)[0][-20:-16], "big")
+
+
+class Server:
+    def __enter__(self):
+        zones = [
+            {"name": zone, "name_servers": ["ns.test"], "contact": "ops.test",
+             "allow_updates": ["127.0.0.1/32"]}
+            for zone in ZONES
+        ]
+        with open("zones.json", "w") as file:
+            json.dump({"zones": zones}, file)
+        self.start()
+        return self
+
+    def start(self):
+        flags = ["--listen", "%s:%d" % SERVER, "--config", "zones.json", "--data", "data"]
+        with open("server.log", "a") as log:
+            self.process = subprocess.Popen(
+                [os.environ["PROGRAM"], *flags], stdout=subprocess.PIPE, stderr=log)
+        assert self.process.stdout.readline().startswith(b"listening")
+
+    def __exit__(self, *_):
+        self.process.kill()
+        self.process.wait()
+
+
+def counter(value, ttl=0):
+    return record(below_zone("count"), A, IN, ttl, value.to_bytes(4, "big"))
+
+
+def count_up(zone, times):
+    """Adds to a zone's counter by compare and swap, so a lost or repeated update would show."""
+    while times > 0:
+        seen = int.from_bytes(look_up(f"count.{zone}", A)[0], "big")
+        changes = [record(below_zone("count"), A, ANY), counter(seen + 1, 60)]
+        verdict = rcode(update(zone, changes, [counter(seen)]))
+        assert verdict in (NOERROR, NXRRSET), verdict
+        times -= verdict == NOERROR
+
+
+def check_scripts_race_through_a_kill(server):
+    for zone in ZONES:
+        assert rcode(update(zone, [counter(0, 60)])) == NOERROR
+    with ThreadPoolExecutor(2 * len(ZONES)) as pool:
+        scripts = [pool.submit(count_up, zone, 25) for zone in ZONES for _ in range(2)]
+        while serial(ZONES[-1]) < 10 and not any(script.done() for script in scripts[-2:]):
+            time.sleep(0.01)
+        server.process.kill()
+        server.process.wait()
+        server.start()
+        for script in scripts:
+            script.result()
+    for zone in ZONES:
+        assert look_up(f"count.{zone}", A) == [(50).to_bytes(4, "big")]
+        assert serial(zone) == 52
+
+
+def check_stranger_is_refused():
+    assert rcode(update(ZONES[0], [counter(99, 60)]), source="127.0.0.2") == REFUSED
+    assert serial(ZONES[0]) == 52
+
+
+def check_largest_message_is_all_or_nothing():
+    zone = ZONES[1]
+    changes = [record(below_zone(f"h{i:04}"), A, IN, 60, bytes(4)) for i in range(2975)]
+    assert rcode(update(zone, changes + [record(b"\xc0\x0c", NS, ANY)])) == REFUSED
+    assert look_up(f"h0000.{zone}", A) == []
+
+    spare = MAX_DATAGRAM - len(update(zone, changes)) - 12
+    message = update(zone, changes + [record(b"\xc0\x0c", PRIVATE, IN, 60, bytes(spare))])
+    assert len(message) == MAX_DATAGRAM and rcode(message) == NOERROR
+    assert look_up(f"h2974.{zone}", A) == [bytes(4)] and serial(zone) == 53
+
+
+def check_full_zone_leaves_room_for_others():
+    def fill(zone, batch):
+        names = [below_zone(f"b{batch}-{i}") for i in range(17)]
+        return rcode(update(zone, [record(name, PRIVATE, IN, 60, bytes(3788)) for name in names]))
+
+    verdicts = [fill(ZONES[2], batch) for batch in range(130)]
+    assert verdicts == [NOERROR] * 129 + [REFUSED], verdicts
+    assert look_up(f"b128-16.{ZONES[2]}", PRIVATE) == [bytes(3788)]
+    assert fill(ZONES[3], 0) == NOERROR
+
+
+def check_junk_is_survived():
+    rng = random.Random(1)
+    samples = [
+        update(ZONES[4], [record(below_zone("x"), NS, IN, 60, below_zone("y"))], [counter(50)]),
+        update(ZONES[4], [record(below_zone("*"), TXT, IN, 60, b"\1a\2bc")]),
+        struct.pack(">6H", 1, 0, 1, 0, 0, 1) + wire(f"z.x.{ZONES[4]}") + b"\0\1\0\1"
+        + record(b"\0", OPT, 1232),
+    ]
+    with socket.socket(socket.AF_INET, socket.SOCK_DGRAM) as client:
+        for i in range(20000):
+            message = bytearray(rng.choice(samples))
+            for _ in range(rng.randint(1, 3)):
+                message[rng.randrange(len(message))] = rng.choice([0, 1, 0xC0, rng.randrange(256)])
+            client.sendto(message, SERVER)
+            if i % 100 == 0:
+                serial(ZONES[4])  # This waits for the server to catch up.
+    assert look_up(ZONES[4], NS)
+
+
+if __name__ == "__main__":
+    with Server() as server:
+        check_scripts_race_through_a_kill(server)
+        check_stranger_is_refused()
+        check_largest_message_is_all_or_nothing()
+        check_full_zone_leaves_room_for_others()
+        check_junk_is_survived()
+        server.process.terminate()
+        assert server.process.wait(20) == 0
+    with open("server.log") as log:
+        assert "panic" not in log.read()
