@@ -55,3 +55,8 @@ pub fn Config.zone_of(self, name: Name) -> Name? {
   while not @zones.has(apex) { apex = try apex.parent() }
   apex
 }
+
+// A name above another of this server's zones exists, even if its own zone has nothing there.
+pub fn Config.has_zone_within(self, name: Name) -> Bool {
+  @zones.any((apex, _) => apex.is_within(name))
+}

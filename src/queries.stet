@@ -20,7 +20,7 @@ pub fn answer(config: Config, zones: Zones, question: Question) -> Reply {
 
   var reply = Reply { is_authoritative: true }, current = copy name
   loop {
-    match locate(zones, apex, current, kind) {
+    match locate(config, zones, apex, current, kind) {
       :missing => return Reply { ..reply, rcode: :no_such_name, authority: [zones.soa(apex)] }
       :delegated(cut) => return if reply.answers.is_empty() {
         referral(zones, apex, cut)
@@ -49,12 +49,12 @@ type Location = found(Node) | delegated(cut: Name) | missing
 
 // Walks down from the apex to the name. The first name on the way that has name servers begins
 // someone else's zone, and the first that doesn't exist is where a wildcard may stand in.
-fn locate(zones: Zones, apex: Name, name: Name, kind: Kind) -> Location {
+fn locate(config: Config, zones: Zones, apex: Name, name: Name, kind: Kind) -> Location {
   var current = copy apex, node = zones.node(apex, apex)
   labels = name.labels()
   for _, label in reverse labels[..labels.size - apex.labels().size] {
     child = current.child(label)
-    if not zones.has_names_within(apex, child) {
+    if not zones.has_names_within(apex, child) and not config.has_zone_within(child) {
       wildcard = current.child("*")
       if not zones.has_names_within(apex, wildcard) { return :missing }
       return :found(zones.node(apex, wildcard))

@@ -42,6 +42,12 @@ test "a name with only names below it exists" {
   expect ask(zones, each("la.a.test", "x.lab.a.test"), a) == nothing(zones, :no_such_name)
 }
 
+test "a name between two of the server's zones exists" {
+  zones = samples.new_zones()
+  expect ask(zones, "down.a.test", a) == nothing(zones, :no_error)
+  expect ask(zones, "x.down.a.test", a) == nothing(zones, :no_such_name)
+}
+
 test "aliases are followed inside the zone" {
   chain = [alias("ftp.a.test", "web.a.test"), alias("web.a.test", "www.a.test")]
   www = address("www.a.test", 1)

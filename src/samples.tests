@@ -19,6 +19,7 @@ pub fn config() -> Config {
     zones: Map.of_pairs([
       (named("a.test"), zone_config("10.1.0.0/16,2001:db8::/32")),
       (named("b.test"), zone_config("10.2.0.0/16")),
+      (named("deep.down.a.test"), zone_config("10.4.0.0/16")),
       (named("inner.a.test"), zone_config("10.3.0.0/16")),
     ]),
   }
