@@ -215,6 +215,26 @@ test "a query doesn't see an update that's still being saved, and a shutdown wai
   })
 }
 
+test "behind a slow disk, only 512 updates wait, and queries go on" {
+  set_time_limit(120s)
+  with_server(() => {
+    set_disk_fault(:slow(1s))
+    (verdicts, _) = tasks.all(
+      () => tasks.map_index(520, i => {
+        wait(1ms * i)
+        verdict("script-{i}", update([add(address("{i}.a.test", 1))]))
+      }),
+      () => {
+        wait(600ms)
+        expect serial() == 1
+      },
+    )
+    expect verdicts[..512].all(rcode => rcode == :no_error)
+    expect verdicts[512..].all(rcode => rcode is none)
+    expect serial() == 513
+  })
+}
+
 test "whatever fails, an update is whole or absent, and a confirmed one is kept" {
   with_server(() => {
     rcode = simulate(() => verdict("script", take_www(1)))
