@@ -20,3 +20,41 @@
 5. An alias never shares its name with other records.
 6. A zone never loses its last name server.
 7. The serial number advances when the zone changes, and only then.
+
+## Other rules
+
+### Updates
+- The alias, name server and size rules are about an update's result, not its steps. So one update
+  can replace all of a zone's name servers, or turn a host into an alias.
+- Deleting every record at a zone's apex includes its name servers, so that's refused unless the
+  same update adds one. The SOA stays.
+- Adding an alias replaces the name's old one. Adding any record gives its whole set the new TTL.
+- Adding what's there, or deleting what isn't, succeeds. If the records end up as they began, TTLs
+  included, the serial stays.
+- A serial starts at 1, and wraps from 2^32 - 1 to 0.
+- The caller's address is checked first, then the form of the whole message, and then the
+  preconditions. A refusal at either of the first two isn't logged or remembered, since the same
+  message gets it again unless the config changes.
+- A name belongs to the innermost zone in the config. An outer zone's update can't test or change
+  it, and any records that the outer zone already had there are hidden.
+- Any type of record may be stored, except DNAME, which is REFUSED. A TTL of 2^31 or more is FORMERR.
+- Names are stored in lower case, including those in the values of well-known types such as MX.
+- A verdict's five minutes run by the machine's clock from when it was decided. It stands through a
+  restart, even if the config no longer allows its caller.
+
+### Limits
+- An update is REFUSED if it would leave a record set over 3,800 bytes, a name over 16 KiB or a zone
+  over 8 MiB. A record counts as its value and 12 bytes more, and a zone also counts each name once.
+- A zone remembers 100,000 verdicts. Further updates to it get SERVFAIL until one expires.
+- While 512 updates are waiting for the disk, further ones get no reply.
+- A reply takes at most 4,096 bytes. One that doesn't fit is marked truncated, and has no records.
+
+### Queries
+- Wildcards and delegations work as usual. Up to 16 aliases are followed, inside one zone.
+- A query for ANY gets one record set. One outside the zones, or the class IN, is REFUSED.
+- A signed query gets NOTAUTH, as a signed update does.
+
+### The config
+- A change to a zone's first name server, contact or `ttl` changes its SOA at the next start, and
+  advances its serial. It doesn't touch the NS records.
+- A zone that's taken out is no longer served, but its data stays, and is back if it's listed again.
