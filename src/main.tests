@@ -2,7 +2,7 @@
 import tasks
 import server/scenarios {
   move_clock, power_loss, set_disk_fault, wait, checkpoint, run_command, send_sigterm, start,
-  udp_connect_to, write_bytes, write_file,
+  udp_connect_to, write_bytes, write_file, host,
 }
 import ./client {
   Received, address, alias, encode, name_server, named, note, query, receive, with_edns,
@@ -119,9 +119,9 @@ fn verdict(client: Str, message: [u8]) -> Rcode? {
 }
 
 // Gives www an address and a note, unless the name is taken.
-fn take_www(host: u8) -> List<u8> {
-  changes = [add(address("www.a.test", host)), add(note("who.a.test", "{host}"))]
-  update(changes, [:name_unused(named("www.a.test"))], id: host)
+fn take_www(number: u8) -> List<u8> {
+  changes = [add(address("www.a.test", number)), add(note("who.a.test", "{number}"))]
+  update(changes, [:name_unused(named("www.a.test"))], id: number)
 }
 
 test "queries see a confirmed update, even after a power failure" {
@@ -341,5 +341,45 @@ test "whatever fails, a script that keeps retransmitting succeeds once" {
     power_loss()
     start([])
     expect look_up("www.a.test", a).answers == [address("www.a.test", 1)] and serial() == 2
+  })
+}
+
+// ## Callers on other machines
+
+// Sends from a machine with an address of its own. The server is 10.0.0.1, the first machine that a
+// test names is 10.0.0.2, and so on.
+fn verdict_at(machine: Str, message: [u8]) -> Rcode {
+  host(machine).run_function(() => {
+    :ok(socket) = Udp.connect("10.0.0.1", 8090) else panic("no socket")
+    _ = Udp.write(socket, message)
+    var reply = List<u8>()
+    _ = tasks.limit_waits(10s, () => Udp.receive(socket, edit reply, 512))
+    receive(reply).rcode
+  })
+}
+
+test "each machine may update just the zones that list it" {
+  with_server(() => {
+    restart_with(config_file.replace("10.9.0.0/16", "10.0.0.2/32"))
+    message = update([add(address("www.b.test", 1))], zone: "b.test")
+    expect verdict_at("listed", take_www(1)) == :refused
+    expect verdict_at("stranger", message) == :refused
+    expect serial() == 1 and serial("b.test") == 1
+
+    expect verdict_at("listed", message) == :no_error
+    expect serial("b.test") == 2
+  })
+}
+
+test "the same bytes from another address are another update" {
+  with_server(() => {
+    restart_with(config_file.replace("127.0.0.1/32", "10.0.0.2/31"))
+    expect verdict_at("first", take_www(1)) == :no_error
+    expect verdict_at("second", take_www(1)) == :name_exists
+    expect verdict_at("stranger", take_www(1)) == :refused
+
+    expect verdict_at("first", take_www(1)) == :no_error
+    expect verdict_at("second", take_www(1)) == :name_exists
+    expect serial() == 2
   })
 }

@@ -24,6 +24,10 @@ shared port WaitingUpdates = Semaphore
 
 data Datagram { sender: net.Peer, bytes: List<u8> }
 
+spec fn Datagram.consists_of(self, from: Addr, message: [u8]) -> Bool {
+  @sender.endpoint()?.address == from and @bytes == message
+}
+
 // Runs until it's canceled, or the socket fails.
 pub fn serve(socket: net.Socket, config: Config) {
   with WaitingUpdates = Semaphore.new(max_waiting_updates) {
@@ -79,12 +83,19 @@ fn run_update(config: Config, request: Request, datagram: Datagram) -> Rcode? {
     last intake.admit(caller: sender) returned admitted and identical(admitted, saved)
   }
 
-  caller = (datagram.sender.endpoint() else panic("a UDP sender has an address")).address.unmapped()
+  // It's the sender's own address and bytes that are checked, and that a verdict is kept under.
+  claim before intake.admit(_, from, _, message) { datagram.consists_of(from, message) }
+  claim before verdicts.fingerprint(_, from, message) { datagram.consists_of(from, message) }
+  claim before saved_verdict(sought) { verdicts.fingerprint returned sought }
+  claim before save(saved, _, _) { verdicts.fingerprint returned saved }
+
+  // An IPv4 sender has an IPv4 address here, even on an IPv6 socket.
+  caller = (datagram.sender.endpoint() else panic("a UDP sender has an address")).address
   id = verdicts.fingerprint(request.question.name, caller, datagram.bytes)
 
   // This comes first, so that a saved verdict stands even if the disk has since failed, or the
   // config has changed.
-  if database.state().verdicts.recall(id, Clock.now()) is some(rcode) { return rcode }
+  if saved_verdict(id) is some(rcode) { return rcode }
 
   update = intake.admit(config, caller, request, datagram.bytes) catch refusal {
     return refusal.rcode
@@ -102,6 +113,8 @@ fn run_update(config: Config, request: Request, datagram: Datagram) -> Rcode? {
     }
   }
 }
+
+fn saved_verdict(id: Fingerprint) -> Rcode? { database.state().verdicts.recall(id, Clock.now()) }
 
 // Returns once the verdict is on disk. Updates take turns, so no other comes between this one's
 // preconditions and its changes.

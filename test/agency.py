@@ -13,7 +13,8 @@ import subprocess
 import time
 from concurrent.futures import ThreadPoolExecutor
 
-SERVER = ("127.0.0.1", int(os.environ["PORT"]))
+PORT = int(os.environ["PORT"])
+SERVER = ("127.0.0.1", PORT)
 ZONES = [f"client{i}.test" for i in range(80)]
 A, NS, SOA, TXT, OPT, PRIVATE = 1, 2, 6, 16, 41, 65280
 IN, ANY = 1, 255
@@ -42,11 +43,12 @@ def update(zone, changes, conditions=()):
 
 def exchange(message, source="127.0.0.1"):
     """Retransmits until there's a reply, each time from a new socket."""
+    family, server = (socket.AF_INET6, ("::1", PORT)) if ":" in source else (socket.AF_INET, SERVER)
     for _ in range(120):
-        with socket.socket(socket.AF_INET, socket.SOCK_DGRAM) as client:
+        with socket.socket(family, socket.SOCK_DGRAM) as client:
             client.bind((source, 0))
             client.settimeout(0.5)
-            client.sendto(message, SERVER)
+            client.sendto(message, server)
             try:
                 reply = client.recv(65535)
             except TimeoutError:
@@ -77,11 +79,14 @@ def serial(zone):
 
 
 class Server:
+    def __init__(self, host="127.0.0.1", networks=dict.fromkeys(ZONES, "127.0.0.1/32")):
+        self.host, self.networks = host, networks
+
     def __enter__(self):
         zones = [
             {"name": zone, "name_servers": ["ns.test"], "contact": "ops.test",
-             "allow_updates": ["127.0.0.1/32"]}
-            for zone in ZONES
+             "allow_updates": [network]}
+            for zone, network in self.networks.items()
         ]
         with open("zones.json", "w") as file:
             json.dump({"zones": zones}, file)
@@ -89,7 +94,7 @@ class Server:
         return self
 
     def start(self):
-        flags = ["--listen", "%s:%d" % SERVER, "--config", "zones.json", "--data", "data"]
+        flags = ["--listen", f"{self.host}:{PORT}", "--config", "zones.json", "--data", "data"]
         with open("server.log", "a") as log:
             self.process = subprocess.Popen(
                 [os.environ["PROGRAM"], *flags], stdout=subprocess.PIPE, stderr=log)

@@ -1,0 +1,56 @@
+#!/usr/bin/env python3
+"""Runs the built server on IPv6 sockets, where an IPv4 caller arrives as ::ffff:127.0.0.1."""
+import os
+import socket
+
+from agency import ANY, NOERROR, REFUSED, Server, below_zone, counter, rcode, record, serial, update
+
+NETWORKS = {"four.test": "127.0.0.1/32", "six.test": "::1/128"}
+NONE, YXDOMAIN = 254, 6
+MAPPED = "[::ffff:127.0.0.1]"  # An IPv6 socket for IPv4 callers, and only those on this machine.
+
+
+def take_name(zone):
+    """Succeeds once, so a second NOERROR can only be a remembered one."""
+    return update(zone, [counter(1, 60)], [record(below_zone("count"), ANY, NONE)])
+
+
+def check_ipv4_caller_is_the_same_on_either_socket():
+    message = take_name("four.test")
+    with Server(MAPPED, NETWORKS):
+        assert rcode(message, source="127.0.0.2") == REFUSED
+        assert rcode(take_name("six.test")) == REFUSED
+        assert rcode(message) == NOERROR
+        assert rcode(message, source="127.0.0.2") == REFUSED
+    with Server("127.0.0.1", NETWORKS):
+        assert rcode(message) == NOERROR
+        assert rcode(take_name("four.test")) == YXDOMAIN
+        assert serial("four.test") == 2
+    with open("server.log") as log:
+        assert "update of four.test. from 127.0.0.1: applied" in log.read()
+
+
+def check_ipv6_caller_needs_an_ipv6_network():
+    message = take_name("six.test")
+    with Server("[::1]", NETWORKS):
+        assert rcode(take_name("four.test"), source="::1") == REFUSED
+        assert rcode(message, source="::1") == NOERROR
+        assert rcode(message, source="::1") == NOERROR
+        assert rcode(take_name("six.test"), source="::1") == YXDOMAIN
+
+
+def has_ipv6():
+    try:
+        with socket.socket(socket.AF_INET6, socket.SOCK_DGRAM) as probe:
+            probe.bind(("::1", 0))
+    except OSError:
+        return False
+    return True
+
+
+if has_ipv6():
+    check_ipv4_caller_is_the_same_on_either_socket()
+    check_ipv6_caller_needs_an_ipv6_network()
+else:
+    with open(os.environ["SKIP_FILE"], "w") as reason:
+        reason.write("this machine has no IPv6")
