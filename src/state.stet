@@ -38,6 +38,12 @@ pub type Outcome =
   | no_room  // The update wasn't tried, because its verdict couldn't have been remembered.
 
 pub fn Outcome.rcode(self) -> Rcode {
+  // Only an update that was applied is confirmed, now or the first time that it came.
+  claim (result == :no_error) == (self is :applied | :repeated(:no_error))
+
+  // An update that wasn't tried gets no verdict, so its script sends it again.
+  claim if self is :no_room { result == :server_failure }
+
   match self {
     :applied => :no_error
     :refused(refusal) => refusal.rcode
@@ -48,16 +54,27 @@ pub fn Outcome.rcode(self) -> Rcode {
 
 // Decides an update, unless it has been decided already. Its changes and its verdict are in one
 // change to the store, so a crash can't keep one and lose the other.
-pub fn State.settle(edit self, id: Fingerprint, update: Update, now: Moment) -> Outcome {
+pub fn State.settle(
+  edit self,
+  id: Fingerprint,
+  update: Update,
+  now: Moment,
+  max_verdicts: Int = verdicts.max_per_zone,
+) -> Outcome {
   // A retransmission gets the verdict that's remembered, and changes nothing.
   claim if (old self).verdicts.recall(id, now) is some(rcode) {
     result == :repeated(rcode) and identical(self, old self)
   }
 
-  // A verdict is remembered for five minutes, whichever other updates are settled meanwhile.
+  // No other update is taken for a retransmission, and each is tried unless its zone is out of
+  // room.
+  claim if result is :repeated(_) { (old self).verdicts.recall(id, now) is not none }
+  claim if result is :no_room { @verdicts.count(update.apex) >= max_verdicts }
+
+  // A verdict is remembered for just five minutes, whichever other updates are settled meanwhile.
   claim if result is :applied | :refused(_) {
     every later: Moment {
-      if later < now + 5m { @verdicts.recall(id, later) == result.rcode() }
+      @verdicts.recall(id, later) == if later < now + 5m { some(result.rcode()) } else { none }
     }
   }
 
@@ -67,11 +84,18 @@ pub fn State.settle(edit self, id: Fingerprint, update: Update, now: Moment) -> 
     }
   }
 
+  // No verdict is remembered but the one that was just decided.
+  claim every other: Fingerprint, later: Moment {
+    if (other != id or result is :no_room) and @verdicts.recall(other, later) is some(rcode) {
+      (old self).verdicts.recall(other, later) == rcode
+    }
+  }
+
   // A caller who is told of a failure can count on the zones being as they were.
   claim if result.rcode() != :no_error { identical(@zones, (old self).zones) }
 
   if @verdicts.recall(id, now) is some(rcode) { return :repeated(rcode) }
-  if not @verdicts.make_room(update.apex, now) { return :no_room }
+  if not @verdicts.make_room(update.apex, now, max_verdicts) { return :no_room }
 
   var outcome = Outcome.applied
   @zones.apply(update) catch refusal { outcome = :refused(refusal) }

@@ -8,7 +8,7 @@ import ./protocol { Rcode }
 pub const lifetime = 5m
 
 // Each zone has its own room, so one client's busy script can't lock out the others.
-const max_per_zone = 100_000
+pub const max_per_zone = 100_000
 
 // Each new verdict clears up to this many old ones, which keeps ahead of them with no long pause.
 const sweep_size = 16
@@ -41,9 +41,12 @@ pub fn Verdicts.recall(self, id: Fingerprint, now: Moment) -> Rcode? {
   if now < verdict.expires { verdict.rcode } else { none }
 }
 
+// How many verdicts a zone has, with any that have expired and aren't cleared yet.
+pub spec fn Verdicts.count(self, apex: Name) -> Int { @rows.count_in(:under(apex)) }
+
 // Clears some of a zone's expired verdicts, and returns whether there's room for another. A verdict
 // is never dropped early to make room.
-pub fn Verdicts.make_room(edit self, apex: Name, now: Moment, limit: Int = max_per_zone) -> Bool {
+pub fn Verdicts.make_room(edit self, apex: Name, now: Moment, limit: Int) -> Bool {
   for id in @rows.all_by(it => it.expiry).under(apex).limit(sweep_size).keys() {
     if @recall(id, now) is not none { break }
     @rows.remove(id)
