@@ -26,25 +26,24 @@ table Host | text: Str {
   second   | "ns2.test"
 }
 
+table Ttl | seconds: u32 {
+  zero    | 0
+  brief   | 5
+  usual   | 60
+  longest | 0x7fff_ffff
+}
+
 data Fact { owner: Owner, of_type: Type, host: Host }
 
 type Test = in_use(Owner) | unused(Owner) | exists(Owner, Type) | absent(Owner, Type) | only(Fact)
 
-type Action =
-  | add(Fact, is_brief: Bool)
-  | remove(Fact)
-  | remove_set(Owner, Type)
-  | remove_name(Owner)
+type Action = add(Fact, Ttl) | remove(Fact) | remove_set(Owner, Type) | remove_name(Owner)
 
 data Message { test: Test?, actions: List<Action> }
 type Step = send(Message) | resend(u8) | wait_3_minutes
 
 fn Owner.full_name(self) -> Name { named(@text) }
 fn Host.value(self) -> List<u8> { named(@text).to_wire() }
-
-fn ttl_of(is_brief: Bool) -> u32 {
-  if is_brief { 5 } else { 60 }
-}
 
 // ## The model
 
@@ -70,9 +69,9 @@ fn Model.judge(self, test: Test) -> Rcode {
 
 fn Model.act(edit self, action: Action) {
   match action {
-    :add(fact, is_brief) => {
+    :add(fact, ttl) => {
       if fact.of_type is :alias { @act(:remove_set(fact.owner, :alias)) }
-      for other in @set(fact.owner, fact.of_type) + [fact] { @ttls[other] = ttl_of(is_brief) }
+      for other in @set(fact.owner, fact.of_type) + [fact] { @ttls[other] = ttl.seconds }
     }
     :remove(fact) => @ttls.retain((other, _) => other != fact)
     :remove_set(owner, of_type) =>
@@ -115,7 +114,7 @@ fn record_of(fact: Fact, ttl: u32) -> Record {
 
 fn change_of(action: Action) -> Change {
   match action {
-    :add(fact, is_brief) => samples.add(record_of(fact, ttl_of(is_brief)))
+    :add(fact, ttl) => samples.add(record_of(fact, ttl.seconds))
     :remove(fact) => samples.delete(record_of(fact, 0))
     :remove_set(owner, of_type) => samples.delete_set(owner.text, of_type.kind)
     :remove_name(owner) => samples.delete_name(owner.text)

@@ -37,6 +37,11 @@ pub spec fn Edit.leaves(self, kind: Kind, value: List<u8>, was_there: Bool) -> B
   }
 }
 
+// The TTL that a set has after this edit of its name, if it's still there, given the one it had.
+pub spec fn Edit.leaves_ttl(self, kind: Kind, ttl: u32?) -> u32? {
+  if self is :add(added, new_ttl, _) and added == kind { new_ttl } else { ttl }
+}
+
 pub fn Node.new() -> Node { Node {} }
 
 pub fn Node.of_name_servers(hosts: [Name], ttl: u32) -> Node {
@@ -55,6 +60,8 @@ pub fn Node.has(self, kind: Kind) -> Bool { @sets.has(kind) }
 pub spec fn Node.holds(self, kind: Kind, value: List<u8>) -> Bool {
   @sets.get(kind) is some(set) and set.values.has(value)
 }
+
+pub spec fn Node.ttl(self, kind: Kind) -> u32? { @sets.get(kind)?.ttl }
 
 // Whether this has no alias, or else has one and nothing more.
 pub fn Node.keeps_alias_alone(self) -> Bool {
@@ -81,12 +88,24 @@ pub fn Node.records(self, name: Name, kind: Kind) -> List<Record> {
   set.values.map(value => Record { name, kind, ttl: set.ttl, value })
 }
 
+// Whether this has just the records and TTLs that the edit leaves of `was`.
+pub spec fn Node.follows(self, was: Node, change: Edit) -> Bool {
+  opaque
+  has_records = every kind: Kind, value: List<u8> {
+    @holds(kind, value) == change.leaves(kind, value, was.holds(kind, value))
+  }
+
+  has_ttls = every kind: Kind {
+    if @has(kind) { @ttl(kind) == change.leaves_ttl(kind, was.ttl(kind)) }
+  }
+
+  has_records and has_ttls
+}
+
 // Adding a record gives its whole set the new TTL, and adding an alias replaces the one before.
 // Deleting what isn't there does nothing.
 pub fn Node.apply(edit self, change: Edit) {
-  claim every kind: Kind, value: List<u8> {
-    @holds(kind, value) == change.leaves(kind, value, (old self).holds(kind, value))
-  }
+  claim @follows(old self, change)
 
   match change {
     :add(kind, ttl, value) => {

@@ -24,3 +24,8 @@ test "a deletion takes only what it names, and leaves no empty set" {
   expect node_after(start + [:delete_all]).is_empty()
   expect node_after(start + [:delete_record(a, [3]), :delete_set(cname)]) == node_after(start)
 }
+
+test "the rest of a set keeps its TTL when a record is deleted" (ttl: u32) {
+  expect node_after([:add(a, ttl, [1]), :add(a, ttl, [2]), :delete_record(a, [1])])
+    == node_after([:add(a, ttl, [2])])
+}

@@ -1,4 +1,6 @@
 // The stored zones. Other modules can change them only through the methods here.
+part proofs/zones
+
 import server/store
 import ./names { Name }
 import ./nodes { Node }
@@ -37,7 +39,15 @@ pub fn Zones.zone(self, apex: Name) -> Zone {
   @zones.get(apex) else panic("each zone in the config is created at startup")
 }
 
-pub fn Zones.node(self, apex: Name, name: Name) -> Node { @nodes.get((apex, name)) else Node() }
+pub fn Zones.node(self, apex: Name, name: Name) -> Node {
+  claim if @nodes.row((apex, name)) is some(row) {
+    identical(result, row)
+  } else {
+    result.sets.size == 0
+  }
+
+  @nodes.get((apex, name)) else Node()
+}
 
 // Whether there are records at this name or below it, which is what makes it exist for a query.
 pub fn Zones.has_names_within(self, apex: Name, name: Name) -> Bool {
@@ -83,16 +93,10 @@ pub fn Zones.apply(edit self, update: Update) {
     every condition in update.conditions { (old self).meets(update.apex, condition) }
   }
 
-  // Then each record is there exactly if the changes, taken in order, leave it there.
+  // Then each name has just the records and TTLs that the changes, taken in order, leave it.
   claim if succeeds {
-    every name: Name, kind: Kind, value: List<u8> {
-      @holds(update.apex, name, kind, value) == leave(
-        update.changes,
-        name,
-        kind,
-        value,
-        (old self).holds(update.apex, name, kind, value),
-      )
+    every name: Name {
+      is_left(@node(update.apex, name), update.changes, name, (old self).node(update.apex, name))
     }
   }
 
@@ -129,11 +133,31 @@ pub fn Zones.apply(edit self, update: Update) {
 
   if size > max_zone_size { fail Refusal.zone_too_large }
 
+  @put_nodes(apex, changed)
+  @zones.put(apex, Zone { ..zone, serial: zone.serial +% 1, size })
+  prove every name, node in changed {
+    is_left(@node(apex, name), update.changes, name, (old self).node(apex, name))
+  } by {
+    equal_node_is_left(node, @node(apex, name), update.changes, name, (old self).node(apex, name))
+  }
+}
+
+fn Zones.put_nodes(edit self, apex: Name, changed: Map<Name, Node>) {
+  claim every name: Name {
+    row = @nodes.row((apex, name))
+    match changed.get(name) {
+      some(node) => if node.is_empty() { row is none } else { identical(row, some(node)) }
+      none => identical(row, (old self).nodes.row((apex, name)))
+    }
+  }
+
+  claim every other: Name, name: Name {
+    other == apex or identical(@nodes.row((other, name)), (old self).nodes.row((other, name)))
+  }
+
   for name, node in changed {
     if node.is_empty() { @nodes.remove((apex, name)) } else { @nodes.put((apex, name), node) }
   }
-
-  @zones.put(apex, Zone { ..zone, serial: zone.serial +% 1, size })
 }
 
 // Returns none if the condition holds.
@@ -158,19 +182,40 @@ fn Zones.values(self, apex: Name, name: Name, kind: Kind) -> Set<List<u8>> {
 // Returns what the changes would leave at each name that would end up different.
 fn Zones.changed_nodes(self, apex: Name, changes: [Change]) -> Map<Name, Node> {
   claim every name, node in result { node != @node(apex, name) }
-  claim every name: Name, kind: Kind, value: List<u8> {
-    (result.get(name) else @node(apex, name)).holds(kind, value)
-      == leave(changes, name, kind, value, @holds(apex, name, kind, value))
+  claim every name: Name {
+    is_left(result.get(name) else @node(apex, name), changes, name, @node(apex, name))
   }
 
   var drafts = Map<Name, Node>()
   for at, change in changes {
-    invariant every name: Name, kind: Kind, value: List<u8> {
-      (drafts.get(name) else @node(apex, name)).holds(kind, value)
-        == leave(changes[..at], name, kind, value, @holds(apex, name, kind, value))
+    invariant every name: Name {
+      is_left(drafts.get(name) else @node(apex, name), changes[..at], name, @node(apex, name))
     }
 
+    spec before = drafts
     drafts.get_or_insert_by(change.name, () => @node(apex, change.name)).apply(change.action)
+    prove every name: Name {
+      is_left(drafts.get(name) else @node(apex, name), changes[..at + 1], name, @node(apex, name))
+    } by {
+      one_more_change(
+        drafts.get(name) else @node(apex, name),
+        before.get(name) else @node(apex, name),
+        changes,
+        at,
+        name,
+        @node(apex, name),
+      )
+    }
+  }
+
+  prove every name: Name {
+    is_left(drafts.get(name) else @node(apex, name), changes, name, @node(apex, name))
+  }
+
+  prove every name, node in drafts {
+    if node == @node(apex, name) { is_left(@node(apex, name), changes, name, @node(apex, name)) }
+  } by {
+    equal_node_is_left(node, @node(apex, name), changes, name, @node(apex, name))
   }
 
   drafts.retain((name, node) => node != @node(apex, name))
@@ -187,11 +232,34 @@ spec fn Zones.has_same_records(self, other: Zones, apex: Name) -> Bool {
   every name: Name { @node(apex, name) == other.node(apex, name) }
 }
 
+// Whether `node` has just the records and TTLs that these changes leave at a name that had `was`.
+spec fn is_left(node: Node, changes: [Change], name: Name, was: Node) -> Bool {
+  opaque
+  has_records = every kind: Kind, value: List<u8> {
+    node.holds(kind, value) == leave(changes, name, kind, value, was.holds(kind, value))
+  }
+
+  has_ttls = every kind: Kind {
+    if node.has(kind) {
+      node.ttl(kind) == leave_ttl(changes, name, kind, was.ttl(kind))
+    }
+  }
+
+  has_records and has_ttls
+}
+
 // Whether a record is there after these changes, given whether it was before.
 spec fn leave(changes: [Change], name: Name, kind: Kind, value: List<u8>, was_there: Bool) -> Bool {
   last = changes.last() else return was_there
   so_far = leave(changes[..changes.size - 1], name, kind, value, was_there)
   if last.name == name { last.action.leaves(kind, value, so_far) } else { so_far }
+}
+
+// The TTL of a set that's there after these changes, given the one that it had before.
+spec fn leave_ttl(changes: [Change], name: Name, kind: Kind, ttl: u32?) -> u32? {
+  last = changes.last() else return ttl
+  so_far = leave_ttl(changes[..changes.size - 1], name, kind, ttl)
+  if last.name == name { last.action.leaves_ttl(kind, so_far) } else { so_far }
 }
 
 spec fn Zones.has_set(self, apex: Name, name: Name, kind: Kind) -> Bool {
