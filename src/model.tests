@@ -55,6 +55,11 @@ fn Model.set(self, owner: Owner, of_type: Type) -> List<Fact> {
 
 fn Model.count(self, owner: Owner) -> Int { @ttls.count((fact, _) => fact.owner == owner) }
 
+fn Model.size(self) -> Int {
+  names_size = Owner.all.filter(owner => @count(owner) > 0).sum(owner => owner.text.size + 1)
+  names_size + @ttls.keys().sum(fact => fact.host.value().size + 12)
+}
+
 fn Model.judge(self, test: Test) -> Rcode {
   (holds, otherwise) = match test {
     :in_use(owner) => (@count(owner) > 0, Rcode.no_such_name)
@@ -135,6 +140,7 @@ fn deliver(edit state: State, message: Message, id: u8, now: Moment) -> Rcode {
 fn expect_same(state: State, model: Model) {
   apex = named("a.test")
   expect state.zones.zone(apex).serial == model.serial
+  expect state.zones.zone(apex).size == model.size()
   for owner in Owner.all {
     node = state.zones.node(apex, owner.full_name())
     expect state.zones.nodes.has((apex, owner.full_name())) == (model.count(owner) > 0)

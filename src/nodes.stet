@@ -16,6 +16,8 @@ pub data RecordSet { ttl: u32, values: Set<List<u8>> } where not values.is_empty
 // Returns how many bytes the set takes in a reply.
 fn RecordSet.size(self) -> Int { @values.keys().sum(value => 12 + value.size) }
 
+spec fn RecordSet.weight(self) -> Int { @values.keys().sum(value => value.size + 12) }
+
 pub type Node { pub readonly sets: Map<Kind, RecordSet> = Map() }
 pub Node is store.Row
 
@@ -63,22 +65,44 @@ pub spec fn Node.holds(self, kind: Kind, value: List<u8>) -> Bool {
 
 pub spec fn Node.ttl(self, kind: Kind) -> u32? { @sets.get(kind)?.ttl }
 
+// Whether there's an alias beside any other record, which may be another alias.
+pub spec fn Node.shares_an_alias(self) -> Bool {
+  opaque
+  any target: List<u8>, kind: Kind, value: List<u8> {
+    @holds(protocol.cname, target)
+      and @holds(kind, value)
+      and (kind != protocol.cname or value != target)
+  }
+}
+
 // Whether this has no alias, or else has one and nothing more.
 pub fn Node.keeps_alias_alone(self) -> Bool {
-  // Beside an alias there's no other record, not even another alias.
-  claim every target: List<u8>, kind: Kind, value: List<u8> {
-    if result and @holds(protocol.cname, target) and @holds(kind, value) {
-      kind == protocol.cname and value == target
-    }
-  }
+  claim result == not @shares_an_alias()
 
   alias = @sets.get(protocol.cname) else return true
   @sets.size == 1 and alias.values.size == 1
 }
 
-pub fn Node.size(self) -> Int { @sets.values().sum(set => set.size()) }
+pub spec fn Node.weight(self) -> Int {
+  opaque
+  @sets.values().sum(set => set.weight())
+}
+
+// The limits in NOTES.md.
+pub spec fn Node.fits(self) -> Bool {
+  opaque
+  @weight() <= 16 * 1024 and every _, set in @sets { set.weight() <= 3_800 }
+}
+
+pub fn Node.size(self) -> Int {
+  claim result == @weight()
+
+  @sets.values().sum(set => set.size())
+}
 
 pub fn Node.is_too_large(self) -> Bool {
+  claim result == not @fits()
+
   @size() > max_node_size or @sets.any((_, set) => set.size() > max_set_size)
 }
 

@@ -4,7 +4,7 @@ part proofs/zones
 import server/store
 import ./names { Name }
 import ./nodes { Node }
-import ./protocol { Kind, Record }
+import ./protocol { Kind, Rcode, Record }
 import ./updates { Change, Condition, Refusal, Update }
 
 // The SOA's refresh, retry and expire times, in seconds. Only a secondary server would use them.
@@ -21,6 +21,8 @@ pub data Authority { primary: Name, contact: Name, ttl: u32 }
 pub data Zone { authority: Authority, serial: u32, size: Int }
 
 fn footprint(name: Name, node: Node) -> Int {
+  claim result == weight(name, node)
+
   if node.is_empty() { 0 } else { Text(name).size + node.size() }
 }
 
@@ -88,6 +90,9 @@ pub fn Zones.apply(edit self, update: Update) {
   // A refused update leaves every zone exactly as it was.
   claim if fails { identical(self, old self) }
 
+  // An update is refused only for a failed precondition, or a result that would break a rule.
+  claim if fails refusal { (old self).has_grounds(update, refusal.rcode) }
+
   // An update goes ahead only if all of its preconditions held.
   claim if succeeds {
     every condition in update.conditions { (old self).meets(update.apex, condition) }
@@ -99,6 +104,9 @@ pub fn Zones.apply(edit self, update: Update) {
       is_left(@node(update.apex, name), update.changes, name, (old self).node(update.apex, name))
     }
   }
+
+  // It keeps to the rules and the limits, and the zone's size follows its records.
+  claim if succeeds { @is_permitted_after(old self, update) }
 
   // No other zone changes.
   claim @zones.differs_only_at((old self).zones, update.apex)
@@ -123,7 +131,23 @@ pub fn Zones.apply(edit self, update: Update) {
   if changed.is_empty() { return }
 
   zone = @zone(apex)
-  var size = zone.size
+  size = @checked_size(apex, changed, zone.size)
+  @put_nodes(apex, changed)
+  @zones.put(apex, Zone { ..zone, serial: zone.serial +% 1, size })
+  prove every name, node in changed {
+    is_left(@node(apex, name), update.changes, name, (old self).node(apex, name))
+  } by {
+    equal_node_is_left(node, @node(apex, name), update.changes, name, (old self).node(apex, name))
+  }
+}
+
+// Returns the size that the zone would have with these nodes, or fails if they'd break a rule.
+fn Zones.checked_size(self, apex: Name, changed: Map<Name, Node>, size_now: Int) -> Int {
+  claim succeeds == @permits(apex, changed, size_now)
+  claim if succeeds { result == size_now + @growth(apex, changed) }
+  claim if fails refusal { refusal.rcode == :refused }
+
+  var size = size_now
   for name, node in changed {
     if not node.keeps_alias_alone() { fail Refusal.alias_not_alone }
     if name == apex and not node.has(protocol.ns) { fail Refusal.no_name_server }
@@ -132,14 +156,7 @@ pub fn Zones.apply(edit self, update: Update) {
   }
 
   if size > max_zone_size { fail Refusal.zone_too_large }
-
-  @put_nodes(apex, changed)
-  @zones.put(apex, Zone { ..zone, serial: zone.serial +% 1, size })
-  prove every name, node in changed {
-    is_left(@node(apex, name), update.changes, name, (old self).node(apex, name))
-  } by {
-    equal_node_is_left(node, @node(apex, name), update.changes, name, (old self).node(apex, name))
-  }
+  size
 }
 
 fn Zones.put_nodes(edit self, apex: Name, changed: Map<Name, Node>) {
@@ -163,6 +180,7 @@ fn Zones.put_nodes(edit self, apex: Name, changed: Map<Name, Node>) {
 // Returns none if the condition holds.
 fn Zones.objection(self, apex: Name, condition: Condition) -> Refusal? {
   claim (result is none) == @meets(apex, condition)
+  claim if result is some(refusal) { refusal.rcode == rcode_if_unmet(condition) }
 
   match condition {
     :name_in_use(name) if @node(apex, name).is_empty() => :name_missing
@@ -181,10 +199,7 @@ fn Zones.values(self, apex: Name, name: Name, kind: Kind) -> Set<List<u8>> {
 
 // Returns what the changes would leave at each name that would end up different.
 fn Zones.changed_nodes(self, apex: Name, changes: [Change]) -> Map<Name, Node> {
-  claim every name, node in result { node != @node(apex, name) }
-  claim every name: Name {
-    is_left(result.get(name) else @node(apex, name), changes, name, @node(apex, name))
-  }
+  claim @would_change(apex, changes, result)
 
   var drafts = Map<Name, Node>()
   for at, change in changes {
@@ -282,4 +297,77 @@ spec fn Zones.meets(self, apex: Name, condition: Condition) -> Bool {
         }
     }
   }
+}
+
+// The answer to a precondition that doesn't hold (RFC 2136, section 3.2.5).
+spec fn rcode_if_unmet(condition: Condition) -> Rcode {
+  match condition {
+    :name_in_use(_) => :no_such_name
+    :name_unused(_) => :name_exists
+    :set_exists(_, _) | :set_equals(_, _, _) => :no_such_set
+    :set_absent(_, _) => :set_exists
+  }
+}
+
+// Whether an update has earned this error. It's that of the first precondition that fails, or if
+// they all hold, it's REFUSED for a result that isn't permitted.
+pub spec fn Zones.has_grounds(self, update: Update, rcode: Rcode) -> Bool {
+  opaque
+  apex = update.apex
+  fails_a_condition = any at, condition in update.conditions {
+    not @meets(apex, condition)
+      and rcode == rcode_if_unmet(condition)
+      and every i in 0..at { @meets(apex, update.conditions[i]) }
+  }
+
+  breaks_a_rule = any changed: Map<Name, Node> {
+    @would_change(apex, update.changes, changed)
+      and changed.size > 0
+      and @zones.row(apex) is some(zone)
+      and not @permits(apex, changed, zone.size)
+  }
+
+  fails_a_condition or (@meets_all(update) and rcode == :refused and breaks_a_rule)
+}
+
+spec fn Zones.meets_all(self, update: Update) -> Bool {
+  every condition in update.conditions { @meets(update.apex, condition) }
+}
+
+spec fn Zones.is_permitted_after(self, was: Zones, update: Update) -> Bool {
+  apex = update.apex
+  before = was.zones.row(apex) else return true
+  after = @zones.row(apex) else return false
+  any changed: Map<Name, Node> {
+    was.would_change(apex, update.changes, changed)
+      and (changed.size == 0 or was.permits(apex, changed, before.size))
+      and after.size == before.size + was.growth(apex, changed)
+  }
+}
+
+// Whether `changed` has what the changes leave at just the names where they make a difference.
+spec fn Zones.would_change(self, apex: Name, changes: [Change], changed: Map<Name, Node>) -> Bool {
+  all_differ = every name, node in changed { node != @node(apex, name) }
+  all_differ and every name: Name {
+    is_left(changed.get(name) else @node(apex, name), changes, name, @node(apex, name))
+  }
+}
+
+// The rules and limits of NOTES.md, for a zone of this size.
+spec fn Zones.permits(self, apex: Name, changed: Map<Name, Node>, size: Int) -> Bool {
+  opaque
+  each_is_allowed = every name, node in changed {
+    not node.shares_an_alias() and (name != apex or node.has(protocol.ns)) and node.fits()
+  }
+
+  each_is_allowed and size + @growth(apex, changed) <= 8 * 1024 * 1024
+}
+
+spec fn Zones.growth(self, apex: Name, changed: Map<Name, Node>) -> Int {
+  changed.entry_list()
+    .sum(entry => weight(entry.key, entry.value) - weight(entry.key, @node(apex, entry.key)))
+}
+
+spec fn weight(name: Name, node: Node) -> Int {
+  if node.sets.size == 0 { 0 } else { Text(name).size + node.weight() }
 }

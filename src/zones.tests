@@ -144,6 +144,14 @@ test "an update goes ahead if its conditions hold, and otherwise changes nothing
   }
 }
 
+test "the first condition that fails gives the error, even if a change would break a rule too" {
+  var zones = samples.new_zones()
+  conditions: List<Condition> = [:name_unused(apex), :set_exists(apex, a)]
+  changes = [delete_name("a.test")]
+  expect zones.apply(Update { apex, conditions, changes }) fails :name_present
+  expect zones.apply(Update { apex, conditions: conditions.reversed(), changes }) fails :set_missing
+}
+
 test "a condition on the SOA record holds only until the zone changes" {
   var zones = samples.new_zones()
   unchanged = Condition.set_equals(apex, protocol.soa, Set.of([zones.soa(apex).value]))
