@@ -91,6 +91,15 @@ pub fn State.settle(
     }
   }
 
+  // A new verdict of NOERROR means that the update was made, and any other was earned.
+  claim if result is not :repeated(_) and result.rcode() == :no_error {
+    @zones.results_from((old self).zones, update)
+  }
+
+  claim if result is :applied | :refused(_) and result.rcode() != :no_error {
+    (old self).zones.has_grounds(update, result.rcode())
+  }
+
   // A caller who is told of a failure can count on the zones being as they were.
   claim if result.rcode() != :no_error { identical(@zones, (old self).zones) }
 

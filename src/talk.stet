@@ -5,13 +5,14 @@ import net
 import semaphore { Semaphore }
 import tasks
 import server/rules
+import server/saved_state
 import ./config { Config }
 import ./intake
 import ./protocol { Rcode }
 import ./queries
 import ./replies { Reply }
 import ./requests { Request }
-import ./state { Outcome, database }
+import ./state { Outcome, State, database }
 import ./updates { Update }
 import ./verdicts { Fingerprint }
 
@@ -89,6 +90,15 @@ fn run_update(config: Config, request: Request, datagram: Datagram) -> Rcode? {
   claim before saved_verdict(sought) { verdicts.fingerprint returned sought }
   claim before save(saved, _, _) { verdicts.fingerprint returned saved }
 
+  // NOERROR comes only from a change that was saved, just now or for an earlier copy.
+  claim if result == :no_error {
+    save returned :no_error or saved_verdict returned some(:no_error)
+  }
+
+  // A verdict that was saved is the one that's given.
+  claim every save(_, _, _) returned rcode { result == rcode }
+  claim every saved_verdict(_) returned verdict { verdict is none or result == verdict }
+
   // An IPv4 sender has an IPv4 address here, even on an IPv6 socket.
   caller = (datagram.sender.endpoint() else panic("a UDP sender has an address")).address
   id = verdicts.fingerprint(request.question.name, caller, datagram.bytes)
@@ -119,6 +129,19 @@ fn saved_verdict(id: Fingerprint) -> Rcode? { database.state().verdicts.recall(i
 // Returns once the verdict is on disk. Updates take turns, so no other comes between this one's
 // preconditions and its changes.
 fn save(id: Fingerprint, update: Update, caller: Addr) -> Rcode {
+  // The answer is what `settle` said of this very update, in a change that the store has saved.
+  claim before State.settle(_, settled_id, settled, _, _) {
+    settled_id == id and identical(settled, update)
+  }
+
+  claim if succeeds {
+    any State.settle(_, _, _, _, _) returned outcome { outcome.rcode() == result }
+  }
+
+  claim if succeeds {
+    saved_state.Database<State>.change<Rcode>(_, _) returned result
+  }
+
   database.change(rules.no_caller(), (state, tx) => {
     outcome = state.settle(id, update, tx.now)
     serial = state.zones.zone(update.apex).serial

@@ -93,34 +93,7 @@ pub fn Zones.apply(edit self, update: Update) {
   // An update is refused only for a failed precondition, or a result that would break a rule.
   claim if fails refusal { (old self).has_grounds(update, refusal.rcode) }
 
-  // An update goes ahead only if all of its preconditions held.
-  claim if succeeds {
-    every condition in update.conditions { (old self).meets(update.apex, condition) }
-  }
-
-  // Then each name has just the records and TTLs that the changes, taken in order, leave it.
-  claim if succeeds {
-    every name: Name {
-      is_left(@node(update.apex, name), update.changes, name, (old self).node(update.apex, name))
-    }
-  }
-
-  // It keeps to the rules and the limits, and the zone's size follows its records.
-  claim if succeeds { @is_permitted_after(old self, update) }
-
-  // No other zone changes.
-  claim @zones.differs_only_at((old self).zones, update.apex)
-  claim every other: Name, name: Name {
-    other == update.apex
-      or identical(@nodes.row((other, name)), (old self).nodes.row((other, name)))
-  }
-
-  // The serial advances by one if any name's records changed, and otherwise stays.
-  claim if (old self).zones.row(update.apex) is some(was) {
-    @zones.row(update.apex) is some(now)
-      and now.serial
-        == if @has_same_records(old self, update.apex) { was.serial } else { was.serial +% 1 }
-  }
+  claim if succeeds { @results_from(old self, update) }
 
   apex = update.apex
   for condition in update.conditions {
@@ -239,6 +212,37 @@ fn Zones.changed_nodes(self, apex: Name, changes: [Change]) -> Map<Name, Node> {
 
 // ## The words that the claims use
 
+// All that NOERROR promises.
+pub spec fn Zones.results_from(self, was: Zones, update: Update) -> Bool {
+  apex = update.apex
+
+  // Each name has just the records and TTLs that the changes, taken in order, leave it.
+  made_changes = every name: Name {
+    is_left(@node(apex, name), update.changes, name, was.node(apex, name))
+  }
+
+  // No other zone changes.
+  left_others = @zones.differs_only_at(was.zones, apex) and every other: Name, name: Name {
+    other == apex or identical(@nodes.row((other, name)), was.nodes.row((other, name)))
+  }
+
+  // The serial advances by one if any name's records changed. The rest of the SOA record stays.
+  kept_count = if was.zones.row(apex) is some(before) {
+    @zones.row(apex) is some(after)
+      and after.authority == before.authority
+      and after.serial
+        == if @has_same_records(was, apex) { before.serial } else { before.serial +% 1 }
+  } else {
+    true
+  }
+
+  was.meets_all(update)
+    and made_changes
+    and left_others
+    and kept_count
+    and @is_permitted_after(was, update)
+}
+
 spec fn Zones.holds(self, apex: Name, name: Name, kind: Kind, value: List<u8>) -> Bool {
   @nodes.row((apex, name)) is some(node) and node.holds(kind, value)
 }
@@ -334,6 +338,7 @@ spec fn Zones.meets_all(self, update: Update) -> Bool {
   every condition in update.conditions { @meets(update.apex, condition) }
 }
 
+// Whether the update kept to the rules and the limits, and the zone's size followed its records.
 spec fn Zones.is_permitted_after(self, was: Zones, update: Update) -> Bool {
   apex = update.apex
   before = was.zones.row(apex) else return true
