@@ -12,6 +12,15 @@ import server/saved_state
 import ./config { Config }
 import ./state { database }
 import ./talk
+import ./zones
+
+// Once the zones are configured, `run_update` is the only way to change one, so its claims cover
+// every update.
+claim never uses saved_state.Database.change except [configure_zones, talk.save]
+claim never uses talk.save except [talk.run_update]
+claim never uses state.State.settle except [talk.save]
+claim never uses zones.Zones.apply except [state.State.settle]
+claim never uses zones.Zones.configure except [configure_zones]
 
 data Options is cli.Cli {
   listen: net.Address,  // where to receive queries and updates

@@ -23,6 +23,8 @@ pub data Reply {
 type Writer { bytes: List<u8>, offsets: Map<Name, Int> = Map() }
 
 fn Writer.put_name(edit self, name: Name) {
+  claim (old @bytes).is_prefix_of(@bytes)
+
   var rest = copy name
   for label in name.labels() {
     if @offsets.get(rest) is some(offset) { return @bytes.put_be16(0xc000 | u16(offset)) }
@@ -36,6 +38,8 @@ fn Writer.put_name(edit self, name: Name) {
 }
 
 fn Writer.put_record(edit self, record: Record, class: u16) {
+  claim (old @bytes).is_prefix_of(@bytes)
+
   @put_name(record.name)
   @bytes.put_be16(record.kind)
   @bytes.put_be16(class)
@@ -44,7 +48,17 @@ fn Writer.put_record(edit self, record: Record, class: u16) {
   @bytes.extend(record.value)
 }
 
+// Whether a message has this request's ID, is marked as a reply, and has the rcode's low four bits.
+pub spec fn answers_with(message: [u8], header: Header, rcode: Rcode) -> Bool {
+  message.size >= 12
+    and message[0] * 256 + message[1] == header.id
+    and message[2] >= 128
+    and message[3] % 16 == rcode.number % 16
+}
+
 fn write_header(header: Header, rcode: Rcode, flags: u16, counts: [Int; 4]) -> List<u8> {
+  claim if (flags & 0xf) == 0 { answers_with(result, header, rcode) }
+
   var bytes = List<u8>()
   bytes.put_be16(header.id)
   bytes.put_be16(is_reply_flag | (header.flags & repeated_flags) | flags | (rcode.number & 0xf))
@@ -60,6 +74,8 @@ pub fn header_only(header: Header, rcode: Rcode) -> List<u8> {
 // A reply that's too large for the client is sent with no records, and marked as truncated, so that
 // part of a record set is never taken for all of it.
 pub fn write(request: Request, reply: Reply) -> List<u8> {
+  claim answers_with(result, request.header, reply.rcode)
+
   flags = if reply.is_authoritative { is_authoritative_flag } else { 0 }
   if write_whole(request, reply, flags) is some(bytes) { return bytes }
   write_whole(request, Reply { rcode: reply.rcode }, flags | is_truncated_flag)
@@ -74,6 +90,10 @@ fn room_for(request: Request) -> Int {
 
 // Returns none if the records don't fit.
 fn write_whole(request: Request, reply: Reply, flags: u16) -> List<u8>? {
+  claim if (flags & 0xf) == 0 and result is some(bytes) {
+    answers_with(bytes, request.header, reply.rcode)
+  }
+
   additional_count = reply.additional.size + Int(request.edns is not none)
   counts = [1, reply.answers.size, reply.authority.size, additional_count]
   var writer = Writer { bytes: write_header(request.header, reply.rcode, flags, counts) }

@@ -55,6 +55,14 @@ fn next_datagram(socket: net.Socket) -> tasks.Next<Datagram> {
 }
 
 fn respond(config: Config, datagram: Datagram) -> List<u8>? {
+  // The reply to an update carries its verdict, and without a verdict there's no reply.
+  claim every run_update(_, asked, _) returned verdict {
+    match verdict {
+      some(rcode) => result is some(bytes) and replies.answers_with(bytes, asked.header, rcode)
+      none => result is none
+    }
+  }
+
   header = try requests.read_header(datagram.bytes)
   if header.opcode() is :other { return replies.header_only(header, :not_implemented) }
   request =
