@@ -10,6 +10,7 @@ import tasks
 import server/rules
 import server/saved_state
 import ./config { Config }
+import ./names { Name }
 import ./state { database }
 import ./talk
 import ./zones
@@ -30,7 +31,13 @@ data Options is cli.Cli {
 
 fn configure_zones(served: Config) {
   database.change(rules.no_caller(), (state, _) => {
+    spec was = state.zones
     for apex, zone in served.zones {
+      invariant every other: Name { state.zones.follows_at(was, other) }
+      invariant every other: Name {
+        if _rest.has(other) { state.zones.is_untouched_at(was, other) }
+      }
+
       state.zones.configure(apex, zone.authority, zone.name_servers)
     }
   })

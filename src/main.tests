@@ -260,6 +260,52 @@ test "the largest set can be read at the longest name" {
   })
 }
 
+// ## The SOA record and the config
+
+test "a new SOA record in the config advances the serial once, and touches no other record" {
+  (edited, primary, contact, ttl) = each(
+    (`["ns2.test", "ns.test"], "contact": "ops.test"`, "ns2.test", "ops.test", 300),
+    (`["ns.test"], "contact": "help.test"`, "ns.test", "help.test", 300),
+    (`["ns.test"], "contact": "ops.test", "ttl": 7`, "ns.test", "ops.test", 7),
+  )
+  var value = named(primary).to_wire() + named(contact).to_wire()
+  for field in [3, 7_200, 3_600, 1_209_600, ttl] { value.put_be32(u32(field)) }
+  soa = Record { name: named("a.test"), kind: protocol.soa, ttl: u32(ttl), value }
+
+  with_server(() => {
+    expect verdict("script", take_www(1)) == :no_error
+    for _ in 0..2 {
+      restart_with(config_file.replace(`["ns.test"], "contact": "ops.test"`, edited))
+      expect look_up("a.test", protocol.soa).answers == [soa]
+    }
+
+    expect look_up("a.test", ns).answers
+      == [Record { ..name_server("a.test", "ns.test"), ttl: 300 }]
+    expect look_up("www.a.test", a).answers == [address("www.a.test", 1)]
+  })
+}
+
+test "a zone that's taken out isn't served or changed, and comes back as it was" {
+  with_server(() => {
+    expect verdict("script", take_www(1)) == :no_error
+    restart_with(config_file.replace("a.test", "c.test"))
+    expect look_up("www.a.test", a).rcode == :refused
+    expect verdict("script", free_www(2)) == :not_authorized
+
+    restart_with(config_file)
+    expect look_up("www.a.test", a).answers == [address("www.a.test", 1)] and serial() == 2
+  })
+}
+
+test "a script can make its update depend on the SOA record that it read" {
+  with_server(() => {
+    seen = look_up("a.test", protocol.soa).answers[0]
+    unchanged = Condition.set_equals(seen.name, seen.kind, Set.of([seen.value]))
+    expect verdict("script", update([add(address("www.a.test", 1))], [unchanged])) == :no_error
+    expect verdict("script", update([add(address("www.a.test", 2))], [unchanged])) == :no_such_set
+  })
+}
+
 // ## Retransmissions
 
 fn free_www(id: u8) -> List<u8> { update([delete_name("www.a.test")], id: id) }

@@ -1,6 +1,7 @@
 // The stored data, and the rules that every change to it has to follow.
 import server/saved_state
 import server/store
+import ./names { Name }
 import ./protocol { Rcode }
 import ./updates { Refusal, Update }
 import ./verdicts { Fingerprint, Verdicts }
@@ -28,6 +29,11 @@ pub State is saved_state.Stored {
     )
     kept_name_servers = tx.keeps_rule("a zone never loses its last name server", has_name_servers)
     proved require kept_name_servers
+
+    // The serial advances when a zone changes, and only then. This one is proved, and never runs.
+    if not tx.skips_proof {
+      proved require every apex: Name { after.zones.follows_at(before.zones, apex) }
+    }
   }
 }
 

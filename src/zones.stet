@@ -70,6 +70,16 @@ pub fn Zones.soa(self, apex: Name) -> Record {
 pub fn Zones.configure(edit self, apex: Name, authority: Authority, name_servers: [Name]) {
   require not name_servers.is_empty()
 
+  // A restart changes no record that an update made, and no other zone.
+  claim every other: Name, name: Name {
+    (other == apex and name == apex and (old self).zones.row(apex) is none)
+      or identical(@nodes.row((other, name)), (old self).nodes.row((other, name)))
+  }
+
+  claim @zones.differs_only_at((old self).zones, apex)
+  claim @zones.row(apex) is some(zone) and zone.authority == authority
+  claim @follows_at(old self, apex)
+
   if @zones.get(apex) is some(zone) {
     if zone.authority != authority {
       @zones.put(apex, Zone { ..zone, authority, serial: zone.serial +% 1 })
@@ -265,6 +275,21 @@ spec fn is_left(node: Node, changes: [Change], name: Name, was: Node) -> Bool {
   }
 
   has_records and has_ttls
+}
+
+// What any change at all may do to a zone. Its serial advances by one if its records or its SOA
+// changed, and otherwise stays. It's never removed, and it begins with a name server.
+pub spec fn Zones.follows_at(self, was: Zones, apex: Name) -> Bool {
+  after = @zones.row(apex) else return was.zones.row(apex) is none
+  before = was.zones.row(apex) else return after.serial == 1 and @node(apex, apex).has(protocol.ns)
+  is_same = after.authority == before.authority and @has_same_records(was, apex)
+  after.serial == if is_same { before.serial } else { before.serial +% 1 }
+}
+
+pub spec fn Zones.is_untouched_at(self, was: Zones, apex: Name) -> Bool {
+  identical(@zones.row(apex), was.zones.row(apex)) and every name: Name {
+    identical(@nodes.row((apex, name)), was.nodes.row((apex, name)))
+  }
 }
 
 // Whether a record is there after these changes, given whether it was before.
