@@ -51,8 +51,16 @@ pub fn read(path: Path) -> Config {
 
 // Returns the apex of the innermost zone that the name is in.
 pub fn Config.zone_of(self, name: Name) -> Name? {
+  claim if result is some(found) { @zones.has(found) and name.is_within(found) }
+  claim if @zones.has(name) { result == name }
+
   var apex = copy name
-  while not @zones.has(apex) { apex = try apex.parent() }
+  while not @zones.has(apex) {
+    invariant name.is_within(apex) and (apex == name or not @zones.has(name))
+
+    apex = try apex.parent()
+  }
+
   apex
 }
 

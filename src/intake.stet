@@ -20,6 +20,20 @@ pub fn admit(config: Config, caller: Addr, request: Request, message: [u8]) -> U
       and any network in zone.allow_updates { network.contains(caller) }
   }
 
+  // A caller that the zone lists is never turned away for its address.
+  claim if fails :not_allowed {
+    config.zones.get(request.question.name) is some(zone)
+      and every network in zone.allow_updates { not network.contains(caller) }
+  }
+
+  // It's for the zone that it names, has as many changes as were sent, and each is inside that
+  // zone.
+  claim if succeeds {
+    result.apex == request.question.name
+      and result.changes.size == request.authority.size
+      and every change in result.changes { config.zone_of(change.name) == result.apex }
+  }
+
   apex = request.question.name
   if request.question.kind != protocol.soa { fail Refusal.malformed }
   if request.question.class != class_internet { fail Refusal.unknown_zone }

@@ -126,15 +126,20 @@ fn change_of(action: Action) -> Change {
   }
 }
 
+const caller = addr.Addr.v4(0x0a01_0001)
+
+fn admitted(bytes: [u8]) -> Update {
+  intake.admit(samples.config(), caller, parsed(bytes) else panic("malformed"), bytes)
+}
+
 fn deliver(edit state: State, message: Message, id: u8, now: Moment) -> Rcode {
-  (apex, caller) = (named("a.test"), addr.Addr.v4(0x0a01_0001))
+  apex = named("a.test")
   conditions: List<Condition> = if message.test is some(test) { [condition_of(test)] } else { [] }
   bytes = encode(
     Update { apex, conditions, changes: message.actions.map(action => change_of(action)) },
     id,
   )
-  update = intake.admit(samples.config(), caller, parsed(bytes) else panic("malformed"), bytes)
-  state.settle(verdicts.fingerprint(apex, caller, bytes), update, now).rcode()
+  state.settle(verdicts.fingerprint(apex, caller, bytes), admitted(bytes), now).rcode()
 }
 
 fn expect_same(state: State, model: Model) {
@@ -182,4 +187,23 @@ test "updates and retransmissions agree with a plain list of records" (steps: Li
 
     expect_same(state, model)
   }
+}
+
+// On the wire, the records of one set may be anywhere among the other conditions.
+test "no condition or change is lost or altered on the way in" (
+  tests: List<Test>,
+  actions: List<Action>,
+) {
+  (apex, changes) = (named("a.test"), actions.map(action => change_of(action)))
+  bytes = encode(Update { apex, conditions: tests.map(test => condition_of(test)), changes })
+
+  var conditions = tests.filter(test => test is not :only(_)).map(test => condition_of(test))
+  for test in tests {
+    :only(fact) = test else continue
+    hosts = Host.all.filter(host => tests.has(:only(Fact { ..fact, host })))
+    values = Set.of(hosts.map(host => host.value()))
+    conditions.push_unique(:set_equals(fact.owner.full_name(), fact.of_type.kind, values))
+  }
+
+  expect admitted(bytes) == Update { apex, conditions, changes }
 }

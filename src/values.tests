@@ -16,11 +16,33 @@ test "a name in a value is expanded, and put in lower case" {
   expect value_of(33, [0, 1, 0, 2, 0, 3, 1, 'M', 0xc0, 12]) == concat([[0, 1, 0, 2, 0, 3], host])
 }
 
+// Each case has what comes before the names, how many there are, and what follows them.
+test "every kind that may have compressed names has them expanded" {
+  cases: List<(List<Kind>, List<u8>, Int, List<u8>)> = [
+    ([2, 3, 4, 5, 7, 8, 9, 12], [], 1, []),
+    ([6], [], 2, List.filled(20, u8('A'))),
+    ([14, 17], [], 2, []),
+    ([15, 18, 21, 36], ['A', 'A'], 1, []),
+    ([24], List.filled(18, u8('A')), 1, [0xc0, 12]),
+    ([26], ['A', 'A'], 2, []),
+    ([30], [], 1, [0xc0, 12]),
+    ([35], ['A', 'A', 'A', 'A', 1, 'U', 0, 2, 0xc0, 12], 1, []),
+  ]
+  for (kinds, head, count, tail) in cases {
+    sent = List.filled<List<u8>>(count, [1, 'M', 0xc0, 12]).flat_map(name => name)
+    kept = List.filled(count, named("m.a.test")).flat_map(name => name.to_wire())
+    for kind in kinds {
+      expect value_of(kind, head + sent + tail) == head + kept + tail
+    }
+  }
+}
+
 test "other values are kept as they came" {
   cases: List<(Kind, List<u8>)> = [
     (1, [192, 0, 2, 1]),
     (28, List.filled(16, u8('A'))),
     (16, [1, 'A', 0, 2, 0xc0, 12]),
+    (13, [1, 'A', 2, 0xc0, 12]),
     (257, [0, 1, 'i', 'C', 'A']),
     (65_280, [0xc0, 12]),
     (65_280, []),
@@ -36,6 +58,7 @@ test "a value that's too short or too long for its kind is malformed" {
     (5, []),
     (5, [1, 'a']),
     (5, [0, 0]),
+    (13, [1, 'a']),
     (15, [0]),
     (16, []),
     (16, [1, 'a', 2, 'b']),
