@@ -1,10 +1,12 @@
 // Sends generated updates from their bytes to the State, and compares it with a plain list of
 // records. The world is small, so that updates often meet the same ones.
 import addr
-import ./client { encode, named, parsed }
+import ./client { encode, named, parsed, query, receive }
 import ./intake
 import ./names { Name }
 import ./protocol { Kind, Rcode, Record }
+import ./queries
+import ./replies
 import ./samples
 import ./state { State }
 import ./updates { Change, Condition, Update }
@@ -142,6 +144,10 @@ fn deliver(edit state: State, message: Message, id: u8, now: Moment) -> Rcode {
   state.settle(verdicts.fingerprint(apex, caller, bytes), admitted(bytes), now).rcode()
 }
 
+fn Model.records(self, owner: Owner, of_type: Type) -> Set<Record> {
+  Set.of(@set(owner, of_type).map(fact => record_of(fact, @ttls[fact])))
+}
+
 fn expect_same(state: State, model: Model) {
   apex = named("a.test")
   expect state.zones.zone(apex).serial == model.serial
@@ -150,9 +156,24 @@ fn expect_same(state: State, model: Model) {
     node = state.zones.node(apex, owner.full_name())
     expect state.zones.nodes.has((apex, owner.full_name())) == (model.count(owner) > 0)
     for of_type in Type.all {
-      expected = model.set(owner, of_type).map(fact => record_of(fact, model.ttls[fact]))
-      expect Set.of(node.records(owner.full_name(), of_type.kind)) == Set.of(expected)
+      expect Set.of(node.records(owner.full_name(), of_type.kind)) == model.records(owner, of_type)
     }
+  }
+}
+
+// Every host is outside the zone, so no alias is followed and a referral has no addresses.
+fn expect_seen(state: State, model: Model, owner: Owner, of_type: Type) {
+  request = parsed(query(owner.text, of_type.kind)) else panic("malformed")
+  answer = queries.answer(samples.config(), state.zones, request.question)
+  reply = receive(replies.write(request, answer))
+
+  expect reply.rcode == if model.count(owner) > 0 { :no_error } else { :no_such_name }
+  servers = model.records(owner, :name_server)
+  if owner is not :apex and not servers.is_empty() {
+    expect reply.answers.is_empty() and Set.of(reply.authority) == servers
+  } else {
+    expect Set.of(reply.answers)
+      == model.records(owner, of_type).union(model.records(owner, :alias))
   }
 }
 
@@ -186,6 +207,10 @@ test "updates and retransmissions agree with a plain list of records" (steps: Li
     }
 
     expect_same(state, model)
+  }
+
+  for owner in Owner.all {
+    for of_type in Type.all { expect_seen(state, model, owner, of_type) }
   }
 }
 
