@@ -23,7 +23,7 @@ pub fn answer(config: Config, zones: Zones, question: Question) -> Reply {
     match locate(config, zones, apex, current, kind) {
       :missing => return Reply { ..reply, rcode: :no_such_name, authority: [zones.soa(apex)] }
       :delegated(cut) => return if reply.answers.is_empty() {
-        referral(zones, apex, cut)
+        referral(config, zones, apex, cut)
       } else {
         reply
       }
@@ -80,13 +80,15 @@ fn records_for(zones: Zones, apex: Name, node: Node, name: Name, kind: Kind) -> 
 }
 
 // Returns a delegation's name servers, with those of their addresses that the zone has.
-fn referral(zones: Zones, apex: Name, cut: Name) -> Reply {
+fn referral(config: Config, zones: Zones, apex: Name, cut: Name) -> Reply {
   authority = zones.node(apex, cut).records(cut, protocol.ns)
-  additional = authority.flat_map(server => {
+  var additional = List<Record>()
+  for server in authority {
     host = target_of(server)
+    if config.zone_of(host) != apex { continue }  // What's left under an inner zone is hidden.
     node = zones.node(apex, host)
-    node.records(host, protocol.a) + node.records(host, protocol.aaaa)
-  })
+    additional += node.records(host, protocol.a) + node.records(host, protocol.aaaa)
+  }
 
   Reply { authority, additional }
 }

@@ -95,3 +95,9 @@ test "a delegated name gets a referral, with its servers' addresses" {
     == Reply { authority: [server], additional: [glue] }
   expect ask(zones, "sub.a.test", ds) == answered([signer])
 }
+
+test "a referral leaves out addresses that an inner zone has since hidden" {
+  server = name_server("sub.a.test", "ns.inner.a.test")
+  zones = zones_with([server, address("ns.inner.a.test", 1)])
+  expect ask(zones, "sub.a.test", a) == Reply { authority: [server] }
+}
