@@ -103,6 +103,11 @@ class Server:
     def __exit__(self, *_):
         self.process.kill()
         self.process.wait()
+        with open("server.log") as file:
+            log = file.read()
+        # A panic ends only its datagram's task, so the log is the one sign of it.
+        for sign in ("task stopped", "panic"):
+            assert sign not in log, log[log.index(sign):][:500]
 
 
 def counter(value, ttl=0):
@@ -192,5 +197,3 @@ if __name__ == "__main__":
         check_junk_is_survived()
         server.process.terminate()
         assert server.process.wait(20) == 0
-    with open("server.log") as log:
-        assert "panic" not in log.read()
