@@ -9,6 +9,9 @@ import ./zones { Zones }
 
 const max_aliases = 16
 
+// An address takes at least 16 bytes, so a reply with more than this many is sent truncated.
+const max_addresses = protocol.max_reply_size / 16
+
 pub fn answer(config: Config, zones: Zones, question: Question) -> Reply {
   Question { name, kind, class, .. } = question
   if class != protocol.class_internet { return Reply { rcode: :refused } }
@@ -88,6 +91,7 @@ fn referral(config: Config, zones: Zones, apex: Name, cut: Name) -> Reply {
     if config.zone_of(host) != apex { continue }  // What's left under an inner zone is hidden.
     node = zones.node(apex, host)
     additional += node.records(host, protocol.a) + node.records(host, protocol.aaaa)
+    if additional.size > max_addresses { break }
   }
 
   Reply { authority, additional }

@@ -1,5 +1,6 @@
-import ./client { address, alias, name_server, named, note }
+import ./client { address, alias, name_server, named, note, parsed, query, receive, with_edns }
 import ./protocol { a, any_kind, cname, ds, ns, soa, txt }
+import ./replies
 import ./samples { zones_with }
 
 fn ask(zones: Zones, name: Str, kind: Kind, class: u16 = 1) -> Reply {
@@ -100,4 +101,15 @@ test "a referral leaves out addresses that an inner zone has since hidden" {
   server = name_server("sub.a.test", "ns.inner.a.test")
   zones = zones_with([server, address("ns.inner.a.test", 1)])
   expect ask(zones, "sub.a.test", a) == Reply { authority: [server] }
+}
+
+test "a referral stops gathering addresses only once they can't fit in any reply" {
+  servers = List.filled_by(4, i => name_server("sub.a.test", "{i}.a.test"))
+  glue = List.filled_by(512, i => address("{i % 4}.a.test", u8(i / 4)))
+  expect ask(zones_with(servers + glue[..256]), "sub.a.test", a).additional.size == 256
+
+  reply = ask(zones_with(servers + glue), "sub.a.test", a)
+  expect reply.additional.size == 384
+  request = parsed(with_edns(query("sub.a.test", a), 65_535)) else panic("a bad request")
+  expect receive(replies.write(request, reply)).is_truncated
 }

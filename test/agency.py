@@ -16,7 +16,7 @@ from concurrent.futures import ThreadPoolExecutor
 PORT = int(os.environ["PORT"])
 SERVER = ("127.0.0.1", PORT)
 ZONES = [f"client{i}.test" for i in range(80)]
-A, NS, SOA, TXT, OPT, PRIVATE = 1, 2, 6, 16, 41, 65280
+A, NS, SOA, TXT, AAAA, OPT, PRIVATE = 1, 2, 6, 16, 28, 41, 65280
 IN, ANY = 1, 255
 NOERROR, REFUSED, NXRRSET = 0, 5, 8
 MAX_DATAGRAM = 65507
@@ -169,6 +169,20 @@ def check_full_zone_leaves_room_for_others():
     assert fill(ZONES[3], 0) == NOERROR
 
 
+def check_largest_referral_is_truncated():
+    """Its 190 name servers have 70,680 addresses, which is more than a header can count."""
+    hosts = [bytes([1, byte]) + b"\xc0\x0c" for byte in range(256) if not 65 <= byte <= 90][:190]
+    with Server(networks={"a.io": "127.0.0.1/32"}):
+        for host in hosts:
+            changes = [record(below_zone("sub"), NS, IN, 60, host)]
+            changes += [record(host, A, IN, 60, i.to_bytes(4, "big")) for i in range(237)]
+            changes += [record(host, AAAA, IN, 60, i.to_bytes(16, "big")) for i in range(135)]
+            assert rcode(update("a.io", changes)) == NOERROR
+        question = wire("sub.a.io") + struct.pack(">HH", A, IN)
+        reply = exchange(struct.pack(">6H", 1, 0, 1, 0, 0, 0) + question)
+        assert reply == struct.pack(">6H", 1, 0x8200, 1, 0, 0, 0) + question
+
+
 def check_junk_is_survived():
     rng = random.Random(1)
     samples = [
@@ -197,3 +211,4 @@ if __name__ == "__main__":
         check_junk_is_survived()
         server.process.terminate()
         assert server.process.wait(20) == 0
+    check_largest_referral_is_truncated()
