@@ -97,20 +97,20 @@ pub fn skip(message: [u8], start: Size) -> Size? {
 // Reads the name at `start`, following its compression pointers. Returns it with the position of
 // the next field, or none if it's malformed.
 pub fn read(message: [u8], start: Size) -> (Name, Size)? {
-  var labels = List<[u8]>(), at = start, size = 1, jumps = 0
+  var labels = List<[u8]>(), at = start, began = start, size = 1, jumps = 0
   var end: Size? = none
   loop {
     length = Int(try message.get(at))
     if length == 0 { return (from_labels(labels), end else at + 1) }
 
     if length >= 0xc0 {
-      // A pointer leads back to an earlier name, past the header. No name needs more pointers than
-      // it could have labels, and that limit ends a loop of them.
+      // A pointer leads back to an earlier name, past the header, and never into the labels that it
+      // ends. No name needs more pointers than it could have labels.
       target = Int(try message.be16(at)) & 0x3fff
       jumps += 1
-      if not (12 <= target < at) or jumps > max_name_size / 2 { return none }
+      if not (12 <= target < began) or jumps > max_name_size / 2 { return none }
       if end is none { end = at + 2 }
-      at = target
+      (at, began) = (target, target)
     } else {
       size += 1 + length
       if length > max_label_size or size > max_name_size { return none }

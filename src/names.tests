@@ -41,10 +41,18 @@ test "a pointer is followed, and the next field is after the first one" {
 test "a name that loops, points ahead or is cut short is malformed" {
   expect read(message_of([0xc0, 12]), 12) is none
   expect read(message_of([1, 'a', 0xc0, 12]), 12) is none
+  expect read(message_of([1, 0, 0xc0, 13]), 12) is none
   expect read(message_of([0xc0, 14, 0]), 12) is none
   expect read(message_of([0xc0, 0]), 12) is none
   expect read(message_of([3, 'a']), 12) is none
   expect read(message_of([0x40, 0]), 12) is none
+}
+
+test "a name has at most 127 pointers" {
+  var message = message_of([0, 0])
+  for i in 0..128 { message.put_be16(u16(0xc000 + 12 + 2 * i)) }
+  expect read(message, message.size - 4) == (root, message.size - 2)
+  expect read(message, message.size - 2) is none
 }
 
 test "a label may hold any bytes" (first: u8, rest: List<u8>) {

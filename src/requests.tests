@@ -15,3 +15,10 @@ test "a request has one question, and at most one OPT record, which is at the ro
   message[5] = each(0, 2)
   expect parsed(message) is none
 }
+
+// A reply points into its question, which has to be written out for that to work.
+test "a question's name has no pointer, even into one of its own labels" {
+  header = query("a.test", txt)[..12]
+  label = named("x.y.a.test").to_wire()
+  expect parsed(concat([header, [u8(label.size)], label, [0xc0, 13, 0, 16, 0, 1]])) is none
+}
