@@ -17,8 +17,6 @@ proof fn one_more_change(
   }
 
   claim is_left(node, changes[..at + 1], name, was)
-
-  prove changes[..at + 1][..at] == changes[..at]
 }
 
 proof fn equal_node_is_left(node: Node, same: Node, changes: [Change], name: Name, was: Node) {
@@ -27,6 +25,5 @@ proof fn equal_node_is_left(node: Node, same: Node, changes: [Change], name: Nam
 
   if node == same {
     prove every kind: Kind, value: List<u8> { node.holds(kind, value) == same.holds(kind, value) }
-    prove every kind: Kind { node.ttl(kind) == same.ttl(kind) }
   }
 }
