@@ -199,6 +199,18 @@ test "with a full disk, an update fails and queries go on" {
   })
 }
 
+test "an update whose sync fails gets no reply, since a restart may find it" {
+  with_server(() => {
+    set_disk_fault(:error)
+    expect verdict("script", take_www(1)) is none
+
+    set_disk_fault(:ok)
+    restart_with(config_file)
+    expect verdict("script", take_www(1)) == :no_error
+    expect look_up("www.a.test", a).answers == [address("www.a.test", 1)] and serial() == 2
+  })
+}
+
 test "a query doesn't see an update that's still being saved, and a shutdown waits for it" {
   with_server(() => {
     set_disk_fault(:slow(1s))
