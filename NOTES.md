@@ -52,6 +52,7 @@
 ### Queries
 - Wildcards and delegations work as usual. Up to 16 aliases are followed, inside one zone.
 - A query for ANY gets one record set. One outside the zones, or the class IN, is REFUSED.
+- A compressed name has to point to an earlier one, so a pointer in the question is FORMERR.
 - A signed query gets NOTAUTH, as a signed update does.
 
 ### The config

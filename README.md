@@ -37,27 +37,54 @@ only a client whose EDNS size allows it. A datagram's source can be forged, so h
 outside packets that claim an allowed address, and limit the rate of queries if it faces the internet.
 
 ## What's proved
-These take the store library's word for how its tables work.
-- An update is saved only if its zone lists the caller's address, and it changes no other zone.
-- An update goes ahead only if all of its preconditions hold. One that's refused leaves every zone
-  exactly as it was.
-- After one that goes ahead, a record is there exactly if its changes, in order, leave it there.
+The proofs start from an update as it was read, and end at the header of its reply. They take the
+store library's word for how its tables work, and the standard library's for which addresses a
+network has. They don't rule out a panic, which would end just that datagram.
+
+**Who may update**
+- An update is saved only if its zone lists the address that sent the datagram, and a listed address
+  is never turned away as unlisted. Each name that it changes is within that zone, and it changes no
+  other zone.
+
+**What a verdict means**
+- An update that's tried gets NOERROR only if all of its preconditions held. Each name then has just
+  the records and TTLs that its changes, in order, leave there, and is within the size limits if it
+  changed.
+- Otherwise it gets the error of the first precondition that fails, or REFUSED for a result that
+  would break the alias rule, the name server rule or a size limit. There's no other cause, and every
+  zone is exactly as it was.
+- An update is given NOERROR only once the store says that its change is saved, or from a remembered
+  verdict. The reply has that verdict's number and the request's ID.
+
+**Every change, at startup too**
 - No change leaves an alias beside another record, or takes away a zone's last name server. The store
-  also checks these two on every change.
-- An update advances the serial by one if the zone's records changed, and otherwise leaves it.
-- A verdict is remembered for five minutes, whatever other updates come, unless the clock is set
-  back. An update whose verdict is remembered gets it again, and changes nothing.
+  also checks these two at run time.
+- A zone's serial advances by one if its records or its SOA's settings changed, and otherwise stays.
+  Bringing a zone in line with the config changes none of its other records.
+
+**Retransmissions**
+- A verdict is looked up and kept under a fingerprint of the sender's own address and bytes.
+- It's remembered for just five minutes, whatever other updates come, unless the clock is set back.
+  An update whose verdict is remembered gets it again, and changes nothing.
+- Any other update that gets its turn at the store is tried, unless its zone has no room for a
+  verdict. Then it gets SERVFAIL, no zone changes, and no verdict is kept for it.
 
 ## What's only tested
-- Reading and writing messages, and so that the update which is applied is the one that was sent.
-- That a fair update is accepted, which error a refused one gets, TTLs and the size limits. Generated
-  updates are also compared with a plain model.
-- Recognizing a retransmission by its address and bytes.
-- That a confirmed update and its verdict outlast a kill, a power failure or a bad disk, and that
-  updates sent at the same moment take turns.
-- Answers to queries, and the serial's advance when the config changes an SOA record.
+- Reading the config and messages, and so that the update which is applied is the one that was sent,
+  that a well-formed one isn't refused as malformed, and that a name goes to its innermost zone.
+- The rest of a reply, the protocol's numbers, and the SOA record's bytes, which a precondition may
+  test.
+- That another address or other bytes give another fingerprint, and that a zone's room is 100,000
+  verdicts and comes back as they expire.
+- That the size which is kept for a zone is the total of its records. It's proved to move with each
+  update, and the 8 MiB limit is proved of that number.
+- That a confirmed update and its verdict outlast a kill, a power failure or a bad disk, that one
+  which may have been saved gets no error, and that updates sent at the same moment take turns.
+- Answers to queries. Generated updates, and queries after them, are also compared with a plain model.
 
-test/agency.py runs the built server with 160 scripts racing over eighty zones, through a kill.
+The scripts in test/ run the built server. agency.py has 160 scripts race over eighty zones through a
+kill, and sends the largest messages and junk. busy_zone.py fills a zone's room for verdicts. ipv6.py
+tries callers on IPv6 sockets, and is skipped on a machine with no IPv6.
 
 ## The code
 | In src/ | Job |
@@ -66,5 +93,6 @@ test/agency.py runs the built server with 160 scripts racing over eighty zones, 
 | names, requests, values, replies, protocol | The wire format |
 | intake, updates | Checking an update's caller, and reading what it asks for |
 | zones, nodes | The stored records, and applying an update to them |
+| proofs/zones | Lemmas for the claims in zones |
 | verdicts, state | Retransmissions, and the rules on every saved change |
 | queries | Answering queries |
