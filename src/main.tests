@@ -211,6 +211,18 @@ test "an update whose sync fails gets no reply, since a restart may find it" {
   })
 }
 
+test "a retransmission gets no error while a restart may find its first copy" {
+  with_server(() => {
+    set_disk_fault(:error)
+    expect verdict("script", take_www(1)) is none
+    expect verdict("script", take_www(1)) is none
+
+    set_disk_fault(:ok)
+    expect verdict("script", take_www(1)) == :no_error
+    expect look_up("www.a.test", a).answers == [address("www.a.test", 1)] and serial() == 2
+  })
+}
+
 test "a query doesn't see an update that's still being saved, and a shutdown waits for it" {
   with_server(() => {
     set_disk_fault(:slow(1s))
