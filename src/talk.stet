@@ -103,6 +103,14 @@ fn run_update(config: Config, request: Request, datagram: Datagram) -> Rcode? {
     save returned :no_error or saved_verdict returned some(:no_error)
   }
 
+  // An answer is the store's, or says why the update wasn't admitted. Any other, even an error,
+  // could be made false by another copy of the update.
+  claim if result is some(rcode) {
+    save returned rcode
+      or saved_verdict returned some(rcode)
+      or any intake.admit(_, _, _, _) failed refusal { refusal.rcode == rcode }
+  }
+
   // A verdict that was saved is the one that's given.
   claim every save(_, _, _) returned rcode { result == rcode }
   claim every saved_verdict(_) returned verdict { verdict is none or result == verdict }
