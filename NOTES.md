@@ -16,7 +16,8 @@
 2. An update happens completely or not at all. If a precondition fails, the zone is exactly as it
    was.
 3. An update that was confirmed is never lost, and queries see it from then on.
-4. A retransmitted update gets its original verdict, and isn't applied again.
+4. A retransmitted update gets its original verdict, and isn't applied again. It gets no error while
+   an earlier copy may have been saved.
 5. An alias never shares its name with other records.
 6. A zone never loses its last name server.
 7. The serial number advances when the zone changes, and only then.
@@ -46,7 +47,8 @@
 - An update is REFUSED if it would leave a record set over 3,800 bytes, a name over 16 KiB or a zone
   over 8 MiB. A record counts as its value and 12 bytes more, and a zone also counts each name once.
 - A zone remembers 100,000 verdicts. Further updates to it get SERVFAIL until one expires.
-- While 512 updates are waiting for the disk, further ones get no reply.
+- While 512 updates are waiting for the disk, further ones get no reply. Nor does one that can't be
+  saved, as when the disk or memory is full.
 - A reply takes at most 4,096 bytes. One that doesn't fit is marked truncated, and has no records.
 
 ### Queries

@@ -28,7 +28,8 @@ new update a new message ID, and to retry one, send the same bytes again.
 | NXDOMAIN, YXDOMAIN, NXRRSET, YXRRSET | A precondition failed, and nothing changed |
 | REFUSED | The address isn't allowed, or the update would break a rule or a limit. Nothing changed |
 | NOTAUTH, NOTZONE, FORMERR | It's signed or for an unknown zone, names something outside its zone, or is malformed. Nothing changed |
-| SERVFAIL, or no reply | There's no verdict yet, so send it again |
+| SERVFAIL | The zone has had too many updates in five minutes. Nothing changed, so send it again later |
+| No reply | It may or may not have been saved, so send it again. If the disk is full or failing, the log says so |
 
 [NOTES.md](NOTES.md) has the limits, and where this differs from RFC 2136.
 

@@ -188,10 +188,12 @@ test "two updates that are fine alone can't break a rule together" {
   })
 }
 
-test "with a full disk, an update fails and queries go on" {
+test "with a full disk, an update is logged and gets no reply, and queries go on" {
   with_server(() => {
     set_disk_fault(:full)
-    expect verdict("script", take_www(1)) == :server_failure
+    since = checkpoint()
+    expect verdict("script", take_www(1)) is none
+    expect since.was_logged("can't save an update of a.test.")
     expect look_up("www.a.test", a).rcode == :no_such_name
 
     set_disk_fault(:ok)
@@ -267,7 +269,6 @@ test "whatever fails, an update is whole or absent, and a confirmed one is kept"
       (look_up("www.a.test", a).answers.size, look_up("who.a.test", txt).answers.size, serial())
     match rcode {
       some(:no_error) => expect found == (1, 1, 2)
-      some(:server_failure) => expect found == (0, 0, 1)
       else => expect rcode is none and (found == (1, 1, 2) or found == (0, 0, 1))
     }
   })
@@ -373,7 +374,7 @@ test "a verdict stands when the disk is full, or the caller is no longer allowed
   with_server(() => {
     expect verdict("script", take_www(1)) == :no_error
     set_disk_fault(:full)
-    expect verdict("script", take_www(2)) == :server_failure
+    expect verdict("script", take_www(2)) is none
     expect verdict("script", take_www(1)) == :no_error
 
     set_disk_fault(:ok)
@@ -403,7 +404,7 @@ test "whatever fails, a script that keeps retransmitting succeeds once" {
   with_server(() => {
     simulate(() => {
       for rcode in tasks.map_index(2, i => verdict("copy-{i}", take_www(1))) {
-        expect rcode is none | some(:no_error | :server_failure)
+        expect rcode is none | some(:no_error)
       }
     })
 

@@ -128,15 +128,12 @@ fn run_update(config: Config, request: Request, datagram: Datagram) -> Rcode? {
   }
 
   semaphore.with_permit(WaitingUpdates, 0s, () => save(id, update, caller)) catch e {
-    match e {
-      tasks.CancelReason(_) => none
-      error.Error(failure) => {
-        Log.line("can't save an update of {update.apex.display()}: {failure}")
-
-        // An error would be a lie if the update is there after a restart.
-        if failure.had_no_effect() { :server_failure } else { none }
-      }
+    if e is error.Error(failure) {
+      Log.line("can't save an update of {update.apex.display()}: {failure}")
     }
+
+    // Even if this copy had no effect, a restart may find an earlier one whose sync failed.
+    none
   }
 }
 
