@@ -63,6 +63,14 @@ fn respond(config: Config, datagram: Datagram) -> List<u8>? {
     }
   }
 
+  // Only a query is told NOERROR without that verdict.
+  claim before replies.header_only(_, rcode) { rcode != :no_error }
+  claim before replies.write(asked, reply) {
+    reply.rcode != :no_error
+      or asked.header.opcode() is :query
+      or run_update returned some(:no_error)
+  }
+
   header = try requests.read_header(datagram.bytes)
   if header.opcode() is :other { return replies.header_only(header, :not_implemented) }
   request =
