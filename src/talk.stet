@@ -14,7 +14,7 @@ import ./replies { Reply }
 import ./requests { Request }
 import ./state { Outcome, State, database }
 import ./updates { Update }
-import ./verdicts { Fingerprint }
+import ./verdicts { Fingerprint, Verdicts }
 
 const max_datagram_size = 65_535
 const time_limit = 5s  // For each datagram. A shutdown waits for those that have begun.
@@ -145,7 +145,13 @@ fn run_update(config: Config, request: Request, datagram: Datagram) -> Rcode? {
   }
 }
 
-fn saved_verdict(id: Fingerprint) -> Rcode? { database.state().verdicts.recall(id, Clock.now()) }
+fn saved_verdict(id: Fingerprint) -> Rcode? {
+  // The answer is what's remembered of this update at the present time.
+  claim before Verdicts.recall(_, sought, now) { sought == id and Clock.now returned now }
+  claim Verdicts.recall returned result
+
+  database.state().verdicts.recall(id, Clock.now())
+}
 
 // Returns once the verdict is on disk. Updates take turns, so no other comes between this one's
 // preconditions and its changes.
@@ -164,6 +170,9 @@ fn save(id: Fingerprint, update: Update, caller: Addr) -> Rcode {
   }
 
   database.change(rules.no_caller(), (state, tx) => {
+    // Its five minutes start now, and its zone has all the room that NOTES.md gives it.
+    claim before State.settle(_, _, _, now, room) { now == (old tx).now and room == 100_000 }
+
     outcome = state.settle(id, update, tx.now)
     serial = state.zones.zone(update.apex).serial
     tx.log_after_commit(
