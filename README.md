@@ -20,7 +20,8 @@ read at startup. As [zones.example.json](zones.example.json) shows, each zone in
 | `allow_updates` | The networks that may update the zone. Anyone may query it |
 
 Every other record comes from an update, sent by an RFC 2136 client over UDP and unsigned. Give each
-new update a new message ID, and to retry one, send the same bytes again.
+new update a new message ID, and to retry one, send the same bytes again. A random ID may repeat, so
+a script that makes the same change often should count its IDs up.
 
 | Verdict | Meaning |
 |-|-|
@@ -53,9 +54,10 @@ network has. They don't rule out a panic, which would end just that datagram.
   changed.
 - Otherwise it gets the error of the first precondition that fails, or REFUSED for a result that
   would break the alias rule, the name server rule or a size limit. There's no other cause, and every
-  zone is exactly as it was.
+  zone is exactly as it was. Preconditions with values count as coming last.
 - An update is given NOERROR only once the store says that its change is saved, or from a remembered
   verdict. The reply has that verdict's number and the request's ID.
+- An update that the store fails to save gets no reply.
 
 **Every change, at startup too**
 - No change leaves an alias beside another record, or takes away a zone's last name server. The store
@@ -65,22 +67,23 @@ network has. They don't rule out a panic, which would end just that datagram.
 
 **Retransmissions**
 - A verdict is looked up and kept under a fingerprint of the sender's own address and bytes.
-- It's remembered for just five minutes, whatever other updates come, unless the clock is set back.
-  An update whose verdict is remembered gets it again, and changes nothing.
-- Any other update that gets its turn at the store is tried, unless its zone has no room for a
-  verdict. Then it gets SERVFAIL, no zone changes, and no verdict is kept for it.
+- It's remembered for just five minutes by the machine's clock, whatever other updates come. Setting
+  the clock shortens or lengthens that. An update whose verdict is remembered gets it again, and
+  changes nothing.
+- Any other update that gets its turn at the store is tried, unless its zone holds 100,000
+  verdicts. Then it gets SERVFAIL, no zone changes, and no verdict is kept for it.
 
 ## What's only tested
 - Reading the config and messages, and so that the update which is applied is the one that was sent,
-  that a well-formed one isn't refused as malformed, and that a name goes to its innermost zone.
+  that a well-formed one isn't refused as malformed, and which zone a name belongs to.
 - The rest of a reply, the protocol's numbers, and the SOA record's bytes, which a precondition may
   test.
-- That another address or other bytes give another fingerprint, and that a zone's room is 100,000
-  verdicts and comes back as they expire.
+- That another address or other bytes give another fingerprint, that a zone holds no more than
+  100,000 verdicts, and that its room comes back as they expire.
 - That the size which is kept for a zone is the total of its records. It's proved to move with each
   update, and the 8 MiB limit is proved of that number.
-- That a confirmed update and its verdict outlast a kill, a power failure or a bad disk, that one
-  which may have been saved gets no error, and that updates sent at the same moment take turns.
+- That a confirmed update and its verdict outlast a kill, a power failure or a bad disk, and that
+  updates sent at the same moment take turns.
 - Answers to queries. Generated updates, and queries after them, are also compared with a plain model.
 
 The scripts in test/ run the built server. agency.py has 160 scripts race over eighty zones through a
