@@ -106,6 +106,21 @@ pub fn with_signature(message: [u8]) -> List<u8> {
   with_additional(message, entry(named("key"), 250, 255, 0, "signature"))
 }
 
+// Puts a message's length before it, as TCP has it.
+pub fn framed(message: [u8]) -> List<u8> { concat([u16(message.size).be_bytes()[..], message]) }
+
+// Splits what came by TCP into its messages.
+pub fn unframed(stream: [u8]) -> List<List<u8>> {
+  var messages = List<List<u8>>(), at = 0
+  while stream.be16(at) is some(size) {
+    messages.push(copy stream[at + 2..at + 2 + Int(size)])
+    at += 2 + Int(size)
+  }
+
+  expect at == stream.size
+  messages
+}
+
 // Reads a request as the server does.
 pub fn parsed(message: [u8]) -> Request? {
   requests.read(try requests.read_header(message), message)

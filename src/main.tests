@@ -5,8 +5,8 @@ import server/scenarios {
   udp_connect_to, write_bytes, write_file, host,
 }
 import ./client {
-  Received, address, alias, encode, name_server, named, note, query, receive, with_edns,
-  with_signature,
+  Received, address, alias, encode, framed, name_server, named, note, query, receive, unframed,
+  with_edns, with_signature,
 }
 import ./protocol { Kind, Rcode, Record, a, ns, txt }
 import ./samples { add, delete, delete_name }
@@ -452,5 +452,28 @@ test "the same bytes from another address are another update" {
     expect verdict_at("first", take_www(1)) == :no_error
     expect verdict_at("second", take_www(1)) == :name_exists
     expect serial() == 2
+  })
+}
+
+// ## TCP
+
+// Sends the messages in one write, on a connection that stays open, and returns the replies.
+fn call(connection: Str, messages: [List<u8>]) -> List<Received> {
+  arrived = write_bytes(connection, messages.flat_map(message => framed(message)), 8s)
+  unframed(arrived.bytes()).map(reply => receive(reply))
+}
+
+test "a set that's too large for a datagram is read by TCP" {
+  records = List.filled_by(15, i => note("t.a.test", "{i}".pad_end(68, 'x')))
+  plain = query("t.a.test", txt)
+  with_server(() => {
+    expect verdict("script", update(records.map(record => add(record)))) == :no_error
+    expect serial() == 2
+    by_udp = receive(send("reader", with_edns(plain, 1_232)))
+    expect by_udp.is_truncated and by_udp.answers.is_empty()
+
+    by_tcp = call("resolver", [with_edns(plain, 1_232), plain])
+    expect by_tcp.size == 2
+    for reply in by_tcp { expect reply.answers == records and not reply.is_truncated }
   })
 }
