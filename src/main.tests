@@ -477,3 +477,84 @@ test "a set that's too large for a datagram is read by TCP" {
     for reply in by_tcp { expect reply.answers == records and not reply.is_truncated }
   })
 }
+
+// Asks as a resolver does: by UDP, and then by TCP if that reply is truncated.
+fn resolve(name: Str, kind: Kind, edns_size: u16?) -> Received {
+  message = if edns_size is some(size) {
+    with_edns(query(name, kind), size)
+  } else {
+    query(name, kind)
+  }
+
+  by_udp = receive(send("reader", message))
+  if not by_udp.is_truncated { return by_udp }
+  [by_tcp] = call("resolver", [message])[..] else panic("a truncated reply, and none by TCP")
+  by_tcp
+}
+
+// Returns a name in a.test, of up to 255 bytes.
+fn long_name(first: Str, padding: Padding) -> Text {
+  labels = "x".repeat(padding).bytes.chunks(60).map(label => "{label.utf8_lossy()}.")
+  "{first}.{labels.join("")}a.test"
+}
+
+type Padding = Int where 0 <= it <= 240
+type SetSize = Int where 1 <= it <= 237
+type ChainSize = Int where 0 <= it <= 15
+
+// Each set is as large as the limit allows, less `spare` bytes in each value.
+test "a resolver reads the whole of any confirmed set" (
+  count: SetSize,
+  spare: u16,
+  padding: Padding,
+  aliases: ChainSize,
+  edns_size: u16?,
+) {
+  owners = List.filled_by(aliases + 1, i => long_name("{i}", padding))
+  chain = List.filled_by(aliases, i => alias(owners[i], owners[i + 1]))
+  value_size = max(3_800 / count - 12 - Int(spare), 1)
+  set = List.filled_by(count, i => Record {
+    name: named(owners[aliases]),
+    kind: 1_000,
+    ttl: 60,
+    value: List.filled(value_size, u8(i)),
+  })
+
+  with_server(() => {
+    for records in (chain + set).chunks(100) {
+      expect verdict("script", update(records.map(record => add(record)))) == :no_error
+    }
+
+    reply = resolve(owners[0], 1_000, edns_size)
+    expect reply.answers == chain + set and not reply.is_truncated
+  })
+}
+
+type ServerCount = Int where 1 <= it <= 24
+type LabelSize = Int where 2 <= it <= 63
+
+test "a resolver reads the whole of any referral that fits, and none of one that doesn't" (
+  count: ServerCount,
+  addresses: SetSize,
+  label_size: LabelSize,
+  edns_size: u16?,
+) {
+  hosts = List.filled_by(count, i => "{i}".pad_end(label_size, 'x') + ".sub.a.test")
+  servers = hosts.map(server => name_server("sub.a.test", server))
+  glue = hosts.flat_map(server => List.filled_by(addresses, i => address(server, u8(i))))
+  with_server(() => {
+    for records in (servers + glue).chunks(700) {
+      expect verdict("script", update(records.map(record => add(record)))) == :no_error
+    }
+
+    reply = resolve("www.sub.a.test", a, edns_size)
+    if reply.is_truncated {
+      uncompressed =
+        (servers + glue).sum(record => record.name.to_wire().size + 10 + record.value.size)
+      expect query("www.sub.a.test", a).size + uncompressed + 11 > 65_535
+      expect reply.authority.is_empty() and reply.additional.is_empty()
+    } else {
+      expect reply.authority == servers and reply.additional == glue
+    }
+  })
+}
