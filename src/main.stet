@@ -4,6 +4,7 @@
 import cli
 import error
 import net
+import semaphore { Semaphore }
 import serving
 import system
 import tasks
@@ -12,7 +13,8 @@ import server/saved_state
 import ./config { Config }
 import ./names { Name }
 import ./state { database }
-import ./talk
+import ./talk { WaitingUpdates }
+import ./udp
 import ./zones
 
 // Once the zones are configured, `run_update` is the only way to change one, so its claims cover
@@ -49,7 +51,7 @@ fn serve_until_stopped(address: net.Address, served: Config) {
   Console.line("listening on {address}")
   was_told_to_stop = tasks.cancel_when(
     () => {
-      talk.serve(socket, served)
+      udp.serve(socket, served)
       tasks.is_canceled()
     },
     () => { _ = Signal.wait_for_term() },
@@ -66,7 +68,9 @@ fn main() {
   with saved_state.Store = database.open_in(options.data.path()) {
     database.upkeep().run(() => {
       configure_zones(served)
-      serve_until_stopped(options.listen, served)
+      with WaitingUpdates = Semaphore.new(talk.max_waiting_updates) {
+        serve_until_stopped(options.listen, served)
+      }
     })
   }
 }

@@ -1,9 +1,7 @@
-// Receives datagrams, and replies to each.
+// Works out the reply to a message.
 import addr { Addr }
 import error
-import net
 import semaphore { Semaphore }
-import tasks
 import server/rules
 import server/saved_state
 import ./config { Config }
@@ -16,45 +14,16 @@ import ./state { Outcome, State, database }
 import ./updates { Update }
 import ./verdicts { Fingerprint, Verdicts }
 
-const max_datagram_size = 65_535
-const time_limit = 5s  // For each datagram. A shutdown waits for those that have begun.
+pub const time_limit = 5s  // For each message. A shutdown waits for those that have begun.
 
 // Only so many updates may wait for the disk, so that a slow one leaves tasks for queries.
-const max_waiting_updates = 512
-shared port WaitingUpdates = Semaphore
+pub const max_waiting_updates = 512
+pub shared port WaitingUpdates = Semaphore
 
-data Datagram { sender: net.Peer, bytes: List<u8> }
+pub data Message { caller: Addr, bytes: List<u8> }
 
-spec fn Datagram.consists_of(self, from: Addr, message: [u8]) -> Bool {
-  @sender.endpoint()?.address == from and @bytes == message
-}
-
-// Runs until it's canceled, or the socket fails.
-pub fn serve(socket: net.Socket, config: Config) {
-  with WaitingUpdates = Semaphore.new(max_waiting_updates) {
-    tasks.workers<Datagram>(
-      limits: tasks.request_limits,
-      () => next_datagram(socket),
-      datagram => tasks.uncanceled(time_limit, () => {
-        // If a reply is lost, the client asks again.
-        if respond(config, datagram) is some(reply) {
-          _ = Udp.reply(socket, datagram.sender, reply)
-        }
-      }),
-    )
-  }
-}
-
-fn next_datagram(socket: net.Socket) -> tasks.Next<Datagram> {
-  var bytes = List<u8>()
-  match Udp.receive(socket, edit bytes, max_datagram_size) {
-    :ok(_, sender) => :ok(Datagram { sender, bytes })
-    :refused | :timed_out => :not_yet
-    :closed | :canceled | :malformed => :done
-  }
-}
-
-fn respond(config: Config, datagram: Datagram) -> List<u8>? {
+// Returns none if there's to be no reply.
+pub fn respond(config: Config, message: Message) -> List<u8>? {
   // The reply to an update carries its verdict, and without a verdict there's no reply.
   claim every run_update(_, asked, _) returned verdict {
     match verdict {
@@ -71,10 +40,10 @@ fn respond(config: Config, datagram: Datagram) -> List<u8>? {
       or run_update returned some(:no_error)
   }
 
-  header = try requests.read_header(datagram.bytes)
+  header = try requests.read_header(message.bytes)
   if header.opcode() is :other { return replies.header_only(header, :not_implemented) }
   request =
-    requests.read(header, datagram.bytes) else return replies.header_only(header, :format_error)
+    requests.read(header, message.bytes) else return replies.header_only(header, :format_error)
   if request.edns is some(edns) and edns.version != 0 {
     return replies.write(request, Reply { rcode: :bad_version })
   }
@@ -87,22 +56,25 @@ fn respond(config: Config, datagram: Datagram) -> List<u8>? {
   reply = if header.opcode() is :query {
     queries.answer(config, database.state().zones, request.question)
   } else {
-    Reply { rcode: try run_update(config, request, datagram) }
+    Reply { rcode: try run_update(config, request, message) }
   }
 
   replies.write(request, reply)
 }
 
 // Returns none if there's to be no reply, so that the client sends the update again.
-fn run_update(config: Config, request: Request, datagram: Datagram) -> Rcode? {
+fn run_update(config: Config, request: Request, message: Message) -> Rcode? {
   // Nothing is saved but an update that was admitted for this caller.
   claim before save(_, saved, sender) {
     last intake.admit(caller: sender) returned admitted and identical(admitted, saved)
   }
 
   // It's the sender's own address and bytes that are checked, and that a verdict is kept under.
-  claim before intake.admit(_, from, _, message) { datagram.consists_of(from, message) }
-  claim before verdicts.fingerprint(_, from, message) { datagram.consists_of(from, message) }
+  claim before intake.admit(_, from, _, bytes) { from == message.caller and bytes == message.bytes }
+  claim before verdicts.fingerprint(_, from, bytes) {
+    from == message.caller and bytes == message.bytes
+  }
+
   claim before saved_verdict(sought) { verdicts.fingerprint returned sought }
   claim before save(saved, _, _) { verdicts.fingerprint returned saved }
 
@@ -123,15 +95,14 @@ fn run_update(config: Config, request: Request, datagram: Datagram) -> Rcode? {
   claim every save(_, _, _) returned rcode { result == rcode }
   claim every saved_verdict(_) returned verdict { verdict is none or result == verdict }
 
-  // An IPv4 sender has an IPv4 address here, even on an IPv6 socket.
-  caller = (datagram.sender.endpoint() else panic("a UDP sender has an address")).address
-  id = verdicts.fingerprint(request.question.name, caller, datagram.bytes)
+  caller = message.caller
+  id = verdicts.fingerprint(request.question.name, caller, message.bytes)
 
   // This comes first, so that a saved verdict stands even if the disk has since failed, or the
   // config has changed.
   if saved_verdict(id) is some(rcode) { return rcode }
 
-  update = intake.admit(config, caller, request, datagram.bytes) catch refusal {
+  update = intake.admit(config, caller, request, message.bytes) catch refusal {
     return refusal.rcode
   }
 

@@ -1,0 +1,42 @@
+// Receives datagrams, and replies to each.
+import net
+import tasks
+import ./config { Config }
+import ./talk { Message }
+
+const max_datagram_size = 65_535
+
+data Datagram { sender: net.Peer, bytes: List<u8> }
+
+// Runs until it's canceled, or the socket fails.
+pub fn serve(socket: net.Socket, config: Config) {
+  tasks.workers<Datagram>(
+    limits: tasks.request_limits,
+    () => next_datagram(socket),
+    datagram => tasks.uncanceled(talk.time_limit, () => reply_to(socket, config, datagram)),
+  )
+}
+
+fn next_datagram(socket: net.Socket) -> tasks.Next<Datagram> {
+  var bytes = List<u8>()
+  match Udp.receive(socket, edit bytes, max_datagram_size) {
+    :ok(_, sender) => :ok(Datagram { sender, bytes })
+    :refused | :timed_out => :not_yet
+    :closed | :canceled | :malformed => :done
+  }
+}
+
+fn reply_to(socket: net.Socket, config: Config, datagram: Datagram) {
+  // The caller is the datagram's sender.
+  claim before talk.respond(_, message) {
+    datagram.sender.endpoint()?.address == message.caller and datagram.bytes == message.bytes
+  }
+
+  // An IPv4 sender has an IPv4 address here, even on an IPv6 socket.
+  caller = (datagram.sender.endpoint() else panic("a UDP sender has an address")).address
+
+  // If a reply is lost, the client asks again.
+  if talk.respond(config, Message { caller, bytes: datagram.bytes }) is some(reply) {
+    _ = Udp.reply(socket, datagram.sender, reply)
+  }
+}
