@@ -164,8 +164,8 @@ fn expect_same(state: State, model: Model) {
 // Every host is outside the zone, so no alias is followed and a referral has no addresses.
 fn expect_seen(state: State, model: Model, owner: Owner, of_type: Type) {
   request = parsed(query(owner.text, of_type.kind)) else panic("malformed")
-  answer = queries.answer(samples.config(), state.zones, request.question)
-  reply = receive(replies.write(request, answer))
+  answer = queries.answer(samples.config(), state.zones, request.question, :udp)
+  reply = receive(replies.write(request, answer, :udp))
 
   expect reply.rcode == if model.count(owner) > 0 { :no_error } else { :no_such_name }
   servers = model.records(owner, :name_server)

@@ -2,7 +2,11 @@
 import ./names { Name }
 
 pub const header_size = 12
-pub const max_reply_size = 4_096
+
+pub table Transport | max_reply_size: u16 {
+  udp               | 4_096
+  tcp               | 65_535
+}
 
 // A record's type. One that isn't named here is stored and served all the same (RFC 3597).
 pub type Kind = u16

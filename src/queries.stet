@@ -2,17 +2,15 @@
 import ./config { Config }
 import ./names { Name }
 import ./nodes { Node }
-import ./protocol { Kind, Record }
+import ./protocol { Kind, Record, Transport }
 import ./replies { Reply }
 import ./requests { Question }
 import ./zones { Zones }
 
 const max_aliases = 16
+const min_address_size = 16  // In a reply.
 
-// An address takes at least 16 bytes, so a reply with more than this many is sent truncated.
-const max_addresses = protocol.max_reply_size / 16
-
-pub fn answer(config: Config, zones: Zones, question: Question) -> Reply {
+pub fn answer(config: Config, zones: Zones, question: Question, transport: Transport) -> Reply {
   Question { name, kind, class, .. } = question
   if class != protocol.class_internet { return Reply { rcode: :refused } }
   if protocol.is_meta(kind) and kind != protocol.any_kind {
@@ -26,7 +24,7 @@ pub fn answer(config: Config, zones: Zones, question: Question) -> Reply {
     match locate(config, zones, apex, current, kind) {
       :missing => return Reply { ..reply, rcode: :no_such_name, authority: [zones.soa(apex)] }
       :delegated(cut) => return if reply.answers.is_empty() {
-        referral(config, zones, apex, cut)
+        referral(config, zones, apex, cut, transport)
       } else {
         reply
       }
@@ -83,7 +81,7 @@ fn records_for(zones: Zones, apex: Name, node: Node, name: Name, kind: Kind) -> 
 }
 
 // Returns a delegation's name servers, with those of their addresses that the zone has.
-fn referral(config: Config, zones: Zones, apex: Name, cut: Name) -> Reply {
+fn referral(config: Config, zones: Zones, apex: Name, cut: Name, transport: Transport) -> Reply {
   authority = zones.node(apex, cut).records(cut, protocol.ns)
   var additional = List<Record>()
   for server in authority {
@@ -91,7 +89,9 @@ fn referral(config: Config, zones: Zones, apex: Name, cut: Name) -> Reply {
     if config.zone_of(host) != apex { continue }  // What's left under an inner zone is hidden.
     node = zones.node(apex, host)
     additional += node.records(host, protocol.a) + node.records(host, protocol.aaaa)
-    if additional.size > max_addresses { break }
+
+    // The reply is now sure to be sent truncated, so the rest would be wasted work.
+    if additional.size * min_address_size > transport.max_reply_size { break }
   }
 
   Reply { authority, additional }

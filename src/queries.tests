@@ -3,8 +3,8 @@ import ./protocol { a, any_kind, cname, ds, ns, soa, txt }
 import ./replies
 import ./samples { zones_with }
 
-fn ask(zones: Zones, name: Str, kind: Kind, class: u16 = 1) -> Reply {
-  answer(samples.config(), zones, Question { name: named(name), kind, class, bytes: [] })
+fn ask(zones: Zones, name: Str, kind: Kind, class: u16 = 1, transport: Transport = :udp) -> Reply {
+  answer(samples.config(), zones, Question { name: named(name), kind, class, bytes: [] }, transport)
 }
 
 fn answered(answers: List<Record>) -> Reply { Reply { is_authoritative: true, answers } }
@@ -111,5 +111,17 @@ test "a referral stops gathering addresses only once they can't fit in any reply
   reply = ask(zones_with(servers + glue), "sub.a.test", a)
   expect reply.additional.size == 384
   request = parsed(with_edns(query("sub.a.test", a), 65_535)) else panic("a bad request")
-  expect receive(replies.write(request, reply)).is_truncated
+  expect receive(replies.write(request, reply, :udp)).is_truncated
+}
+
+test "by TCP, a referral has as many addresses as fit in 65,535 bytes" {
+  servers = List.filled_by(24, i => name_server("sub.a.test", "{i}.a.test"))
+  glue = List.filled_by(4_800, i => address("{i / 200}.a.test", u8(i % 200)))
+  expect ask(zones_with(servers + glue[..4_000]), "sub.a.test", a, transport: :tcp).additional
+    == glue[..4_000]
+
+  reply = ask(zones_with(servers + glue), "sub.a.test", a, transport: :tcp)
+  expect reply.additional.size == 4_200
+  request = parsed(query("sub.a.test", a)) else panic("a bad request")
+  expect receive(replies.write(request, reply, :tcp)).is_truncated
 }

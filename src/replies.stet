@@ -1,6 +1,6 @@
 // Writes replies.
 import ./names { Name }
-import ./protocol { Rcode, Record, header_size, max_reply_size }
+import ./protocol { Rcode, Record, Transport, header_size }
 import ./requests { Header, Request }
 
 const is_reply_flag: u16 = 0x8000
@@ -19,8 +19,11 @@ pub data Reply {
   additional: List<Record> = [],
 }
 
+// A pointer has 14 bits, so it can't reach a name that's further into the message.
+type Offset = Int where 0 <= it < 1 << 14
+
 // `offsets` has where each name was first written, for later ones to point to.
-type Writer { bytes: List<u8>, offsets: Map<Name, Int> = Map() }
+type Writer { bytes: List<u8>, offsets: Map<Name, Offset> = Map() }
 
 fn Writer.put_name(edit self, name: Name) {
   claim (old @bytes).is_prefix_of(@bytes)
@@ -28,7 +31,7 @@ fn Writer.put_name(edit self, name: Name) {
   var rest = copy name
   for label in name.labels() {
     if @offsets.get(rest) is some(offset) { return @bytes.put_be16(0xc000 | u16(offset)) }
-    @offsets[rest] = @bytes.size
+    if Offset.of(@bytes.size) is some(offset) { @offsets[rest] = offset }
     @bytes.push(u8(label.size))
     @bytes.extend(label)
     rest = rest.parent() else panic("a name with a label has a parent")
@@ -73,23 +76,28 @@ pub fn header_only(header: Header, rcode: Rcode) -> List<u8> {
 
 // A reply that's too large for the client is sent with no records, and marked as truncated, so that
 // part of a record set is never taken for all of it.
-pub fn write(request: Request, reply: Reply) -> List<u8> {
+pub fn write(request: Request, reply: Reply, transport: Transport) -> List<u8> {
   claim answers_with(result, request.header, reply.rcode)
 
   flags = if reply.is_authoritative { is_authoritative_flag } else { 0 }
-  if write_whole(request, reply, flags) is some(bytes) { return bytes }
-  write_whole(request, Reply { rcode: reply.rcode }, flags | is_truncated_flag)
+  room = room_for(request, transport)
+  if write_whole(request, reply, flags, room) is some(bytes) { return bytes }
+  write_whole(request, Reply { rcode: reply.rcode }, flags | is_truncated_flag, room)
     else panic("a question fits in any reply")
 }
 
 // Returns how large a reply may be, less its OPT record.
-fn room_for(request: Request) -> Int {
-  edns = request.edns else return plain_reply_size
-  Int(edns.max_reply_size).clamp(plain_reply_size, max_reply_size) - opt_size
+fn room_for(request: Request, transport: Transport) -> Int {
+  size = match transport {
+    :udp => (request.edns?.max_reply_size else 0).clamp(plain_reply_size, transport.max_reply_size)
+    :tcp => transport.max_reply_size
+  }
+
+  Int(size) - if request.edns is none { 0 } else { opt_size }
 }
 
 // Returns none if the records don't fit.
-fn write_whole(request: Request, reply: Reply, flags: u16) -> List<u8>? {
+fn write_whole(request: Request, reply: Reply, flags: u16, room: Int) -> List<u8>? {
   claim if (flags & 0xf) == 0 and result is some(bytes) {
     answers_with(bytes, request.header, reply.rcode)
   }
@@ -105,15 +113,15 @@ fn write_whole(request: Request, reply: Reply, flags: u16) -> List<u8>? {
 
   for record in reply.answers + reply.authority + reply.additional {
     writer.put_record(record, protocol.class_internet)
-    if writer.bytes.size > room_for(request) { return none }
+    if writer.bytes.size > room { return none }
   }
 
   if request.edns is not none {
-    // An OPT record has the rcode's high bits in its TTL, and a size in its class.
+    // An OPT record has the rcode's high bits in its TTL, and a datagram's size in its class.
     ttl = u32(reply.rcode.number >> 4) << 24
     writer.put_record(
       Record { name: names.root, kind: protocol.opt, ttl, value: [] },
-      max_reply_size,
+      Transport.udp.max_reply_size,
     )
   }
 

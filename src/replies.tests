@@ -1,8 +1,8 @@
 import ./client { note, parsed, query, receive, with_edns }
 import ./protocol { txt }
 
-fn reply_to(message: [u8], reply: Reply) -> List<u8> {
-  write(parsed(message) else panic("a bad request"), reply)
+fn reply_to(message: [u8], reply: Reply, transport: Transport = :udp) -> List<u8> {
+  write(parsed(message) else panic("a bad request"), reply, transport)
 }
 
 // Returns answers that take `size` bytes in a reply to a question about a.test.
@@ -28,17 +28,29 @@ test "names point to the question, and to each other" {
 
 test "a reply is whole up to the client's size, and past that has no records" {
   plain = query("a.test", txt)
-  for (message, limit) in [
-    (plain, 512),
-    (with_edns(plain, 0), 512),
-    (with_edns(plain, 1_232), 1_232),
-    (with_edns(plain, 65_535), 4_096),
+  for (transport, message, limit) in [
+    (Transport.udp, plain, 512),
+    (Transport.udp, with_edns(plain, 0), 512),
+    (Transport.udp, with_edns(plain, 1_232), 1_232),
+    (Transport.udp, with_edns(plain, 65_535), 4_096),
+    (Transport.tcp, plain, 65_535),
+    (Transport.tcp, with_edns(plain, 512), 65_535),
   ] {
     room = limit - message.size
-    whole = reply_to(message, Reply { answers: answers_of_size(room) })
+    whole = reply_to(message, Reply { answers: answers_of_size(room) }, transport)
     expect whole.size == limit and not receive(whole).is_truncated
 
-    cut = reply_to(message, Reply { answers: answers_of_size(room + 1) })
+    cut = reply_to(message, Reply { answers: answers_of_size(room + 1) }, transport)
     expect cut.size == message.size and receive(cut).is_truncated
   }
+}
+
+test "names are read back as they were, on either side of a pointer's reach" {
+  // The filler ends at 24 + size, and the last place that a pointer can reach is 16,383.
+  reply = Reply {
+    answers: answers_of_size(each(16_350..16_370)),
+    additional: [note("x.y.b.test", "1"), note("x.y.b.test", "2"), note("z.y.b.test", "3")],
+  }
+
+  expect receive(reply_to(query("a.test", txt), reply, :tcp)).additional == reply.additional
 }

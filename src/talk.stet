@@ -6,7 +6,7 @@ import server/rules
 import server/saved_state
 import ./config { Config }
 import ./intake
-import ./protocol { Rcode }
+import ./protocol { Rcode, Transport }
 import ./queries
 import ./replies { Reply }
 import ./requests { Request }
@@ -20,7 +20,7 @@ pub const time_limit = 5s  // For each message. A shutdown waits for those that 
 pub const max_waiting_updates = 512
 pub shared port WaitingUpdates = Semaphore
 
-pub data Message { caller: Addr, bytes: List<u8> }
+pub data Message { caller: Addr, transport: Transport, bytes: List<u8> }
 
 // Returns none if there's to be no reply.
 pub fn respond(config: Config, message: Message) -> List<u8>? {
@@ -34,7 +34,7 @@ pub fn respond(config: Config, message: Message) -> List<u8>? {
 
   // Only a query is told NOERROR without that verdict.
   claim before replies.header_only(_, rcode) { rcode != :no_error }
-  claim before replies.write(asked, reply) {
+  claim before replies.write(asked, reply, _) {
     reply.rcode != :no_error
       or asked.header.opcode() is :query
       or run_update returned some(:no_error)
@@ -45,21 +45,21 @@ pub fn respond(config: Config, message: Message) -> List<u8>? {
   request =
     requests.read(header, message.bytes) else return replies.header_only(header, :format_error)
   if request.edns is some(edns) and edns.version != 0 {
-    return replies.write(request, Reply { rcode: :bad_version })
+    return replies.write(request, Reply { rcode: :bad_version }, message.transport)
   }
 
   // There are no keys to check a signature with, and its sender wouldn't trust an unsigned reply.
   if request.is_signed {
-    return replies.write(request, Reply { rcode: :not_authorized })
+    return replies.write(request, Reply { rcode: :not_authorized }, message.transport)
   }
 
   reply = if header.opcode() is :query {
-    queries.answer(config, database.state().zones, request.question)
+    queries.answer(config, database.state().zones, request.question, message.transport)
   } else {
     Reply { rcode: try run_update(config, request, message) }
   }
 
-  replies.write(request, reply)
+  replies.write(request, reply, message.transport)
 }
 
 // Returns none if there's to be no reply, so that the client sends the update again.

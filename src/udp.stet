@@ -28,15 +28,14 @@ fn next_datagram(socket: net.Socket) -> tasks.Next<Datagram> {
 
 fn reply_to(socket: net.Socket, config: Config, datagram: Datagram) {
   // The caller is the datagram's sender.
-  claim before talk.respond(_, message) {
-    datagram.sender.endpoint()?.address == message.caller and datagram.bytes == message.bytes
+  claim before talk.respond(_, asked) {
+    datagram.sender.endpoint()?.address == asked.caller and datagram.bytes == asked.bytes
   }
 
   // An IPv4 sender has an IPv4 address here, even on an IPv6 socket.
   caller = (datagram.sender.endpoint() else panic("a UDP sender has an address")).address
+  message = Message { caller, transport: :udp, bytes: datagram.bytes }
 
   // If a reply is lost, the client asks again.
-  if talk.respond(config, Message { caller, bytes: datagram.bytes }) is some(reply) {
-    _ = Udp.reply(socket, datagram.sender, reply)
-  }
+  if talk.respond(config, message) is some(reply) { _ = Udp.reply(socket, datagram.sender, reply) }
 }
