@@ -1,11 +1,12 @@
 // dns --listen HOST:PORT --config FILE --data FOLDER
 //
-// An authoritative DNS server over UDP, whose zones are changed by dynamic updates (RFC 2136).
+// An authoritative DNS server over UDP and TCP, whose zones are changed by dynamic updates
+// (RFC 2136).
 import cli
-import error
 import net
 import semaphore { Semaphore }
 import serving
+import settings
 import system
 import tasks
 import server/rules
@@ -14,6 +15,7 @@ import ./config { Config }
 import ./names { Name }
 import ./state { database }
 import ./talk { WaitingUpdates }
+import ./tcp
 import ./udp
 import ./zones
 
@@ -47,16 +49,10 @@ fn configure_zones(served: Config) {
 
 fn serve_until_stopped(address: net.Address, served: Config) {
   _serving = serving.begin()
-  socket = net.listen_udp(address.host, address.port)
+  udp_socket = net.listen_udp(address.host, address.port)
+  tcp_socket = net.listen(address.host, address.port)
   Console.line("listening on {address}")
-  was_told_to_stop = tasks.cancel_when(
-    () => {
-      udp.serve(socket, served)
-      tasks.is_canceled()
-    },
-    () => { _ = Signal.wait_for_term() },
-  )
-  if not was_told_to_stop { fail error.other("the socket failed") }
+  _ = tasks.all(() => udp.serve(udp_socket, served), () => tcp.serve(tcp_socket, served))
 }
 
 // The exit code is 2 for a bad option or config, 3 if the data is in use, 4 if it's damaged, and 1
@@ -64,6 +60,10 @@ fn serve_until_stopped(address: net.Address, served: Config) {
 fn main() {
   system.private_file_modes()
   options = cli.read<Options>("dns")
+  if options.listen.port.number() == 0 {
+    fail settings.invalid("--listen", "needs a port other than 0, for UDP and TCP to share")
+  }
+
   served = config.read(options.config.path())
   with saved_state.Store = database.open_in(options.data.path()) {
     database.upkeep().run(() => {

@@ -2,7 +2,7 @@
 import tasks
 import server/scenarios {
   move_clock, power_loss, set_disk_fault, wait, checkpoint, run_command, send_sigterm, start,
-  udp_connect_to, write_bytes, write_file, host,
+  udp_connect_to, write_bytes, write_file, host, close, listen_at, udp_listen_at, write_bytes_until,
 }
 import ./client {
   Received, address, alias, encode, framed, name_server, named, note, query, receive, unframed,
@@ -475,6 +475,141 @@ test "a set that's too large for a datagram is read by TCP" {
     by_tcp = call("resolver", [with_edns(plain, 1_232), plain])
     expect by_tcp.size == 2
     for reply in by_tcp { expect reply.answers == records and not reply.is_truncated }
+  })
+}
+
+// Returns none if there's no reply.
+fn tcp_verdict(connection: Str, message: List<u8>) -> Rcode? {
+  call(connection, [message]).first()?.rcode
+}
+
+test "an update may arrive in pieces, and is remembered whichever way each copy comes" {
+  with_server(() => {
+    stream = framed(take_www(1))
+    for byte in stream[..stream.size - 1] {
+      expect write_bytes("tool", [byte], 1ms).bytes().is_empty()
+    }
+
+    last = write_bytes("tool", stream[stream.size - 1..], 1s)
+    expect unframed(last.bytes()).map(reply => receive(reply).rcode) == [:no_error]
+    expect verdict("script", take_www(1)) == :no_error
+    expect verdict("script", take_www(2)) == :name_exists
+
+    power_loss()
+    start([])
+    expect tcp_verdict("again", take_www(1)) == :no_error
+    expect tcp_verdict("again", take_www(3)) == :name_exists and serial() == 2
+    expect tcp_verdict("again", free_www(4)) == :no_error
+    expect tcp_verdict("again", take_www(2)) == :name_exists and serial() == 3
+  })
+}
+
+test "a connection's messages are handled in order, and no reply waits for a later one" {
+  www = query("www.a.test", a)
+  with_server(() => {
+    set_disk_fault(:slow(1s))
+    expect call("tool", [www, take_www(1), www]).map(reply => reply.rcode) == [:no_such_name]
+    [saved, after] = call("tool", [])[..] else panic("not two more replies")
+    expect saved.rcode == :no_error and after.answers == [address("www.a.test", 1)]
+  })
+}
+
+test "an error by TCP is the one that a datagram gets, and leaves the connection open" {
+  www = query("www.a.test", a)
+  messages = [
+    update([add(address("www.b.test", 1))], zone: "b.test"),
+    query("a.test", 252),
+    with_signature(take_www(1)),
+    with_edns(www, 1_232, version: 1),
+    copy www[..20],
+    [0, 7, 0x10, 0, 0, 0, 0, 0, 0, 0, 0, 0],
+    with_edns(www, 1_232),
+  ]
+  with_server(() => {
+    for message in messages {
+      reply = write_bytes("tool", framed(message), 1s)
+      expect reply.bytes() == framed(send("script", message)) and not reply.is_closed()
+    }
+  })
+}
+
+test "where a datagram would get no reply, the connection closes after its earlier replies" {
+  www = query("www.a.test", a)
+  with_server(() => {
+    answer = send("reader", www)
+    unanswered = each([], copy www[..3], answer, take_www(1))
+    if unanswered == take_www(1) { set_disk_fault(:full) }
+    reply =
+      write_bytes_until("tool", framed(www) + framed(unanswered) + framed(www), 1s, _ => false)
+    expect reply.bytes() == framed(answer) and reply.is_closed()
+  })
+}
+
+test "a message that never arrives whole changes nothing" {
+  with_server(() => {
+    message = take_www(1)
+    stream = framed(each(message, message + [0]))
+    _ = write_bytes("tool", stream[..stream.size - 1], 1s)
+    close("tool")
+    wait(1s)
+    expect serial() == 1
+  })
+}
+
+test "when scripts race for a name by UDP and TCP, one gets it, and its copies agree" {
+  with_server(() => {
+    simulate(only: [], () => {
+      verdicts = tasks.map_index(4, i => {
+        message = take_www(u8(i / 2))
+        if i % 2 == 0 { verdict("script-{i}", message) } else { tcp_verdict("tool-{i}", message) }
+      })
+
+      expect verdicts[0] == verdicts[1] and verdicts[2] == verdicts[3]
+      expect verdicts.has(:no_error) and verdicts.has(:name_exists) and serial() == 2
+    })
+  })
+}
+
+test "whatever fails, an update by TCP is kept if it's confirmed, and is applied once" {
+  with_server(() => {
+    rcode = simulate(() => tcp_verdict("tool", take_www(1)))
+    expect rcode is none or (rcode == :no_error and serial() == 2)
+    expect tcp_verdict("again", take_www(1)) == :no_error and serial() == 2
+  })
+}
+
+test "a shutdown waits for an update by TCP" {
+  with_server(() => {
+    set_disk_fault(:slow(4s))
+    since = checkpoint()
+    (rcode, _) = tasks.all(
+      () => tcp_verdict("tool", take_www(1)),
+      () => {
+        wait(100ms)
+        send_sigterm()
+      },
+    )
+    expect rcode == :no_error and since.exit_codes() == [0]
+  })
+}
+
+test "a shutdown doesn't wait for a connection that's idle or stalled" {
+  with_server(() => {
+    expect tcp_verdict("idle", take_www(1)) == :no_error
+    _ = write_bytes("silent", [], 1ms)
+    _ = write_bytes("stalled", framed(free_www(2))[..each(1, 2, 9)], 1ms)
+    since = checkpoint()
+    send_sigterm()
+    expect since.exit_codes() == [0] and checkpoint().at - since.at < 1_000
+  })
+}
+
+test "the server doesn't start unless UDP and TCP can have the same port" {
+  scenarios.run(main, autostart: false, files: [("zones.json", config_file)], () => {
+    expect run_command(flags.join(" ").replace("8090", "0")).exit_code == 2
+    if each(true, false) { listen_at("other", 8090) } else { udp_listen_at("other", 8090) }
+    result = run_command(flags.join(" "))
+    expect result.exit_code == 1 and result.stdout.is_empty()
   })
 }
 

@@ -1,4 +1,5 @@
 // Receives datagrams, and replies to each.
+import error
 import net
 import tasks
 import ./config { Config }
@@ -8,8 +9,19 @@ const max_datagram_size = 65_535
 
 data Datagram { sender: net.Peer, bytes: List<u8> }
 
-// Runs until it's canceled, or the socket fails.
+// Runs until a shutdown, or fails if the socket does.
 pub fn serve(socket: net.Socket, config: Config) {
+  was_told_to_stop = tasks.cancel_when(
+    () => {
+      reply_to_all(socket, config)
+      tasks.is_canceled()
+    },
+    () => { _ = Signal.wait_for_term() },
+  )
+  if not was_told_to_stop { fail error.other("the UDP socket failed") }
+}
+
+fn reply_to_all(socket: net.Socket, config: Config) {
   tasks.workers<Datagram>(
     limits: tasks.request_limits,
     () => next_datagram(socket),
