@@ -613,6 +613,62 @@ test "the server doesn't start unless UDP and TCP can have the same port" {
   })
 }
 
+test "a client that's silent or stalls within a message is disconnected after ten seconds" {
+  www = framed(query("www.a.test", a))
+  with_server(() => {
+    sent = (www + www)[..each(0, 1, 2, 9, www.size, www.size + 9)]
+    expect not write_bytes_until("client", sent, 9s, _ => false).is_closed()
+    expect write_bytes_until("client", [], 2s, _ => false).is_closed()
+  })
+}
+
+test "a message has 25 seconds to arrive, but a connection that's in use stays open" {
+  www = query("www.a.test", a)
+  with_server(() => {
+    for _ in 0..8 {
+      expect not write_bytes_until("busy", framed(www), 9s, _ => false).is_closed()
+    }
+
+    closings = framed(www)[..7].map(byte => write_bytes("slow", [byte], 4s).is_closed())
+    expect closings.find(true) == 6
+  })
+}
+
+test "an address has 256 connections, and gets their room back" {
+  set_time_limit(120s)
+  www = query("www.a.test", a)
+  with_server(() => {
+    rcodes = tasks.map_index(260, i => {
+      wait(1ms * i)
+      tcp_verdict("client-{i}", www)
+    })
+
+    expect rcodes[..256].all(rcode => rcode == :no_such_name)
+    expect rcodes[256..].all(rcode => rcode is none)
+    close("client-0")
+    wait(100ms)
+    expect tcp_verdict("late", www) == :no_such_name
+  })
+}
+
+test "behind a slow disk, one address's connections leave room for other updates" {
+  set_time_limit(120s)
+  with_server(() => {
+    set_disk_fault(:slow(1s))
+    _ = tasks.all(
+      () => tasks.map_index(520, i => {
+        wait(1ms * i)
+        tcp_verdict("tool-{i}", update([add(address("{i}.a.test", 1))]))
+      }),
+      () => {
+        wait(600ms)
+        expect verdict("script", take_www(1)) == :no_error
+      },
+    )
+    expect serial() == 258
+  })
+}
+
 // Asks as a resolver does: by UDP, and then by TCP if that reply is truncated.
 fn resolve(name: Str, kind: Kind, edns_size: u16?) -> Received {
   message = if edns_size is some(size) {

@@ -4,6 +4,7 @@ import os
 import socket
 
 from agency import ANY, NOERROR, REFUSED, Server, below_zone, counter, rcode, record, serial, update
+from tcp import ask
 
 NETWORKS = {"four.test": "127.0.0.1/32", "six.test": "::1/128"}
 NONE, YXDOMAIN = 254, 6
@@ -22,6 +23,8 @@ def check_ipv4_caller_is_the_same_on_either_socket():
         assert rcode(take_name("six.test")) == REFUSED
         assert rcode(message) == NOERROR
         assert rcode(message, source="127.0.0.2") == REFUSED
+        assert ask(message).rcode == NOERROR
+        assert ask(message, source="127.0.0.2").rcode == REFUSED
     with Server("127.0.0.1", NETWORKS):
         assert rcode(message) == NOERROR
         assert rcode(take_name("four.test")) == YXDOMAIN
@@ -37,6 +40,8 @@ def check_ipv6_caller_needs_an_ipv6_network():
         assert rcode(message, source="::1") == NOERROR
         assert rcode(message, source="::1") == NOERROR
         assert rcode(take_name("six.test"), source="::1") == YXDOMAIN
+        assert ask(message, source="::1").rcode == NOERROR
+        assert ask(take_name("four.test"), source="::1").rcode == REFUSED
 
 
 def has_ipv6():
