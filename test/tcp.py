@@ -172,6 +172,17 @@ def check_referral_is_whole_or_truncated():
     assert serial(ZONE) == 7
 
 
+def check_late_reader_loses_nothing_when_its_connection_closes():
+    asking = framed(query("t.a.test", TXT))
+    for ending in (b"", asking[:-1], framed(b"abc") + asking * 1000):
+        with Connection() as connection:
+            connection.sendall(asking * 1000 + ending)
+            connection.shutdown(socket.SHUT_WR)
+            time.sleep(1)
+            assert all(len(connection.reply().answers) == 15 for _ in range(1000))
+            assert connection.recv(1) == b""
+
+
 def check_one_address_has_200_connections():
     connections = [Connection() for _ in range(200)]
     for connection in connections:
@@ -209,6 +220,7 @@ if __name__ == "__main__":
         check_stranger_may_only_query()
         check_scraps_change_nothing()
         check_referral_is_whole_or_truncated()
+        check_late_reader_loses_nothing_when_its_connection_closes()
         check_one_address_has_200_connections()
         check_largest_message_is_applied()
         check_update_is_not_taken_for_another_protocol()
