@@ -2,6 +2,7 @@ import ./client { address, alias, name_server, named, note, parsed, query, recei
 import ./protocol { a, any_kind, cname, ds, ns, soa, txt }
 import ./replies
 import ./samples { zones_with }
+import ./updates { Update }
 
 fn ask(zones: Zones, name: Str, kind: Kind, class: u16 = 1, transport: Transport = :udp) -> Reply {
   answer(samples.config(), zones, Question { name: named(name), kind, class, bytes: [] }, transport)
@@ -124,4 +125,25 @@ test "by TCP, a referral has as many addresses as fit in 65,535 bytes" {
   expect reply.additional.size == 4_200
   request = parsed(query("sub.a.test", a)) else panic("a bad request")
   expect receive(replies.write(request, reply, :tcp)).is_truncated
+}
+
+// The root's name takes one byte, so its addresses are smaller than any others.
+test "a referral with the smallest addresses leaves none out" {
+  var config = samples.config(), zones = Zones()
+  zone = config.zones[named("a.test")]
+  config.zones[names.root] = zone
+  zones.configure(names.root, zone.authority, zone.name_servers)
+
+  servers = [".", "x", "y"].map(host => name_server("sub", host))
+  glue = List.filled_by(237, i => address(".", u8(i)))
+    + List.filled_by(20, i => address("x", u8(i)))
+    + [address("y", 1)]
+  zones.apply(Update {
+    apex: names.root,
+    changes: (servers + glue).map(record => samples.add(record)),
+  })
+
+  request = parsed(with_edns(query("sub", a), 4_096)) else panic("a bad request")
+  reply = receive(replies.write(request, answer(config, zones, request.question, :udp), :udp))
+  expect not reply.is_truncated and reply.additional.size == glue.size
 }
