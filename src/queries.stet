@@ -82,6 +82,14 @@ fn records_for(zones: Zones, apex: Name, node: Node, name: Name, kind: Kind) -> 
 
 // Returns a delegation's name servers, with those of their addresses that the zone has.
 fn referral(config: Config, zones: Zones, apex: Name, cut: Name, transport: Transport) -> Reply {
+  // Unless it's truncated, it has every name server, and every address that the zone has for one.
+  claim if not result.is_truncated {
+    result.authority == zones.node(apex, cut).records(cut, protocol.ns)
+      and every server in result.authority {
+        has_addresses(result.additional, config, zones, apex, target_of(server))
+      }
+  }
+
   authority = zones.node(apex, cut).records(cut, protocol.ns)
   var additional = List<Record>()
   for server in authority {
@@ -95,6 +103,19 @@ fn referral(config: Config, zones: Zones, apex: Name, cut: Name, transport: Tran
   }
 
   Reply { authority, additional }
+}
+
+spec fn has_addresses(
+  records: [Record],
+  config: Config,
+  zones: Zones,
+  apex: Name,
+  host: Name,
+) -> Bool {
+  if config.zone_of(host) != apex { return true }
+  node = zones.node(apex, host)
+  has_v4 = every record in node.records(host, protocol.a) { records.has(record) }
+  has_v4 and every record in node.records(host, protocol.aaaa) { records.has(record) }
 }
 
 fn target_of(record: Record) -> Name {

@@ -14,6 +14,7 @@ const opt_size = 11
 pub data Reply {
   rcode: Rcode = :no_error,
   is_authoritative: Bool = false,
+  is_truncated: Bool = false,  // Its records are already known not to fit.
   answers: List<Record> = [],
   authority: List<Record> = [],
   additional: List<Record> = [],
