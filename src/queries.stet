@@ -8,7 +8,7 @@ import ./requests { Question }
 import ./zones { Zones }
 
 const max_aliases = 16
-const min_address_size = 16  // In a reply.
+const min_address_size = 15  // In a reply, at a name of one byte.
 
 pub fn answer(config: Config, zones: Zones, question: Question, transport: Transport) -> Reply {
   Question { name, kind, class, .. } = question
@@ -98,8 +98,10 @@ fn referral(config: Config, zones: Zones, apex: Name, cut: Name, transport: Tran
     node = zones.node(apex, host)
     additional += node.records(host, protocol.a) + node.records(host, protocol.aaaa)
 
-    // The reply is now sure to be sent truncated, so the rest would be wasted work.
-    if additional.size * min_address_size > transport.max_reply_size { break }
+    // Once they can't fit, gathering the rest would be wasted work.
+    if additional.size * min_address_size > transport.max_reply_size {
+      return Reply { is_truncated: true }
+    }
   }
 
   Reply { authority, additional }

@@ -110,7 +110,7 @@ test "a referral stops gathering addresses only once they can't fit in any reply
   expect ask(zones_with(servers + glue[..256]), "sub.a.test", a).additional.size == 256
 
   reply = ask(zones_with(servers + glue), "sub.a.test", a)
-  expect reply.additional.size == 384
+  expect reply == Reply { is_truncated: true }
   request = parsed(with_edns(query("sub.a.test", a), 65_535)) else panic("a bad request")
   expect receive(replies.write(request, reply, :udp)).is_truncated
 }
@@ -122,7 +122,7 @@ test "by TCP, a referral has as many addresses as fit in 65,535 bytes" {
     == glue[..4_000]
 
   reply = ask(zones_with(servers + glue), "sub.a.test", a, transport: :tcp)
-  expect reply.additional.size == 4_200
+  expect reply == Reply { is_truncated: true }
   request = parsed(query("sub.a.test", a)) else panic("a bad request")
   expect receive(replies.write(request, reply, :tcp)).is_truncated
 }

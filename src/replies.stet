@@ -60,8 +60,11 @@ pub spec fn answers_with(message: [u8], header: Header, rcode: Rcode) -> Bool {
     and message[3] % 16 == rcode.number % 16
 }
 
+spec fn is_marked_truncated(message: [u8]) -> Bool { message.size >= 12 and message[2] % 4 >= 2 }
+
 fn write_header(header: Header, rcode: Rcode, flags: u16, counts: [Int; 4]) -> List<u8> {
   claim if (flags & 0xf) == 0 { answers_with(result, header, rcode) }
+  claim if (flags & is_truncated_flag) != 0 { is_marked_truncated(result) }
 
   var bytes = List<u8>()
   bytes.put_be16(header.id)
@@ -79,10 +82,14 @@ pub fn header_only(header: Header, rcode: Rcode) -> List<u8> {
 // part of a record set is never taken for all of it.
 pub fn write(request: Request, reply: Reply, transport: Transport) -> List<u8> {
   claim answers_with(result, request.header, reply.rcode)
+  claim if reply.is_truncated { is_marked_truncated(result) }
 
   flags = if reply.is_authoritative { is_authoritative_flag } else { 0 }
   room = room_for(request, transport)
-  if write_whole(request, reply, flags, room) is some(bytes) { return bytes }
+  if not reply.is_truncated and write_whole(request, reply, flags, room) is some(bytes) {
+    return bytes
+  }
+
   write_whole(request, Reply { rcode: reply.rcode }, flags | is_truncated_flag, room)
     else panic("a question fits in any reply")
 }
@@ -102,6 +109,8 @@ fn write_whole(request: Request, reply: Reply, flags: u16, room: Int) -> List<u8
   claim if (flags & 0xf) == 0 and result is some(bytes) {
     answers_with(bytes, request.header, reply.rcode)
   }
+
+  claim if (flags & is_truncated_flag) != 0 and result is some(bytes) { is_marked_truncated(bytes) }
 
   additional_count = reply.additional.size + Int(request.edns is not none)
   counts = [1, reply.answers.size, reply.authority.size, additional_count]

@@ -39,6 +39,9 @@ pub fn serve(socket: net.Conn, config: Config) {
 }
 
 fn handle(edit connection: Connection, config: Config) {
+  // The caller of each message is the connection's address.
+  claim before talk.respond(_, message) { Connection.address returned some(message.caller) }
+
   caller = connection.address() else return
   slots.try_run(per_address, "{caller}", () => reply_to_all(edit connection, config, caller))
     else fail listener.EndReason.aborted
@@ -46,6 +49,9 @@ fn handle(edit connection: Connection, config: Config) {
 
 // Returning closes the connection, once the client has been sent its replies.
 fn reply_to_all(edit connection: Connection, config: Config, caller: Addr) {
+  // Only a message that has arrived whole is handled.
+  claim before talk.respond(_, message) { last read_message returned message.bytes }
+
   loop {
     connection.mark_idle()
     message = Message { caller, transport: :tcp, bytes: read_message(edit connection) }
@@ -56,6 +62,12 @@ fn reply_to_all(edit connection: Connection, config: Config, caller: Addr) {
 }
 
 fn read_message(edit connection: Connection) -> List<u8> {
+  // A message is all of the bytes that its length announced, and no more are taken.
+  claim if succeeds {
+    connection.consumed
+      == old connection.consumed + [u8(result.size / 256), u8(result.size % 256)] + result
+  }
+
   size = connection.read_exact(2).be16(0) else panic("two bytes were read")
   connection.read_exact(size)
 }
