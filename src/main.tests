@@ -322,6 +322,17 @@ test "a zone that's taken out isn't served or changed, and comes back as it was"
   })
 }
 
+test "taking an inner zone out again undoes adding it" {
+  with_server(() => {
+    expect verdict("script", take_www(1)) == :no_error
+    restart_with(config_file.replace("b.test", "www.a.test"))
+    expect look_up("www.a.test", a).answers.is_empty()
+
+    restart_with(config_file)
+    expect look_up("www.a.test", a).answers == [address("www.a.test", 1)] and serial() == 2
+  })
+}
+
 test "a script can make its update depend on the SOA record that it read" {
   with_server(() => {
     seen = look_up("a.test", protocol.soa).answers[0]
@@ -381,6 +392,15 @@ test "a verdict stands when the disk is full, or the caller is no longer allowed
     restart_with(config_file.replace("127.0.0.1", "127.0.0.2"))
     expect verdict("script", take_www(1)) == :no_error
     expect verdict("script", free_www(3)) == :refused
+  })
+}
+
+test "a refusal of the caller isn't remembered" {
+  message = update([add(address("www.b.test", 1))], zone: "b.test")
+  with_server(() => {
+    expect verdict("script", message) == :refused
+    restart_with(config_file.replace("10.9.0.0/16", "127.0.0.1/32"))
+    expect verdict("script", message) == :no_error and serial("b.test") == 2
   })
 }
 

@@ -3,8 +3,8 @@ import server/store
 import ./names { Name }
 import ./protocol { Kind, Record }
 
-// There's no TCP to fall back on, so a set has to fit in the largest reply. This leaves room for
-// the header, the longest question and an OPT record.
+// A set fits in the largest reply by UDP. This leaves room for the header, the longest question and
+// an OPT record.
 const max_set_size = 3_800
 
 // Each change to a name rewrites all of its records.
