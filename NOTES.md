@@ -15,6 +15,10 @@
 9. An update is checked, applied once and remembered in the same way by TCP as by UDP.
 10. However many connections one address opens or stalls, datagrams are still answered, updates are
     still saved, and other addresses can still connect.
+11. A key changes only what it's granted, and a zone that requires a signature is never changed
+    without a right one.
+12. A signed update is applied at most once, however and whenever it's replayed.
+13. No secret appears in a reply, the log, an error message or the data folder.
 
 ## Other rules
 
@@ -31,9 +35,10 @@
 - Adding what's there, or deleting what isn't, succeeds. If the records end up as they began, TTLs
   included, the serial stays.
 - A serial starts at 1, and wraps from 2^32 - 1 to 0.
-- The caller's address is checked first, then the form of the whole message, and then the
-  preconditions. A refusal at either of the first two isn't logged or remembered. So each copy of
-  that update is checked afresh, and may be applied once the config allows it.
+- Any signature is checked first, then the caller's address, the form of the whole message, the
+  grants, and last the preconditions. A refusal before the preconditions isn't remembered, and of
+  those only one over grants is logged. So each copy of that update is checked afresh, and may be
+  applied once the config allows it.
 - Preconditions with values are tested after the others, as in RFC 2136.
 - A name belongs to the innermost zone in the config. An outer zone's update can't test or change
   it. Any records that the outer zone already had there are hidden, but are kept and count toward
@@ -41,17 +46,57 @@
 - Any type of record may be stored, except DNAME, which is REFUSED. A TTL of 2^31 or more is FORMERR.
   Only the values of well-known types are checked, so a malformed HTTPS or DS record is served as sent.
 - Names are stored in lower case, including those in the values of well-known types such as MX.
-- A retransmission is the same bytes, message ID included, from the same address within five minutes.
-  It may come from any port, by UDP or TCP.
+- An unsigned retransmission is the same bytes, message ID included, from the same address within
+  five minutes. It may come from any port, by UDP or TCP.
 - An update that can't be saved gets no reply, as when the disk or memory is full.
 - A verdict's five minutes run by the machine's clock from when it was decided. It stands through a
   restart, even if the config no longer allows its caller.
+
+### Signatures
+- They're TSIG (RFC 8945) with hmac-sha256, on queries and updates. Any key may query.
+- A TSIG record gets FORMERR unless it's the message's last record and its only one, is in the
+  additional section, and has the class ANY, a TTL of 0 and an algorithm that isn't compressed.
+- Next, an unknown key or algorithm gets BADKEY, and a MAC that's wrong, short or long gets BADSIG.
+  Both replies are NOTAUTH, with an empty MAC.
+- Next, a time that's further from the server's than its fudge, or than 300, in whole seconds, gets
+  NOTAUTH with BADTIME. That's signed, with the request's time and fudge, and the server's time as
+  other data.
+- Every other reply to a message with a right MAC is signed, with the server's time and a fudge of
+  300. An unknown opcode gets NOTIMP, and a message that can't be read FORMERR, whatever its key,
+  MAC or time.
+- A signature counts toward a reply's size, but is never left out. If even the question doesn't fit
+  beside it, the truncated reply has no question. Only a BADKEY reply that has to repeat two very
+  long names can be over its size.
+- SIG(0) gets NOTAUTH.
+
+### Grants
+- A zone with `grants`, even an empty list, gives an unsigned update REFUSED, unless it has
+  `allow_unsigned`. In a zone without `grants`, that field has no effect.
+- A signed update needs a grant for its key in its zone, and one that covers each change, even a
+  change that would alter nothing. Otherwise it's REFUSED. Its preconditions may test anything in
+  the zone.
+- A grant covers its name and every name below it, for its types. Deleting everything at a name
+  needs a grant with no `types`.
+- A refusal over grants is logged with the first name and type that weren't covered, if any. That
+  includes an unsigned update's, and deleting everything is logged as the type ANY.
+
+### Signed retransmissions
+- A copy of a tried update with the same right MAC is a retransmission, whatever its address or
+  header ID. It gets the first verdict, freshly signed, for five minutes, and after that for as long
+  as its time would be accepted. Only removing the key or changing its secret ends that early.
+- A signed update isn't refused for its time or its address until the updates ahead of it are saved,
+  since one may be an earlier copy (rule 4).
+- If the clock is set back, a signed update gets BADTIME when it could be a copy of one whose verdict
+  has been forgotten (rule 12). That can include new updates, at worst until the clock is back where
+  it was.
 
 ### Limits
 - An update is REFUSED if it would leave a record set over 3,800 bytes, a name over 16 KiB or a zone
   over 8 MiB. A record counts as its value and 12 bytes more, and a zone also counts each name once.
 - A zone remembers 100,000 verdicts. Further updates to it get SERVFAIL until one expires.
 - While 512 updates are waiting for the disk, by UDP and TCP together, further ones get no reply.
+  Signed ones with a wrong time or address have 256 places of their own, so that replays can't take
+  that room.
 - A reply takes at most 4,096 bytes by UDP, and 65,535 by TCP whatever the EDNS size. One that
   doesn't fit is marked truncated, and has no records.
 
@@ -68,10 +113,13 @@
 - A query for ANY gets one record set. One outside the zones, or the class IN, is REFUSED.
 - A compressed name has to point to an earlier one, so a pointer in the question is FORMERR.
 - A zone transfer gets NOTIMP, by TCP too.
-- A signed query gets NOTAUTH, as a signed update does.
 
 ### The config
 - Its names have only letters, digits, `-`, `_` and `*`. So a reverse zone can't have a `/`.
+- A secret is standard base64, with its padding. A grant's types are in upper case, and its name
+  can't be in an inner zone. A `null` for `grants`, or in a grant, is a bad config.
+- A complaint about a key or a grant gives its position and not its text, which may be a misplaced
+  secret.
 - A change to a zone's first name server, contact or `ttl` changes its SOA at the next start, and
   advances its serial. It doesn't touch the NS records.
 - A zone that's taken out is no longer served, but its data stays, and is back if it's listed again.
