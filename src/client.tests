@@ -4,6 +4,9 @@ import ./protocol { Kind, Rcode, Record }
 import ./requests { Request }
 import ./updates { Change, Condition, Update }
 
+pub const deploy_secret = "AAECAwQFBgcICQoLDA0ODxAREhMUFRYXGBkaGxwdHh8="
+pub const certbot_secret = "ICEiIyQlJicoKSorLC0uLzAxMjM0NTY3ODk6Ozw9Pj8="
+
 pub fn named(text: Str) -> Name { names.parse(text) else panic("not a name") }
 
 pub fn note(name: Str, text: Str) -> Record {

@@ -1,8 +1,9 @@
-// The config file, which lists the zones to serve.
+// The config file, which lists the zones to serve and the keys that may sign.
 import addr
 import json { Json }
 import settings
 import ./names { Name }
+import ./secrets { Secret }
 import ./zones { Authority }
 
 type NameText = Text where names.parse(it) is not none, "must be a domain name"
@@ -16,7 +17,9 @@ data ZoneEntry is Json {
   allow_updates: List<addr.Net>,
 } where not name_servers.is_empty(), "a zone needs a name server"
 
-data ConfigFile is Json { zones: List<ZoneEntry> }
+data KeyEntry is Json { name: NameText, secret: Text }
+
+data ConfigFile is Json { keys: List<KeyEntry> = [], zones: List<ZoneEntry> }
 
 pub data ZoneConfig {
   authority: Authority,
@@ -24,13 +27,15 @@ pub data ZoneConfig {
   allow_updates: List<addr.Net>,
 }
 
-pub data Config { zones: Map<Name, ZoneConfig> }
+pub data Config { zones: Map<Name, ZoneConfig>, keys: Map<Name, Secret> = Map() }
 
 fn name_of(text: NameText) -> Name { names.parse(text) else panic("its type says that it parses") }
 
 pub fn read(path: Path) -> Config {
+  file = settings.json_file<ConfigFile>(path)
+  keys = read_keys(file.keys)
   var zones = Map<Name, ZoneConfig>()
-  for entry in settings.json_file<ConfigFile>(path).zones {
+  for entry in file.zones {
     apex = name_of(entry.name)
     if zones.has(apex) {
       fail settings.invalid("--config", "lists {entry.name} twice")
@@ -46,7 +51,23 @@ pub fn read(path: Path) -> Config {
     zones[apex] = ZoneConfig { authority, name_servers, allow_updates: entry.allow_updates }
   }
 
-  Config { zones }
+  Config { zones, keys }
+}
+
+// A complaint quotes nothing from a key, since even its name may be a misplaced secret.
+fn read_keys(entries: [KeyEntry]) -> Map<Name, Secret> {
+  var keys = Map<Name, Secret>()
+  for at, entry in entries {
+    name = name_of(entry.name)
+    if keys.has(name) {
+      fail settings.invalid("--config", "key {at + 1} repeats a name")
+    }
+
+    keys[name] = secrets.parse(entry.secret)
+      else fail settings.invalid("--config", "key {at + 1} needs base64 of at least 16 bytes")
+  }
+
+  keys
 }
 
 // Returns the apex of the innermost zone that the name is in.

@@ -6,7 +6,7 @@ import server/scenarios {
 }
 import ./client {
   Received, address, alias, encode, framed, name_server, named, note, query, receive, unframed,
-  with_edns, with_signature,
+  with_edns, with_signature, certbot_secret, deploy_secret,
 }
 import ./protocol { Kind, Rcode, Record, a, ns, txt }
 import ./samples { add, delete, delete_name }
@@ -766,6 +766,40 @@ test "a resolver reads the whole of any referral that fits, and none of one that
       expect reply.authority.is_empty() and reply.additional.is_empty()
     } else {
       expect reply.authority == servers and reply.additional == glue
+    }
+  })
+}
+
+// ## Signatures
+
+const keyed_config = """
+  \{"keys": [
+    \{"name": "deploy", "secret": "{deploy_secret}"},
+    \{"name": "certbot", "secret": "{certbot_secret}"}
+  ], "zones": [
+    \{"name": "a.test", "name_servers": ["ns.test"], "contact": "ops.test",
+      "allow_updates": ["127.0.0.1/32"]},
+    \{"name": "b.test", "name_servers": ["ns.test"], "contact": "ops.test",
+      "allow_updates": ["127.0.0.1/32", "10.0.0.2/32"]}
+  ]}
+  """
+
+test "a bad key stops the server from starting, and no secret is shown" {
+  like_a_name = deploy_secret.first_bytes(40)
+  (good, bad, complaint) = each(
+    (certbot_secret, "c2hvcnQtc2VjcmV0", "key 2 needs base64"),
+    (deploy_secret, "{deploy_secret}!", "key 1 needs base64"),
+    (`"name": "certbot"`, `"name": "Deploy."`, "key 2 repeats a name"),
+    (`"name": "deploy"`, "\"name\": \"{deploy_secret}\"", "domain name"),
+    ("\"secret\": \"{deploy_secret}", "\"{like_a_name}\": \"", "isn't allowed"),
+    ("\"{deploy_secret}\"", deploy_secret, "syntax"),
+  )
+  files: [(Str, [u8])] = [("zones.json", keyed_config.replace(good, bad))]
+  scenarios.run(main, autostart: false, files: files, () => {
+    result = run_command(flags.join(" "))
+    expect result.exit_code == 2 and result.stderr.contains(complaint)
+    for text in [deploy_secret, certbot_secret, "c2hvcnQtc2VjcmV0"] {
+      expect not (result.stderr + result.stdout).lower_ascii().contains(text[..8].lower_ascii())
     }
   })
 }
