@@ -1,4 +1,6 @@
 // A DNS client for the other tests. It builds requests, and reads replies.
+import codec
+import sha256
 import ./names { Name }
 import ./protocol { Kind, Rcode, Record }
 import ./requests { Request }
@@ -30,16 +32,16 @@ pub fn name_server(name: Str, host: Str) -> Record {
   Record { name: named(name), kind: protocol.ns, ttl: 60, value: named(host).to_wire() }
 }
 
+// Returns a name as a message carries it, in the case that it's written in.
+fn spelled(name: Str) -> List<u8> {
+  name.split('.').list().flat_map(label => concat([[u8(label.size)][..], label])) + [0]
+}
+
 // Begins a request with the ID 7. The name keeps its case.
 fn begin(flags: u16, name: Str, kind: Kind, counts: [Int; 2]) -> List<u8> {
   var bytes = List<u8>()
   for field in [7, Int(flags), 1, counts[0], counts[1], 0] { bytes.put_be16(u16(field)) }
-  for label in name.split('.') {
-    bytes.push(u8(label.size))
-    bytes.extend(label)
-  }
-
-  bytes.push(0)
+  bytes.extend(spelled(name))
   bytes.put_be16(kind)
   bytes.put_be16(1)
   bytes
@@ -107,6 +109,41 @@ pub fn with_edns(message: [u8], size: u16, version: u32 = 0) -> List<u8> {
 
 pub fn with_signature(message: [u8]) -> List<u8> {
   with_additional(message, entry(named("key"), 250, 255, 0, "signature"))
+}
+
+// Signs as RFC 8945 says, with none of the server's code for that.
+pub data Signer {
+  key: Text,
+  base64_secret: Text,
+  algorithm: Text = "hmac-sha256",
+  fudge: u16 = 300,
+  mac_size: Size = 32,
+}
+
+pub const deploy = Signer { key: "deploy", base64_secret: deploy_secret }
+pub const certbot = Signer { key: "certbot", base64_secret: certbot_secret }
+
+// `fields` are a signature's time, fudge, error and other data.
+fn Signer.mac(self, content: [u8], fields: [u8]) -> List<u8> {
+  key = codec.from_base64(@base64_secret) else panic("not base64")
+  record = spelled(@key.lower_ascii()) + [0, 255, 0, 0, 0, 0] + spelled(@algorithm.lower_ascii())
+  copy sha256.hmac_bytes(key, concat([content, record, fields]))[..]
+}
+
+pub fn Signer.sign(self, message: [u8], at: Moment) -> List<u8> {
+  timers = concat([u64(at.seconds()).be_bytes()[2..], @fudge.be_bytes()[..]])
+  mac = @mac(message, timers + [0, 0, 0, 0]) + [0]
+  value =
+    concat([spelled(@algorithm), timers, framed(mac[..@mac_size]), message[..2], [0, 0, 0, 0]])
+  with_additional(message, spelled(@key) + [0, 250, 0, 255, 0, 0, 0, 0] + framed(value))
+}
+
+// A query for b.test's SOA record, which another program signed as deploy at 1,700,000,000.
+pub fn signed_elsewhere() -> List<u8> {
+  text = "123400000001000000000001016204746573740000060001066465706c6f790000fa00ff00000000003d"
+    + "0b686d61632d7368613235360000006553f100012c0020"
+    + "4239a0189fd2cc2fa0c43e7a1bccc13183669c70750cd70a43f1a6cf122e7ebc123400000000"
+  codec.from_hex(text) else panic("not hex")
 }
 
 // Puts a message's length before it, as TCP has it.

@@ -73,6 +73,18 @@ pub fn read(header: Header, message: [u8]) -> Request? {
   Request { header, question, answers, authority, edns, is_signed }
 }
 
+// Returns the records of all three sections, however many questions there are, or none if they
+// don't just fill the message.
+pub fn read_all_entries(message: [u8]) -> List<Entry>? {
+  var next = header_size, entries = List<Entry>()
+  for _ in 0..try message.be16(4) { next = (try names.skip(message, next)) + 4 }
+  for count_at in [6, 8, 10] {
+    entries += try read_section(message, edit next, try message.be16(count_at))
+  }
+
+  if next == message.size { entries } else { none }
+}
+
 // Reads `count` records, and moves `at` past them.
 pub fn read_section(message: [u8], edit at: Int, count: u16) -> List<Entry>? {
   var entries = List<Entry>()

@@ -1,8 +1,10 @@
 // Zones and changes for the other tests to start from.
 import addr
-import ./client { named }
+import ./client { certbot, deploy, named }
 import ./config { Config, ZoneConfig }
+import ./names { Name }
 import ./protocol { Kind, Record }
+import ./secrets { Secret }
 import ./updates { Change, Update }
 import ./zones { Authority, Zones }
 
@@ -23,6 +25,13 @@ pub fn config() -> Config {
       (named("inner.a.test"), zone_config("10.3.0.0/16")),
     ]),
   }
+}
+
+pub fn keys() -> Map<Name, Secret> {
+  Map.of(
+    [deploy, certbot],
+    signer => (named(signer.key), secrets.parse(signer.base64_secret) else panic("a bad secret")),
+  )
 }
 
 pub fn new_zones() -> Zones {

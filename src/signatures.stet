@@ -1,0 +1,96 @@
+// Checks the signature on a request (TSIG, RFC 8945).
+import ./names { Name }
+import ./protocol { class_any, header_size, tsig }
+import ./requests { Entry }
+import ./secrets { Secret }
+
+const hmac_sha256 = Name("hmac-sha256.")
+const max_fudge: u16 = 300
+
+// What a TSIG record holds. `time` is in seconds since 1970, and may be wrong by `fudge` seconds.
+pub data Signature {
+  key: Name,
+  algorithm: Name,
+  time: Int,
+  fudge: u16,
+  mac: List<u8>,
+  original_id: u16,
+  error: u16,
+  other_data: List<u8>,
+}
+
+// How a request is signed. That its MAC is right says nothing about its time.
+pub type Signing =
+  | unsigned
+  | malformed
+  | unknown_key(Signature)
+  | wrong_mac(Signature)
+  | right(Signature)
+
+// This needs only the message's framing, so that even a request that can't be read can be given a
+// signed reply.
+pub fn check(keys: Map<Name, Secret>, message: [u8]) -> Signing {
+  entries = requests.read_all_entries(message) else return :malformed
+  at = entries.find_where(entry => entry.kind == tsig) else return :unsigned
+  if at != entries.size - 1 or message.be16(10) == 0 { return :malformed }
+
+  signature = read(message, entries[at]) else return :malformed
+  if signature.algorithm != hmac_sha256 { return :unknown_key(signature) }
+  key = keys.get(signature.key) else return :unknown_key(signature)
+  content = signed_part(message, entries[at], signature.original_id) + signature.variables()
+  if key.has_signed(content, signature.mac) { :right(signature) } else { :wrong_mac(signature) }
+}
+
+// Returns none if the record is malformed.
+fn read(message: [u8], entry: Entry) -> Signature? {
+  if entry.class != class_any or entry.ttl != 0 { return none }
+  (key, _) = try names.read(message, entry.name_at)
+
+  // The algorithm can't be compressed, and here there's no earlier name for it to point to.
+  value = message[entry.value_at..entry.end]
+  (algorithm, at) = try names.read(value, 0)
+  mac_end = at + 10 + Int(try value.be16(at + 8))
+  if value.size != mac_end + 6 + Int(try value.be16(mac_end + 4)) { return none }
+
+  Signature {
+    key,
+    algorithm,
+    time: (Int(try value.be16(at)) << 32) + Int(try value.be32(at + 2)),
+    fudge: try value.be16(at + 6),
+    mac: copy value[at + 10..mac_end],
+    original_id: try value.be16(mac_end),
+    error: try value.be16(mac_end + 2),
+    other_data: copy value[mac_end + 6..],
+  }
+}
+
+// Returns the message as it was before its signature was added. Its ID may have changed since.
+fn signed_part(message: [u8], entry: Entry, original_id: u16) -> List<u8> {
+  additional_count = message.be16(10) else panic("a message with a record has a header")
+  concat([
+    original_id.be_bytes()[..],
+    message[2..10],
+    (additional_count - 1).be_bytes()[..],
+    message[header_size..entry.name_at],
+  ])
+}
+
+// Returns the parts of the record that its MAC covers (RFC 8945, section 4.3.3).
+fn Signature.variables(self) -> List<u8> {
+  var bytes = @key.to_wire()
+  bytes.put_be16(class_any)
+  bytes.put_be32(0)
+  bytes.extend(@algorithm.to_wire())
+  bytes.extend(time_bytes(@time))
+  bytes.put_be16(@fudge)
+  bytes.put_be16(@error)
+  bytes.put_be16(u16(@other_data.size))
+  bytes.extend(@other_data)
+  bytes
+}
+
+fn time_bytes(seconds: Int) -> List<u8> { copy u64(seconds).be_bytes()[2..] }
+
+pub fn Signature.is_timely(self, now: Moment) -> Bool {
+  (now.seconds() - @time).abs() <= min(@fudge, max_fudge)
+}
