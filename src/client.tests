@@ -3,7 +3,7 @@ import codec
 import sha256
 import ./names { Name }
 import ./protocol { Kind, Rcode, Record }
-import ./requests { Request }
+import ./requests { Entry, Request }
 import ./updates { Change, Condition, Update }
 
 pub const deploy_secret = "AAECAwQFBgcICQoLDA0ODxAREhMUFRYXGBkaGxwdHh8="
@@ -107,8 +107,8 @@ pub fn with_edns(message: [u8], size: u16, version: u32 = 0) -> List<u8> {
   with_additional(message, entry(names.root, 41, size, version << 16))
 }
 
-pub fn with_signature(message: [u8]) -> List<u8> {
-  with_additional(message, entry(named("key"), 250, 255, 0, "signature"))
+pub fn with_sig0(message: [u8]) -> List<u8> {
+  with_additional(message, entry(names.root, 24, 255, 0, "signature"))
 }
 
 // Signs as RFC 8945 says, with none of the server's code for that.
@@ -136,6 +136,61 @@ pub fn Signer.sign(self, message: [u8], at: Moment) -> List<u8> {
   value =
     concat([spelled(@algorithm), timers, framed(mac[..@mac_size]), message[..2], [0, 0, 0, 0]])
   with_additional(message, spelled(@key) + [0, 250, 0, 255, 0, 0, 0, 0] + framed(value))
+}
+
+// A reply, taken apart from the TSIG record that ends it.
+pub data Opened {
+  rest: List<u8>,
+  time: Int,
+  fudge: u16,
+  mac_size: Int,
+  error: u16,
+  other: List<u8>,
+}
+
+// Checks that the reply names this key and algorithm, and that any MAC is right for the request.
+pub fn Signer.open(self, request: [u8], reply: [u8]) -> Opened {
+  (record, at) = last_record(reply) else panic("no signature")
+  expect reply[record.name_at..record.value_at - 2]
+    == spelled(@key.lower_ascii()) + [0, 250, 0, 255, 0, 0, 0, 0]
+  expect reply[record.value_at..at] == spelled(@algorithm.lower_ascii())
+
+  var rest = copy reply[..record.name_at]
+  rest[11] -= 1
+  mac = mac_of(reply)
+  after_mac = reply[at + 10 + mac.size..]
+  expect reply[..2] == request[..2] and after_mac[..2] == reply[..2]
+  expect after_mac[4..] == framed(after_mac[6..])
+  if not mac.is_empty() {
+    expect mac == @mac(framed(mac_of(request)) + rest, concat([reply[at..at + 8], after_mac[2..]]))
+  }
+
+  Opened {
+    rest,
+    time: number(reply[at..at + 6]),
+    fudge: u16(number(reply[at + 6..at + 8])),
+    mac_size: mac.size,
+    error: u16(number(after_mac[2..4])),
+    other: copy after_mac[6..],
+  }
+}
+
+pub fn number(bytes: [u8]) -> Int {
+  var total = 0
+  for byte in bytes { total = total * 256 + Int(byte) }
+  total
+}
+
+// Returns a signed message's last record, and where that has its time.
+fn last_record(message: [u8]) -> (Entry, Int)? {
+  entries = try requests.read_all_entries(message)
+  record = try entries.last()
+  (record, try names.skip(message, record.value_at))
+}
+
+fn mac_of(message: [u8]) -> List<u8> {
+  (_, at) = last_record(message) else panic("no signature")
+  copy message[at + 10..at + 10 + number(message[at + 8..at + 10])]
 }
 
 // A query for b.test's SOA record, which another program signed as deploy at 1,700,000,000.
@@ -178,14 +233,14 @@ pub fn receive(reply: [u8]) -> Received { read_reply(reply) else panic("no reply
 
 fn read_reply(reply: [u8]) -> Received? {
   var at = (try names.skip(reply, 12)) + 4, sections = List<List<Record>>()
-  var number = (try reply.be16(2)) & 0xf
+  var code = (try reply.be16(2)) & 0xf
   for count_at in [6, 8, 10] {
     var records = List<Record>()
     for found in try requests.read_section(reply, edit at, try reply.be16(count_at)) {
       (name, _) = try names.read(reply, found.name_at)
       value = copy reply[found.value_at..found.end]
       if found.kind == 41 {
-        number += u16(found.ttl >> 24) * 16
+        code += u16(found.ttl >> 24) * 16
       } else {
         records.push(Record { name, kind: found.kind, ttl: found.ttl, value })
       }
@@ -196,7 +251,7 @@ fn read_reply(reply: [u8]) -> Received? {
 
   if at != reply.size { return none }
   Received {
-    rcode: try Rcode.all.first_where(rcode => rcode.number == number),
+    rcode: try Rcode.all.first_where(rcode => rcode.number == code),
     is_truncated: (reply[2] & 2) != 0,
     answers: sections[0],
     authority: sections[1],

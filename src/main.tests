@@ -6,7 +6,7 @@ import server/scenarios {
 }
 import ./client {
   Received, address, alias, encode, framed, name_server, named, note, query, receive, unframed,
-  with_edns, with_signature, certbot_secret, deploy_secret,
+  with_edns, with_sig0, Signer, certbot, certbot_secret, deploy, deploy_secret,
 }
 import ./protocol { Kind, Rcode, Record, a, ns, txt }
 import ./samples { add, delete, delete_name }
@@ -58,12 +58,12 @@ test "a zone in the config has an SOA record" {
   })
 }
 
-test "an unknown version of EDNS and a signature are turned away" {
+test "an unknown version of EDNS and SIG(0) are turned away" {
   with_server(() => {
     soa_query = query("a.test", protocol.soa)
     expect receive(send("client", with_edns(soa_query, 1232))).rcode == :no_error
     expect receive(send("client", with_edns(soa_query, 1232, version: 1))).rcode == :bad_version
-    expect receive(send("client", with_signature(soa_query))).rcode == :not_authorized
+    expect receive(send("client", with_sig0(soa_query))).rcode == :not_authorized
   })
 }
 
@@ -151,9 +151,9 @@ test "a stranger changes nothing, and learns nothing from a precondition" {
   })
 }
 
-test "a signed update isn't applied" {
+test "an update that's signed by SIG(0) isn't applied" {
   with_server(() => {
-    expect verdict("script", with_signature(take_www(1))) == :not_authorized
+    expect verdict("script", with_sig0(take_www(1))) == :not_authorized
     expect serial() == 1
   })
 }
@@ -539,7 +539,7 @@ test "an error by TCP is the one that a datagram gets, and leaves the connection
   messages = [
     update([add(address("www.b.test", 1))], zone: "b.test"),
     query("a.test", 252),
-    with_signature(take_www(1)),
+    with_sig0(take_www(1)),
     with_edns(www, 1_232, version: 1),
     copy www[..20],
     [0, 7, 0x10, 0, 0, 0, 0, 0, 0, 0, 0, 0],
@@ -801,5 +801,155 @@ test "a bad key stops the server from starting, and no secret is shown" {
     for text in [deploy_secret, certbot_secret, "c2hvcnQtc2VjcmV0"] {
       expect not (result.stderr + result.stdout).lower_ascii().contains(text[..8].lower_ascii())
     }
+  })
+}
+
+fn with_keys(scene: fn()) {
+  scenarios.run(main, settings: flags, files: [("zones.json", keyed_config)], scene)
+}
+
+// Signs with the present time, or one that's `ahead` of it.
+fn signed(signer: Signer, message: [u8], ahead: Duration = 0s) -> List<u8> {
+  signer.sign(message, Clock.now() + ahead)
+}
+
+// Checks that a reply is signed for its request, with the present time or else as BADTIME is.
+fn trusted(signer: Signer, request: [u8], reply: [u8]) -> Received {
+  opened = signer.open(request, reply)
+  received = receive(opened.rest)
+  expect opened.mac_size == 32
+  if opened.error == 18 {
+    expect received.rcode == :not_authorized and opened.other.size == 6
+    expect is_about_now(client.number(opened.other))
+    return Received { ..received, rcode: :bad_time }
+  }
+
+  expect (opened.error, opened.fudge, opened.other.size) == (0, 300, 0)
+    and is_about_now(opened.time)
+  received
+}
+
+fn is_about_now(seconds: Int) -> Bool { 0 <= Clock.now().seconds() - seconds <= 1 }
+
+fn exchange(signer: Signer, request: [u8], socket: Str = "script") -> Received {
+  trusted(signer, request, send(socket, request))
+}
+
+fn exchange_by_tcp(signer: Signer, request: [u8], connection: Str = "tool") -> Received {
+  [reply] =
+    unframed(write_bytes(connection, framed(request), 8s).bytes())[..] else panic("not one reply")
+  trusted(signer, request, reply)
+}
+
+// Returns the TSIG error in a reply of NOTAUTH with an empty MAC.
+fn rejection(signer: Signer, request: [u8]) -> u16 {
+  opened = signer.open(request, send("script", request))
+  expect receive(opened.rest).rcode == :not_authorized and opened.mac_size == 0
+  opened.error
+}
+
+test "another program's query is answered at its own time, and gets BADTIME at any other" {
+  message = client.signed_elsewhere()
+  with_keys(() => {
+    move_clock(Moment.from_seconds(1_700_000_000) - Clock.now())
+    expect exchange(deploy, message).answers == look_up("b.test", protocol.soa).answers
+
+    move_clock(24h)
+    expect exchange(deploy, message).rcode == :bad_time
+    expect deploy.open(message, send("script", message)).time == 1_700_000_000
+
+    var forged = copy message
+    forged[96] = 0xbd
+    expect rejection(deploy, forged) == 16
+    expect send("script", with_edns(message, 512)) == [0x12, 0x34, 0x80, 1, 0, 0, 0, 0, 0, 0, 0, 0]
+  })
+}
+
+test "a bad key or MAC is reported before a bad time, and changes nothing" {
+  with_keys(() => {
+    for (signer, error) in [
+      (Signer { ..deploy, key: "nobody" }, 17),
+      (Signer { ..deploy, algorithm: "hmac-sha512" }, 17),
+      (Signer { ..certbot, key: "deploy" }, 16),
+      (Signer { ..deploy, mac_size: 16 }, 16),
+    ] {
+      for message in [query("b.test", protocol.soa), take_www(1)] {
+        for ahead in [0s, 1h] {
+          expect Int(rejection(signer, signed(signer, message, ahead))) == error
+        }
+      }
+    }
+
+    expect serial() == 1
+  })
+}
+
+test "a query's time has to be within its fudge, and within 300 seconds" {
+  with_keys(() => {
+    for (ahead, fudge, rcode) in [
+      (-200s, 300, Rcode.no_error),
+      (-200s, 100, Rcode.bad_time),
+      (400s, 3_600, Rcode.bad_time),
+    ] {
+      signer = Signer { ..certbot, fudge: u16(fudge) }
+      expect exchange(signer, signed(signer, query("a.test", ns), ahead)).rcode == rcode
+    }
+  })
+}
+
+test "an error is signed too, even for a request that can't be read" {
+  www = query("www.a.test", a)
+  with_keys(() => {
+    for message in [
+      www,
+      query("elsewhere", a),
+      query("a.test", 252),
+      with_edns(www, 1_232, version: 1),
+      with_sig0(www),
+      with_edns(with_edns(www, 512), 512),
+      [0, 7, 0, 0, 0, 0, 0, 0, 0, 0, 0, 0],
+      [0, 7, 0x10, 0, 0, 0, 0, 0, 0, 0, 0, 0],
+    ] {
+      request = signed(deploy, message)
+      opened = deploy.open(request, send("script", request))
+      expect (opened.mac_size, opened.error) == (32, 0)
+      expect opened.rest == send("script", message)
+    }
+  })
+}
+
+fn filler(name: Str, size: Size) -> Record {
+  Record { name: named(name), kind: 65_280, ttl: 60, value: List.filled(size, u8(1)) }
+}
+
+test "a signature counts toward a reply's size" {
+  (fits, too_large) = (filler("s.a.test", 395), filler("t.a.test", 396))
+  with_keys(() => {
+    expect verdict("script", update([add(fits), add(too_large)])) == :no_error
+    request = signed(deploy, query("s.a.test", 65_280))
+    expect send("script", request).size == 512 and exchange(deploy, request).answers == [fits]
+
+    cut_request = signed(deploy, query("t.a.test", 65_280))
+    cut = exchange(deploy, cut_request)
+    expect cut.is_truncated and cut.answers.is_empty()
+    expect look_up("t.a.test", 65_280).answers == [too_large]
+    expect exchange_by_tcp(deploy, cut_request).answers == [too_large]
+  })
+}
+
+test "with the longest names, it's the question that's left out and not the signature" {
+  name = long_name("x", 240)
+  signer = Signer { ..deploy, key: name }
+  stranger = Signer { ..signer, algorithm: name }
+  with_keys(() => {
+    restart_with(keyed_config.replace("deploy", name))
+    request = signed(signer, query(name, a))
+    reply = send("script", request)
+    expect reply.size <= 512 and signer.open(request, reply).mac_size == 32
+    expect reply[2..12] == [0x87, 3, 0, 0, 0, 0, 0, 0, 0, 1]
+    expect exchange_by_tcp(signer, request).rcode == :no_such_name
+
+    unknown = signed(stranger, query(name, a))
+    expect stranger.open(unknown, send("script", unknown)).error == 17
   })
 }

@@ -44,6 +44,7 @@ pub table Rcode   | number: u16 {
   not_authorized  | 9
   not_in_zone     | 10
   bad_version     | 16
+  bad_time        | 9  // NOTAUTH, with BADTIME in the reply's signature.
 }
 
 // A record in the class IN. Any names in its value are in lower case, and aren't compressed.

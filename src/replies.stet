@@ -2,6 +2,7 @@
 import ./names { Name }
 import ./protocol { Rcode, Record, Transport, header_size }
 import ./requests { Header, Request }
+import ./signatures { Seal }
 
 const is_reply_flag: u16 = 0x8000
 const is_authoritative_flag: u16 = 0x0400
@@ -74,24 +75,30 @@ fn write_header(header: Header, rcode: Rcode, flags: u16, counts: [Int; 4]) -> L
 }
 
 // The reply to a request that couldn't be read.
-pub fn header_only(header: Header, rcode: Rcode) -> List<u8> {
-  write_header(header, rcode, 0, [0; 4])
+pub fn header_only(header: Header, rcode: Rcode, seal: Seal?) -> List<u8> {
+  sealed(write_header(header, rcode, 0, [0; 4]), seal)
+}
+
+fn sealed(take bytes: List<u8>, seal: Seal?) -> List<u8> {
+  if seal is some(last) { last.put_on(bytes) } else { bytes }
 }
 
 // A reply that's too large for the client is sent with no records, and marked as truncated, so that
 // part of a record set is never taken for all of it.
-pub fn write(request: Request, reply: Reply, transport: Transport) -> List<u8> {
+pub fn write(request: Request, reply: Reply, transport: Transport, seal: Seal? = none) -> List<u8> {
   claim answers_with(result, request.header, reply.rcode)
   claim if reply.is_truncated { is_marked_truncated(result) }
 
   flags = if reply.is_authoritative { is_authoritative_flag } else { 0 }
-  room = room_for(request, transport)
+  room = room_for(request, transport) - (seal?.size() else 0)
   if not reply.is_truncated and write_whole(request, reply, flags, room) is some(bytes) {
-    return bytes
+    return sealed(bytes, seal)
   }
 
-  write_whole(request, Reply { rcode: reply.rcode }, flags | is_truncated_flag, room)
-    else panic("a question fits in any reply")
+  // A key with a long name may leave no room even for the question.
+  bytes = write_whole(request, Reply { rcode: reply.rcode }, flags | is_truncated_flag, room)
+    else write_header(request.header, reply.rcode, flags | is_truncated_flag, [0; 4])
+  sealed(bytes, seal)
 }
 
 // Returns how large a reply may be, less its OPT record.
@@ -104,7 +111,7 @@ fn room_for(request: Request, transport: Transport) -> Int {
   Int(size) - if request.edns is none { 0 } else { opt_size }
 }
 
-// Returns none if the records don't fit.
+// Returns none if the question and the records don't fit.
 fn write_whole(request: Request, reply: Reply, flags: u16, room: Int) -> List<u8>? {
   claim if (flags & 0xf) == 0 and result is some(bytes) {
     answers_with(bytes, request.header, reply.rcode)
@@ -120,6 +127,7 @@ fn write_whole(request: Request, reply: Reply, flags: u16, room: Int) -> List<u8
   writer.put_name(request.question.name)
   writer.bytes.truncate(header_size)
   writer.bytes.extend(request.question.bytes)
+  if writer.bytes.size > room { return none }
 
   for record in reply.answers + reply.authority + reply.additional {
     writer.put_record(record, protocol.class_internet)

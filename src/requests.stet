@@ -26,7 +26,7 @@ pub data Request {
   answers: List<Entry>,
   authority: List<Entry>,
   edns: Edns?,
-  is_signed: Bool,
+  has_sig0: Bool,  // It's signed with a public key (RFC 2931).
 }
 
 pub fn Header.opcode(self) -> Opcode {
@@ -69,8 +69,8 @@ pub fn read(header: Header, message: [u8]) -> Request? {
     edns = Edns { max_reply_size: entry.class, version: entry.ttl.be_bytes()[1] }
   }
 
-  is_signed = additional.any(entry => entry.kind == protocol.tsig or entry.kind == protocol.sig)
-  Request { header, question, answers, authority, edns, is_signed }
+  has_sig0 = additional.any(entry => entry.kind == protocol.sig)
+  Request { header, question, answers, authority, edns, has_sig0 }
 }
 
 // Returns the records of all three sections, however many questions there are, or none if they

@@ -1,11 +1,17 @@
-// Checks the signature on a request (TSIG, RFC 8945).
+// Checks the signature on a request, and signs its reply (TSIG, RFC 8945).
 import ./names { Name }
-import ./protocol { class_any, header_size, tsig }
+import ./protocol { Rcode, class_any, header_size, tsig }
 import ./requests { Entry }
 import ./secrets { Secret }
 
 const hmac_sha256 = Name("hmac-sha256.")
+const mac_size = 32
 const max_fudge: u16 = 300
+
+// The errors that a reply's signature can carry.
+const bad_signature: u16 = 16
+const bad_key: u16 = 17
+const bad_time: u16 = 18
 
 // What a TSIG record holds. `time` is in seconds since 1970, and may be wrong by `fudge` seconds.
 pub data Signature {
@@ -84,8 +90,7 @@ fn Signature.variables(self) -> List<u8> {
   bytes.extend(time_bytes(@time))
   bytes.put_be16(@fudge)
   bytes.put_be16(@error)
-  bytes.put_be16(u16(@other_data.size))
-  bytes.extend(@other_data)
+  put_sized(edit bytes, @other_data)
   bytes
 }
 
@@ -93,4 +98,80 @@ fn time_bytes(seconds: Int) -> List<u8> { copy u64(seconds).be_bytes()[2..] }
 
 pub fn Signature.is_timely(self, now: Moment) -> Bool {
   (now.seconds() - @time).abs() <= min(@fudge, max_fudge)
+}
+
+// ## Replies
+
+// The TSIG record that's to end a reply. Its MAC is made once the rest has been written, if the
+// request's was right.
+pub type Seal { fields: Signature, signer: Signer? = none }
+
+data Signer { key: Secret, request_mac: List<u8> }
+
+// Returns none if the reply is to have no TSIG record.
+pub fn Signing.seal(self, keys: Map<Name, Secret>, rcode: Rcode, now: Moment) -> Seal? {
+  match self {
+    :unknown_key(asked) if rcode is :not_authorized => Seal { fields: asked.echo(bad_key, now) }
+    :wrong_mac(asked) if rcode is :not_authorized => Seal { fields: asked.echo(bad_signature, now) }
+    :right(asked) => {
+      // A client whose clock is wrong can still check a reply that has its own time.
+      fields = if rcode is :bad_time {
+        Signature { ..asked, mac: [], error: bad_time, other_data: time_bytes(now.seconds()) }
+      } else {
+        asked.echo(0, now)
+      }
+
+      Seal { fields, signer: Signer { key: copy keys[asked.key], request_mac: asked.mac } }
+    }
+    else => none
+  }
+}
+
+fn Signature.echo(self, error: u16, now: Moment) -> Signature {
+  Signature { ..self, time: now.seconds(), fudge: max_fudge, mac: [], error, other_data: [] }
+}
+
+// Returns how many bytes it adds to a reply.
+pub fn Seal.size(self) -> Int {
+  @fields.record().size + if @signer is none { 0 } else { mac_size }
+}
+
+// Returns the reply with this record added.
+pub fn Seal.put_on(self, reply: [u8]) -> List<u8> {
+  require reply.size >= header_size
+  claim result.size >= header_size and every i in 0..10 { result[i] == reply[i] }
+
+  var signature = Signature { ..@fields, original_id: reply.be16(0) else panic("it has a header") }
+  if @signer is some(Signer { key, request_mac }) {
+    content =
+      concat([u16(request_mac.size).be_bytes()[..], request_mac, reply, @fields.variables()])
+    signature.mac = copy key.mac_of(content)[..]
+  }
+
+  var bytes = copy reply[..10]
+  bytes.put_be16((reply.be16(10) else panic("it has a header")) + 1)
+  bytes.extend(reply[header_size..])
+  bytes.extend(signature.record())
+  bytes
+}
+
+fn Signature.record(self) -> List<u8> {
+  var value = @algorithm.to_wire() + time_bytes(@time)
+  value.put_be16(@fudge)
+  put_sized(edit value, @mac)
+  value.put_be16(@original_id)
+  value.put_be16(@error)
+  put_sized(edit value, @other_data)
+
+  var bytes = @key.to_wire()
+  bytes.put_be16(tsig)
+  bytes.put_be16(class_any)
+  bytes.put_be32(0)
+  put_sized(edit bytes, value)
+  bytes
+}
+
+fn put_sized(edit bytes: List<u8>, field: [u8]) {
+  bytes.put_be16(u16(field.size))
+  bytes.extend(field)
 }

@@ -9,7 +9,8 @@ import ./intake
 import ./protocol { Rcode, Transport }
 import ./queries
 import ./replies { Reply }
-import ./requests { Request }
+import ./requests { Header, Request }
+import ./signatures { Signing }
 import ./state { Outcome, State, database }
 import ./updates { Update }
 import ./verdicts { Fingerprint, Verdicts }
@@ -33,33 +34,46 @@ pub fn respond(config: Config, message: Message) -> List<u8>? {
   }
 
   // Only a query is told NOERROR without that verdict.
-  claim before replies.header_only(_, rcode) { rcode != :no_error }
-  claim before replies.write(asked, reply, _) {
+  claim before replies.header_only(_, rcode, _) { rcode != :no_error }
+  claim before replies.write(asked, reply, _, _) {
     reply.rcode != :no_error
       or asked.header.opcode() is :query
       or run_update returned some(:no_error)
   }
 
   header = try requests.read_header(message.bytes)
-  if header.opcode() is :other { return replies.header_only(header, :not_implemented) }
-  request =
-    requests.read(header, message.bytes) else return replies.header_only(header, :format_error)
-  if request.edns is some(edns) and edns.version != 0 {
-    return replies.write(request, Reply { rcode: :bad_version }, message.transport)
-  }
+  signing = signatures.check(config.keys, message.bytes)
+  if header.opcode() is :other { return turn_away(config, header, signing, :not_implemented) }
+  if signing is :malformed { return turn_away(config, header, signing, :format_error) }
+  request = requests.read(header, message.bytes)
+    else return turn_away(config, header, signing, :format_error)
 
-  // There are no keys to check a signature with, and its sender wouldn't trust an unsigned reply.
-  if request.is_signed {
-    return replies.write(request, Reply { rcode: :not_authorized }, message.transport)
-  }
-
-  reply = if header.opcode() is :query {
+  reply = if objection(request, signing, Clock.now()) is some(rcode) {
+    Reply { rcode }
+  } else if header.opcode() is :query {
     queries.answer(config, database.state().zones, request.question, message.transport)
+  } else if signing is :right(_) {
+    Reply { rcode: :refused }  // No key has a grant yet.
   } else {
     Reply { rcode: try run_update(config, request, message) }
   }
 
-  replies.write(request, reply, message.transport)
+  seal = signing.seal(config.keys, reply.rcode, Clock.now())
+  replies.write(request, reply, message.transport, seal)
+}
+
+fn turn_away(config: Config, header: Header, signing: Signing, rcode: Rcode) -> List<u8> {
+  replies.header_only(header, rcode, signing.seal(config.keys, rcode, Clock.now()))
+}
+
+// Returns the error for a request that's to go no further, whatever it asks.
+fn objection(request: Request, signing: Signing, now: Moment) -> Rcode? {
+  if signing is :unknown_key(_) | :wrong_mac(_) { return :not_authorized }
+  if signing is :right(signature) and not signature.is_timely(now) { return :bad_time }
+  if request.edns is some(edns) and edns.version != 0 { return :bad_version }
+
+  // There are no public keys to check it with.
+  if request.has_sig0 { :not_authorized } else { none }
 }
 
 // Returns none if there's to be no reply, so that the client sends the update again.
