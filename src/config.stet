@@ -2,20 +2,35 @@
 import addr
 import json { Json }
 import settings
+import ./grants { Access, Grant }
 import ./names { Name }
+import ./protocol { Kind }
 import ./secrets { Secret }
 import ./zones { Authority }
 
 type NameText = Text where names.parse(it) is not none, "must be a domain name"
 type Ttl = Int where 0 <= it <= 0x7fff_ffff
 
-data ZoneEntry is Json {
+type KindText = Text
+  where protocol.parse_kind(it) is not none, "must be a type such as TXT or TYPE65"
+
+type KindList = List<KindText> where not it.is_empty(), "can't be empty"
+
+// Leaving a field out grants more, so a null that some tool wrote isn't taken for that.
+data GrantEntry { key: NameText, name: NameText?, types: KindList? }
+GrantEntry is Json { null_is_none = false }
+
+data ZoneEntry {
   name: NameText,
   name_servers: List<NameText>,
   contact: NameText,
   ttl: Ttl = 300,
   allow_updates: List<addr.Net>,
+  grants: List<GrantEntry>?,
+  allow_unsigned: Bool = false,
 } where not name_servers.is_empty(), "a zone needs a name server"
+
+ZoneEntry is Json { null_is_none = false }
 
 data KeyEntry is Json { name: NameText, secret: Text }
 
@@ -25,11 +40,16 @@ pub data ZoneConfig {
   authority: Authority,
   name_servers: List<Name>,
   allow_updates: List<addr.Net>,
+  access: Access = Access {},
 }
 
 pub data Config { zones: Map<Name, ZoneConfig>, keys: Map<Name, Secret> = Map() }
 
 fn name_of(text: NameText) -> Name { names.parse(text) else panic("its type says that it parses") }
+
+fn kind_of(text: KindText) -> Kind {
+  protocol.parse_kind(text) else panic("its type says that it parses")
+}
 
 pub fn read(path: Path) -> Config {
   file = settings.json_file<ConfigFile>(path)
@@ -48,10 +68,45 @@ pub fn read(path: Path) -> Config {
       ttl: u32(entry.ttl),
     }
 
-    zones[apex] = ZoneConfig { authority, name_servers, allow_updates: entry.allow_updates }
+    zones[apex] = ZoneConfig {
+      authority,
+      name_servers,
+      allow_updates: entry.allow_updates,
+      access: access_of(entry),
+    }
   }
 
-  Config { zones, keys }
+  config = Config { zones, keys }
+  config.check_grants()
+  config
+}
+
+fn access_of(zone: ZoneEntry) -> Access {
+  entries = zone.grants else return Access {}
+  Access {
+    grants: entries.map(entry => Grant {
+      key: name_of(entry.key),
+      name: name_of(entry.name else zone.name),
+      kinds: entry.types.map(types => types.map(text => kind_of(text))),
+    }),
+    allows_unsigned: zone.allow_unsigned,
+  }
+}
+
+// A complaint doesn't quote a grant's key, where someone may have put the secret.
+fn Config.check_grants(self) {
+  for apex, zone in @zones {
+    for at, grant in zone.access.grants {
+      which: LogLine = "grant {at + 1} of {apex.display()}"
+      if not @keys.has(grant.key) {
+        fail settings.invalid("--config", "{which} has an unknown key")
+      }
+
+      if @zone_of(grant.name) != apex {
+        fail settings.invalid("--config", "{which} has a name outside its zone")
+      }
+    }
+  }
 }
 
 // A complaint quotes nothing from a key, since even its name may be a misplaced secret.

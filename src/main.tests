@@ -772,6 +772,9 @@ test "a resolver reads the whole of any referral that fits, and none of one that
 
 // ## Signatures
 
+const both_grants =
+  `[{"key": "deploy"},` + `{"key": "certbot", "name": "_acme-challenge.b.test", "types": ["TXT"]}]`
+
 const keyed_config = """
   \{"keys": [
     \{"name": "deploy", "secret": "{deploy_secret}"},
@@ -780,11 +783,11 @@ const keyed_config = """
     \{"name": "a.test", "name_servers": ["ns.test"], "contact": "ops.test",
       "allow_updates": ["127.0.0.1/32"]},
     \{"name": "b.test", "name_servers": ["ns.test"], "contact": "ops.test",
-      "allow_updates": ["127.0.0.1/32", "10.0.0.2/32"]}
+      "allow_updates": ["127.0.0.1/32", "10.0.0.2/32"], "grants": {both_grants}}
   ]}
   """
 
-test "a bad key stops the server from starting, and no secret is shown" {
+test "a bad key or grant stops the server from starting, and no secret is shown" {
   like_a_name = deploy_secret.first_bytes(40)
   (good, bad, complaint) = each(
     (certbot_secret, "c2hvcnQtc2VjcmV0", "key 2 needs base64"),
@@ -793,6 +796,14 @@ test "a bad key stops the server from starting, and no secret is shown" {
     (`"name": "deploy"`, "\"name\": \"{deploy_secret}\"", "domain name"),
     ("\"secret\": \"{deploy_secret}", "\"{like_a_name}\": \"", "isn't allowed"),
     ("\"{deploy_secret}\"", deploy_secret, "syntax"),
+    (`"key": "deploy"`, "\"key\": \"{like_a_name}\"", "grant 1 of b.test. has an unknown key"),
+    ("_acme-challenge.b.test", "www.a.test", "grant 2 of b.test. has a name outside"),
+    (`"name": "a.test"`, `"name": "_acme-challenge.b.test"`, "has a name outside"),
+    (`["TXT"]`, "[]", "empty"),
+    (`["TXT"]`, `["TXT", "TEXT"]`, "must be a type"),
+    (`["TXT"]`, "null", "types"),
+    (`"_acme-challenge.b.test"`, "null", "name"),
+    (both_grants, "null", "grants"),
   )
   files: [(Str, [u8])] = [("zones.json", keyed_config.replace(good, bad))]
   scenarios.run(main, autostart: false, files: files, () => {
@@ -951,5 +962,27 @@ test "with the longest names, it's the question that's left out and not the sign
 
     unknown = signed(stranger, query(name, a))
     expect stranger.open(unknown, send("script", unknown)).error == 17
+  })
+}
+
+// ## Grants
+
+fn update_b(changes: List<Change>, conditions: List<Condition> = [], id: u8 = 7) -> List<u8> {
+  update(changes, conditions, id, zone: "b.test")
+}
+
+test "a zone with grants refuses an unsigned update, until it allows those" {
+  message = update_b([add(address("x.b.test", 1))])
+  with_keys(() => {
+    restart_with(keyed_config.replace(both_grants, each(both_grants, "[]")))
+    since = checkpoint()
+    expect verdict("script", message) == :refused and serial("b.test") == 1
+    expect since.was_logged("update of b.test. from 127.0.0.1: not_granted, x.b.test. A")
+    expect verdict("script", update_b([], [:name_unused(named("b.test"))])) == :refused
+    expect verdict("script", update_b([add(address("x.a.test", 1))])) == :not_in_zone
+    expect verdict("script", take_www(1)) == :no_error
+
+    restart_with(keyed_config.replace(`"grants"`, `"allow_unsigned": true, "grants"`))
+    expect verdict("script", message) == :no_error and serial("b.test") == 2
   })
 }

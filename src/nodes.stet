@@ -27,6 +27,14 @@ pub type Edit =
   | delete_set(kind: Kind)
   | delete_all
 
+// Returns the kind that this edits, or none if it's all of them.
+pub fn Edit.kind(self) -> Kind? {
+  match self {
+    :add(kind, _, _) | :delete_record(kind, _) | :delete_set(kind) => kind
+    :delete_all => none
+  }
+}
+
 // Whether a record is there after this edit of its name, given whether it was before.
 pub spec fn Edit.leaves(self, kind: Kind, value: List<u8>, was_there: Bool) -> Bool {
   match self {

@@ -24,6 +24,32 @@ pub const ds: Kind = 43
 pub const tsig: Kind = 250
 pub const any_kind: Kind = 255
 
+const kind_names: List<(Text, Kind)> = [
+  ("A", a),
+  ("AAAA", aaaa),
+  ("CAA", 257),
+  ("CNAME", cname),
+  ("MX", 15),
+  ("NS", ns),
+  ("PTR", 12),
+  ("SRV", 33),
+  ("TXT", txt),
+]
+
+// Reads a kind as people write it, such as "MX" or "TYPE65".
+pub fn parse_kind(text: Str) -> Kind? {
+  if kind_names.first_where(pair => pair.0 == text) is some((_, kind)) { return kind }
+  u16.of(try (try text.strip_prefix("TYPE")).to_u64())
+}
+
+pub fn kind_name(kind: Kind) -> Text {
+  if kind_names.first_where(pair => pair.1 == kind) is some((name, _)) {
+    name
+  } else {
+    "TYPE{kind}"
+  }
+}
+
 // Whether this number means something only in a message, so that no stored record can have it.
 pub fn is_meta(kind: Kind) -> Bool { kind == 0 or kind == opt or 128 <= kind <= 255 }
 

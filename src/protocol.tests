@@ -23,3 +23,14 @@ test "each kind and class has its registered number" {
   expect [class_internet, class_none, class_any] == [1, 254, 255]
   expect is_meta(each(0, 41, 128, 255)) and not is_meta(each(1, 40, 42, 127, 256))
 }
+
+test "a kind is written by its name or its number" {
+  words = ["A", "AAAA", "CAA", "CNAME", "MX", "NS", "PTR", "SRV", "TXT", "TYPE65", "TYPE65535"]
+  numbers: List<Kind> = [1, 28, 257, 5, 15, 2, 12, 33, 16, 65, 65_535]
+  for at, word in words {
+    expect parse_kind(word) == numbers[at] and kind_name(numbers[at]) == word
+  }
+
+  expect parse_kind("TYPE16") == txt
+  expect parse_kind(each("", "ANY", "SOA", "txt", "16", "TYPE", "TYPE+1", "TYPE65536")) is none
+}

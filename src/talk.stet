@@ -5,6 +5,7 @@ import semaphore { Semaphore }
 import server/rules
 import server/saved_state
 import ./config { Config }
+import ./grants { NotGranted }
 import ./intake
 import ./protocol { Rcode, Transport }
 import ./queries
@@ -53,7 +54,7 @@ pub fn respond(config: Config, message: Message) -> List<u8>? {
   } else if header.opcode() is :query {
     queries.answer(config, database.state().zones, request.question, message.transport)
   } else if signing is :right(_) {
-    Reply { rcode: :refused }  // No key has a grant yet.
+    Reply { rcode: :refused }  // Its copies couldn't yet be told from a new update.
   } else {
     Reply { rcode: try run_update(config, request, message) }
   }
@@ -120,6 +121,11 @@ fn run_update(config: Config, request: Request, message: Message) -> Rcode? {
     return refusal.rcode
   }
 
+  config.zones[update.apex].access.check(none, update.changes) catch refusal {
+    Log.line("update of {update.apex.display()} from {caller}: {describe_refusal(refusal)}")
+    return :refused
+  }
+
   semaphore.with_permit(WaitingUpdates, 0s, () => save(id, update, caller)) catch e {
     if e is error.Error(failure) {
       Log.line("can't save an update of {update.apex.display()}: {failure}")
@@ -174,4 +180,10 @@ fn describe(outcome: Outcome) -> Str {
     :repeated(_) => "repeated"
     :no_room => "too_many_updates"
   }
+}
+
+fn describe_refusal(refusal: NotGranted) -> LogLine {
+  change = refusal.first else return "not_granted"
+  kind = if change.action.kind() is some(one) { protocol.kind_name(one) } else { "ANY" }
+  "not_granted, {change.name.display()} {kind}"
 }
