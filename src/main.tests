@@ -9,7 +9,7 @@ import ./client {
   with_edns, with_sig0, Signer, certbot, certbot_secret, deploy, deploy_secret,
 }
 import ./protocol { Kind, Rcode, Record, a, ns, txt }
-import ./samples { add, delete, delete_name }
+import ./samples { add, delete, delete_name, delete_set }
 import ./updates { Change, Condition, Update }
 
 with scenarios
@@ -439,15 +439,17 @@ test "whatever fails, a script that keeps retransmitting succeeds once" {
 
 // Sends from a machine with an address of its own. The server is 10.0.0.1, the first machine that a
 // test names is 10.0.0.2, and so on.
-fn verdict_at(machine: Str, message: [u8]) -> Rcode {
+fn send_from(machine: Str, message: [u8]) -> List<u8> {
   host(machine).run_function(() => {
     :ok(socket) = Udp.connect("10.0.0.1", 8090) else panic("no socket")
     _ = Udp.write(socket, message)
     var reply = List<u8>()
     _ = tasks.limit_waits(10s, () => Udp.receive(socket, edit reply, 512))
-    receive(reply).rcode
+    reply
   })
 }
+
+fn verdict_at(machine: Str, message: [u8]) -> Rcode { receive(send_from(machine, message)).rcode }
 
 test "each machine may update just the zones that list it" {
   with_server(() => {
@@ -984,5 +986,168 @@ test "a zone with grants refuses an unsigned update, until it allows those" {
 
     restart_with(keyed_config.replace(`"grants"`, `"allow_unsigned": true, "grants"`))
     expect verdict("script", message) == :no_error and serial("b.test") == 2
+  })
+}
+
+fn verdict_as(signer: Signer, message: [u8]) -> Rcode {
+  exchange(signer, signed(signer, message)).rcode
+}
+
+test "a signed update needs a grant in its zone, and an address that the zone lists" {
+  message = update_b([add(address("www.b.test", 1))])
+  with_keys(() => {
+    since = checkpoint()
+    expect verdict_as(deploy, message) == :no_error and serial("b.test") == 2
+    expect since.was_logged("update of b.test. with key deploy. from 127.0.0.1: applied, serial 2")
+
+    request = signed(deploy, update_b([add(address("x.b.test", 1))]))
+    expect verdict_at("listed", message) == :refused
+    expect trusted(deploy, request, send_from("stranger", request)).rcode == :refused
+    expect serial("b.test") == 2
+    expect trusted(deploy, request, send_from("listed", request)).rcode == :no_error
+
+    expect verdict_as(deploy, take_www(1)) == :refused
+    expect verdict_as(deploy, update([])) == :refused and serial() == 1
+    expect since.log_lines().any(line => line.ends_with("deploy. from 127.0.0.1: not_granted"))
+    expect verdict("script", take_www(1)) == :no_error and serial() == 2
+  })
+}
+
+test "certbot may test anything, but changes only its challenges" {
+  challenge = "_acme-challenge.b.test"
+  changes = [add(note(challenge, "1")), add(note("x.{challenge}", "2"))]
+  with_keys(() => {
+    request = signed(Signer { ..certbot, key: "CertBot" }, update_b(changes, [
+      :name_in_use(named("b.test")),
+    ]))
+    expect exchange_by_tcp(certbot, request).rcode == :no_error and serial("b.test") == 2
+
+    for (message, uncovered) in [
+      (update_b([add(note("www.b.test", "3"))]), "www.b.test. TXT"),
+      (update_b([add(address(challenge, 1))]), "{challenge}. A"),
+      (update_b([delete_name(challenge)]), "{challenge}. ANY"),
+      (
+        update_b(
+          [add(note(challenge, "4")), delete_set("none.b.test", a)],
+          [:name_in_use(named("none.b.test"))],
+        ),
+        "none.b.test. A",
+      ),
+    ] {
+      since = checkpoint()
+      expect verdict_as(certbot, message) == :refused
+      expect since.was_logged("with key certbot. from 127.0.0.1: not_granted, {uncovered}")
+    }
+
+    expect verdict_as(certbot, update_b([add(note("www.a.test", "5"))])) == :not_in_zone
+    expect look_up(challenge, txt).answers == [note(challenge, "1")] and serial("b.test") == 2
+  })
+}
+
+test "a refusal over grants isn't remembered" {
+  with_keys(() => {
+    request = signed(certbot, update_b([add(address("_acme-challenge.b.test", 1))]))
+    expect exchange(certbot, request).rcode == :refused
+    restart_with(keyed_config.replace(`["TXT"]`, `["TXT", "TYPE1"]`))
+    expect exchange(certbot, request).rcode == :no_error and serial("b.test") == 2
+  })
+}
+
+// ## Signed retransmissions
+
+// Gives www in b.test an address, unless the name is taken.
+fn take_b() -> List<u8> {
+  update_b([add(address("www.b.test", 1))], [:name_unused(named("www.b.test"))])
+}
+
+fn free_b() {
+  expect verdict_as(deploy, update_b([delete_name("www.b.test")])) == :no_error
+}
+
+fn expect_b_free(serial_now: u32 = 3) {
+  expect look_up("www.b.test", a).rcode == :no_such_name and serial("b.test") == serial_now
+}
+
+test "a signed copy gets its verdict after a power failure, whatever its address or ID" {
+  with_keys(() => {
+    var request = signed(deploy, take_b())
+    loser = signed(deploy, take_b(), 1s)
+    expect exchange(deploy, request).rcode == :no_error
+    expect exchange(deploy, loser).rcode == :name_exists
+    free_b()
+    power_loss()
+    start([])
+
+    request[0] = 99
+    request[take_b().size + 1] = 'D'
+    for machine in ["listed", "stranger"] {
+      expect trusted(deploy, request, send_from(machine, request)).rcode == :no_error
+      expect trusted(deploy, loser, send_from(machine, loser)).rcode == :name_exists
+    }
+
+    // This is last, since a second simulated machine gets no datagrams once there's a connection.
+    expect exchange_by_tcp(deploy, request).rcode == :no_error
+    expect_b_free()
+  })
+}
+
+test "a signed verdict lasts five minutes, and then for as long as its time is accepted" {
+  (ahead, fudge, lasts) = each((290s, 300, 590s), (0s, 2, 300s), (-290s, 300, 300s))
+  signer = Signer { ..deploy, fudge: u16(fudge) }
+  with_keys(() => {
+    request = signed(signer, take_b(), ahead)
+    expect exchange(signer, request).rcode == :no_error
+    free_b()
+
+    move_clock(lasts - 5s)
+    free_b()  // This clears any verdicts that have expired.
+    expect exchange(signer, request).rcode == :no_error
+    move_clock(10s)
+    expect exchange(signer, request).rcode == :bad_time
+    expect_b_free()
+  })
+}
+
+test "a new update with a bad time isn't made or remembered" {
+  with_keys(() => {
+    request = signed(deploy, take_b(), 400s)
+    expect exchange(deploy, request).rcode == :bad_time
+    expect exchange(deploy, signed(deploy, take_b(), -400s)).rcode == :bad_time
+    expect_b_free(1)
+    move_clock(200s)
+    expect exchange(deploy, request).rcode == :no_error
+  })
+}
+
+test "a signed verdict outlasts its grant, but not its key or its secret" {
+  with_keys(() => {
+    request = signed(deploy, take_b())
+    expect exchange(deploy, request).rcode == :no_error
+    free_b()
+
+    restart_with(keyed_config.replace(both_grants, "[]"))
+    expect exchange(deploy, request).rcode == :no_error
+    restart_with(keyed_config.replace("deploy", "renamed"))
+    expect rejection(deploy, request) == 17
+    restart_with(keyed_config.replace(deploy_secret, certbot_secret))
+    expect rejection(deploy, request) == 16
+    restart_with(keyed_config)
+    expect exchange(deploy, request).rcode == :no_error
+    expect_b_free()
+  })
+}
+
+test "whatever fails, signed copies that are sent together are applied once" {
+  with_keys(() => {
+    request = signed(deploy, take_b())
+    simulate(() => {
+      _ = tasks.map_index(2, i => {
+        message = [u8(i)] + request[1..]
+        reply = send("copy-{i}", message)
+        expect reply.is_empty() or receive(deploy.open(message, reply).rest).rcode == :no_error
+      })
+    })
+
+    expect exchange(deploy, request, "last").rcode == :no_error and serial("b.test") == 2
   })
 }

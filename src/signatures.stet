@@ -100,6 +100,12 @@ pub fn Signature.is_timely(self, now: Moment) -> Bool {
   (now.seconds() - @time).abs() <= min(@fudge, max_fudge)
 }
 
+// Returns the first moment when its time is too old. That has to be in a Moment's range, as it is
+// for any signature that has been timely.
+pub fn Signature.deadline(self) -> Moment {
+  Moment.from_seconds(@time + Int(min(@fudge, max_fudge)) + 1)
+}
+
 // ## Replies
 
 // The TSIG record that's to end a reply. Its MAC is made once the rest has been written, if the

@@ -93,5 +93,6 @@ test "a time may be off by its fudge, up to 300 seconds" {
   expect signature.is_timely(signed_at + leeway + 999ms)
   expect not signature.is_timely(signed_at - leeway - 1ms)
   expect not signature.is_timely(signed_at + leeway + 1s)
+  expect signature.deadline() == signed_at + leeway + 1s
   expect not Signature { ..signature, time: each(0, (1 << 48) - 1) }.is_timely(signed_at)
 }

@@ -65,6 +65,7 @@ pub fn State.settle(
   id: Fingerprint,
   update: Update,
   now: Moment,
+  deadline: Moment? = none,  // When its signature, if it has one, stops being accepted.
   max_verdicts: Int = verdicts.max_per_zone,
 ) -> Outcome {
   // A retransmission gets the verdict that's remembered, and changes nothing.
@@ -77,10 +78,12 @@ pub fn State.settle(
   claim if result is :repeated(_) { (old self).verdicts.recall(id, now) is not none }
   claim if result is :no_room { @verdicts.count(update.apex) >= max_verdicts }
 
-  // A verdict is remembered for just five minutes, whichever other updates are settled meanwhile.
+  // A verdict is remembered for just five minutes, or until its signature's deadline if that's
+  // later, whichever other updates are settled meanwhile.
   claim if result is :applied | :refused(_) {
     every later: Moment {
-      @verdicts.recall(id, later) == if later < now + 5m { some(result.rcode()) } else { none }
+      is_kept = later < now + 5m or (deadline is some(end) and later < end)
+      @verdicts.recall(id, later) == if is_kept { some(result.rcode()) } else { none }
     }
   }
 
@@ -114,6 +117,6 @@ pub fn State.settle(
 
   var outcome = Outcome.applied
   @zones.apply(update) catch refusal { outcome = :refused(refusal) }
-  @verdicts.remember(id, outcome.rcode(), now)
+  @verdicts.remember(id, outcome.rcode(), now, deadline)
   outcome
 }

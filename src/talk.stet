@@ -11,7 +11,7 @@ import ./protocol { Rcode, Transport }
 import ./queries
 import ./replies { Reply }
 import ./requests { Header, Request }
-import ./signatures { Signing }
+import ./signatures { Signature, Signing }
 import ./state { Outcome, State, database }
 import ./updates { Update }
 import ./verdicts { Fingerprint, Verdicts }
@@ -27,7 +27,7 @@ pub data Message { caller: Addr, transport: Transport, bytes: List<u8> }
 // Returns none if there's to be no reply.
 pub fn respond(config: Config, message: Message) -> List<u8>? {
   // The reply to an update carries its verdict, and without a verdict there's no reply.
-  claim every run_update(_, asked, _) returned verdict {
+  claim every run_update(_, asked, _, _) returned verdict {
     match verdict {
       some(rcode) => result is some(bytes) and replies.answers_with(bytes, asked.header, rcode)
       none => result is none
@@ -53,10 +53,9 @@ pub fn respond(config: Config, message: Message) -> List<u8>? {
     Reply { rcode }
   } else if header.opcode() is :query {
     queries.answer(config, database.state().zones, request.question, message.transport)
-  } else if signing is :right(_) {
-    Reply { rcode: :refused }  // Its copies couldn't yet be told from a new update.
   } else {
-    Reply { rcode: try run_update(config, request, message) }
+    signature = if signing is :right(checked) { some(checked) } else { none }
+    Reply { rcode: try run_update(config, request, message, signature) }
   }
 
   seal = signing.seal(config.keys, reply.rcode, Clock.now())
@@ -70,17 +69,29 @@ fn turn_away(config: Config, header: Header, signing: Signing, rcode: Rcode) -> 
 // Returns the error for a request that's to go no further, whatever it asks.
 fn objection(request: Request, signing: Signing, now: Moment) -> Rcode? {
   if signing is :unknown_key(_) | :wrong_mac(_) { return :not_authorized }
-  if signing is :right(signature) and not signature.is_timely(now) { return :bad_time }
+
+  // An update's time is checked later, since a retransmission's may have run out.
+  unsupported = unsupported_feature(request)
+  if request.header.opcode() is :update and unsupported is none { return none }
+  if signing is :right(signature) and not signature.is_timely(now) {
+    :bad_time
+  } else {
+    unsupported
+  }
+}
+
+fn unsupported_feature(request: Request) -> Rcode? {
   if request.edns is some(edns) and edns.version != 0 { return :bad_version }
 
   // There are no public keys to check it with.
   if request.has_sig0 { :not_authorized } else { none }
 }
 
-// Returns none if there's to be no reply, so that the client sends the update again.
-fn run_update(config: Config, request: Request, message: Message) -> Rcode? {
+// Returns none if there's to be no reply, so that the client sends the update again. Any
+// signature has a right MAC.
+fn run_update(config: Config, request: Request, message: Message, signature: Signature?) -> Rcode? {
   // Nothing is saved but an update that was admitted for this caller.
-  claim before save(_, saved, sender) {
+  claim before save(_, saved, sender, _) {
     last intake.admit(caller: sender) returned admitted and identical(admitted, saved)
   }
 
@@ -91,7 +102,7 @@ fn run_update(config: Config, request: Request, message: Message) -> Rcode? {
   }
 
   claim before saved_verdict(sought) { verdicts.fingerprint returned sought }
-  claim before save(saved, _, _) { verdicts.fingerprint returned saved }
+  claim before save(saved, _, _, _) { verdicts.fingerprint returned saved }
 
   // NOERROR comes only from a change that was saved, just now or for an earlier copy.
   claim if result == :no_error {
@@ -107,29 +118,32 @@ fn run_update(config: Config, request: Request, message: Message) -> Rcode? {
   }
 
   // A verdict that was saved is the one that's given.
-  claim every save(_, _, _) returned rcode { result == rcode }
+  claim every save(_, _, _, _) returned rcode { result == rcode }
   claim every saved_verdict(_) returned verdict { verdict is none or result == verdict }
 
   caller = message.caller
-  id = verdicts.fingerprint(request.question.name, caller, message.bytes)
+  id = match signature {
+    some(signed) => verdicts.signed_fingerprint(request.question.name, signed.mac)
+    none => verdicts.fingerprint(request.question.name, caller, message.bytes)
+  }
 
   // This comes first, so that a saved verdict stands even if the disk has since failed, or the
   // config has changed.
   if saved_verdict(id) is some(rcode) { return rcode }
+  if signature is some(signed) and not signed.is_timely(Clock.now()) { return :bad_time }
 
   update = intake.admit(config, caller, request, message.bytes) catch refusal {
     return refusal.rcode
   }
 
-  config.zones[update.apex].access.check(none, update.changes) catch refusal {
-    Log.line("update of {update.apex.display()} from {caller}: {describe_refusal(refusal)}")
+  subject = describe_update(update, signature)
+  config.zones[update.apex].access.check(signature?.key, update.changes) catch refusal {
+    Log.line("{subject} from {caller}: {describe_refusal(refusal)}")
     return :refused
   }
 
-  semaphore.with_permit(WaitingUpdates, 0s, () => save(id, update, caller)) catch e {
-    if e is error.Error(failure) {
-      Log.line("can't save an update of {update.apex.display()}: {failure}")
-    }
+  semaphore.with_permit(WaitingUpdates, 0s, () => save(id, update, caller, signature)) catch e {
+    if e is error.Error(failure) { Log.line("can't save an {subject}: {failure}") }
 
     // Even if this copy had no effect, a restart may find an earlier one whose sync failed.
     none
@@ -146,14 +160,14 @@ fn saved_verdict(id: Fingerprint) -> Rcode? {
 
 // Returns once the verdict is on disk. Updates take turns, so no other comes between this one's
 // preconditions and its changes.
-fn save(id: Fingerprint, update: Update, caller: Addr) -> Rcode {
+fn save(id: Fingerprint, update: Update, caller: Addr, signature: Signature?) -> Rcode {
   // The answer is what `settle` said of this very update, in a change that the store has saved.
-  claim before State.settle(_, settled_id, settled, _, _) {
+  claim before State.settle(_, settled_id, settled, _, _, _) {
     settled_id == id and identical(settled, update)
   }
 
   claim if succeeds {
-    any State.settle(_, _, _, _, _) returned outcome { outcome.rcode() == result }
+    any State.settle(_, _, _, _, _, _) returned outcome { outcome.rcode() == result }
   }
 
   claim if succeeds {
@@ -162,15 +176,19 @@ fn save(id: Fingerprint, update: Update, caller: Addr) -> Rcode {
 
   database.change(rules.no_caller(), (state, tx) => {
     // Its five minutes start now, and its zone has all the room that NOTES.md gives it.
-    claim before State.settle(_, _, _, now, room) { now == (old tx).now and room == 100_000 }
+    claim before State.settle(_, _, _, now, _, room) { now == (old tx).now and room == 100_000 }
 
-    outcome = state.settle(id, update, tx.now)
+    outcome = state.settle(id, update, tx.now, signature?.deadline())
+    subject = describe_update(update, signature)
     serial = state.zones.zone(update.apex).serial
-    tx.log_after_commit(
-      "update of {update.apex.display()} from {caller}: {describe(outcome)}, serial {serial}"
-    )
+    tx.log_after_commit("{subject} from {caller}: {describe(outcome)}, serial {serial}")
     outcome.rcode()
   })
+}
+
+fn describe_update(update: Update, signature: Signature?) -> LogLine {
+  signed = signature else return "update of {update.apex.display()}"
+  "update of {update.apex.display()} with key {signed.key.display()}"
 }
 
 fn describe(outcome: Outcome) -> Str {

@@ -13,11 +13,17 @@ pub const max_per_zone = 100_000
 // Each new verdict clears up to this many old ones, which keeps ahead of them with no long pause.
 const sweep_size = 16
 
-// Identifies an update: its zone's apex, and a hash of its caller's address and all of its bytes.
+// Identifies an update: its zone's apex, and a hash of what its copies have in common.
 pub type Fingerprint = (Name, [u8; 32])
 
+// An unsigned update's copies have the same bytes, and come from the same address.
 pub fn fingerprint(apex: Name, caller: Addr, message: [u8]) -> Fingerprint {
   (apex, sha256.sha256(concat(["{caller} ", message])))
+}
+
+// A signed one's have the same MAC, whatever their address, their ID or the spelling of their key.
+pub fn signed_fingerprint(apex: Name, mac: [u8]) -> Fingerprint {
+  (apex, sha256.sha256(concat(["signed ", mac])))
 }
 
 data Verdict { rcode: Rcode, expires: Moment }
@@ -55,6 +61,14 @@ pub fn Verdicts.make_room(edit self, apex: Name, now: Moment, limit: Int) -> Boo
   @rows.count_under(apex) < limit
 }
 
-pub fn Verdicts.remember(edit self, id: Fingerprint, rcode: Rcode, now: Moment) {
-  @rows.put(id, Verdict { rcode, expires: now + lifetime })
+// `deadline` is when a signed update's time stops being accepted. Its verdict lasts at least as
+// long.
+pub fn Verdicts.remember(
+  edit self,
+  id: Fingerprint,
+  rcode: Rcode,
+  now: Moment,
+  deadline: Moment? = none,
+) {
+  @rows.put(id, Verdict { rcode, expires: max(now + lifetime, deadline else now) })
 }
