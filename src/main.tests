@@ -1151,3 +1151,23 @@ test "whatever fails, signed copies that are sent together are applied once" {
     expect exchange(deploy, request, "last").rcode == :no_error and serial("b.test") == 2
   })
 }
+
+test "setting the clock back doesn't let a forgotten update be replayed" {
+  with_keys(() => {
+    request = signed(deploy, take_b())
+    expect exchange(deploy, request).rcode == :no_error
+    jump = each(10m, 24h * 365)
+    move_clock(jump)
+    free_b()
+    move_clock(10m)
+    free_b()
+    power_loss()
+    start([])
+
+    move_clock(5s - jump - 10m)
+    since = checkpoint()
+    expect exchange(deploy, request).rcode == :bad_time and since.was_logged("possible_replay")
+    expect_b_free()
+    expect verdict_as(deploy, take_b()) == :no_error
+  })
+}

@@ -42,6 +42,8 @@ pub type Outcome =
   | refused(Refusal)
   | repeated(Rcode)
   | no_room  // The update wasn't tried, because its verdict couldn't have been remembered.
+  // It wasn't tried, because it may be a copy of a signed one whose verdict has expired.
+  | too_late
 
 pub fn Outcome.rcode(self) -> Rcode {
   // Only an update that was applied is confirmed, now or the first time that it came.
@@ -55,6 +57,7 @@ pub fn Outcome.rcode(self) -> Rcode {
     :refused(refusal) => refusal.rcode
     :repeated(rcode) => rcode
     :no_room => :server_failure
+    :too_late => :bad_time
   }
 }
 
@@ -113,6 +116,7 @@ pub fn State.settle(
   claim if result.rcode() != :no_error { identical(@zones, (old self).zones) }
 
   if @verdicts.recall(id, now) is some(rcode) { return :repeated(rcode) }
+  if deadline is some(end) and @verdicts.may_have_tried(id, end) { return :too_late }
   if not @verdicts.make_room(update.apex, now, max_verdicts) { return :no_room }
 
   var outcome = Outcome.applied

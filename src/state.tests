@@ -22,3 +22,36 @@ test "an update whose verdict can't be remembered isn't made or confirmed until 
   expect state.add_host("a.test", 3, start + 5m) == :no_error
   expect state.zones.zone(named("a.test")).serial == 4
 }
+
+data Attempt { number: Number, clock: Minutes }
+type Number = Int where 0 <= it < 40
+type Minutes = Int where 0 <= it <= 60
+
+// Each number is a signed update with a deadline of its own, which passed its time check.
+fn State.try_signed(edit self, number: Number, now: Moment) -> Outcome {
+  update = Update { apex: named("a.test"), changes: [add(address("www.a.test", u8(number)))] }
+  id = verdicts.signed_fingerprint(update.apex, [u8(number)])
+  @settle(id, update, now, deadline: start + 1m * number)
+}
+
+test "however the clock jumps, no signed update is tried twice" (attempts: List<Attempt>) {
+  var state = State { zones: samples.new_zones() }, tried = Set<Int>(), latest = start
+  for Attempt { number, clock } in attempts {
+    now = start + 1m * clock
+    latest = max(latest, now)
+    match state.try_signed(number, now) {
+      :applied => expect tried.add(number)
+      :repeated(rcode) => expect rcode == :no_error and tried.has(number)
+      outcome => expect outcome is :too_late and start + 1m * number <= latest
+    }
+  }
+
+  expect Int(state.zones.zone(named("a.test")).serial) == 1 + tried.size
+}
+
+test "a copy whose verdict expires while it waits for its turn isn't tried" {
+  var state = State { zones: samples.new_zones() }
+  expect state.try_signed(9, start) is :applied
+  expect state.try_signed(9, start + 9m - 1ms) == :repeated(:no_error)
+  expect state.try_signed(9, start + 9m) is :too_late
+}

@@ -197,6 +197,7 @@ fn describe(outcome: Outcome) -> Str {
     :refused(refusal) => refusal.name
     :repeated(_) => "repeated"
     :no_room => "too_many_updates"
+    :too_late => "possible_replay"
   }
 }
 

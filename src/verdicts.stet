@@ -4,6 +4,7 @@ import sha256
 import server/store
 import ./names { Name }
 import ./protocol { Rcode }
+import ./spans { Spans }
 
 pub const lifetime = 5m
 
@@ -26,7 +27,8 @@ pub fn signed_fingerprint(apex: Name, mac: [u8]) -> Fingerprint {
   (apex, sha256.sha256(concat(["signed ", mac])))
 }
 
-data Verdict { rcode: Rcode, expires: Moment }
+// `deadline` is when a signed update's time stops being accepted.
+data Verdict { rcode: Rcode, expires: Moment, deadline: Moment? = none }
 
 data VerdictIndexes { expiry: store.Index<(Name, Moment)> }
 
@@ -36,6 +38,10 @@ VerdictIndexes is store.Indexes<Fingerprint, Verdict> {
 
 pub type Verdicts {
   rows: store.Table<Fingerprint, Verdict, store.InMemory, VerdictIndexes> = store.Table(),
+
+  // The deadlines of each zone's signed verdicts that have been cleared. They've all passed, so
+  // they matter only if the clock is set back, which would make a replay timely again.
+  forgotten: store.Table<Name, Spans> = store.Table(),
 }
 
 pub Verdicts is store.Tables
@@ -47,6 +53,11 @@ pub fn Verdicts.recall(self, id: Fingerprint, now: Moment) -> Rcode? {
   if now < verdict.expires { verdict.rcode } else { none }
 }
 
+// Whether a signed update with this deadline may have been tried, however long ago.
+pub fn Verdicts.may_have_tried(self, id: Fingerprint, deadline: Moment) -> Bool {
+  @rows.get(id)?.deadline == deadline or (@forgotten.get(id.0) is some(past) and past.has(deadline))
+}
+
 // How many verdicts a zone has, with any that have expired and aren't cleared yet.
 pub spec fn Verdicts.count(self, apex: Name) -> Int { @rows.count_in(:under(apex)) }
 
@@ -55,14 +66,23 @@ pub spec fn Verdicts.count(self, apex: Name) -> Int { @rows.count_in(:under(apex
 pub fn Verdicts.make_room(edit self, apex: Name, now: Moment, limit: Int) -> Bool {
   for id in @rows.all_by(it => it.expiry).under(apex).limit(sweep_size).keys() {
     if @recall(id, now) is not none { break }
-    @rows.remove(id)
+    @forget(id)
   }
 
   @rows.count_under(apex) < limit
 }
 
-// `deadline` is when a signed update's time stops being accepted. Its verdict lasts at least as
-// long.
+fn Verdicts.forget(edit self, id: Fingerprint) {
+  if @rows.get(id)?.deadline is some(deadline) {
+    var past = @forgotten.get(id.0) else Spans()
+    past.add(deadline)
+    @forgotten.put(id.0, past)
+  }
+
+  @rows.remove(id)
+}
+
+// A signed update's verdict lasts at least until its deadline.
 pub fn Verdicts.remember(
   edit self,
   id: Fingerprint,
@@ -70,5 +90,5 @@ pub fn Verdicts.remember(
   now: Moment,
   deadline: Moment? = none,
 ) {
-  @rows.put(id, Verdict { rcode, expires: max(now + lifetime, deadline else now) })
+  @rows.put(id, Verdict { rcode, expires: max(now + lifetime, deadline else now), deadline })
 }
