@@ -14,14 +14,19 @@ import server/saved_state
 import ./config { Config }
 import ./names { Name }
 import ./state { database }
-import ./talk { WaitingUpdates }
+import ./talk { WaitingRefusals, WaitingUpdates }
 import ./tcp
 import ./udp
 import ./zones
 
 // Once the zones are configured, `run_update` is the only way to change one, so its claims cover
 // every update.
-claim never uses saved_state.Database.change except [configure_zones, talk.save]
+claim never uses saved_state.Database.change except [
+  configure_zones,
+  talk.save,
+  talk.verdict_in_turn,
+]
+
 claim never uses talk.save except [talk.run_update]
 claim never uses state.State.settle except [talk.save]
 claim never uses zones.Zones.apply except [state.State.settle]
@@ -68,7 +73,8 @@ fn main() {
   with saved_state.Store = database.open_in(options.data.path()) {
     database.upkeep().run(() => {
       configure_zones(served)
-      with WaitingUpdates = Semaphore.new(talk.max_waiting_updates) {
+      with WaitingUpdates = Semaphore.new(talk.max_waiting_updates),
+          WaitingRefusals = Semaphore.new(talk.max_waiting_refusals) {
         serve_until_stopped(options.listen, served)
       }
     })

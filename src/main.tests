@@ -1171,3 +1171,59 @@ test "setting the clock back doesn't let a forgotten update be replayed" {
     expect verdict_as(deploy, take_b()) == :no_error
   })
 }
+
+test "a copy with a bad time or address gets the verdict of one that's still being saved" {
+  hasty = Signer { ..deploy, fudge: 0 }
+  with_keys(() => {
+    set_disk_fault(:slow(3s))
+    request = signed(hasty, take_b())
+    replies = tasks.map_index(3, i => {
+      wait([0s, 100ms, 2s][i])
+      if i == 1 { send_from("stranger", request) } else { send("copy-{i}", request) }
+    })
+
+    for reply in replies { expect trusted(hasty, request, reply).rcode == :no_error }
+    expect serial("b.test") == 2
+  })
+}
+
+test "a late copy gets no error while its first copy's fate is unknown" {
+  hasty = Signer { ..deploy, fudge: 2 }
+  with_keys(() => {
+    request = signed(hasty, take_b())
+    set_disk_fault(:error)
+    since = checkpoint()
+    expect send("script", request).is_empty()
+    expect since.was_logged("can't save an update of b.test. with key deploy.")
+    expect send("script", request).is_empty()
+
+    // By now the store has undone the first copy for good, so an error is the truth.
+    set_disk_fault(:ok)
+    expect exchange(hasty, request).rcode == :bad_time
+    restart_with(keyed_config)
+    expect_b_free(1)
+  })
+}
+
+test "with a full disk, a signed update is still refused for its time" {
+  with_keys(() => {
+    set_disk_fault(:full)
+    expect send("script", signed(deploy, take_b())).is_empty()
+    expect exchange(deploy, signed(deploy, take_b(), 1h)).rcode == :bad_time
+  })
+}
+
+test "behind a slow disk, replays leave room for updates" {
+  set_time_limit(120s)
+  with_keys(() => {
+    stale = signed(deploy, take_b(), -1h)
+    set_disk_fault(:slow(1s))
+    replies = tasks.map_index(522, i => {
+      wait(1ms * i)
+      send("script-{i}", if i == 0 or i == 521 { take_www(u8(i % 2)) } else { stale })
+    })
+
+    expect replies[1..521].count(reply => not reply.is_empty()) == 256
+    expect receive(replies[521]).rcode == :name_exists
+  })
+}

@@ -22,6 +22,10 @@ pub const time_limit = 5s  // For each message. A shutdown waits for those that 
 pub const max_waiting_updates = 512
 pub shared port WaitingUpdates = Semaphore
 
+// Anyone can replay a signed update, so those with a wrong time or address have their own room.
+pub const max_waiting_refusals = 256
+pub shared port WaitingRefusals = Semaphore
+
 pub data Message { caller: Addr, transport: Transport, bytes: List<u8> }
 
 // Returns none if there's to be no reply.
@@ -130,9 +134,15 @@ fn run_update(config: Config, request: Request, message: Message, signature: Sig
   // This comes first, so that a saved verdict stands even if the disk has since failed, or the
   // config has changed.
   if saved_verdict(id) is some(rcode) { return rcode }
-  if signature is some(signed) and not signed.is_timely(Clock.now()) { return :bad_time }
+  if signature is some(signed) and not signed.is_timely(Clock.now()) {
+    return refuse_unless_tried(id, :bad_time)
+  }
 
   update = intake.admit(config, caller, request, message.bytes) catch refusal {
+    if signature is not none and refusal is :not_allowed {
+      return refuse_unless_tried(id, :refused)
+    }
+
     return refusal.rcode
   }
 
@@ -156,6 +166,18 @@ fn saved_verdict(id: Fingerprint) -> Rcode? {
   claim Verdicts.recall returned result
 
   database.state().verdicts.recall(id, Clock.now())
+}
+
+// An earlier copy of a signed update may have had a better time or address, and still be on its way
+// to the disk. So this takes a turn behind it, and returns none if the store can't say.
+fn refuse_unless_tried(id: Fingerprint, refusal: Rcode) -> Rcode? {
+  semaphore.with_permit(WaitingRefusals, 0s, () => verdict_in_turn(id) else refusal) catch _ {
+    none
+  }
+}
+
+fn verdict_in_turn(id: Fingerprint) -> Rcode? {
+  database.change(rules.no_caller(), (state, tx) => state.verdicts.recall(id, tx.now))
 }
 
 // Returns once the verdict is on disk. Updates take turns, so no other comes between this one's
