@@ -1,4 +1,5 @@
 // These tests run the real main on a simulated network, disk and clock.
+import codec
 import tasks
 import server/scenarios {
   move_clock, power_loss, set_disk_fault, wait, checkpoint, run_command, send_sigterm, start,
@@ -1225,5 +1226,27 @@ test "behind a slow disk, replays leave room for updates" {
 
     expect replies[1..521].count(reply => not reply.is_empty()) == 256
     expect receive(replies[521]).rcode == :name_exists
+  })
+}
+
+test "no secret is in a reply, the log or the data" {
+  with_keys(() => {
+    since = checkpoint()
+    replies = [
+      signed(deploy, take_b()),
+      signed(certbot, take_b()),
+      signed(deploy, take_b(), 1h),
+      signed(Signer { ..certbot, key: "deploy" }, take_b()),
+      signed(Signer { ..certbot, key: "nobody" }, take_b()),
+    ].flat_map(request => send("script", request))
+    seen = concat([replies, since.log_lines().join(" "), since.output()])
+    for text in [deploy_secret, certbot_secret] {
+      raw = (codec.from_base64(text) else panic("not base64")).utf8_lossy()
+      expect not seen.contains(text) and not seen.contains(raw)
+
+      // The one file is the config.
+      expect scenarios.count_files_containing(text) == 1
+      expect scenarios.count_files_containing(raw) == 0
+    }
   })
 }

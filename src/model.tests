@@ -2,12 +2,14 @@
 // records. The world is small, so that updates often meet the same ones.
 import addr
 import ./client { encode, named, parsed, query, receive }
+import ./grants { Access, Grant }
 import ./intake
 import ./names { Name }
 import ./protocol { Kind, Rcode, Record }
 import ./queries
 import ./replies
 import ./samples
+import ./signatures
 import ./state { State }
 import ./updates { Change, Condition, Update }
 import ./verdicts
@@ -41,7 +43,17 @@ type Test = in_use(Owner) | unused(Owner) | exists(Owner, Type) | absent(Owner, 
 
 type Action = add(Fact, Ttl) | remove(Fact) | remove_set(Owner, Type) | remove_name(Owner)
 
-data Message { test: Test?, actions: List<Action> }
+// deploy may change anything, and certbot just www's pointers. The zone allows unsigned updates.
+type Key = deploy | certbot
+
+// How far ahead of the server's clock a signature is dated. Its fudge is five minutes.
+table Skew | ahead: Duration {
+  behind   | -4m
+  exact    | 0s
+  early    | 4m
+}
+
+data Message { test: Test?, actions: List<Action>, signed: (Key, Skew)? }
 type Step = send(Message) | resend(u8) | wait_3_minutes
 
 fn Owner.full_name(self) -> Name { named(@text) }
@@ -85,6 +97,14 @@ fn Model.act(edit self, action: Action) {
       @ttls.retain((fact, _) => (fact.owner, fact.of_type) != (owner, of_type))
     :remove_name(owner) => @ttls.retain((fact, _) => fact.owner != owner)
   }
+}
+
+fn Message.is_granted(self) -> Bool {
+  @signed is not some((:certbot, _)) or @actions.all(action => match action {
+    :add(fact, _) | :remove(fact) => fact.owner is :www and fact.of_type is :pointer
+    :remove_set(owner, of_type) => owner is :www and of_type is :pointer
+    :remove_name(_) => false
+  })
 }
 
 fn Model.receive(edit self, message: Message) -> Rcode {
@@ -134,14 +154,30 @@ fn admitted(bytes: [u8]) -> Update {
   intake.admit(samples.config(), caller, parsed(bytes) else panic("malformed"), bytes)
 }
 
-fn deliver(edit state: State, message: Message, id: u8, now: Moment) -> Rcode {
-  apex = named("a.test")
+const access = Access {
+  grants: [
+    Grant { key: Name("deploy."), name: Name("test.a.") },
+    Grant { key: Name("certbot."), name: Name("test.a.www."), kinds: [12] },
+  ],
+}
+
+fn bytes_of(message: Message, id: u8, now: Moment) -> List<u8> {
   conditions: List<Condition> = if message.test is some(test) { [condition_of(test)] } else { [] }
-  bytes = encode(
-    Update { apex, conditions, changes: message.actions.map(action => change_of(action)) },
-    id,
-  )
-  state.settle(verdicts.fingerprint(apex, caller, bytes), admitted(bytes), now).rcode()
+  changes = message.actions.map(action => change_of(action))
+  bytes = encode(Update { apex: named("a.test"), conditions, changes }, id)
+  (key, skew) = message.signed else return bytes
+  (if key is :deploy { client.deploy } else { client.certbot }).sign(bytes, now + skew.ahead)
+}
+
+// This leaves out the check of a signature's time, so the State has to stop a late copy by itself.
+fn deliver(edit state: State, bytes: [u8], now: Moment) -> Rcode {
+  update = admitted(bytes)
+  :right(signature) = signatures.check(samples.keys(), bytes)
+    else return state.settle(verdicts.fingerprint(update.apex, caller, bytes), update, now).rcode()
+
+  access.check(signature.key, update.changes) catch _ { return :refused }
+  id = verdicts.signed_fingerprint(update.apex, signature.mac)
+  state.settle(id, update, now, signature.deadline()).rcode()
 }
 
 fn Model.records(self, owner: Owner, of_type: Type) -> Set<Record> {
@@ -177,10 +213,10 @@ fn expect_seen(state: State, model: Model, owner: Owner, of_type: Type) {
   }
 }
 
-data Sent { message: Message, rcode: Rcode, decided: Moment }
+data Sent { message: Message, bytes: List<u8>, rcode: Rcode, decided: Moment }
 
 test "updates and retransmissions agree with a plain list of records" (steps: List<Step>) {
-  var state = State { zones: samples.new_zones() }, sent = List<Sent>(), now = Moment.epoch()
+  var state = State { zones: samples.new_zones() }, sent = List<Sent>(), now = Moment.epoch() + 1h
   var model = Model {
     ttls: Map.of_pairs([(Fact { owner: :apex, of_type: :name_server, host: :first }, u32(60))]),
   }
@@ -188,20 +224,24 @@ test "updates and retransmissions agree with a plain list of records" (steps: Li
   for step in steps.first_items(256) {
     match step {
       :send(message) => {
-        rcode = model.receive(message)
-        expect deliver(edit state, message, u8(sent.size), now) == rcode
-        sent.push(Sent { message, rcode, decided: now })
+        rcode = if message.is_granted() { model.receive(message) } else { :refused }
+        bytes = bytes_of(message, u8(sent.size), now)
+        expect deliver(edit state, bytes, now) == rcode
+        sent.push(Sent { message, bytes, rcode, decided: now })
       }
       :resend(choice) => {
         if sent.is_empty() { continue }
-        id = Int(choice) % sent.size
-        edit earlier = sent[id]
-        if now - earlier.decided >= 5m {
-          earlier.rcode = model.receive(earlier.message)
-          earlier.decided = now
+        edit earlier = sent[Int(choice) % sent.size]
+        if now - earlier.decided >= 5m and earlier.message.is_granted() {
+          if earlier.message.signed is some((_, skew)) {
+            if now - (earlier.decided + skew.ahead) > 5m { earlier.rcode = :bad_time }
+          } else {
+            earlier.rcode = model.receive(earlier.message)
+            earlier.decided = now
+          }
         }
 
-        expect deliver(edit state, earlier.message, u8(id), now) == earlier.rcode
+        expect deliver(edit state, earlier.bytes, now) == earlier.rcode
       }
       :wait_3_minutes => now += 3m
     }

@@ -96,3 +96,13 @@ test "a time may be off by its fudge, up to 300 seconds" {
   expect signature.deadline() == signed_at + leeway + 1s
   expect not Signature { ..signature, time: each(0, (1 << 48) - 1) }.is_timely(signed_at)
 }
+
+test "a damaged signature can be checked and answered" (damage: List<(u8, u8)>, size: u8?) {
+  var message = signed_query()
+  for (at, byte) in damage.first_items(3) { message[Int(at) % message.size] = byte }
+  if size is some(cut) { message.truncate(Int(cut)) }
+
+  seal =
+    checked(message).seal(samples.keys(), each(:not_authorized, :bad_time), signed_at) else return
+  expect seal.put_on(List.filled(12, u8(0))).size == 12 + seal.size()
+}
