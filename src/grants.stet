@@ -1,7 +1,8 @@
 // What each key may change in a zone.
 import ./names { Name }
 import ./protocol { Kind }
-import ./updates { Change }
+import ./updates { Change, Update }
+import ./zones { Zones }
 
 // A key's leave to change a name and those below it. With no `kinds`, it's for all of them.
 pub data Grant { key: Name, name: Name, kinds: List<Kind>? = none }
@@ -13,6 +14,8 @@ pub data NotGranted { first: Change? }
 
 // Fails unless these changes may be made with this key, or with none if they're unsigned.
 pub fn Access.check(self, key: Name?, changes: [Change]) {
+  claim succeeds == @permits(key, changes)
+
   if key is none and @allows_unsigned { return }
 
   held = @grants.filter(grant => key == grant.key)
@@ -27,4 +30,46 @@ fn Grant.covers(self, change: Change) -> Bool {
   if not change.name.is_within(@name) { return false }
   kinds = @kinds else return true
   change.action.kind() is some(kind) and kinds.has(kind)
+}
+
+// Whether a grant lets this key change the records of one kind at one name.
+pub spec fn Access.lets(self, key: Name, name: Name, kind: Kind) -> Bool {
+  any grant in @grants {
+    grant.key == key
+      and name.is_within(grant.name)
+      and (grant.kinds is not some(kinds) or kinds.has(kind))
+  }
+}
+
+// The rules in NOTES.md.
+pub spec fn Access.permits(self, key: Name?, changes: [Change]) -> Bool {
+  signer = key else return @allows_unsigned
+  has_a_grant = any grant in @grants { grant.key == signer }
+  has_a_grant and every change in changes {
+    match change.action {
+      :add(kind, _, _) | :delete_record(kind, _) | :delete_set(kind) =>
+        @lets(signer, change.name, kind)
+      :delete_all => any grant in @grants {
+        grant.key == signer and change.name.is_within(grant.name) and grant.kinds is none
+      }
+    }
+  }
+}
+
+// Whatever a key's update holds, each set that the key wasn't granted keeps its records and its
+// TTL.
+pub proof fn leaves_the_rest(
+  access: Access,
+  key: Name,
+  update: Update,
+  was: Zones,
+  after: Zones,
+  name: Name,
+  kind: Kind,
+) {
+  require access.permits(key, update.changes) and after.results_from(was, update)
+  require not access.lets(key, name, kind)
+  claim after.has_same_set(was, update.apex, name, kind)
+
+  zones.unedited_set_stays(was, after, update, name, kind)
 }

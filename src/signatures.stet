@@ -36,6 +36,14 @@ pub type Signing =
 // This needs only the message's framing, so that even a request that can't be read can be given a
 // signed reply.
 pub fn check(keys: Map<Name, Secret>, message: [u8]) -> Signing {
+  // A signature is right only if the secret of the key that it names made its MAC.
+  claim if result is :right(signature) {
+    keys.get(signature.key) is some(named)
+      and any Secret.has_signed(key, _, mac) returned is_right {
+        is_right and identical(key, named) and mac == signature.mac
+      }
+  }
+
   entries = requests.read_all_entries(message) else return :malformed
   at = entries.find_where(entry => entry.kind == tsig) else return :unsigned
   if at != entries.size - 1 or message.be16(10) == 0 { return :malformed }
@@ -97,12 +105,20 @@ fn Signature.variables(self) -> List<u8> {
 fn time_bytes(seconds: Int) -> List<u8> { copy u64(seconds).be_bytes()[2..] }
 
 pub fn Signature.is_timely(self, now: Moment) -> Bool {
+  claim result
+    == (@time - @fudge <= now.seconds() <= @time + @fudge
+      and @time - 300 <= now.seconds() <= @time + 300)
+
   (now.seconds() - @time).abs() <= min(@fudge, max_fudge)
 }
 
 // Returns the first moment when its time is too old. That has to be in a Moment's range, as it is
 // for any signature that has been timely.
 pub fn Signature.deadline(self) -> Moment {
+  claim every now: Moment {
+    (now < result) == (now.seconds() <= @time + @fudge and now.seconds() <= @time + 300)
+  }
+
   Moment.from_seconds(@time + Int(min(@fudge, max_fudge)) + 1)
 }
 

@@ -77,9 +77,26 @@ pub fn State.settle(
   }
 
   // No other update is taken for a retransmission, and each is tried unless its zone is out of
-  // room.
+  // room, or it's signed and may have been tried before.
   claim if result is :repeated(_) { (old self).verdicts.recall(id, now) is not none }
   claim if result is :no_room { @verdicts.count(update.apex) >= max_verdicts }
+  claim if result is :too_late {
+    deadline is some(end)
+      and (old self).verdicts.may_have_tried(id, end)
+      and identical(self, old self)
+  }
+
+  // A signed update is tried at most once, whatever the clock says: trying it leaves a mark that
+  // stops it from being tried again, and no other update takes that mark away.
+  claim if deadline is some(end) and result is :applied | :refused(_) {
+    not (old self).verdicts.may_have_tried(id, end) and @verdicts.may_have_tried(id, end)
+  }
+
+  claim every other: Fingerprint, end: Moment {
+    if (other != id or deadline == end) and (old self).verdicts.may_have_tried(other, end) {
+      @verdicts.may_have_tried(other, end)
+    }
+  }
 
   // A verdict is remembered for just five minutes, or until its signature's deadline if that's
   // later, whichever other updates are settled meanwhile.
@@ -98,7 +115,8 @@ pub fn State.settle(
 
   // No verdict is remembered but the one that was just decided.
   claim every other: Fingerprint, later: Moment {
-    if (other != id or result is :no_room) and @verdicts.recall(other, later) is some(rcode) {
+    if (other != id or result is :no_room | :too_late)
+        and @verdicts.recall(other, later) is some(rcode) {
       (old self).verdicts.recall(other, later) == rcode
     }
   }

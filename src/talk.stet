@@ -5,7 +5,7 @@ import semaphore { Semaphore }
 import server/rules
 import server/saved_state
 import ./config { Config }
-import ./grants { NotGranted }
+import ./grants { Access, NotGranted }
 import ./intake
 import ./protocol { Rcode, Transport }
 import ./queries
@@ -44,6 +44,18 @@ pub fn respond(config: Config, message: Message) -> List<u8>? {
     reply.rcode != :no_error
       or asked.header.opcode() is :query
       or run_update returned some(:no_error)
+  }
+
+  // An update goes on only if it's unsigned, or with a signature that's right for its own bytes.
+  claim before signatures.check(keys, bytes) {
+    identical(keys, config.keys) and bytes == message.bytes
+  }
+
+  claim before run_update(_, _, sent, signature) {
+    sent == message and match signature {
+      some(signed) => signatures.check returned :right(signed)
+      none => signatures.check returned :unsigned
+    }
   }
 
   header = try requests.read_header(message.bytes)
@@ -99,31 +111,66 @@ fn run_update(config: Config, request: Request, message: Message, signature: Sig
     last intake.admit(caller: sender) returned admitted and identical(admitted, saved)
   }
 
+  // Its key, or its lack of one, permits it in its zone, and any signature was timely just now.
+  claim before save(_, saved, _, signed) {
+    signed == signature
+      and config.zones.get(saved.apex) is some(zone)
+      and zone.access.permits(signature?.key, saved.changes)
+  }
+
+  claim before save(_, _, _, _) {
+    signature is not some(signed) or any Clock.now() returned now { signed.is_timely(now) }
+  }
+
   // It's the sender's own address and bytes that are checked, and that a verdict is kept under.
   claim before intake.admit(_, from, _, bytes) { from == message.caller and bytes == message.bytes }
   claim before verdicts.fingerprint(_, from, bytes) {
     from == message.caller and bytes == message.bytes
   }
 
-  claim before saved_verdict(sought) { verdicts.fingerprint returned sought }
-  claim before save(saved, _, _, _) { verdicts.fingerprint returned saved }
+  // A signed update's verdict is kept under its zone and its MAC alone.
+  claim before verdicts.signed_fingerprint(apex, mac) {
+    apex == request.question.name and signature is some(signed) and mac == signed.mac
+  }
+
+  claim if signature is none {
+    verdicts.signed_fingerprint never called
+  } else {
+    verdicts.fingerprint never called
+  }
+
+  claim before saved_verdict(sought) {
+    verdicts.fingerprint returned sought or verdicts.signed_fingerprint returned sought
+  }
+
+  claim before refuse_unless_tried(sought, _) { verdicts.signed_fingerprint returned sought }
+  claim before save(saved, _, _, _) {
+    verdicts.fingerprint returned saved or verdicts.signed_fingerprint returned saved
+  }
 
   // NOERROR comes only from a change that was saved, just now or for an earlier copy.
   claim if result == :no_error {
-    save returned :no_error or saved_verdict returned some(:no_error)
+    save returned :no_error
+      or saved_verdict returned some(:no_error)
+      or verdict_in_turn returned some(:no_error)
   }
 
-  // An answer is the store's, or says why the update wasn't admitted. Any other, even an error,
-  // could be made false by another copy of the update.
+  // An answer is the store's, or says why the update wasn't admitted or granted. Any other, even an
+  // error, could be made false by another copy of the update. So could a signed one's address.
   claim if result is some(rcode) {
     save returned rcode
       or saved_verdict returned some(rcode)
-      or any intake.admit(_, _, _, _) failed refusal { refusal.rcode == rcode }
+      or refuse_unless_tried returned some(rcode)
+      or (rcode == :refused and Access.check failed _)
+      or any intake.admit(_, _, _, _) failed refusal {
+        refusal.rcode == rcode and (signature is none or refusal is not :not_allowed)
+      }
   }
 
   // A verdict that was saved is the one that's given.
   claim every save(_, _, _, _) returned rcode { result == rcode }
   claim every saved_verdict(_) returned verdict { verdict is none or result == verdict }
+  claim every verdict_in_turn(_) returned verdict { verdict is none or result == verdict }
 
   caller = message.caller
   id = match signature {
@@ -171,21 +218,34 @@ fn saved_verdict(id: Fingerprint) -> Rcode? {
 // An earlier copy of a signed update may have had a better time or address, and still be on its way
 // to the disk. So this takes a turn behind it, and returns none if the store can't say.
 fn refuse_unless_tried(id: Fingerprint, refusal: Rcode) -> Rcode? {
+  claim if result is some(rcode) {
+    any verdict_in_turn(sought) returned verdict {
+      sought == id and rcode == (verdict else refusal)
+    }
+  }
+
   semaphore.with_permit(WaitingRefusals, 0s, () => verdict_in_turn(id) else refusal) catch _ {
     none
   }
 }
 
 fn verdict_in_turn(id: Fingerprint) -> Rcode? {
-  database.change(rules.no_caller(), (state, tx) => state.verdicts.recall(id, tx.now))
+  claim if succeeds { Verdicts.recall returned result }
+  claim before Verdicts.recall(_, sought, _) { sought == id }
+
+  database.change(rules.no_caller(), (state, tx) => {
+    claim identical(state, old state)
+
+    state.verdicts.recall(id, tx.now)
+  })
 }
 
 // Returns once the verdict is on disk. Updates take turns, so no other comes between this one's
 // preconditions and its changes.
 fn save(id: Fingerprint, update: Update, caller: Addr, signature: Signature?) -> Rcode {
   // The answer is what `settle` said of this very update, in a change that the store has saved.
-  claim before State.settle(_, settled_id, settled, _, _, _) {
-    settled_id == id and identical(settled, update)
+  claim before State.settle(_, settled_id, settled, _, deadline, _) {
+    settled_id == id and identical(settled, update) and deadline == signature?.deadline()
   }
 
   claim if succeeds {

@@ -257,6 +257,12 @@ spec fn Zones.holds(self, apex: Name, name: Name, kind: Kind, value: List<u8>) -
   @nodes.row((apex, name)) is some(node) and node.holds(kind, value)
 }
 
+pub spec fn Zones.has_same_set(self, other: Zones, apex: Name, name: Name, kind: Kind) -> Bool {
+  (node, other_node) = (@node(apex, name), other.node(apex, name))
+  has_records = every value: List<u8> { node.holds(kind, value) == other_node.holds(kind, value) }
+  has_records and (not node.has(kind) or node.ttl(kind) == other_node.ttl(kind))
+}
+
 spec fn Zones.has_same_records(self, other: Zones, apex: Name) -> Bool {
   every name: Name { @node(apex, name) == other.node(apex, name) }
 }

@@ -27,3 +27,44 @@ proof fn equal_node_is_left(node: Node, same: Node, changes: [Change], name: Nam
     prove every kind: Kind, value: List<u8> { node.holds(kind, value) == same.holds(kind, value) }
   }
 }
+
+// Whether no change edits this set, or deletes everything at its name.
+pub spec fn spares(changes: [Change], name: Name, kind: Kind) -> Bool {
+  every change in changes {
+    change.name != name or (change.action.kind() is some(edited) and edited != kind)
+  }
+}
+
+pub proof fn unedited_set_stays(was: Zones, after: Zones, update: Update, name: Name, kind: Kind) {
+  require after.results_from(was, update) and spares(update.changes, name, kind)
+  claim after.has_same_set(was, update.apex, name, kind)
+
+  spared_set_is_left(
+    after.node(update.apex, name),
+    update.changes,
+    name,
+    was.node(update.apex, name),
+    kind,
+  )
+}
+
+proof fn spared_set_is_left(node: Node, changes: [Change], name: Name, was: Node, kind: Kind) {
+  require is_left(node, changes, name, was) and spares(changes, name, kind)
+  claim every value: List<u8> { node.holds(kind, value) == was.holds(kind, value) }
+  claim if node.has(kind) { node.ttl(kind) == was.ttl(kind) }
+
+  nothing_is_edited(changes, name, kind, was)
+}
+
+proof fn nothing_is_edited(changes: [Change], name: Name, kind: Kind, was: Node) {
+  require spares(changes, name, kind)
+  claim every value: List<u8> {
+    leave(changes, name, kind, value, was.holds(kind, value)) == was.holds(kind, value)
+  }
+
+  claim leave_ttl(changes, name, kind, was.ttl(kind)) == was.ttl(kind)
+
+  if changes.size > 0 {
+    nothing_is_edited(changes[..changes.size - 1], name, kind, was)
+  }
+}
