@@ -52,19 +52,4 @@ proof fn spared_set_is_left(node: Node, changes: [Change], name: Name, was: Node
   require is_left(node, changes, name, was) and spares(changes, name, kind)
   claim every value: List<u8> { node.holds(kind, value) == was.holds(kind, value) }
   claim if node.has(kind) { node.ttl(kind) == was.ttl(kind) }
-
-  nothing_is_edited(changes, name, kind, was)
-}
-
-proof fn nothing_is_edited(changes: [Change], name: Name, kind: Kind, was: Node) {
-  require spares(changes, name, kind)
-  claim every value: List<u8> {
-    leave(changes, name, kind, value, was.holds(kind, value)) == was.holds(kind, value)
-  }
-
-  claim leave_ttl(changes, name, kind, was.ttl(kind)) == was.ttl(kind)
-
-  if changes.size > 0 {
-    nothing_is_edited(changes[..changes.size - 1], name, kind, was)
-  }
 }
