@@ -50,7 +50,7 @@
   five minutes. It may come from any port, by UDP or TCP.
 - An update that can't be saved gets no reply, as when the disk or memory is full.
 - A verdict's five minutes run by the machine's clock from when it was decided. It stands through a
-  restart, even if the config no longer allows its caller.
+  restart, even if the config no longer allows its caller or its changes.
 
 ### Signatures
 - They're TSIG (RFC 8945) with hmac-sha256, on queries and updates. Any key may query.
@@ -85,7 +85,7 @@
   header ID. It gets the first verdict, freshly signed, for five minutes, and after that for as long
   as its time would be accepted. Only removing the key or changing its secret ends that early.
 - A signed update isn't refused for its time or its address until the updates ahead of it are saved,
-  since one may be an earlier copy (rule 4).
+  since one may be an earlier copy (rule 4). If the disk can't tell, it gets no reply.
 - If the clock is set back, a signed update gets BADTIME when it could be a copy of one whose verdict
   has been forgotten (rule 12). That can include new updates, at worst until the clock is back where
   it was.
@@ -93,7 +93,8 @@
 ### Limits
 - An update is REFUSED if it would leave a record set over 3,800 bytes, a name over 16 KiB or a zone
   over 8 MiB. A record counts as its value and 12 bytes more, and a zone also counts each name once.
-- A zone remembers 100,000 verdicts. Further updates to it get SERVFAIL until one expires.
+- A zone remembers 100,000 verdicts, signed and unsigned together. Further updates to it get
+  SERVFAIL until one expires.
 - While 512 updates are waiting for the disk, by UDP and TCP together, further ones get no reply.
   Signed ones with a wrong time or address have 256 places of their own, so that replays can't take
   that room.

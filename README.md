@@ -1,8 +1,8 @@
 # DNS changes by datagram
 An authoritative DNS server over UDP and TCP, whose zones are changed by dynamic updates in the style
-of RFC 2136. It checks the caller's address against the zone, tests the update's preconditions, and
-journals all of its changes or none before it answers. Once an update has been tried, a
-retransmission gets the same verdict for five minutes.
+of RFC 2136. It checks any signature, the caller's address and the key's grants, tests the update's
+preconditions, and journals all of its changes or none before it answers. Once an update has been
+tried, a retransmission gets the same verdict for five minutes, or up to ten if it's signed.
 
 ## Running it
     stet build
@@ -23,26 +23,74 @@ has:
 | `contact` | The SOA's mailbox, written as a name |
 | `ttl` | The TTL of the SOA, of those first NS records and of negative answers. 300 if left out |
 | `allow_updates` | The networks that may update the zone. Anyone may query it |
+| `grants` | What each key may change. With this, even empty, the zone refuses unsigned updates. Without it, it refuses signed ones |
+| `allow_unsigned` | `true` lets the listed networks go on changing anything unsigned, in a zone with `grants` |
 
-Every other record comes from an update, sent by an RFC 2136 client and unsigned. Give each new
-update a new message ID, and to retry one, send the same bytes again. A random ID may repeat, and the
-update is then taken for a retry and isn't made. So a script that makes the same change often should
-count its IDs up.
+Every other record comes from an update, sent by an RFC 2136 client. Give each new update a new
+message ID, and to retry one, send the same bytes again. One that's signed afresh at a later time is
+a new update. A random ID may repeat, and the update is then taken for a retry and isn't made. So a
+script that makes the same change often should count its IDs up.
 
 | Verdict | Meaning |
 |-|-|
 | NOERROR | The whole update is on disk |
 | NXDOMAIN, YXDOMAIN, NXRRSET, YXRRSET | A precondition failed, and nothing changed |
-| REFUSED | The address isn't allowed, or the update would break a rule or a limit. Nothing changed |
-| NOTAUTH, NOTZONE, FORMERR | It's signed or for an unknown zone, names something outside its zone, or is malformed. Nothing changed |
-| SERVFAIL | The zone has had too many updates in five minutes. Nothing changed, so send it again later |
+| REFUSED | The address isn't allowed, the zone needs a signature, the key isn't granted it, or the update would break a rule or a limit. Nothing changed |
+| NOTAUTH, NOTZONE, FORMERR | Its key, MAC or time is bad or its zone is unknown, it names something outside its zone, or it's malformed. Nothing changed |
+| SERVFAIL | The zone has had too many updates in the last few minutes. Nothing changed, so send it again later |
 | No reply, or a closed connection | It may or may not have been saved, so send it again. If the disk is full or failing, the log says so |
 
 [NOTES.md](NOTES.md) has the limits on updates, and where this differs from RFC 2136.
 
-**There's no TSIG, DNSSEC, zone transfer or rate limit.** A datagram's source can be forged, so have
-the network drop outside packets that claim an allowed address, and limit the rate of queries if it
-faces the internet.
+**There's no SIG(0), DNSSEC, zone transfer or rate limit.** A datagram's source can be forged, so
+while any zone takes unsigned updates, have the network drop outside packets that claim an allowed
+address. Limit the rate of queries if it faces the internet.
+
+### A key for each job
+Queries and updates may be signed by TSIG (RFC 8945), with hmac-sha256. Make each key's secret with:
+
+    openssl rand -base64 32
+
+List the keys at the top of the config, and let only the server's user read that file. Here `deploy`
+may change anything in example.com, and `certbot` only the TXT records for its challenges:
+
+    {
+      "keys": [
+        {"name": "deploy", "secret": "ONE SECRET"},
+        {"name": "certbot", "secret": "ANOTHER SECRET"}
+      ],
+      "zones": [
+        {
+          "name": "example.com",
+          "name_servers": ["ns1.agency.example", "ns2.agency.example"],
+          "contact": "hostmaster.agency.example",
+          "allow_updates": ["127.0.0.1/32"],
+          "grants": [
+            {"key": "deploy"},
+            {"key": "certbot", "name": "_acme-challenge.example.com", "types": ["TXT"]},
+            {"key": "certbot", "name": "_acme-challenge.www.example.com", "types": ["TXT"]}
+          ]
+        }
+      ]
+    }
+
+A grant covers its `name`, or the apex if that's left out, and every name below it. So each host on a
+certificate needs its own grant, as www has. `types` are A, AAAA, CAA, CNAME, MX, NS, PTR, SRV, TXT or
+a number such as TYPE65, and are all of them if left out. The zone still has to list the caller's
+address. certbot's `--dns-rfc2136-credentials` file is then:
+
+    dns_rfc2136_server = 127.0.0.1
+    dns_rfc2136_port = 5300
+    dns_rfc2136_name = certbot
+    dns_rfc2136_secret = ANOTHER SECRET
+    dns_rfc2136_algorithm = HMAC-SHA256
+
+- The log names a signed update's key. A refusal over grants is logged as `not_granted`, with the
+  first name and type that weren't covered.
+- While a zone has `allow_unsigned`, grants confine nobody who can send from a listed address, since
+  they can leave the signature off.
+- Keep the clocks within five minutes of each other. If the server's is set back, it gives BADTIME to
+  an update that could be a replay, and logs `possible_replay`.
 
 ### Connections
 - A client that's silent, stalls within a message or stops reading is disconnected after 10 seconds.
@@ -65,6 +113,11 @@ connection.
 - An update is saved only if its zone lists the address of the datagram or connection, and a listed
   address is never turned away as unlisted. Each name that it changes is within that zone, and it
   changes no other zone.
+- A signed update is saved only if its MAC checked out under the secret of the key that it names, its
+  time was within its fudge and 300 seconds of the clock, and that key's grants in the zone cover
+  every change. An unsigned one is saved only if its zone allows those. No update that the grants
+  permit is refused over them.
+- An update that a key's grants permit leaves the records and TTL of every other set as they were.
 - A message by TCP is handled only once all of the bytes that its length announced have arrived.
 
 **What a verdict means**
@@ -85,12 +138,17 @@ connection.
   Bringing a zone in line with the config changes none of its other records.
 
 **Retransmissions**
-- A verdict is looked up and kept under a fingerprint of the sender's own address and bytes.
-- It's remembered for just five minutes by the machine's clock, whatever other updates come. Setting
-  the clock shortens or lengthens that. An update whose verdict is remembered gets it again, and
-  changes nothing.
-- Any other update that gets its turn at the store is tried, unless its zone holds 100,000
-  verdicts. Then it gets SERVFAIL, no zone changes, and no verdict is kept for it.
+- A verdict is looked up and kept under a fingerprint of the sender's own address and bytes, or of
+  just the zone and the MAC if the update is signed.
+- It's remembered for just five minutes by the machine's clock, or until its signature's time is too
+  old if that's later, whatever other updates come. Setting the clock shortens or lengthens that. An
+  update whose verdict is remembered gets it again, and changes nothing.
+- Signed updates with the same fingerprint, time and fudge are tried at most once between them,
+  however the clock is set and whatever other updates come. That all copies have the same ones is
+  only tested.
+- Any other update that passes its checks is tried in its turn at the store, unless it's signed and
+  is marked as possibly tried, or its zone holds 100,000 verdicts. In that last case it gets
+  SERVFAIL. In both, no zone changes and no verdict is kept for it.
 
 **Referrals**
 - A referral is put together with all of its name servers and all of the zone's addresses for them,
@@ -100,6 +158,12 @@ connection.
 ## What's only tested
 - Reading the config and messages, and so that the update which is applied is the one that was sent,
   that a well-formed one isn't refused as malformed, and which zone a name belongs to.
+- Finding and reading a signature, which bytes its MAC covers, a query's time, and the signing of
+  replies. HMAC comes from Stet's library, which says that no cryptographer has read it.
+- That a new signed update is marked as possibly tried only once the clock has passed its time, and
+  that a copy with a bad time or address waits for an earlier one to be saved.
+- That no secret is in a reply, the log, an error message or the data. Once the config is read, the
+  compiler keeps the secrets' bytes inside one small module.
 - The rest of a reply, the protocol's numbers, and the SOA record's bytes, which a precondition may
   test.
 - That another address or other bytes give another fingerprint, that a zone holds no more than
@@ -117,7 +181,8 @@ The scripts in test/ run the built server. agency.py has 160 scripts race over e
 kill, and sends the largest messages and junk. busy_zone.py fills a zone's room for verdicts. ipv6.py
 tries callers on IPv6 sockets, and is skipped on a machine with no IPv6. tcp.py sends messages in
 pieces, together and at their largest, and crowd.py has one address stall and overwork its
-connections.
+connections. signed.py signs and checks with Python's HMAC, up to the largest messages. No test runs
+certbot, Terraform or nsupdate themselves.
 
 ## The code
 | In src/ | Job |
@@ -125,8 +190,9 @@ connections.
 | main, config | Starting up |
 | udp, tcp, talk | Receiving messages each way, and working out the reply to either |
 | names, requests, values, replies, protocol | The wire format |
-| intake, updates | Checking an update's caller, and reading what it asks for |
+| signatures, secrets | Checking a request's signature, and signing its reply |
+| intake, updates, grants | Checking an update's caller, reading what it asks for, and what its key may change |
 | zones, nodes | The stored records, and applying an update to them |
 | proofs/zones | Lemmas for the claims in zones |
-| verdicts, state | Retransmissions, and the rules on every saved change |
+| verdicts, spans, state | Retransmissions, replays, and the rules on every saved change |
 | queries | Answering queries |
