@@ -1,5 +1,10 @@
 # Notes
 
+## Open questions
+- Should a grant for CNAME alone let a key swap away a name's addresses, or one for A its alias? The
+  ticket for `swap_aliases` doesn't mention grants, and rule 11 says no. So such an update is REFUSED,
+  as Swaps below says.
+
 ## Rules that must always hold
 1. Only an address that a zone lists can change it, and an update changes no other zone.
 2. An update happens completely or not at all. If a precondition fails, the zone is exactly as it
@@ -19,6 +24,8 @@
     without a right one.
 12. A signed update is applied at most once, however and whenever it's replayed.
 13. No secret appears in a reply, the log, an error message or the data folder.
+14. A name that's being swapped has its old records or its new ones at every moment, never both and
+    never neither.
 
 ## Other rules
 
@@ -51,6 +58,17 @@
 - An update that can't be saved gets no reply, as when the disk or memory is full.
 - A verdict's five minutes run by the machine's clock from when it was decided. It stands through a
   restart, even if the config no longer allows its caller or its changes.
+
+### Swaps
+- In a zone with `swap_aliases`, where an update's changes would leave an alias and addresses (A or
+  AAAA) at one name, the addresses go if it added the alias, and the alias goes if it added an address.
+- If it has additions of both at that name, even one that it deletes again, nothing gives way there.
+  No other type ever does. The rules and limits are then tested on the result.
+- Preconditions test the zone as it was before the update, and the serial advances once.
+- A signed update swaps only if its key could have deleted each set that would go (rule 11). It needs
+  no grant for a type that the name doesn't have. Otherwise nothing gives way, and it's REFUSED.
+- That refusal depends on what the zone holds, so unlike others over grants it comes after the
+  preconditions and is remembered (rule 4). It's logged with the first set that wasn't covered.
 
 ### Signatures
 - They're TSIG (RFC 8945) with hmac-sha256, on queries and updates. Any key may query.
@@ -119,6 +137,8 @@
 - Its names have only letters, digits, `-`, `_` and `*`. So a reverse zone can't have a `/`.
 - A secret is standard base64, with its padding. A grant's types are in upper case, and its name
   can't be in an inner zone. A `null` for `grants`, or in a grant, is a bad config.
+- `swap_aliases` is `true` or `false`, and never `null`. Changing it changes no record, serial or
+  remembered verdict.
 - A complaint about a key or a grant gives its position and not its text, which may be a misplaced
   secret.
 - A change to a zone's first name server, contact or `ttl` changes its SOA at the next start, and
