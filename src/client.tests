@@ -24,6 +24,11 @@ pub fn address(name: Str, host: u8) -> Record {
   Record { name: named(name), kind: protocol.a, ttl: 60, value: [192, 0, 2, host] }
 }
 
+pub fn address6(name: Str, host: u8) -> Record {
+  value = [0x20, 0x01, 0x0d, 0xb8] + List.filled(11, u8(0)) + [host]
+  Record { name: named(name), kind: protocol.aaaa, ttl: 60, value }
+}
+
 pub fn alias(name: Str, target: Str) -> Record {
   Record { name: named(name), kind: protocol.cname, ttl: 60, value: named(target).to_wire() }
 }

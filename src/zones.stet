@@ -181,7 +181,7 @@ fn Zones.values(self, apex: Name, name: Name, kind: Kind) -> Set<List<u8>> {
 }
 
 // Returns what the changes would leave at each name that would end up different.
-fn Zones.changed_nodes(self, apex: Name, changes: [Change]) -> Map<Name, Node> {
+pub fn Zones.changed_nodes(self, apex: Name, changes: [Change]) -> Map<Name, Node> {
   claim @would_change(apex, changes, result)
 
   var drafts = Map<Name, Node>()
