@@ -28,6 +28,7 @@ data ZoneEntry {
   allow_updates: List<addr.Net>,
   grants: List<GrantEntry>?,
   allow_unsigned: Bool = false,
+  swap_aliases: Bool = false,
 } where not name_servers.is_empty(), "a zone needs a name server"
 
 ZoneEntry is Json { null_is_none = false }
@@ -41,6 +42,7 @@ pub data ZoneConfig {
   name_servers: List<Name>,
   allow_updates: List<addr.Net>,
   access: Access = Access {},
+  swaps_aliases: Bool = false,
 }
 
 pub data Config { zones: Map<Name, ZoneConfig>, keys: Map<Name, Secret> = Map() }
@@ -73,6 +75,7 @@ pub fn read(path: Path) -> Config {
       name_servers,
       allow_updates: entry.allow_updates,
       access: access_of(entry),
+      swaps_aliases: entry.swap_aliases,
     }
   }
 

@@ -6,10 +6,10 @@ import server/scenarios {
   udp_connect_to, write_bytes, write_file, host, close, listen_at, udp_listen_at, write_bytes_until,
 }
 import ./client {
-  Received, address, alias, encode, framed, name_server, named, note, query, receive, unframed,
-  with_edns, with_sig0, Signer, certbot, certbot_secret, deploy, deploy_secret,
+  Received, address, address6, alias, encode, framed, name_server, named, note, query, receive,
+  unframed, with_edns, with_sig0, Signer, certbot, certbot_secret, deploy, deploy_secret,
 }
-import ./protocol { Kind, Rcode, Record, a, ns, txt }
+import ./protocol { Kind, Rcode, Record, a, aaaa, cname, ns, txt }
 import ./samples { add, delete, delete_name, delete_set }
 import ./updates { Change, Condition, Update }
 
@@ -1248,5 +1248,159 @@ test "no secret is in a reply, the log or the data" {
       expect scenarios.count_files_containing(text) == 1
       expect scenarios.count_files_containing(raw) == 0
     }
+  })
+}
+
+// ## Swaps
+
+const www_b = "www.b.test"
+
+fn swapping(setting: Str = "true", grants: Str = both_grants) -> Text {
+  keyed_config.replace(
+    "\"grants\": {both_grants}",
+    "\"swap_aliases\": {setting}, \"allow_unsigned\": true, \"grants\": {grants}",
+  )
+}
+
+fn to_cdn(name: Str = www_b) -> Record { alias(name, "cdn.example") }
+
+// Starts with www in b.test at one address, and the serial at 2.
+fn with_swaps(grants: Str = both_grants, scene: fn()) {
+  with_keys(() => {
+    expect verdict_as(deploy, take_b()) == :no_error
+    restart_with(swapping(grants: grants))
+    scene()
+  })
+}
+
+// A query for any type gets an alias, so that's counted only where it was asked for.
+fn expect_holds(name: Str, records: [Record], serial_now: u32) {
+  found = [a, aaaa, cname, txt].flat_map(
+    kind => look_up(name, kind).answers.filter(record => record.kind == kind)
+  )
+  expect found == records and serial("b.test") == serial_now
+}
+
+test "addresses are swapped for an alias and back, and a late copy doesn't swap them again" {
+  addresses = [address(www_b, 2), address(www_b, 3), address6(www_b, 2)]
+  with_swaps(scene: () => {
+    expect_holds(www_b, [address(www_b, 1)], 2)
+    first = signed(deploy, update_b([add(to_cdn())]))
+    expect exchange(deploy, first).rcode == :no_error
+    expect look_up(www_b, a).answers == [to_cdn()]
+    expect_holds(www_b, [to_cdn()], 3)
+
+    back = update_b([add(addresses[0]), add(addresses[2])], [:set_exists(named(www_b), cname)])
+    expect tcp_verdict("tool", back) == :no_error
+    expect_holds(www_b, [addresses[0], addresses[2]], 4)
+    expect verdict_as(deploy, update_b([add(addresses[1])])) == :no_error
+
+    power_loss()
+    start([])
+    expect exchange(deploy, first).rcode == :no_error
+    expect_holds(www_b, addresses, 5)
+  })
+}
+
+test "nothing is swapped if both are added, the alias is deleted again or a precondition fails" {
+  with_swaps(scene: () => {
+    for (message, rcode) in [
+      (update_b([add(to_cdn()), add(address(www_b, 4))]), Rcode.refused),
+      (update_b([add(address(www_b, 4)), add(to_cdn())]), Rcode.refused),
+      (update_b([add(to_cdn()), delete(to_cdn())]), Rcode.no_error),
+      (update_b([add(to_cdn())], [:set_absent(named(www_b), a)]), Rcode.set_exists),
+    ] {
+      expect verdict_as(deploy, message) == rcode
+      expect_holds(www_b, [address(www_b, 1)], 2)
+    }
+  })
+}
+
+test "no other record gives way, unless the update deletes it" {
+  x = "x.b.test"
+  with_swaps(scene: () => {
+    expect verdict_as(deploy, update_b([add(address(x, 1)), add(note(x, "1"))])) == :no_error
+    expect verdict_as(deploy, update_b([add(to_cdn()), add(to_cdn(x))])) == :refused
+    expect verdict_as(deploy, update_b([add(to_cdn("b.test"))])) == :refused
+    expect_holds(x, [address(x, 1), note(x, "1")], 3)
+    expect_holds(www_b, [address(www_b, 1)], 3)
+
+    changes = [add(to_cdn(x)), delete_set(x, txt), add(to_cdn())]
+    expect verdict_as(deploy, update_b(changes)) == :no_error
+    for name in [x, www_b] { expect_holds(name, [to_cdn(name)], 4) }
+
+    expect verdict_as(deploy, update_b([add(note(x, "2"))])) == :refused
+    expect verdict_as(deploy, update_b([add(note(x, "2")), add(address6(x, 5))])) == :no_error
+    expect_holds(x, [address6(x, 5), note(x, "2")], 5)
+  })
+}
+
+test "only a zone with the setting swaps, and changing that changes no record or verdict" {
+  message = update_b([add(to_cdn())])
+  with_swaps(scene: () => {
+    expect verdict("script", take_www(1)) == :no_error
+    expect verdict("script", update([add(to_cdn("www.a.test"))])) == :refused and serial() == 2
+
+    restart_with(swapping("false"))
+    expect verdict("script", message) == :refused
+    restart_with(swapping())
+    expect verdict("script", message) == :refused
+    expect_holds(www_b, [address(www_b, 1)], 2)
+
+    expect verdict_as(deploy, message) == :no_error
+    restart_with(keyed_config)
+    expect verdict_as(deploy, update_b([add(address(www_b, 2))])) == :refused
+    expect_holds(www_b, [to_cdn()], 3)
+  })
+}
+
+test "swap_aliases has to be true or false" {
+  files: [(Str, [u8])] = [("zones.json", swapping(each(`"yes"`, `"true"`, "1", "null", "[]")))]
+  scenarios.run(main, autostart: false, files: files, () => {
+    result = run_command(flags.join(" "))
+    expect result.exit_code == 2 and result.stderr.contains("swap_aliases")
+  })
+}
+
+fn certbot_may(types: Str) -> Text {
+  "[\{\"key\": \"deploy\"}, \{\"key\": \"certbot\", \"types\": [{types}]}]"
+}
+
+fn expect_withheld(change: Change, uncovered: Str) {
+  since = checkpoint()
+  expect verdict_as(certbot, update_b([change])) == :refused
+  expect since.was_logged("with key certbot. from 127.0.0.1: not_granted, {uncovered}, serial")
+}
+
+test "a key swaps away only the sets that it's granted, and needs no grant for one that's absent" {
+  with_swaps(certbot_may(`"CNAME"`), () => {
+    expect_withheld(add(to_cdn()), "www.b.test. A")
+    expect_holds(www_b, [address(www_b, 1)], 2)
+    expect verdict_as(certbot, update_b([add(to_cdn("new.b.test"))])) == :no_error
+
+    restart_with(swapping(grants: certbot_may(`"A", "AAAA"`)))
+    expect_withheld(add(address("new.b.test", 1)), "new.b.test. CNAME")
+    expect verdict_as(certbot, update_b([add(address6(www_b, 1))])) == :no_error
+
+    restart_with(swapping(grants: certbot_may(`"A", "CNAME"`)))
+    expect_withheld(add(alias(www_b, "other.example")), "www.b.test. AAAA")
+    expect_holds(www_b, [address(www_b, 1), address6(www_b, 1)], 4)
+    expect verdict_as(certbot, update_b([add(address("new.b.test", 2))])) == :no_error
+    expect_holds("new.b.test", [address("new.b.test", 2)], 5)
+    expect verdict_as(certbot, update_b([add(to_cdn("new.b.test"))], id: 8)) == :no_error
+    expect_holds("new.b.test", [to_cdn("new.b.test")], 6)
+  })
+}
+
+test "a swap's grants are tested after the preconditions, and their refusal is remembered" {
+  with_swaps(certbot_may(`"CNAME"`), () => {
+    guarded = update_b([add(to_cdn())], [:name_unused(named(www_b))])
+    expect verdict_as(certbot, guarded) == :name_exists
+
+    request = signed(certbot, update_b([add(to_cdn())]))
+    expect exchange(certbot, request).rcode == :refused
+    free_b()
+    expect exchange(certbot, request).rcode == :refused
+    expect_b_free()
   })
 }

@@ -4,7 +4,7 @@ import error
 import semaphore { Semaphore }
 import server/rules
 import server/saved_state
-import ./config { Config }
+import ./config { Config, ZoneConfig }
 import ./grants { Access, NotGranted }
 import ./intake
 import ./protocol { Rcode, Transport }
@@ -13,6 +13,7 @@ import ./replies { Reply }
 import ./requests { Header, Request }
 import ./signatures { Signature, Signing }
 import ./state { Outcome, State, database }
+import ./swaps { Swap }
 import ./updates { Update }
 import ./verdicts { Fingerprint, Verdicts }
 
@@ -107,18 +108,18 @@ fn unsupported_feature(request: Request) -> Rcode? {
 // signature has a right MAC.
 fn run_update(config: Config, request: Request, message: Message, signature: Signature?) -> Rcode? {
   // Nothing is saved but an update that was admitted for this caller.
-  claim before save(_, saved, sender, _) {
+  claim before save(_, saved, _, sender, _) {
     last intake.admit(caller: sender) returned admitted and identical(admitted, saved)
   }
 
   // Its key, or its lack of one, permits it in its zone, and any signature was timely just now.
-  claim before save(_, saved, _, signed) {
+  claim before save(_, saved, settings, _, signed) {
     signed == signature
-      and config.zones.get(saved.apex) is some(zone)
-      and zone.access.permits(signature?.key, saved.changes)
+      and identical(config.zones.get(saved.apex), some(settings))
+      and settings.access.permits(signature?.key, saved.changes)
   }
 
-  claim before save(_, _, _, _) {
+  claim before save(_, _, _, _, _) {
     signature is not some(signed) or any Clock.now() returned now { signed.is_timely(now) }
   }
 
@@ -144,7 +145,7 @@ fn run_update(config: Config, request: Request, message: Message, signature: Sig
   }
 
   claim before refuse_unless_tried(sought, _) { verdicts.signed_fingerprint returned sought }
-  claim before save(saved, _, _, _) {
+  claim before save(saved, _, _, _, _) {
     verdicts.fingerprint returned saved or verdicts.signed_fingerprint returned saved
   }
 
@@ -168,7 +169,7 @@ fn run_update(config: Config, request: Request, message: Message, signature: Sig
   }
 
   // A verdict that was saved is the one that's given.
-  claim every save(_, _, _, _) returned rcode { result == rcode }
+  claim every save(_, _, _, _, _) returned rcode { result == rcode }
   claim every saved_verdict(_) returned verdict { verdict is none or result == verdict }
   claim every verdict_in_turn(_) returned verdict { verdict is none or result == verdict }
 
@@ -194,12 +195,17 @@ fn run_update(config: Config, request: Request, message: Message, signature: Sig
   }
 
   subject = describe_update(update, signature)
-  config.zones[update.apex].access.check(signature?.key, update.changes) catch refusal {
+  zone = config.zones[update.apex]
+  zone.access.check(signature?.key, update.changes) catch refusal {
     Log.line("{subject} from {caller}: {describe_refusal(refusal)}")
     return :refused
   }
 
-  semaphore.with_permit(WaitingUpdates, 0s, () => save(id, update, caller, signature)) catch e {
+  semaphore.with_permit(
+    WaitingUpdates,
+    0s,
+    () => save(id, update, zone, caller, signature),
+  ) catch e {
     if e is error.Error(failure) { Log.line("can't save an {subject}: {failure}") }
 
     // Even if this copy had no effect, a restart may find an earlier one whose sync failed.
@@ -242,7 +248,13 @@ fn verdict_in_turn(id: Fingerprint) -> Rcode? {
 
 // Returns once the verdict is on disk. Updates take turns, so no other comes between this one's
 // preconditions and its changes.
-fn save(id: Fingerprint, update: Update, caller: Addr, signature: Signature?) -> Rcode {
+fn save(
+  id: Fingerprint,
+  update: Update,
+  zone: ZoneConfig,
+  caller: Addr,
+  signature: Signature?,
+) -> Rcode {
   // The answer is what `settle` said of this very update, in a change that the store has saved.
   claim before State.settle(_, settled_id, settled, _, deadline, _) {
     settled_id == id and identical(settled, update) and deadline == signature?.deadline()
@@ -260,10 +272,12 @@ fn save(id: Fingerprint, update: Update, caller: Addr, signature: Signature?) ->
     // Its five minutes start now, and its zone has all the room that NOTES.md gives it.
     claim before State.settle(_, _, _, now, _, room) { now == (old tx).now and room == 100_000 }
 
-    outcome = state.settle(id, update, tx.now, signature?.deadline())
+    swap = swaps.plan(state.zones, update, zone, signature?.key)
+    whole = if swap is :made(longer) { longer } else { update }
+    outcome = state.settle(id, whole, tx.now, signature?.deadline())
     subject = describe_update(update, signature)
     serial = state.zones.zone(update.apex).serial
-    tx.log_after_commit("{subject} from {caller}: {describe(outcome)}, serial {serial}")
+    tx.log_after_commit("{subject} from {caller}: {describe(outcome, swap)}, serial {serial}")
     outcome.rcode()
   })
 }
@@ -273,10 +287,11 @@ fn describe_update(update: Update, signature: Signature?) -> LogLine {
   "update of {update.apex.display()} with key {signed.key.display()}"
 }
 
-fn describe(outcome: Outcome) -> Str {
+fn describe(outcome: Outcome, swap: Swap) -> LogLine {
   match outcome {
     :applied => "applied"
-    :refused(refusal) => refusal.name
+    :refused(:alias_not_alone) if swap is :withheld(refusal) => describe_refusal(refusal)
+    :refused(refusal) => "{refusal.name}"
     :repeated(_) => "repeated"
     :no_room => "too_many_updates"
     :too_late => "possible_replay"
