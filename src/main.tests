@@ -1404,3 +1404,48 @@ test "a swap's grants are tested after the preconditions, and their refusal is r
     expect_b_free()
   })
 }
+
+// One query shows which of the two a name has, and would get NXDOMAIN if it had neither.
+fn is_alias_now() -> Bool {
+  reply = look_up(www_b, a)
+  expect reply.rcode == :no_error
+  expect reply.answers == [to_cdn()] or reply.answers == [address(www_b, 1)]
+  reply.answers == [to_cdn()]
+}
+
+test "while scripts swap a name both ways at once, a resolver always gets one or the other" {
+  records = [to_cdn(), address(www_b, 1)]
+  with_swaps(scene: () => {
+    set_disk_fault(:slow(100ms))
+    simulate(only: [], () => {
+      _ = tasks.map_index(5, i => {
+        if i < 4 {
+          expect verdict("script-{i}", update_b([add(records[i % 2])], id: u8(i))) == :no_error
+        } else {
+          for _ in 0..12 {
+            _ = is_alias_now()
+            wait(40ms)
+          }
+        }
+      })
+    })
+
+    // Each swap advances the serial once, and the first was to the alias.
+    last = serial("b.test") else panic("no serial")
+    expect 3 <= last <= 6
+    expect_holds(www_b, [records[if last % 2 == 1 { 0 } else { 1 }]], last)
+  })
+}
+
+test "whatever fails, a swap is whole or absent, and a confirmed one is kept" {
+  with_swaps(scene: () => {
+    rcode = simulate(() => verdict("script", update_b([add(to_cdn())])))
+    if is_alias_now() {
+      expect rcode is none | some(:no_error)
+      expect_holds(www_b, [to_cdn()], 3)
+    } else {
+      expect rcode is none
+      expect_holds(www_b, [address(www_b, 1)], 2)
+    }
+  })
+}

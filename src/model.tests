@@ -2,6 +2,7 @@
 // records. The world is small, so that updates often meet the same ones.
 import addr
 import ./client { encode, named, parsed, query, receive }
+import ./config { ZoneConfig }
 import ./grants { Access, Grant }
 import ./intake
 import ./names { Name }
@@ -11,6 +12,7 @@ import ./replies
 import ./samples
 import ./signatures
 import ./state { State }
+import ./swaps
 import ./updates { Change, Condition, Update }
 import ./verdicts
 
@@ -23,7 +25,11 @@ table Type    | kind: Kind {
   name_server | 2
   alias       | 5
   pointer     | 12
+  address     | 1
+  address6    | 28
 }
+
+fn Type.is_address(self) -> Bool { self is :address | :address6 }
 
 table Host | text: Str {
   first    | "ns.test"
@@ -43,7 +49,9 @@ type Test = in_use(Owner) | unused(Owner) | exists(Owner, Type) | absent(Owner, 
 
 type Action = add(Fact, Ttl) | remove(Fact) | remove_set(Owner, Type) | remove_name(Owner)
 
-// deploy may change anything, and certbot just www's pointers. The zone allows unsigned updates.
+// deploy may change anything, and certbot just these types at www. The zone allows unsigned
+// updates.
+const certbot_types: [Type] = [:pointer, :alias, :address]
 type Key = deploy | certbot
 
 // How far ahead of the server's clock a signature is dated. Its fudge is five minutes.
@@ -54,14 +62,21 @@ table Skew | ahead: Duration {
 }
 
 data Message { test: Test?, actions: List<Action>, signed: (Key, Skew)? }
-type Step = send(Message) | resend(u8) | wait_3_minutes
+type Step = send(Message) | resend(u8) | wait_3_minutes | toggle_swaps
 
 fn Owner.full_name(self) -> Name { named(@text) }
-fn Host.value(self) -> List<u8> { named(@text).to_wire() }
+
+fn Fact.value(self) -> List<u8> {
+  match @of_type {
+    :address => List.filled(4, u8(Int(@host)))
+    :address6 => List.filled(16, u8(Int(@host)))
+    else => named(@host.text).to_wire()
+  }
+}
 
 // ## The model
 
-data Model { ttls: Map<Fact, u32>, serial: u32 = 1 }
+data Model { ttls: Map<Fact, u32>, serial: u32 = 1, swaps_aliases: Bool = false }
 
 fn Model.set(self, owner: Owner, of_type: Type) -> List<Fact> {
   @ttls.keys().filter(fact => fact.owner == owner and fact.of_type == of_type)
@@ -71,7 +86,7 @@ fn Model.count(self, owner: Owner) -> Int { @ttls.count((fact, _) => fact.owner 
 
 fn Model.size(self) -> Int {
   names_size = Owner.all.filter(owner => @count(owner) > 0).sum(owner => owner.text.size + 1)
-  names_size + @ttls.keys().sum(fact => fact.host.value().size + 12)
+  names_size + @ttls.keys().sum(fact => fact.value().size + 12)
 }
 
 fn Model.judge(self, test: Test) -> Rcode {
@@ -99,12 +114,35 @@ fn Model.act(edit self, action: Action) {
   }
 }
 
+fn Message.may_change(self, owner: Owner, of_type: Type) -> Bool {
+  @signed is not some((:certbot, _)) or (owner is :www and certbot_types.has(of_type))
+}
+
 fn Message.is_granted(self) -> Bool {
-  @signed is not some((:certbot, _)) or @actions.all(action => match action {
-    :add(fact, _) | :remove(fact) => fact.owner is :www and fact.of_type is :pointer
-    :remove_set(owner, of_type) => owner is :www and of_type is :pointer
-    :remove_name(_) => false
+  @actions.all(action => match action {
+    :add(fact, _) | :remove(fact) => @may_change(fact.owner, fact.of_type)
+    :remove_set(owner, of_type) => @may_change(owner, of_type)
+    :remove_name(_) => @signed is not some((:certbot, _))
   })
+}
+
+// Drops the records at this name that give way, once the message's own actions are done.
+fn Model.swap(edit self, message: Message, owner: Owner) {
+  left = @ttls.keys().filter(fact => fact.owner == owner)
+  aliases = left.filter(fact => fact.of_type is :alias)
+  addresses = left.filter(fact => fact.of_type.is_address())
+  if aliases.is_empty() or addresses.is_empty() { return }
+
+  added = message.actions.filter_map(action => if action is :add(fact, _) and fact.owner == owner {
+    some(fact.of_type)
+  } else {
+    none
+  })
+
+  if added.has(:alias) and added.any(of_type => of_type.is_address()) { return }
+  for fact in if added.has(:alias) { addresses } else { aliases } {
+    if message.may_change(owner, fact.of_type) { @act(:remove(fact)) }
+  }
 }
 
 fn Model.receive(edit self, message: Message) -> Rcode {
@@ -112,6 +150,10 @@ fn Model.receive(edit self, message: Message) -> Rcode {
 
   var next = copy self
   for action in message.actions { next.act(action) }
+  if @swaps_aliases {
+    for owner in Owner.all { next.swap(message, owner) }
+  }
+
   if next.set(:apex, :name_server).is_empty() { return :refused }
   if next.ttls.any((fact, _) => fact.of_type is :alias and next.count(fact.owner) > 1) {
     return :refused
@@ -130,13 +172,12 @@ fn condition_of(test: Test) -> Condition {
     :unused(owner) => :name_unused(owner.full_name())
     :exists(owner, of_type) => :set_exists(owner.full_name(), of_type.kind)
     :absent(owner, of_type) => :set_absent(owner.full_name(), of_type.kind)
-    :only(fact) =>
-      :set_equals(fact.owner.full_name(), fact.of_type.kind, Set.of([fact.host.value()]))
+    :only(fact) => :set_equals(fact.owner.full_name(), fact.of_type.kind, Set.of([fact.value()]))
   }
 }
 
 fn record_of(fact: Fact, ttl: u32) -> Record {
-  Record { name: fact.owner.full_name(), kind: fact.of_type.kind, ttl, value: fact.host.value() }
+  Record { name: fact.owner.full_name(), kind: fact.of_type.kind, ttl, value: fact.value() }
 }
 
 fn change_of(action: Action) -> Change {
@@ -157,7 +198,7 @@ fn admitted(bytes: [u8]) -> Update {
 const access = Access {
   grants: [
     Grant { key: Name("deploy."), name: Name("test.a.") },
-    Grant { key: Name("certbot."), name: Name("test.a.www."), kinds: [12] },
+    Grant { key: Name("certbot."), name: Name("test.a.www."), kinds: [12, 5, 1] },
   ],
 }
 
@@ -170,14 +211,20 @@ fn bytes_of(message: Message, id: u8, now: Moment) -> List<u8> {
 }
 
 // This leaves out the check of a signature's time, so the State has to stop a late copy by itself.
-fn deliver(edit state: State, bytes: [u8], now: Moment) -> Rcode {
+fn deliver(edit state: State, bytes: [u8], now: Moment, swaps_aliases: Bool) -> Rcode {
   update = admitted(bytes)
-  :right(signature) = signatures.check(samples.keys(), bytes)
-    else return state.settle(verdicts.fingerprint(update.apex, caller, bytes), update, now).rcode()
+  signing = signatures.check(samples.keys(), bytes)
+  signature = if signing is :right(checked) { some(checked) } else { none }
+  id = match signature {
+    some(signed) => verdicts.signed_fingerprint(update.apex, signed.mac)
+    none => verdicts.fingerprint(update.apex, caller, bytes)
+  }
 
-  access.check(signature.key, update.changes) catch _ { return :refused }
-  id = verdicts.signed_fingerprint(update.apex, signature.mac)
-  state.settle(id, update, now, signature.deadline()).rcode()
+  access.check(signature?.key, update.changes) catch _ { return :refused }
+  zone = ZoneConfig { ..samples.config().zones[update.apex], access, swaps_aliases }
+  swap = swaps.plan(state.zones, update, zone, signature?.key)
+  whole = if swap is :made(longer) { longer } else { update }
+  state.settle(id, whole, now, signature?.deadline()).rcode()
 }
 
 fn Model.records(self, owner: Owner, of_type: Type) -> Set<Record> {
@@ -215,7 +262,7 @@ fn expect_seen(state: State, model: Model, owner: Owner, of_type: Type) {
 
 data Sent { message: Message, bytes: List<u8>, rcode: Rcode, decided: Moment }
 
-test "updates and retransmissions agree with a plain list of records" (steps: List<Step>) {
+fn compare(steps: [Step]) {
   var state = State { zones: samples.new_zones() }, sent = List<Sent>(), now = Moment.epoch() + 1h
   var model = Model {
     ttls: Map.of_pairs([(Fact { owner: :apex, of_type: :name_server, host: :first }, u32(60))]),
@@ -226,7 +273,7 @@ test "updates and retransmissions agree with a plain list of records" (steps: Li
       :send(message) => {
         rcode = if message.is_granted() { model.receive(message) } else { :refused }
         bytes = bytes_of(message, u8(sent.size), now)
-        expect deliver(edit state, bytes, now) == rcode
+        expect deliver(edit state, bytes, now, model.swaps_aliases) == rcode
         sent.push(Sent { message, bytes, rcode, decided: now })
       }
       :resend(choice) => {
@@ -241,9 +288,10 @@ test "updates and retransmissions agree with a plain list of records" (steps: Li
           }
         }
 
-        expect deliver(edit state, earlier.bytes, now) == earlier.rcode
+        expect deliver(edit state, earlier.bytes, now, model.swaps_aliases) == earlier.rcode
       }
       :wait_3_minutes => now += 3m
+      :toggle_swaps => model.swaps_aliases = not model.swaps_aliases
     }
 
     expect_same(state, model)
@@ -252,6 +300,28 @@ test "updates and retransmissions agree with a plain list of records" (steps: Li
   for owner in Owner.all {
     for of_type in Type.all { expect_seen(state, model, owner, of_type) }
   }
+}
+
+test "updates and retransmissions agree with a plain list of records" (steps: List<Step>) {
+  compare(steps)
+}
+
+// Generated steps seldom come to a swap, so this tries every pair of actions at one name.
+test "with swaps on, every short update agrees with a plain list of records" {
+  types: List<Type> = [:alias, :address, :address6, :pointer]
+  facts = types.map(of_type => Fact { owner: :www, of_type, host: :first })
+  adds = facts.map(fact => Action.add(fact, :usual))
+  actions = adds + facts.map(fact => Action.remove(fact))
+  (from, to) = each((0, 1), (1, 2), (2, 3), (1, 3), (1, 4))
+  compare([
+    :toggle_swaps,
+    :send(Message { test: none, actions: copy adds[from..to], signed: none }),
+    :send(Message {
+      test: none,
+      actions: [actions[each(0..8)], actions[each(0..8)]],
+      signed: (each(Key.all), :exact),
+    }),
+  ])
 }
 
 // On the wire, the records of one set may be anywhere among the other conditions.
@@ -266,7 +336,7 @@ test "no condition or change is lost or altered on the way in" (
   for test in tests {
     :only(fact) = test else continue
     hosts = Host.all.filter(host => tests.has(:only(Fact { ..fact, host })))
-    values = Set.of(hosts.map(host => host.value()))
+    values = Set.of(hosts.map(host => Fact { ..fact, host }.value()))
     conditions.push_unique(:set_equals(fact.owner.full_name(), fact.of_type.kind, values))
   }
 
