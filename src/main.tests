@@ -1395,7 +1395,9 @@ test "a key swaps away only the sets that it's granted, and needs no grant for o
 test "a swap's grants are tested after the preconditions, and their refusal is remembered" {
   with_swaps(certbot_may(`"CNAME"`), () => {
     guarded = update_b([add(to_cdn())], [:name_unused(named(www_b))])
+    since = checkpoint()
     expect verdict_as(certbot, guarded) == :name_exists
+    expect since.was_logged("with key certbot. from 127.0.0.1: name_present, serial 2")
 
     request = signed(certbot, update_b([add(to_cdn())]))
     expect exchange(certbot, request).rcode == :refused

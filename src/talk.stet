@@ -13,7 +13,7 @@ import ./replies { Reply }
 import ./requests { Header, Request }
 import ./signatures { Signature, Signing }
 import ./state { Outcome, State, database }
-import ./swaps { Swap }
+import ./swaps
 import ./updates { Update }
 import ./verdicts { Fingerprint, Verdicts }
 
@@ -277,7 +277,12 @@ fn save(
     outcome = state.settle(id, whole, tx.now, signature?.deadline())
     subject = describe_update(update, signature)
     serial = state.zones.zone(update.apex).serial
-    tx.log_after_commit("{subject} from {caller}: {describe(outcome, swap)}, serial {serial}")
+    if swap is :withheld(refusal) and outcome is :refused(:alias_not_alone) {
+      tx.log_after_commit("{subject} from {caller}: {describe_refusal(refusal)}, serial {serial}")
+    } else {
+      tx.log_after_commit("{subject} from {caller}: {describe(outcome)}, serial {serial}")
+    }
+
     outcome.rcode()
   })
 }
@@ -287,11 +292,10 @@ fn describe_update(update: Update, signature: Signature?) -> LogLine {
   "update of {update.apex.display()} with key {signed.key.display()}"
 }
 
-fn describe(outcome: Outcome, swap: Swap) -> LogLine {
+fn describe(outcome: Outcome) -> Str {
   match outcome {
     :applied => "applied"
-    :refused(:alias_not_alone) if swap is :withheld(refusal) => describe_refusal(refusal)
-    :refused(refusal) => "{refusal.name}"
+    :refused(refusal) => refusal.name
     :repeated(_) => "repeated"
     :no_room => "too_many_updates"
     :too_late => "possible_replay"
