@@ -198,14 +198,15 @@ def check_no_secret_was_written():
                 assert form[:24] not in contents, path
 
 
-with Server(networks={"a.test": "127.0.0.1/32"}) as server:
-    write_config(grants=GRANTS)
-    restart(server)
-    check_deploy_needs_its_grant_and_address()
-    check_certbot_is_confined()
-    check_bad_signatures()
-    check_copies_are_applied_once(server)
-    check_signature_counts_toward_size()
-    check_largest_messages()
-    check_config_changes(server)
-    check_no_secret_was_written()
+if __name__ == "__main__":
+    with Server(networks={"a.test": "127.0.0.1/32"}) as server:
+        write_config(grants=GRANTS)
+        restart(server)
+        check_deploy_needs_its_grant_and_address()
+        check_certbot_is_confined()
+        check_bad_signatures()
+        check_copies_are_applied_once(server)
+        check_signature_counts_toward_size()
+        check_largest_messages()
+        check_config_changes(server)
+        check_no_secret_was_written()
