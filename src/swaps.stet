@@ -14,6 +14,24 @@ pub type Swap =
 
 // A swap deletes records, so a key needs the same grants as if it had sent those deletions itself.
 pub fn plan(zones: Zones, update: Update, zone: ZoneConfig, key: Name?) -> Swap {
+  // A zone without the setting never swaps, and one with it does whenever the key may.
+  claim if not zone.swaps_aliases { result is :nothing }
+  claim if result is :nothing and zone.swaps_aliases { makes_way([], zones, update) }
+  claim if result is :withheld(_) {
+    any deletions: List<Change> {
+      makes_way(deletions, zones, update)
+        and deletions.size > 0
+        and not zone.access.permits(key, deletions)
+    }
+  }
+
+  claim if result is :made(whole) { is_swap_of(whole, zones, update) }
+
+  // A swap gives a key nothing that it wasn't granted.
+  claim if result is :made(whole) and zone.access.permits(key, update.changes) {
+    zone.access.permits(key, whole.changes)
+  }
+
   if not zone.swaps_aliases { return :nothing }
   deletions = deletions_for(zones, update)
   if deletions.is_empty() { return :nothing }
@@ -23,20 +41,51 @@ pub fn plan(zones: Zones, update: Update, zone: ZoneConfig, key: Name?) -> Swap 
 
 // Returns the deletions that would make way for the aliases and addresses that an update adds.
 fn deletions_for(zones: Zones, update: Update) -> List<Change> {
-  var added = Set<(Name, Kind)>(), deletions = List<Change>()
-  for change in update.changes {
-    if change.action is :add(kind, _, _) { added.add((change.name, kind)) }
-  }
+  claim makes_way(result, zones, update)
 
-  for name, node in zones.changed_nodes(update.apex, update.changes) {
+  added = additions(update.changes)
+  nodes = zones.preview(update)
+  var deletions = List<Change>()
+  for name, node in nodes {
+    invariant every change in deletions {
+      change.action is :delete_set(kind) and gives_way(zones, update, change.name, kind)
+    }
+
+    invariant every done: Name, kind: Kind {
+      if nodes.has(done) and not _rest.has(done) and gives_way(zones, update, done, kind) {
+        deletions.has(Change { name: done, action: :delete_set(kind) })
+      }
+    }
+
     adds_alias = added.has((name, cname))
     adds_address = added.has((name, a)) or added.has((name, aaaa))
-    for kind in displaced_kinds(node, adds_alias, adds_address) {
-      deletions.push(Change { name, action: :delete_set(kind) })
+    kinds = displaced_kinds(node, adds_alias, adds_address)
+    prove every kind: Kind { kinds.has(kind) == gives_way(zones, update, name, kind) }
+    deletions.append(kinds.map(kind => Change { name, action: :delete_set(kind) }))
+  }
+
+  prove every name: Name, kind: Kind {
+    if gives_way(zones, update, name, kind) and zones.node(update.apex, name).keeps_alias_alone() {
+      nodes.has(name)
     }
   }
 
   deletions
+}
+
+fn additions(changes: [Change]) -> Set<(Name, Kind)> {
+  claim every name: Name, kind: Kind { result.has((name, kind)) == adds(changes, name, kind) }
+
+  var added = Set<(Name, Kind)>()
+  for at, change in changes {
+    invariant every name: Name, kind: Kind {
+      added.has((name, kind)) == adds(changes[..at], name, kind)
+    }
+
+    if change.action is :add(kind, _, _) { added.add((change.name, kind)) }
+  }
+
+  added
 }
 
 // `node` is what the update's own changes would leave at a name.
@@ -44,4 +93,50 @@ fn displaced_kinds(node: Node, adds_alias: Bool, adds_address: Bool) -> List<Kin
   has_both = node.has(cname) and (node.has(a) or node.has(aaaa))
   if not has_both or adds_alias == adds_address { return [] }
   if adds_alias { [a, aaaa].filter(kind => node.has(kind)) } else { [cname] }
+}
+
+// ## The words that the claims use
+
+spec fn adds(changes: [Change], name: Name, kind: Kind) -> Bool {
+  any change in changes {
+    change.name == name and change.action is :add(added, _, _) and added == kind
+  }
+}
+
+// The rule in NOTES.md, for one set.
+spec fn gives_way(was: Zones, update: Update, name: Name, kind: Kind) -> Bool {
+  opaque
+  adds_alias = adds(update.changes, name, cname)
+  adds_address = adds(update.changes, name, a) or adds(update.changes, name, aaaa)
+  leaves_alias = was.would_have(update, name, cname)
+  leaves_address = was.would_have(update, name, a) or was.would_have(update, name, aaaa)
+  was.would_have(update, name, kind)
+    and if kind == cname {
+      leaves_address and adds_address and not adds_alias
+    } else {
+      (kind == a or kind == aaaa) and leaves_alias and adds_alias and not adds_address
+    }
+}
+
+// Whether these delete just the sets that give way. No name that's stored shares an alias.
+spec fn makes_way(deletions: [Change], was: Zones, update: Update) -> Bool {
+  has_no_others = every change in deletions {
+    change.action is :delete_set(kind) and gives_way(was, update, change.name, kind)
+  }
+
+  has_no_others and every name: Name, kind: Kind {
+    if gives_way(was, update, name, kind) and was.node(update.apex, name).keeps_alias_alone() {
+      deletions.has(Change { name, action: :delete_set(kind) })
+    }
+  }
+}
+
+// Whether `whole` is the update, followed by the deletions that make way for it.
+pub spec fn is_swap_of(whole: Update, was: Zones, update: Update) -> Bool {
+  size = update.changes.size
+  whole.apex == update.apex
+    and identical(whole.conditions, update.conditions)
+    and whole.changes.size > size
+    and whole.changes[..size] == update.changes
+    and makes_way(whole.changes[size..], was, update)
 }

@@ -5,7 +5,7 @@ import semaphore { Semaphore }
 import server/rules
 import server/saved_state
 import ./config { Config, ZoneConfig }
-import ./grants { Access, NotGranted }
+import ./grants { NotGranted }
 import ./intake
 import ./protocol { Rcode, Transport }
 import ./queries
@@ -162,7 +162,9 @@ fn run_update(config: Config, request: Request, message: Message, signature: Sig
     save returned rcode
       or saved_verdict returned some(rcode)
       or refuse_unless_tried returned some(rcode)
-      or (rcode == :refused and Access.check failed _)
+      or (rcode == :refused and any intake.admit(_, _, _, _) returned admitted {
+        is_forbidden(config, admitted, signature)
+      })
       or any intake.admit(_, _, _, _) failed refusal {
         refusal.rcode == rcode and (signature is none or refusal is not :not_allowed)
       }
@@ -213,6 +215,11 @@ fn run_update(config: Config, request: Request, message: Message, signature: Sig
   }
 }
 
+spec fn is_forbidden(config: Config, update: Update, signature: Signature?) -> Bool {
+  config.zones.get(update.apex) is some(zone)
+    and not zone.access.permits(signature?.key, update.changes)
+}
+
 fn saved_verdict(id: Fingerprint) -> Rcode? {
   // The answer is what's remembered of this update at the present time.
   claim before Verdicts.recall(_, sought, now) { sought == id and Clock.now returned now }
@@ -255,9 +262,23 @@ fn save(
   caller: Addr,
   signature: Signature?,
 ) -> Rcode {
-  // The answer is what `settle` said of this very update, in a change that the store has saved.
-  claim before State.settle(_, settled_id, settled, _, deadline, _) {
-    settled_id == id and identical(settled, update) and deadline == signature?.deadline()
+  // The answer is what `settle` said of this very update, with any swap that's planned for the
+  // zones as they are in its turn, in a change that the store has saved.
+  claim before State.settle(state, settled_id, settled, _, deadline, _) {
+    settled_id == id
+      and deadline == signature?.deadline()
+      and any swaps.plan(zones, planned, settings, key) returned swap {
+        identical((zones, planned, settings), (state.zones, update, zone))
+          and key == signature?.key
+          and identical(settled, if swap is :made(whole) { whole } else { update })
+      }
+  }
+
+  // A key that may make the update's own changes may make all that are settled.
+  claim before State.settle(_, _, settled, _, _, _) {
+    if zone.access.permits(signature?.key, update.changes) {
+      zone.access.permits(signature?.key, settled.changes)
+    }
   }
 
   claim if succeeds {

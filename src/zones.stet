@@ -180,8 +180,24 @@ fn Zones.values(self, apex: Name, name: Name, kind: Kind) -> Set<List<u8>> {
   @node(apex, name).sets.get(kind)?.values else Set()
 }
 
+// Returns the names that an update's changes would alter, with what they'd leave at each.
+pub fn Zones.preview(self, update: Update) -> Map<Name, Node> {
+  claim every name: Name, kind: Kind {
+    (result.get(name) else @node(update.apex, name)).has(kind) == @would_have(update, name, kind)
+  }
+
+  changed = @changed_nodes(update.apex, update.changes)
+  prove every name: Name, kind: Kind {
+    (changed.get(name) else @node(update.apex, name)).has(kind) == @would_have(update, name, kind)
+  } by {
+    left_node_has(changed.get(name) else @node(update.apex, name), self, update, name, kind)
+  }
+
+  changed
+}
+
 // Returns what the changes would leave at each name that would end up different.
-pub fn Zones.changed_nodes(self, apex: Name, changes: [Change]) -> Map<Name, Node> {
+fn Zones.changed_nodes(self, apex: Name, changes: [Change]) -> Map<Name, Node> {
   claim @would_change(apex, changes, result)
 
   var drafts = Map<Name, Node>()
@@ -255,6 +271,22 @@ pub spec fn Zones.results_from(self, was: Zones, update: Update) -> Bool {
 
 spec fn Zones.holds(self, apex: Name, name: Name, kind: Kind, value: List<u8>) -> Bool {
   @nodes.row((apex, name)) is some(node) and node.holds(kind, value)
+}
+
+// Whether a record would be there after an update's changes, if nothing refused them.
+pub spec fn Zones.would_hold(
+  self,
+  update: Update,
+  name: Name,
+  kind: Kind,
+  value: List<u8>,
+) -> Bool {
+  leave(update.changes, name, kind, value, @node(update.apex, name).holds(kind, value))
+}
+
+pub spec fn Zones.would_have(self, update: Update, name: Name, kind: Kind) -> Bool {
+  opaque
+  any value: List<u8> { @would_hold(update, name, kind, value) }
 }
 
 pub spec fn Zones.has_same_set(self, other: Zones, apex: Name, name: Name, kind: Kind) -> Bool {

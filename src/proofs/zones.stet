@@ -53,3 +53,14 @@ proof fn spared_set_is_left(node: Node, changes: [Change], name: Name, was: Node
   claim every value: List<u8> { node.holds(kind, value) == was.holds(kind, value) }
   claim if node.has(kind) { node.ttl(kind) == was.ttl(kind) }
 }
+
+proof fn left_node_has(node: Node, was: Zones, update: Update, name: Name, kind: Kind) {
+  require is_left(node, update.changes, name, was.node(update.apex, name))
+  claim node.has(kind) == was.would_have(update, name, kind)
+
+  prove every value: List<u8> {
+    node.holds(kind, value) == was.would_hold(update, name, kind, value)
+  }
+
+  if node.sets.get(kind) is some(set) { prove node.holds(kind, set.values.keys()[0]) }
+}
