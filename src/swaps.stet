@@ -140,3 +140,70 @@ pub spec fn is_swap_of(whole: Update, was: Zones, update: Update) -> Bool {
     and whole.changes[..size] == update.changes
     and makes_way(whole.changes[size..], was, update)
 }
+
+// ## What a swap leaves
+
+// A name has the records and TTLs that the update's own changes leave, less the sets that give way.
+pub proof fn takes_just_what_gives_way(
+  was: Zones,
+  after: Zones,
+  update: Update,
+  whole: Update,
+  name: Name,
+  kind: Kind,
+  value: List<u8>,
+) {
+  require is_swap_of(whole, was, update) and after.results_from(was, whole)
+  require was.node(update.apex, name).keeps_alias_alone()
+
+  node = after.node(update.apex, name)
+  claim node.holds(kind, value)
+    == (was.would_hold(update, name, kind, value) and not gives_way(was, update, name, kind))
+  claim if node.has(kind) { node.ttl(kind) == was.ttl_after(update, name, kind) }
+
+  zones.deleted_sets_go(was, after, update, whole, name, kind, value)
+}
+
+// A swap never takes a site down or loses its mail: a name that loses a record to one lost an alias
+// or an address, and has the other.
+pub proof fn leaves_a_site_up(
+  was: Zones,
+  after: Zones,
+  update: Update,
+  whole: Update,
+  name: Name,
+  kind: Kind,
+  value: List<u8>,
+) {
+  require is_swap_of(whole, was, update) and after.results_from(was, whole)
+
+  node = after.node(update.apex, name)
+  claim if was.would_hold(update, name, kind, value) and not node.holds(kind, value) {
+    ((kind == a or kind == aaaa) and node.has(cname))
+      or (kind == cname and (node.has(a) or node.has(aaaa)))
+  }
+
+  prove every other: Kind, kept: List<u8> {
+    if was.would_hold(update, name, other, kept) and not gives_way(was, update, name, other) {
+      node.holds(other, kept)
+    }
+  } by {
+    zones.deleted_sets_go(was, after, update, whole, name, other, kept)
+  }
+}
+
+// An update that's accepted without the setting has nothing to swap, so it has the same result.
+pub proof fn spares_what_was_accepted(
+  was: Zones,
+  after: Zones,
+  update: Update,
+  name: Name,
+  kind: Kind,
+) {
+  require after.results_from(was, update) and was.zones.row(update.apex) is not none
+  require was.node(update.apex, name).keeps_alias_alone()
+  claim not gives_way(was, update, name, kind)
+
+  zones.accepted_alias_is_alone(was, after, update, name, a)
+  zones.accepted_alias_is_alone(was, after, update, name, aaaa)
+}

@@ -289,6 +289,10 @@ pub spec fn Zones.would_have(self, update: Update, name: Name, kind: Kind) -> Bo
   any value: List<u8> { @would_hold(update, name, kind, value) }
 }
 
+pub spec fn Zones.ttl_after(self, update: Update, name: Name, kind: Kind) -> u32? {
+  leave_ttl(update.changes, name, kind, @node(update.apex, name).ttl(kind))
+}
+
 pub spec fn Zones.has_same_set(self, other: Zones, apex: Name, name: Name, kind: Kind) -> Bool {
   (node, other_node) = (@node(apex, name), other.node(apex, name))
   has_records = every value: List<u8> { node.holds(kind, value) == other_node.holds(kind, value) }

@@ -64,3 +64,78 @@ proof fn left_node_has(node: Node, was: Zones, update: Update, name: Name, kind:
 
   if node.sets.get(kind) is some(set) { prove node.holds(kind, set.values.keys()[0]) }
 }
+
+// An update that's accepted would leave no alias beside another kind of record.
+pub proof fn accepted_alias_is_alone(
+  was: Zones,
+  after: Zones,
+  update: Update,
+  name: Name,
+  kind: Kind,
+) {
+  require after.results_from(was, update) and was.zones.row(update.apex) is not none
+  require was.node(update.apex, name).keeps_alias_alone() and kind != protocol.cname
+  claim not (was.would_have(update, name, protocol.cname) and was.would_have(update, name, kind))
+
+  prove every node: Node {
+    if is_left(node, update.changes, name, was.node(update.apex, name))
+        and not node.shares_an_alias() {
+      not (was.would_have(update, name, protocol.cname) and was.would_have(update, name, kind))
+    }
+  }
+}
+
+// Deleting sets at the end of an update takes just those from what its first changes leave.
+pub proof fn deleted_sets_go(
+  was: Zones,
+  after: Zones,
+  update: Update,
+  whole: Update,
+  name: Name,
+  kind: Kind,
+  value: List<u8>,
+) {
+  size = update.changes.size
+
+  require after.results_from(was, whole) and whole.apex == update.apex
+  require whole.changes.size >= size and whole.changes[..size] == update.changes
+  require every change in whole.changes[size..] { change.action is :delete_set(_) }
+
+  node = after.node(update.apex, name)
+  claim node.holds(kind, value)
+    == (was.would_hold(update, name, kind, value)
+      and not whole.changes[size..].has(Change { name, action: :delete_set(kind) }))
+  claim if node.has(kind) { node.ttl(kind) == was.ttl_after(update, name, kind) }
+
+  before = was.node(update.apex, name)
+  leave_deletions(
+    whole.changes,
+    size,
+    name,
+    kind,
+    value,
+    before.holds(kind, value),
+    before.ttl(kind),
+  )
+}
+
+proof fn leave_deletions(
+  changes: [Change],
+  size: Int,
+  name: Name,
+  kind: Kind,
+  value: List<u8>,
+  was_there: Bool,
+  ttl: u32?,
+) {
+  require 0 <= size <= changes.size
+  require every change in changes[size..] { change.action is :delete_set(_) }
+  claim leave(changes, name, kind, value, was_there)
+    == (leave(changes[..size], name, kind, value, was_there)
+      and not changes[size..].has(Change { name, action: :delete_set(kind) }))
+  claim leave_ttl(changes, name, kind, ttl) == leave_ttl(changes[..size], name, kind, ttl)
+
+  if size < changes.size {
+    leave_deletions(changes[..changes.size - 1], size, name, kind, value, was_there, ttl)
+  }
+}
