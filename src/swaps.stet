@@ -47,10 +47,6 @@ fn deletions_for(zones: Zones, update: Update) -> List<Change> {
   nodes = zones.preview(update)
   var deletions = List<Change>()
   for name, node in nodes {
-    invariant every change in deletions {
-      change.action is :delete_set(kind) and gives_way(zones, update, change.name, kind)
-    }
-
     invariant every done: Name, kind: Kind {
       if nodes.has(done) and not _rest.has(done) and gives_way(zones, update, done, kind) {
         deletions.has(Change { name: done, action: :delete_set(kind) })
@@ -77,11 +73,7 @@ fn additions(changes: [Change]) -> Set<(Name, Kind)> {
   claim every name: Name, kind: Kind { result.has((name, kind)) == adds(changes, name, kind) }
 
   var added = Set<(Name, Kind)>()
-  for at, change in changes {
-    invariant every name: Name, kind: Kind {
-      added.has((name, kind)) == adds(changes[..at], name, kind)
-    }
-
+  for change in changes {
     if change.action is :add(kind, _, _) { added.add((change.name, kind)) }
   }
 
@@ -204,6 +196,7 @@ pub proof fn spares_what_was_accepted(
   require was.node(update.apex, name).keeps_alias_alone()
   claim not gives_way(was, update, name, kind)
 
+  // A set gives way only where an alias would sit beside one of these.
   zones.accepted_alias_is_alone(was, after, update, name, a)
   zones.accepted_alias_is_alone(was, after, update, name, aaaa)
 }

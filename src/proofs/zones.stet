@@ -58,10 +58,6 @@ proof fn left_node_has(node: Node, was: Zones, update: Update, name: Name, kind:
   require is_left(node, update.changes, name, was.node(update.apex, name))
   claim node.has(kind) == was.would_have(update, name, kind)
 
-  prove every value: List<u8> {
-    node.holds(kind, value) == was.would_hold(update, name, kind, value)
-  }
-
   if node.sets.get(kind) is some(set) { prove node.holds(kind, set.values.keys()[0]) }
 }
 
