@@ -25,6 +25,7 @@ has:
 | `allow_updates` | The networks that may update the zone. Anyone may query it |
 | `grants` | What each key may change. With this, even empty, the zone refuses unsigned updates. Without it, it refuses signed ones |
 | `allow_unsigned` | `true` lets the listed networks go on changing anything unsigned, in a zone with `grants` |
+| `swap_aliases` | `true` lets an added alias replace a name's addresses, and an added address its alias. `false` if left out |
 
 Every other record comes from an update, sent by an RFC 2136 client. Give each new update a new
 message ID, and to retry one, send the same bytes again. One that's signed afresh at a later time is
@@ -92,6 +93,26 @@ address. certbot's `--dns-rfc2136-credentials` file is then:
 - Keep the clocks within five minutes of each other. If the server's is set back, it gives BADTIME to
   an update that could be a replay, and logs `possible_replay`.
 
+### Swapping addresses for an alias
+Adding an alias at a name that has addresses is normally REFUSED, unless the same message deletes them.
+With `"swap_aliases": true`, a script that sets one type in each message can move a host onto a CDN
+and back in one step, and no resolver sees it with both or with neither. Where an update would leave
+an alias and addresses (A or AAAA) at one name:
+
+| The message adds there | What happens |
+|-|-|
+| The alias | The name's addresses of both types go |
+| An address | The alias goes |
+| Both | Nothing gives way, and it's REFUSED |
+
+- Nothing else is removed. An alias that would still sit beside an MX, a TXT or any other record is
+  REFUSED, and the addresses stay.
+- Preconditions test the zone as it was before the update, and the serial advances once.
+- **A key needs a grant for each set that would go,** so give one that swaps
+  `"types": ["A", "AAAA", "CNAME"]`. Otherwise its update is REFUSED, and logged as `not_granted` with
+  that set's name and type. That verdict is remembered, so once the grant is there, send a new update.
+- Turning the setting on or off changes no record and no serial.
+
 ### Connections
 - A client that's silent, stalls within a message or stops reading is disconnected after 10 seconds.
   A message also has to arrive within 25 seconds of its first byte.
@@ -115,10 +136,18 @@ connection.
   changes no other zone.
 - A signed update is saved only if its MAC checked out under the secret of the key that it names, its
   time was within its fudge and 300 seconds of the clock, and that key's grants in the zone cover
-  every change. An unsigned one is saved only if its zone allows those. No update that the grants
-  permit is refused over them.
+  every change, and every set that a swap removes. An unsigned one is saved only if its zone allows
+  those. No update that the grants permit, with its swap, is refused over them.
 - An update that a key's grants permit leaves the records and TTL of every other set as they were.
 - A message by TCP is handled only once all of the bytes that its length announced have arrived.
+
+**Swaps**
+- A zone without `swap_aliases` never swaps. In one with it, an update's changes are followed by the
+  deletion of just the sets that the table above says give way, as the zone is in that update's turn.
+  If its key isn't granted all of those, none is deleted. Below, an update's changes include them.
+- A name that loses a record to a swap lost addresses and has an alias, or the other way round. Its
+  other records and TTLs are what the update's own changes leave.
+- Nothing gives way to an update that would be accepted without the setting.
 
 **What a verdict means**
 - An update that's tried gets NOERROR only if all of its preconditions held. Each name then has just
@@ -171,7 +200,7 @@ connection.
 - That the size which is kept for a zone is the total of its records. It's proved to move with each
   update, and the 8 MiB limit is proved of that number.
 - That a confirmed update and its verdict outlast a kill, a power failure or a bad disk, and that
-  updates sent at the same moment take turns.
+  updates sent at the same moment take turns. That a query never sees half of a swap.
 - Answers to queries. Generated updates, and queries after them, are also compared with a plain model.
   Generated sets and referrals are read back as a resolver would, by UDP and then by TCP.
 - The order of a connection's replies, its closing, its limits, and that one address can't crowd out
@@ -181,8 +210,9 @@ The scripts in test/ run the built server. agency.py has 160 scripts race over e
 kill, and sends the largest messages and junk. busy_zone.py fills a zone's room for verdicts. ipv6.py
 tries callers on IPv6 sockets, and is skipped on a machine with no IPv6. tcp.py sends messages in
 pieces, together and at their largest, and crowd.py has one address stall and overwork its
-connections. signed.py signs and checks with Python's HMAC, up to the largest messages. No test runs
-certbot, Terraform or nsupdate themselves.
+connections. signed.py signs and checks with Python's HMAC, up to the largest messages. swaps.py swaps
+a name while it's being queried, and thousands in one message. No test runs certbot, Terraform or
+nsupdate themselves.
 
 ## The code
 | In src/ | Job |
@@ -193,6 +223,7 @@ certbot, Terraform or nsupdate themselves.
 | signatures, secrets | Checking a request's signature, and signing its reply |
 | intake, updates, grants | Checking an update's caller, reading what it asks for, and what its key may change |
 | zones, nodes | The stored records, and applying an update to them |
+| swaps | The deletions that make way for an update's aliases and addresses |
 | proofs/zones | Lemmas for the claims in zones |
 | verdicts, spans, state | Retransmissions, replays, and the rules on every saved change |
 | queries | Answering queries |
