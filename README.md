@@ -126,71 +126,74 @@ an alias and addresses (A or AAAA) at one name:
 
 ## What's proved
 The proofs about updates hold for UDP and TCP alike. They start from an update as it was read, and end
-at the header of its reply. They take the libraries' word for how tables and connections work, and
-for which addresses a network has. They don't rule out a panic, which would end just that datagram or
-connection.
+at the header of its reply. They share these gaps:
+- They say which updates may be saved, and what happens to one that reaches the store. That a good
+  update gets that far, and isn't dropped or refused on the way, is only tested.
+- Whether one name is below another is only tested. That decides which zone and which grants cover it.
+- They take the libraries' word for how tables and connections work, and for which addresses a network
+  has.
+- They don't rule out a panic, which would end just that datagram or connection.
 
 **Who may update**
-- An update is saved only if its zone lists the address of the datagram or connection, and a listed
-  address is never turned away as unlisted. Each name that it changes is within that zone, and it
-  changes no other zone.
-- A signed update is saved only if its MAC checked out under the secret of the key that it names, its
-  time was within its fudge and 300 seconds of the clock, and that key's grants in the zone cover
-  every change, and every set that a swap removes. An unsigned one is saved only if its zone allows
-  those. No update that the grants permit, with its swap, is refused over them.
-- An update that a key's grants permit leaves the records and TTL of every other set as they were.
+- An update is saved only if its zone lists the sender's address. It changes only names within that
+  zone, and no other zone.
+- An unsigned update is saved only if its zone allows unsigned ones.
+- A signed update is saved only if its MAC checked out under its key's secret, and its time was close
+  to the server's: within the margin that it names (its fudge), and within 300 seconds.
+- A key's update is saved only if its grants cover every change, and every set that a swap removes.
+  Each set that the key isn't granted keeps its records and its TTL.
+- The address check passes every listed address, and the check of grants passes all that they permit.
 - A message by TCP is handled only once all of the bytes that its length announced have arrived.
 
 **Swaps**
-- A zone without `swap_aliases` never swaps. In one with it, an update's changes are followed by the
-  deletion of just the sets that the table above says give way, as the zone is in that update's turn.
-  If its key isn't granted all of those, none is deleted. Below, an update's changes include them.
-- A name that loses a record to a swap lost addresses and has an alias, or the other way round. Its
-  other records and TTLs are what the update's own changes leave.
+- A zone without `swap_aliases` never swaps.
+- With it, a swap deletes just the sets that the table above says should go, judged by what the zone
+  holds when the update is tried. If the key isn't granted all of them, none is deleted.
+- A name that loses its addresses to a swap has an alias, and one that loses its alias has an address.
+  The swap touches none of its other records or TTLs.
 - Nothing gives way to an update that would be accepted without the setting.
 
 **What a verdict means**
 - An update that's tried gets NOERROR only if all of its preconditions held. Each name then has just
-  the records and TTLs that its changes, in order, leave there, and is within the size limits if it
-  changed.
-- Otherwise it gets the error of the first precondition that fails, or REFUSED for a result that
-  would break the alias rule, the name server rule or a size limit. There's no other cause, and every
-  zone is exactly as it was. Preconditions with values count as coming last.
+  the records and TTLs that are left by the changes, in order, and then by any swap. A name that
+  changed is within the size limits.
+- Otherwise every zone is exactly as it was. The update gets the error of the first precondition that
+  fails, counting those with values last. If they all hold, it gets REFUSED, and only because its result
+  would put an alias beside another record, leave no name server or break a size limit.
 - An update is given NOERROR only once the store says that its change is saved, or from a remembered
   verdict. The reply has that verdict's number and the request's ID.
 - An update that the store fails to save gets no reply.
 
 **Every change, at startup too**
-- No change leaves an alias beside another record, or takes away a zone's last name server. The store
+- No change leaves an alias beside another record, or takes away a zone's last NS record. The store
   also checks these two at run time.
 - A zone's serial advances by one if its records or its SOA's settings changed, and otherwise stays.
   Bringing a zone in line with the config changes none of its other records.
 
 **Retransmissions**
-- A verdict is looked up and kept under a fingerprint of the sender's own address and bytes, or of
-  just the zone and the MAC if the update is signed.
-- It's remembered for just five minutes by the machine's clock, or until its signature's time is too
-  old if that's later, whatever other updates come. Setting the clock shortens or lengthens that. An
-  update whose verdict is remembered gets it again, and changes nothing.
-- Signed updates with the same fingerprint, time and fudge are tried at most once between them,
-  however the clock is set and whatever other updates come. That all copies have the same ones is
-  only tested.
-- Any other update that passes its checks is tried in its turn at the store, unless it's signed and
-  is marked as possibly tried, or its zone holds 100,000 verdicts. In that last case it gets
-  SERVFAIL. In both, no zone changes and no verdict is kept for it.
+- Copies of an update are known by a fingerprint. It's made from the sender's address and bytes, or
+  from just the zone and the MAC if the update is signed.
+- A verdict is remembered for just five minutes, or until its signature's time is too old if that's
+  later. Other updates can't cut that short, but setting the machine's clock shortens or lengthens it.
+- While a verdict is remembered, a copy changes nothing, and gets that verdict from the store. That it
+  still gets it once the config no longer allows the update is only tested.
+- A signed update is tried at most once, however the clock is set and whatever other updates come.
+  That all of its copies have the same fingerprint, time and fudge is only tested.
+- The store tries every other update that reaches it, unless its zone holds 100,000 verdicts
+  (SERVFAIL) or it's taken for a possible replay. In both cases no zone changes, and no verdict is kept.
 
 **Referrals**
 - A referral is put together with all of its name servers and all of the zone's addresses for them,
-  or else its reply is marked truncated. That this happens only when they don't fit is only tested,
-  and so are choosing the referral and writing its records.
+  or else its reply is marked truncated. Choosing the referral, listing and writing a set's records,
+  and truncating only when they don't fit are only tested.
 
 ## What's only tested
 - Reading the config and messages, and so that the update which is applied is the one that was sent,
   that a well-formed one isn't refused as malformed, and which zone a name belongs to.
 - Finding and reading a signature, which bytes its MAC covers, a query's time, and the signing of
   replies. HMAC comes from Stet's library, which says that no cryptographer has read it.
-- That a new signed update is marked as possibly tried only once the clock has passed its time, and
-  that a copy with a bad time or address waits for an earlier one to be saved.
+- That a new signed update is taken for a possible replay only once the clock has passed its time,
+  and that a copy with a bad time or address waits for an earlier one to be saved.
 - That no secret is in a reply, the log, an error message or the data. Once the config is read, the
   compiler keeps the secrets' bytes inside one small module.
 - The rest of a reply, the protocol's numbers, and the SOA record's bytes, which a precondition may
