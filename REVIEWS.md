@@ -43,3 +43,45 @@ Each was seen, and is within the rules as they're written, but could hurt a user
 
 NOTES.md says that up to 16 aliases are followed. A reply holds 16, but the last one's target isn't
 looked up. That's harmless, since the resolver goes on from there.
+
+## 2027-01-08, at ea4cad9
+**No bug found.** This looked where the review above didn't. On the built server:
+- 69,000 conditional updates with swaps, from twelve scripts at once, through failed and six-second
+  syncs, writes that found the disk full, rewrites of the journal and 56 restarts. None was lost or
+  applied twice.
+- 96,000 queries against a separate model, with wildcards, delegations, nested zones, a root zone, and
+  labels that hold dots, zeros or `%`.
+- Data from the build before signatures, 150 copies of a folder in use, full memory, and a log that's
+  full or never read.
+- A stranger's costliest messages on 250 connections, which delayed an update by under 0.2 seconds.
+  A zone of 698,000 sets, with a change to every name in 0.7 seconds.
+- An empty datagram, listening on every address, and updates hidden in the body of an HTTP request.
+
+The clock was set back by 30 seconds to a year, with and without a power failure, in simulated runs of
+the real main that aren't committed. No real DNS client was tried, since none was at hand.
+
+### For the owner to decide
+These are besides the eight above. Each was seen, and the worst is first.
+1. **A retry after a long outage is a new update.** An unsigned update added an alias at www, and a
+   later one swapped it for an address. After 305 seconds down, the first one's bytes put the alias
+   back. A signed retry got BADTIME, though its change had been made. SPEC.md allows both, but
+   README.md's table says to resend when there's no reply, and that NOTAUTH means nothing changed.
+   Should it say that after five minutes a script has to look at the records instead?
+2. **A record at or below a delegation is confirmed, but isn't served.** With NS at shop.a.test, an
+   address there and a TXT at its `_acme-challenge` got NOERROR, and queries for them got only the
+   referral. That's standard DNS, but rules 3 and 8 in NOTES.md make no exception for it.
+3. **An update that got BADTIME can be applied later.** One signed 400 seconds ahead was turned away,
+   and the same bytes were applied five minutes on. It's like case 4 above, with a script's fast clock
+   in place of an unlisted address.
+4. **A zone's last name server may be one that can't work.** Replacing its NS set with the root name,
+   or with a host in the zone that doesn't exist, got NOERROR. The rule only asks for an NS record.
+5. **A verdict from a clock that was ahead lasts until the clock catches up.** In simulation, the clock
+   was a year fast for one unsigned update. Thirty days after it was put right, the same bytes got
+   NOERROR and changed nothing. README.md allows that, but it widens case 2 above for a script with a
+   fixed ID.
+6. **A CAA record with an empty tag is served,** though RFC 8659 forbids it and CAA is a type whose
+   values are checked. As in case 8 above, a strict resolver or certificate authority may reject it.
+
+NOTES.md says that a connection which begins with an HTTP request gets no reply. With a URL of 21,000
+bytes or more, it first gets DNS errors of 14 bytes each. That's the listener's way, and is harmless:
+the update in its body was never applied.
