@@ -31,9 +31,13 @@ table Type    | kind: Kind {
 
 fn Type.is_address(self) -> Bool { self is :address | :address6 }
 
-table Host | text: Str {
-  first    | "ns.test"
-  second   | "ns2.test"
+// An NS record names the `server`, and an alias or a pointer names the `text`.
+table Host | text: Str  | server: Str {
+  first    | "ns.test"  | "ns.test"
+  second   | "ns2.test" | "ns2.test"
+  www      | "ns3.test" | "www.a.test"
+  apex     | "ns4.test" | "a.test"
+  root     | "ns5.test" | "."
 }
 
 table Ttl | seconds: u32 {
@@ -70,6 +74,7 @@ fn Fact.value(self) -> List<u8> {
   match @of_type {
     :address => List.filled(4, u8(Int(@host)))
     :address6 => List.filled(16, u8(Int(@host)))
+    :name_server => named(@host.server).to_wire()
     else => named(@host.text).to_wire()
   }
 }
@@ -87,6 +92,19 @@ fn Model.count(self, owner: Owner) -> Int { @ttls.count((fact, _) => fact.owner 
 fn Model.size(self) -> Int {
   names_size = Owner.all.filter(owner => @count(owner) > 0).sum(owner => owner.text.size + 1)
   names_size + @ttls.keys().sum(fact => fact.value().size + 12)
+}
+
+fn Model.has_address(self, owner: Owner) -> Bool {
+  @ttls.any((fact, _) => fact.owner == owner and fact.of_type.is_address())
+}
+
+fn Model.has_working_server(self) -> Bool {
+  @set(:apex, :name_server).any(fact => match fact.host {
+    :first | :second => true
+    :www => @has_address(:www)
+    :apex => @has_address(:apex)
+    :root => false
+  })
 }
 
 fn Model.judge(self, test: Test) -> Rcode {
@@ -155,6 +173,7 @@ fn Model.receive(edit self, message: Message) -> Rcode {
   }
 
   if next.set(:apex, :name_server).is_empty() { return :refused }
+  if @has_working_server() and not next.has_working_server() { return :refused }
   if next.ttls.any((fact, _) => fact.of_type is :alias and next.count(fact.owner) > 1) {
     return :refused
   }
@@ -224,7 +243,7 @@ fn deliver(edit state: State, bytes: [u8], now: Moment, swaps_aliases: Bool) -> 
   zone = ZoneConfig { ..samples.config().zones[update.apex], access, swaps_aliases }
   swap = swaps.plan(state.zones, update, zone, signature?.key)
   whole = if swap is :made(longer) { longer } else { update }
-  state.settle(id, whole, now, signature?.deadline()).rcode()
+  state.settle(id, whole, samples.config(), now, signature?.deadline()).rcode()
 }
 
 fn Model.records(self, owner: Owner, of_type: Type) -> Set<Record> {
@@ -244,7 +263,7 @@ fn expect_same(state: State, model: Model) {
   }
 }
 
-// Every host is outside the zone, so no alias is followed and a referral has no addresses.
+// Every alias leads outside the zone, so none is followed.
 fn expect_seen(state: State, model: Model, owner: Owner, of_type: Type) {
   request = parsed(query(owner.text, of_type.kind)) else panic("malformed")
   answer = queries.answer(samples.config(), state.zones, request.question, :udp)
@@ -322,6 +341,27 @@ test "with swaps on, every short update agrees with a plain list of records" {
       signed: (each(Key.all), :exact),
     }),
   ])
+}
+
+test "every short update of a name server or its host agrees with a plain list of records" {
+  servers = Host.all.map(host => Fact { owner: :apex, of_type: :name_server, host })
+  types: List<Type> = [:address, :address6, :alias]
+  at_www = types.map(of_type => Fact { owner: :www, of_type, host: :first })
+  facts = at_www + servers[1..] + [Fact { ..at_www[0], owner: :apex }]
+  actions = facts.map(fact => Action.add(fact, :usual)) + [
+    :remove(at_www[0]),
+    :remove(servers[2]),
+    :remove_set(:apex, :name_server),
+    :remove_name(:www),
+  ]
+  updates: List<List<Action>> = [
+    [:remove(servers[0]), :add(servers[2], :usual), :add(at_www[0], :usual)],
+    [actions[each(0..12)], actions[each(0..12)]],
+  ]
+  compare(
+    [:toggle_swaps]
+      + updates.map(sent => Step.send(Message { test: none, actions: sent, signed: none }))
+  )
 }
 
 // On the wire, the records of one set may be anywhere among the other conditions.

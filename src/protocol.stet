@@ -75,3 +75,8 @@ pub table Rcode   | number: u16 {
 
 // A record in the class IN. Any names in its value are in lower case, and aren't compressed.
 pub data Record { name: Name, kind: Kind, ttl: u32, value: List<u8> }
+
+pub fn target_of(record: Record) -> Name {
+  (name, _) = names.read(record.value, 0) else panic("an alias or a name server holds a name")
+  name
+}

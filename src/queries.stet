@@ -2,7 +2,7 @@
 import ./config { Config }
 import ./names { Name }
 import ./nodes { Node }
-import ./protocol { Kind, Record, Transport }
+import ./protocol { Kind, Record, Transport, target_of }
 import ./replies { Reply }
 import ./requests { Question }
 import ./zones { Zones }
@@ -118,9 +118,4 @@ spec fn has_addresses(
   node = zones.node(apex, host)
   has_v4 = every record in node.records(host, protocol.a) { records.has(record) }
   has_v4 and every record in node.records(host, protocol.aaaa) { records.has(record) }
-}
-
-fn target_of(record: Record) -> Name {
-  (name, _) = names.read(record.value, 0) else panic("an alias or a name server holds a name")
-  name
 }

@@ -138,10 +138,8 @@ test "a referral with the smallest addresses leaves none out" {
   glue = List.filled_by(237, i => address(".", u8(i)))
     + List.filled_by(20, i => address("x", u8(i)))
     + [address("y", 1)]
-  zones.apply(Update {
-    apex: names.root,
-    changes: (servers + glue).map(record => samples.add(record)),
-  })
+  update = Update { apex: names.root, changes: (servers + glue).map(record => samples.add(record)) }
+  zones.apply(update, config)
 
   request = parsed(with_edns(query("sub", a), 4_096)) else panic("a bad request")
   reply = receive(replies.write(request, answer(config, zones, request.question, :udp), :udp))

@@ -43,7 +43,8 @@ pub fn new_zones() -> Zones {
 // Returns new zones, with these records added to a.test.
 pub fn zones_with(records: [Record]) -> Zones {
   var zones = new_zones()
-  zones.apply(Update { apex: named("a.test"), changes: records.map(record => add(record)) })
+  changes = records.map(record => add(record))
+  zones.apply(Update { apex: named("a.test"), changes }, config())
   zones
 }
 

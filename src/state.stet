@@ -1,6 +1,7 @@
 // The stored data, and the rules that every change to it has to follow.
 import server/saved_state
 import server/store
+import ./config { Config }
 import ./names { Name }
 import ./protocol { Rcode }
 import ./updates { Refusal, Update }
@@ -67,6 +68,7 @@ pub fn State.settle(
   edit self,
   id: Fingerprint,
   update: Update,
+  config: Config,
   now: Moment,
   deadline: Moment? = none,  // When its signature, if it has one, stops being accepted.
   max_verdicts: Int = verdicts.max_per_zone,
@@ -130,6 +132,11 @@ pub fn State.settle(
     (old self).zones.has_grounds(update, result.rcode())
   }
 
+  // Whatever its verdict, it doesn't take away the zone's last working name server.
+  claim if (old self).zones.is_reachable(update.apex, config) {
+    @zones.is_reachable(update.apex, config)
+  }
+
   // A caller who is told of a failure can count on the zones being as they were.
   claim if result.rcode() != :no_error { identical(@zones, (old self).zones) }
 
@@ -138,7 +145,7 @@ pub fn State.settle(
   if not @verdicts.make_room(update.apex, now, max_verdicts) { return :no_room }
 
   var outcome = Outcome.applied
-  @zones.apply(update) catch refusal { outcome = :refused(refusal) }
+  @zones.apply(update, config) catch refusal { outcome = :refused(refusal) }
   @verdicts.remember(id, outcome.rcode(), now, deadline)
   outcome
 }

@@ -7,7 +7,7 @@ const start = Moment.epoch()
 fn State.add_host(edit self, zone: Str, number: u8, now: Moment) -> Rcode {
   update = Update { apex: named(zone), changes: [add(address("www.{zone}", number))] }
   id = verdicts.fingerprint(update.apex, :v4(1), [number])
-  @settle(id, update, now, max_verdicts: 2).rcode()
+  @settle(id, update, samples.config(), now, max_verdicts: 2).rcode()
 }
 
 test "an update whose verdict can't be remembered isn't made or confirmed until there's room" {
@@ -31,7 +31,7 @@ type Minutes = Int where 0 <= it <= 60
 fn State.try_signed(edit self, number: Number, now: Moment) -> Outcome {
   update = Update { apex: named("a.test"), changes: [add(address("www.a.test", u8(number)))] }
   id = verdicts.signed_fingerprint(update.apex, [u8(number)])
-  @settle(id, update, now, deadline: start + 1m * number)
+  @settle(id, update, samples.config(), now, deadline: start + 1m * number)
 }
 
 test "however the clock jumps, no signed update is tried twice" (attempts: List<Attempt>) {

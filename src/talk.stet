@@ -4,7 +4,7 @@ import error
 import semaphore { Semaphore }
 import server/rules
 import server/saved_state
-import ./config { Config, ZoneConfig }
+import ./config { Config }
 import ./grants { NotGranted }
 import ./intake
 import ./protocol { Rcode, Transport }
@@ -113,9 +113,10 @@ fn run_update(config: Config, request: Request, message: Message, signature: Sig
   }
 
   // Its key, or its lack of one, permits it in its zone, and any signature was timely just now.
-  claim before save(_, saved, settings, _, signed) {
+  claim before save(_, saved, served, _, signed) {
     signed == signature
-      and identical(config.zones.get(saved.apex), some(settings))
+      and identical(served, config)
+      and config.zones.get(saved.apex) is some(settings)
       and settings.access.permits(signature?.key, saved.changes)
   }
 
@@ -206,7 +207,7 @@ fn run_update(config: Config, request: Request, message: Message, signature: Sig
   semaphore.with_permit(
     WaitingUpdates,
     0s,
-    () => save(id, update, zone, caller, signature),
+    () => save(id, update, config, caller, signature),
   ) catch e {
     if e is error.Error(failure) { Log.line("can't save an {subject}: {failure}") }
 
@@ -258,31 +259,34 @@ fn verdict_in_turn(id: Fingerprint) -> Rcode? {
 fn save(
   id: Fingerprint,
   update: Update,
-  zone: ZoneConfig,
+  config: Config,
   caller: Addr,
   signature: Signature?,
 ) -> Rcode {
   // The answer is what `settle` said of this very update, with any swap that's planned for the
   // zones as they are in its turn, in a change that the store has saved.
-  claim before State.settle(state, settled_id, settled, _, deadline, _) {
+  claim before State.settle(state, settled_id, settled, served, _, deadline, _) {
     settled_id == id
+      and identical(served, config)
       and deadline == signature?.deadline()
       and any swaps.plan(zones, planned, settings, key) returned swap {
-        identical((zones, planned, settings), (state.zones, update, zone))
+        identical((zones, planned), (state.zones, update))
+          and identical(config.zones.get(update.apex), some(settings))
           and key == signature?.key
           and identical(settled, if swap is :made(whole) { whole } else { update })
       }
   }
 
   // A key that may make the update's own changes may make all that are settled.
-  claim before State.settle(_, _, settled, _, _, _) {
-    if zone.access.permits(signature?.key, update.changes) {
+  claim before State.settle(_, _, settled, _, _, _, _) {
+    if config.zones.get(update.apex) is some(zone)
+        and zone.access.permits(signature?.key, update.changes) {
       zone.access.permits(signature?.key, settled.changes)
     }
   }
 
   claim if succeeds {
-    any State.settle(_, _, _, _, _, _) returned outcome { outcome.rcode() == result }
+    any State.settle(_, _, _, _, _, _, _) returned outcome { outcome.rcode() == result }
   }
 
   claim if succeeds {
@@ -291,11 +295,11 @@ fn save(
 
   database.change(rules.no_caller(), (state, tx) => {
     // Its five minutes start now, and its zone has all the room that NOTES.md gives it.
-    claim before State.settle(_, _, _, now, _, room) { now == (old tx).now and room == 100_000 }
+    claim before State.settle(_, _, _, _, now, _, room) { now == (old tx).now and room == 100_000 }
 
-    swap = swaps.plan(state.zones, update, zone, signature?.key)
+    swap = swaps.plan(state.zones, update, config.zones[update.apex], signature?.key)
     whole = if swap is :made(longer) { longer } else { update }
-    outcome = state.settle(id, whole, tx.now, signature?.deadline())
+    outcome = state.settle(id, whole, config, tx.now, signature?.deadline())
     subject = describe_update(update, signature)
     serial = state.zones.zone(update.apex).serial
     if swap is :withheld(refusal) and outcome is :refused(:alias_not_alone) {

@@ -2,9 +2,10 @@
 part proofs/zones
 
 import server/store
+import ./config { Config }
 import ./names { Name }
 import ./nodes { Node }
-import ./protocol { Kind, Rcode, Record }
+import ./protocol { Kind, Rcode, Record, target_of }
 import ./updates { Change, Condition, Refusal, Update }
 
 // The SOA's refresh, retry and expire times, in seconds. Only a secondary server would use them.
@@ -96,7 +97,7 @@ pub fn Zones.configure(edit self, apex: Name, authority: Authority, name_servers
 // ## Updates
 
 // Makes all of an update's changes, or fails and makes none.
-pub fn Zones.apply(edit self, update: Update) {
+pub fn Zones.apply(edit self, update: Update, config: Config) {
   // A refused update leaves every zone exactly as it was.
   claim if fails { identical(self, old self) }
 
@@ -104,6 +105,9 @@ pub fn Zones.apply(edit self, update: Update) {
   claim if fails refusal { (old self).has_grounds(update, refusal.rcode) }
 
   claim if succeeds { @results_from(old self, update) }
+
+  // No update takes away a zone's last working name server.
+  claim if (old self).is_reachable(update.apex, config) { @is_reachable(update.apex, config) }
 
   apex = update.apex
   for condition in update.conditions {
@@ -267,6 +271,19 @@ pub spec fn Zones.results_from(self, was: Zones, update: Update) -> Bool {
     and left_others
     and kept_count
     and @is_permitted_after(was, update)
+}
+
+// Whether the zone has a name server that works, by the rule in NOTES.md.
+pub spec fn Zones.is_reachable(self, apex: Name, config: Config) -> Bool {
+  any server in @node(apex, apex).records(apex, protocol.ns) {
+    is_working(target_of(server), @node(apex, target_of(server)), apex, config)
+  }
+}
+
+// `node` is what the zone has at the host's own name.
+spec fn is_working(host: Name, node: Node, apex: Name, config: Config) -> Bool {
+  host != names.root
+    and (node.has(protocol.a) or node.has(protocol.aaaa) or config.zone_of(host) != apex)
 }
 
 spec fn Zones.holds(self, apex: Name, name: Name, kind: Kind, value: List<u8>) -> Bool {

@@ -6,7 +6,9 @@ import ./state { State }
 
 const apex = Name("test.a.")
 
-fn Zones.change(edit self, changes: List<Change>) { @apply(Update { apex, changes }) }
+fn Zones.run(edit self, update: Update) { @apply(update, samples.config()) }
+
+fn Zones.change(edit self, changes: List<Change>) { @run(Update { apex, changes }) }
 
 fn Zones.serial(self) -> u32 { @zone(apex).serial }
 
@@ -135,10 +137,10 @@ test "an update goes ahead if its conditions hold, and otherwise changes nothing
     }
 
     if expected is some(refusal) {
-      expect zones.apply(update) fails e and e == refusal
+      expect zones.run(update) fails e and e == refusal
       expect zones.is_same_as(before)
     } else {
-      zones.apply(update)
+      zones.run(update)
       expect zones.at("www.a.test", a).is_empty()
     }
   }
@@ -148,16 +150,16 @@ test "the first condition that fails gives the error, even if a change would bre
   var zones = samples.new_zones()
   conditions: List<Condition> = [:name_unused(apex), :set_exists(apex, a)]
   changes = [delete_name("a.test")]
-  expect zones.apply(Update { apex, conditions, changes }) fails :name_present
-  expect zones.apply(Update { apex, conditions: conditions.reversed(), changes }) fails :set_missing
+  expect zones.run(Update { apex, conditions, changes }) fails :name_present
+  expect zones.run(Update { apex, conditions: conditions.reversed(), changes }) fails :set_missing
 }
 
 test "a condition on the SOA record holds only until the zone changes" {
   var zones = samples.new_zones()
   unchanged = Condition.set_equals(apex, protocol.soa, Set.of([zones.soa(apex).value]))
   update = Update { apex, conditions: [unchanged], changes: [add(address("www.a.test", 1))] }
-  zones.apply(update)
-  expect zones.apply(update) fails :set_differs
+  zones.run(update)
+  expect zones.run(update) fails :set_differs
 }
 
 fn filler(name: Str, kind: Kind, size: Int) -> Record {
