@@ -1,9 +1,8 @@
 # Notes
 
 ## Open questions
-- Should a grant for CNAME alone let a key swap away a name's addresses, or one for A its alias? The
-  ticket for `swap_aliases` doesn't mention grants, and rule 11 says no. So such an update is REFUSED,
-  as Swaps below says.
+- Does a name server work if a delegation hides its host's address? It still has its own record in
+  the zone, so today it does. An update that adds NS records at that host, or above it, is accepted.
 
 ## Rules that must always hold
 1. Only an address that a zone lists can change it, and an update changes no other zone.
@@ -13,7 +12,7 @@
 4. Once an update has been tried against its zone, a retransmission gets the same verdict, and isn't
    applied again. It gets no error while an earlier copy may have been saved.
 5. An alias never shares its name with other records.
-6. A zone never loses its last name server.
+6. A zone never loses its last name server, and no update takes away its last working one.
 7. The serial number advances when the zone changes, and only then.
 8. Any record set that was confirmed can be read whole, and a reply that isn't marked truncated
    leaves nothing out. (A referral of over 65,535 bytes is truncated even by TCP.)
@@ -36,6 +35,11 @@
   may test it.
 - The alias, name server and size rules are about an update's result, not its steps. So one update
   can replace all of a zone's name servers, or turn a host into an alias.
+- A name server works if its host has its own A or AAAA record in the zone, or doesn't belong to
+  the zone, as in an inner one. The root name never works. A wildcard's address doesn't count, unless the
+  NS record names the wildcard itself.
+- An update is REFUSED if the apex had a working name server and would be left with none, after any
+  swap. That's remembered. A zone with none that works only has to keep an NS record.
 - Deleting every record at a zone's apex includes its name servers, so that's refused unless the
   same update adds one. The SOA stays.
 - Adding an alias replaces the name's old one. Adding any record gives its whole set the new TTL.

@@ -41,6 +41,10 @@ script that makes the same change often should count its IDs up.
 | SERVFAIL | The zone has had too many updates in the last few minutes. Nothing changed, so send it again later |
 | No reply, or a closed connection | It may or may not have been saved, so send it again. If the disk is full or failing, the log says so |
 
+An update is REFUSED if it would take away a zone's last working name server, which is one whose host
+has its own address in the zone, or is in another zone. **A host in another zone isn't checked,** even
+if this server has that zone too.
+
 [NOTES.md](NOTES.md) has the limits on updates, and where this differs from RFC 2136.
 
 **There's no SIG(0), DNSSEC, zone transfer or rate limit.** A datagram's source can be forged, so
@@ -159,7 +163,10 @@ at the header of its reply. They share these gaps:
   changed is within the size limits.
 - Otherwise every zone is exactly as it was. The update gets the error of the first precondition that
   fails, counting those with values last. If they all hold, it gets REFUSED, and only because its result
-  would put an alias beside another record, leave no name server or break a size limit.
+  would put an alias beside another record, leave no name server, take away the last one that works
+  or break a size limit.
+- A zone that had a working name server still has one after any update and its swap. Reading a host's
+  name from its NS record is only tested.
 - An update is given NOERROR only once the store says that its change is saved, or from a remembered
   verdict. The reply has that verdict's number and the request's ID.
 - An update that the store fails to save gets no reply.

@@ -102,7 +102,7 @@ pub fn Zones.apply(edit self, update: Update, config: Config) {
   claim if fails { identical(self, old self) }
 
   // An update is refused only for a failed precondition, or a result that would break a rule.
-  claim if fails refusal { (old self).has_grounds(update, refusal.rcode) }
+  claim if fails refusal { (old self).has_grounds(update, config, refusal.rcode) }
 
   claim if succeeds { @results_from(old self, update) }
 
@@ -119,6 +119,10 @@ pub fn Zones.apply(edit self, update: Update, config: Config) {
 
   zone = @zone(apex)
   size = @checked_size(apex, changed, zone.size)
+  if not @has_working_server(apex, changed, config) and @has_working_server(apex, Map(), config) {
+    fail Refusal.no_working_name_server
+  }
+
   @put_nodes(apex, changed)
   @zones.put(apex, Zone { ..zone, serial: zone.serial +% 1, size })
   prove every name, node in changed {
@@ -144,6 +148,19 @@ fn Zones.checked_size(self, apex: Name, changed: Map<Name, Node>, size_now: Int)
 
   if size > max_zone_size { fail Refusal.zone_too_large }
   size
+}
+
+// Whether the zone would have a name server that works, with these nodes in place of its own.
+fn Zones.has_working_server(self, apex: Name, changed: Map<Name, Node>, config: Config) -> Bool {
+  claim result == @is_reachable_with(apex, changed, config)
+
+  (changed.get(apex) else @node(apex, apex)).records(apex, protocol.ns).any(server => {
+    host = target_of(server)
+    if host == names.root { return false }
+    if config.zone_of(host) != apex { return true }
+    node = changed.get(host) else @node(apex, host)
+    node.has(protocol.a) or node.has(protocol.aaaa)
+  })
 }
 
 fn Zones.put_nodes(edit self, apex: Name, changed: Map<Name, Node>) {
@@ -275,15 +292,21 @@ pub spec fn Zones.results_from(self, was: Zones, update: Update) -> Bool {
 
 // Whether the zone has a name server that works, by the rule in NOTES.md.
 pub spec fn Zones.is_reachable(self, apex: Name, config: Config) -> Bool {
-  any server in @node(apex, apex).records(apex, protocol.ns) {
-    is_working(target_of(server), @node(apex, target_of(server)), apex, config)
-  }
+  @is_reachable_with(apex, Map(), config)
 }
 
-// `node` is what the zone has at the host's own name.
-spec fn is_working(host: Name, node: Node, apex: Name, config: Config) -> Bool {
-  host != names.root
-    and (node.has(protocol.a) or node.has(protocol.aaaa) or config.zone_of(host) != apex)
+spec fn Zones.is_reachable_with(
+  self,
+  apex: Name,
+  changed: Map<Name, Node>,
+  config: Config,
+) -> Bool {
+  any server in (changed.get(apex) else @node(apex, apex)).records(apex, protocol.ns) {
+    host = target_of(server)
+    node = changed.get(host) else @node(apex, host)
+    host != names.root
+      and (node.has(protocol.a) or node.has(protocol.aaaa) or config.zone_of(host) != apex)
+  }
 }
 
 spec fn Zones.holds(self, apex: Name, name: Name, kind: Kind, value: List<u8>) -> Bool {
@@ -399,7 +422,7 @@ spec fn rcode_if_unmet(condition: Condition) -> Rcode {
 
 // Whether an update has earned this error. It's that of the first precondition that fails, or if
 // they all hold, it's REFUSED for a result that isn't permitted.
-pub spec fn Zones.has_grounds(self, update: Update, rcode: Rcode) -> Bool {
+pub spec fn Zones.has_grounds(self, update: Update, config: Config, rcode: Rcode) -> Bool {
   opaque
   apex = update.apex
   fails_a_condition = any at, condition in update.conditions {
@@ -412,7 +435,8 @@ pub spec fn Zones.has_grounds(self, update: Update, rcode: Rcode) -> Bool {
     @would_change(apex, update.changes, changed)
       and changed.size > 0
       and @zones.row(apex) is some(zone)
-      and not @permits(apex, changed, zone.size)
+      and (not @permits(apex, changed, zone.size)
+        or (@is_reachable(apex, config) and not @is_reachable_with(apex, changed, config)))
   }
 
   fails_a_condition or (@meets_all(update) and rcode == :refused and breaks_a_rule)

@@ -84,6 +84,15 @@ test "the rules are about the result, so one update can swap an alias or every n
   expect zones.at("a.test", ns) == [name_server("a.test", "ns2.test")]
 }
 
+test "a name server works by an address at its own name, even one that's only glue" {
+  host = each("a.test", "*.a.test", "ns.sub.a.test")
+  var zones = zones_with([name_server("sub.a.test", "ns.sub.a.test")])
+  replacement = [delete_set("a.test", ns), add(name_server("a.test", host))]
+  expect zones.change(replacement + [add(address("x.{host}", 1))]) fails :no_working_name_server
+  zones.change(replacement + [add(address(host, 1))])
+  expect zones.change([delete_set(host, a), add(note(host, "x"))]) fails :no_working_name_server
+}
+
 test "a name goes with its last record, and a delegation may lose its last name server" {
   var zones = zones_with([name_server("sub.a.test", "ns.test")])
   zones.change([delete(name_server("sub.a.test", "ns.test"))])
