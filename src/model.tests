@@ -243,7 +243,7 @@ fn deliver(edit state: State, bytes: [u8], now: Moment, swaps_aliases: Bool) -> 
   zone = ZoneConfig { ..samples.config().zones[update.apex], access, swaps_aliases }
   swap = swaps.plan(state.zones, update, zone, signature?.key)
   whole = if swap is :made(longer) { longer } else { update }
-  state.settle(id, whole, samples.config(), now, signature?.deadline()).rcode()
+  state.settle(id, whole, samples.config(), signature?.key, now, signature?.deadline()).rcode()
 }
 
 fn Model.records(self, owner: Owner, of_type: Type) -> Set<Record> {

@@ -69,6 +69,7 @@ pub fn State.settle(
   id: Fingerprint,
   update: Update,
   config: Config,
+  _key: Name?,  // The key that signed it, if any.
   now: Moment,
   deadline: Moment? = none,  // When its signature, if it has one, stops being accepted.
   max_verdicts: Int = verdicts.max_per_zone,

@@ -7,7 +7,7 @@ const start = Moment.epoch()
 fn State.add_host(edit self, zone: Str, number: u8, now: Moment) -> Rcode {
   update = Update { apex: named(zone), changes: [add(address("www.{zone}", number))] }
   id = verdicts.fingerprint(update.apex, :v4(1), [number])
-  @settle(id, update, samples.config(), now, max_verdicts: 2).rcode()
+  @settle(id, update, samples.config(), none, now, max_verdicts: 2).rcode()
 }
 
 test "an update whose verdict can't be remembered isn't made or confirmed until there's room" {
@@ -23,6 +23,51 @@ test "an update whose verdict can't be remembered isn't made or confirmed until 
   expect state.zones.zone(named("a.test")).serial == 4
 }
 
+// The root is a name that a key may have.
+table Sender | key: Name? {
+  unsigned   | none
+  deploy     | Name("deploy.")
+  certbot    | Name("certbot.")
+  root       | Name("")
+}
+
+// A room here holds more verdicts than one update clears.
+const room_size = 20
+
+data Burst { wait: Wait, is_in_b: Bool, sender: Sender, count: Count }
+type Wait = Int where 0 <= it <= 5
+type Count = Int where 1 <= it <= 24
+
+// Sends each burst of new updates after a wait of some minutes.
+fn check_rooms(bursts: [Burst]) {
+  var state = State { zones: samples.new_zones() }, now = start, sent = 0
+  var decided = Map<(Bool, Sender), List<Moment>>()
+  config = samples.config()
+  for Burst { wait, is_in_b, sender, count } in bursts {
+    now += 1m * wait
+    update = Update { apex: named(if is_in_b { "b.test" } else { "a.test" }), changes: [] }
+    edit own = decided.get_or_insert((is_in_b, sender), [])
+    own.retain(moment => now - moment < 5m)
+    for _ in 0..count {
+      sent += 1
+      id = verdicts.signed_fingerprint(update.apex, "{sent}")
+      outcome = state.settle(id, update, config, sender.key, now, max_verdicts: room_size)
+      expect outcome == if own.size < room_size { :applied } else { :no_room }
+      if outcome is :applied { own.push(now) }
+    }
+  }
+}
+
+test "an update lacks room only while its own sender's verdicts fill it" (bursts: List<Burst>) {
+  check_rooms(bursts.first_items(20))
+}
+
+test "room comes back on time, even behind another sender's older verdicts" {
+  other = Burst { wait: 0, is_in_b: false, sender: each(Sender.all), count: 24 }
+  own = Burst { ..other, sender: each(Sender.all) }
+  check_rooms([other, Burst { ..own, wait: 1 }, Burst { ..own, wait: 5 }])
+}
+
 data Attempt { number: Number, clock: Minutes }
 type Number = Int where 0 <= it < 40
 type Minutes = Int where 0 <= it <= 60
@@ -31,7 +76,7 @@ type Minutes = Int where 0 <= it <= 60
 fn State.try_signed(edit self, number: Number, now: Moment) -> Outcome {
   update = Update { apex: named("a.test"), changes: [add(address("www.a.test", u8(number)))] }
   id = verdicts.signed_fingerprint(update.apex, [u8(number)])
-  @settle(id, update, samples.config(), now, deadline: start + 1m * number)
+  @settle(id, update, samples.config(), named("deploy"), now, deadline: start + 1m * number)
 }
 
 test "however the clock jumps, no signed update is tried twice" (attempts: List<Attempt>) {

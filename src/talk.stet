@@ -265,9 +265,10 @@ fn save(
 ) -> Rcode {
   // The answer is what `settle` said of this very update, with any swap that's planned for the
   // zones as they are in its turn, in a change that the store has saved.
-  claim before State.settle(state, settled_id, settled, served, _, deadline, _) {
+  claim before State.settle(state, settled_id, settled, served, signer, _, deadline, _) {
     settled_id == id
       and identical(served, config)
+      and signer == signature?.key
       and deadline == signature?.deadline()
       and any swaps.plan(zones, planned, settings, key) returned swap {
         identical((zones, planned), (state.zones, update))
@@ -278,7 +279,7 @@ fn save(
   }
 
   // A key that may make the update's own changes may make all that are settled.
-  claim before State.settle(_, _, settled, _, _, _, _) {
+  claim before State.settle(_, _, settled, _, _, _, _, _) {
     if config.zones.get(update.apex) is some(zone)
         and zone.access.permits(signature?.key, update.changes) {
       zone.access.permits(signature?.key, settled.changes)
@@ -286,7 +287,7 @@ fn save(
   }
 
   claim if succeeds {
-    any State.settle(_, _, _, _, _, _, _) returned outcome { outcome.rcode() == result }
+    any State.settle(_, _, _, _, _, _, _, _) returned outcome { outcome.rcode() == result }
   }
 
   claim if succeeds {
@@ -295,11 +296,11 @@ fn save(
 
   database.change(rules.no_caller(), (state, tx) => {
     // Its five minutes start now, and its zone has all the room that NOTES.md gives it.
-    claim before State.settle(_, _, _, _, now, _, room) { now == (old tx).now and room == 100_000 }
+    claim before State.settle(_, _, _, _, _, now, _, room) { now == (old tx).now and room == 100_000 }
 
     swap = swaps.plan(state.zones, update, config.zones[update.apex], signature?.key)
     whole = if swap is :made(longer) { longer } else { update }
-    outcome = state.settle(id, whole, config, tx.now, signature?.deadline())
+    outcome = state.settle(id, whole, config, signature?.key, tx.now, signature?.deadline())
     subject = describe_update(update, signature)
     serial = state.zones.zone(update.apex).serial
     if swap is :withheld(refusal) and outcome is :refused(:alias_not_alone) {
