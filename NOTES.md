@@ -25,6 +25,7 @@
 13. No secret appears in a reply, the log, an error message or the data folder.
 14. A name that's being swapped has its old records or its new ones at every moment, never both and
     never neither.
+15. No key can use up another's room for verdicts.
 
 ## Other rules
 
@@ -115,8 +116,10 @@
 ### Limits
 - An update is REFUSED if it would leave a record set over 3,800 bytes, a name over 16 KiB or a zone
   over 8 MiB. A record counts as its value and 12 bytes more, and a zone also counts each name once.
-- A zone remembers 100,000 verdicts, signed and unsigned together. Further updates to it get
-  SERVFAIL until one expires.
+- In each zone, each key has room for 100,000 verdicts, and unsigned updates together have another
+  such room. An update whose own room is full gets SERVFAIL, until a verdict there expires.
+- Verdicts that were saved before keys had rooms are in the room for unsigned updates. An expired
+  verdict stays in the data until a later update to its own room clears it.
 - While 512 updates are waiting for the disk, by UDP and TCP together, further ones get no reply.
   Signed ones with a wrong time or address have 256 places of their own, so that replays can't take
   that room.

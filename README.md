@@ -38,7 +38,7 @@ script that makes the same change often should count its IDs up.
 | NXDOMAIN, YXDOMAIN, NXRRSET, YXRRSET | A precondition failed, and nothing changed |
 | REFUSED | The address isn't allowed, the zone needs a signature, the key isn't granted it, or the update would break a rule or a limit. Nothing changed |
 | NOTAUTH, NOTZONE, FORMERR | Its key, MAC or time is bad or its zone is unknown, it names something outside its zone, or it's malformed. Nothing changed |
-| SERVFAIL | The zone has had too many updates in the last few minutes. Nothing changed, so send it again later |
+| SERVFAIL | The zone has had too many updates from this key, or too many unsigned ones, in the last few minutes. Nothing changed, so send it again later |
 | No reply, or a closed connection | It may or may not have been saved, so send it again. If the disk is full or failing, the log says so |
 
 An update is REFUSED if it would take away a zone's last working name server, which is one whose host
@@ -186,8 +186,10 @@ at the header of its reply. They share these gaps:
   still gets it once the config no longer allows the update is only tested.
 - A signed update is tried at most once, however the clock is set and whatever other updates come.
   That all of its copies have the same fingerprint, time and fudge is only tested.
-- The store tries every other update that reaches it, unless its zone holds 100,000 verdicts
+- The store tries every other update that reaches it, unless its own room's count is 100,000
   (SERVFAIL) or it's taken for a possible replay. In both cases no zone changes, and no verdict is kept.
+- An update's verdict is kept in its own key's room, or the one for unsigned updates, and it puts none
+  in any other. Counting a room's verdicts is only tested.
 
 **Referrals**
 - A referral is put together with all of its name servers and all of the zone's addresses for them,
@@ -205,8 +207,8 @@ at the header of its reply. They share these gaps:
   compiler keeps the secrets' bytes inside one small module.
 - The rest of a reply, the protocol's numbers, and the SOA record's bytes, which a precondition may
   test.
-- That another address or other bytes give another fingerprint, that a zone holds no more than
-  100,000 verdicts, and that its room comes back as they expire.
+- That another address or other bytes give another fingerprint, that a room holds no more than
+  100,000 verdicts, and that its places come back as they expire.
 - That the size which is kept for a zone is the total of its records. It's proved to move with each
   update, and the 8 MiB limit is proved of that number.
 - That a confirmed update and its verdict outlast a kill, a power failure or a bad disk, and that
@@ -217,7 +219,8 @@ at the header of its reply. They share these gaps:
   the others.
 
 The scripts in test/ run the built server. agency.py has 160 scripts race over eighty zones through a
-kill, and sends the largest messages and junk. busy_zone.py fills a zone's room for verdicts. ipv6.py
+kill, and sends the largest messages and junk. busy_zone.py fills a zone's room for unsigned verdicts,
+and narrow_key.py has certbot take all that it can of a zone while deploy goes on. ipv6.py
 tries callers on IPv6 sockets, and is skipped on a machine with no IPv6. tcp.py sends messages in
 pieces, together and at their largest, and crowd.py has one address stall and overwork its
 connections. signed.py signs and checks with Python's HMAC, up to the largest messages. swaps.py swaps

@@ -69,24 +69,32 @@ pub fn State.settle(
   id: Fingerprint,
   update: Update,
   config: Config,
-  _key: Name?,  // The key that signed it, if any.
+  key: Name?,  // The key that signed it, if any.
   now: Moment,
   deadline: Moment? = none,  // When its signature, if it has one, stops being accepted.
-  max_verdicts: Int = verdicts.max_per_zone,
+  max_verdicts: Int = verdicts.max_per_room,
 ) -> Outcome {
   // A retransmission gets the verdict that's remembered, and changes nothing.
   claim if (old self).verdicts.recall(id, now) is some(rcode) {
     result == :repeated(rcode) and identical(self, old self)
   }
 
-  // No other update is taken for a retransmission, and each is tried unless its zone is out of
-  // room, or it's signed and may have been tried before.
+  // No other update is taken for a retransmission, and each is tried unless its own room is
+  // full, or it's signed and may have been tried before.
   claim if result is :repeated(_) { (old self).verdicts.recall(id, now) is not none }
-  claim if result is :no_room { @verdicts.count(update.apex) >= max_verdicts }
+  claim if result is :no_room { @verdicts.count(update.apex, key) >= max_verdicts }
   claim if result is :too_late {
     deadline is some(end)
       and (old self).verdicts.may_have_tried(id, end)
       and identical(self, old self)
+  }
+
+  // An update takes one place in its own sender's room, and none in any other.
+  claim if result is :applied | :refused(_) { @verdicts.is_in_room(id, key) }
+  claim every other: Fingerprint, sender: Name? {
+    if (other != id or sender != key) and @verdicts.is_in_room(other, sender) {
+      (old self).verdicts.is_in_room(other, sender)
+    }
   }
 
   // A signed update is tried at most once, whatever the clock says: trying it leaves a mark that
@@ -143,10 +151,10 @@ pub fn State.settle(
 
   if @verdicts.recall(id, now) is some(rcode) { return :repeated(rcode) }
   if deadline is some(end) and @verdicts.may_have_tried(id, end) { return :too_late }
-  if not @verdicts.make_room(update.apex, now, max_verdicts) { return :no_room }
+  if not @verdicts.make_room(update.apex, key, now, max_verdicts) { return :no_room }
 
   var outcome = Outcome.applied
   @zones.apply(update, config) catch refusal { outcome = :refused(refusal) }
-  @verdicts.remember(id, outcome.rcode(), now, deadline)
+  @verdicts.remember(id, key, outcome.rcode(), now, deadline)
   outcome
 }

@@ -3,7 +3,7 @@ import ./samples { add }
 
 const start = Moment.epoch()
 
-// Settles an update that adds one address, where a zone has room for two verdicts.
+// Settles an update that adds one address, where there's room for two verdicts.
 fn State.add_host(edit self, zone: Str, number: u8, now: Moment) -> Rcode {
   update = Update { apex: named(zone), changes: [add(address("www.{zone}", number))] }
   id = verdicts.fingerprint(update.apex, :v4(1), [number])

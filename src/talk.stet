@@ -295,8 +295,10 @@ fn save(
   }
 
   database.change(rules.no_caller(), (state, tx) => {
-    // Its five minutes start now, and its zone has all the room that NOTES.md gives it.
-    claim before State.settle(_, _, _, _, _, now, _, room) { now == (old tx).now and room == 100_000 }
+    // Its five minutes start now, and its sender has all the room that NOTES.md gives it.
+    claim before State.settle(_, _, _, _, _, now, _, room) {
+      now == (old tx).now and room == 100_000
+    }
 
     swap = swaps.plan(state.zones, update, config.zones[update.apex], signature?.key)
     whole = if swap is :made(longer) { longer } else { update }

@@ -8,8 +8,9 @@ import ./spans { Spans }
 
 pub const lifetime = 5m
 
-// Each zone has its own room, so one client's busy script can't lock out the others.
-pub const max_per_zone = 100_000
+// In each zone, each key has its own room, and unsigned updates together have another. So one busy
+// script can't lock out the others.
+pub const max_per_room = 100_000
 
 // Each new verdict clears up to this many old ones, which keeps ahead of them with no long pause.
 const sweep_size = 16
@@ -27,13 +28,21 @@ pub fn signed_fingerprint(apex: Name, mac: [u8]) -> Fingerprint {
   (apex, sha256.sha256(concat(["signed ", mac])))
 }
 
-// `deadline` is when a signed update's time stops being accepted.
-data Verdict { rcode: Rcode, expires: Moment, deadline: Moment? = none }
+// A signed update has a `key`, and a `deadline` when its time stops being accepted. A verdict that
+// was saved before keys had rooms has no `key`.
+data Verdict { rcode: Rcode, expires: Moment, deadline: Moment? = none, key: Name? = none }
 
-data VerdictIndexes { expiry: store.Index<(Name, Moment)> }
+// No key's room is "unsigned", since each label of a name ends with a dot.
+fn room_of(key: Name?) -> Text {
+  if key is some(name) { Text(name) } else { "unsigned" }
+}
+
+data VerdictIndexes { expiry: store.Index<(Name, Text, Moment)> }
 
 VerdictIndexes is store.Indexes<Fingerprint, Verdict> {
-  fn add_keys(edit self, id: Fingerprint, verdict: Verdict) { @expiry.add((id.0, verdict.expires)) }
+  fn add_keys(edit self, id: Fingerprint, verdict: Verdict) {
+    @expiry.add((id.0, room_of(verdict.key), verdict.expires))
+  }
 }
 
 pub type Verdicts {
@@ -58,18 +67,25 @@ pub fn Verdicts.may_have_tried(self, id: Fingerprint, deadline: Moment) -> Bool 
   @rows.get(id)?.deadline == deadline or (@forgotten.get(id.0) is some(past) and past.has(deadline))
 }
 
-// How many verdicts a zone has, with any that have expired and aren't cleared yet.
-pub spec fn Verdicts.count(self, apex: Name) -> Int { @rows.count_in(:under(apex)) }
+// Whether an update's verdict takes a place in this key's room, or in the one for unsigned updates.
+pub spec fn Verdicts.is_in_room(self, id: Fingerprint, key: Name?) -> Bool {
+  @rows.row(id) is some(verdict) and verdict.key == key
+}
 
-// Clears some of a zone's expired verdicts, and returns whether there's room for another. A verdict
-// is never dropped early to make room.
-pub fn Verdicts.make_room(edit self, apex: Name, now: Moment, limit: Int) -> Bool {
-  for id in @rows.all_by(it => it.expiry).under(apex).limit(sweep_size).keys() {
+// How many verdicts are in a room, with any that have expired and aren't cleared yet.
+pub fn Verdicts.count(self, apex: Name, key: Name?) -> Int {
+  @rows.all_by(it => it.expiry).under((apex, room_of(key))).count()
+}
+
+// Clears some of a room's expired verdicts, and returns whether it can take another. A verdict is
+// never dropped early to make room.
+pub fn Verdicts.make_room(edit self, apex: Name, key: Name?, now: Moment, limit: Int) -> Bool {
+  for id in @rows.all_by(it => it.expiry).under((apex, room_of(key))).limit(sweep_size).keys() {
     if @recall(id, now) is not none { break }
     @forget(id)
   }
 
-  @rows.count_under(apex) < limit
+  @count(apex, key) < limit
 }
 
 fn Verdicts.forget(edit self, id: Fingerprint) {
@@ -86,9 +102,10 @@ fn Verdicts.forget(edit self, id: Fingerprint) {
 pub fn Verdicts.remember(
   edit self,
   id: Fingerprint,
+  key: Name?,
   rcode: Rcode,
   now: Moment,
   deadline: Moment? = none,
 ) {
-  @rows.put(id, Verdict { rcode, expires: max(now + lifetime, deadline else now), deadline })
+  @rows.put(id, Verdict { rcode, expires: max(now + lifetime, deadline else now), deadline, key })
 }

@@ -6,7 +6,7 @@ fn id_of(zone: Str, number: u8) -> Fingerprint { fingerprint(named(zone), :v4(1)
 
 test "a verdict is for one message from one address, for five minutes" {
   var verdicts = Verdicts()
-  verdicts.remember(id_of("a.test", 1), :name_exists, start)
+  verdicts.remember(id_of("a.test", 1), none, :name_exists, start)
   expect verdicts.recall(id_of("a.test", 1), start + 5m - 1ms) == :name_exists
   expect verdicts.recall(id_of("a.test", 1), start - 1h) == :name_exists
   expect verdicts.recall(id_of("a.test", 1), start + 5m) is none
@@ -14,21 +14,21 @@ test "a verdict is for one message from one address, for five minutes" {
   expect verdicts.recall(fingerprint(named("a.test"), :v4(2), [1]), start) is none
 }
 
-test "a full zone waits for its oldest verdict to expire, and other zones don't" {
+test "a full room waits for its oldest verdict to expire, and other zones don't" {
   var verdicts = Verdicts()
   for i in 0..30 {
-    verdicts.remember(id_of("a.test", u8(i)), :no_error, start + 1s * i)
+    verdicts.remember(id_of("a.test", u8(i)), none, :no_error, start + 1s * i)
   }
 
-  expect not verdicts.make_room(named("a.test"), start + 5m - 1ms, limit: 30)
-  expect verdicts.make_room(named("inner.a.test"), start, limit: 30)
-  expect verdicts.make_room(named("test"), start, limit: 30)
+  expect not verdicts.make_room(named("a.test"), none, start + 5m - 1ms, limit: 30)
+  expect verdicts.make_room(named("inner.a.test"), none, start, limit: 30)
+  expect verdicts.make_room(named("test"), none, start, limit: 30)
 
-  expect verdicts.make_room(named("a.test"), start + 5m, limit: 30)
+  expect verdicts.make_room(named("a.test"), none, start + 5m, limit: 30)
   expect verdicts.rows.size() == 29
 
   for _ in 0..2 {
-    expect verdicts.make_room(named("a.test"), start + 1h, limit: 30)
+    expect verdicts.make_room(named("a.test"), none, start + 1h, limit: 30)
   }
 
   expect verdicts.rows.size() == 0
