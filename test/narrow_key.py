@@ -1,19 +1,49 @@
 #!/usr/bin/env python3
 """Has certbot take all that it can of a zone in the built server, and checks that deploy goes on."""
-from agency import ANY, NOERROR, TXT, Server, below_zone, rcode, record, serial, update
+from agency import ANY, NOERROR, REFUSED, TXT, Server, below_zone, look_up, rcode, record, serial
+from agency import update, wire
 from busy_zone import ROOM, SERVFAIL, flood
-from signed import CHALLENGE, GRANTS, ZONE, Signed, restart, verdict, write_config
+from signed import CHALLENGE, GRANTS, ZONE, Signed, note, restart, verdict, write_config
 from tcp import add_address
 
 
+def large_note(number, letter=b"x"):
+    """Its value has 3,600 bytes."""
+    return note(f"n{number:04}.{CHALLENGE}", (b"\xef" + letter * 239) * 15)
+
+
+def delete_notes(label):
+    return record(below_zone(f"{label}.{CHALLENGE}"), TXT, ANY)
+
+
+def check_last_mebibyte_is_left():
+    """Returns how many verdicts certbot was given."""
+    apex_size = len(f"{ZONE}.") + 12 + len(wire("ns.test"))
+    count = ((7 << 20) - apex_size) // (len(f"n0000.{CHALLENGE}.{ZONE}.") + 12 + 3600)
+    for number in range(count):
+        assert verdict("certbot", [large_note(number)]) == NOERROR
+    refused = Signed("certbot", update(ZONE, [large_note(count)]))
+    assert refused.send().rcode == REFUSED and serial(ZONE) == 1 + count
+
+    for number in range(count, count + 11):
+        assert verdict("deploy", [large_note(number)]) == NOERROR
+    assert refused.send().rcode == REFUSED
+    assert verdict("certbot", [note(CHALLENGE, b"\0")]) == REFUSED
+    assert verdict("certbot", [delete_notes("n0000"), large_note(0, b"y")]) == NOERROR
+    assert verdict("certbot", [delete_notes("n0001")]) == NOERROR
+    assert look_up(f"n0001.{CHALLENGE}.{ZONE}", TXT) == [] and serial(ZONE) == count + 14
+    return count + 4
+
+
 def no_change(number):
-    return Signed("certbot", update(ZONE, [record(below_zone(f"{number}.{CHALLENGE}"), TXT, ANY)]))
+    return Signed("certbot", update(ZONE, [delete_notes(number)]))
 
 
-def check_full_room_leaves_the_others(server):
+def check_full_room_leaves_the_others(server, held):
+    before = serial(ZONE)
     first = no_change(0)
     assert first.send().rcode == NOERROR
-    flood(range(1, ROOM), lambda number: no_change(number).bytes, NOERROR)
+    flood(range(held + 1, ROOM), lambda number: no_change(number).bytes, NOERROR)
 
     for label in ("before", "after"):
         assert no_change(ROOM).send().rcode == SERVFAIL
@@ -21,10 +51,11 @@ def check_full_room_leaves_the_others(server):
         assert verdict("deploy", [add_address(label, 1)]) == NOERROR
         assert rcode(update(ZONE, [add_address(label, 2)])) == NOERROR
         restart(server)
-    assert serial(ZONE) == 5
+    assert serial(ZONE) == before + 4
 
 
 with Server(networks={"a.test": "127.0.0.1/32"}) as server:
     write_config(grants=GRANTS, allow_unsigned=True)
     restart(server)
-    check_full_room_leaves_the_others(server)
+    held = check_last_mebibyte_is_left()
+    check_full_room_leaves_the_others(server, held)
