@@ -143,6 +143,10 @@ pub fn Config.zone_of(self, name: Name) -> Name? {
   apex
 }
 
+pub fn Config.is_narrow(self, key: Name?, apex: Name) -> Bool {
+  @zones.get(apex) is some(zone) and zone.access.is_narrow(key, apex)
+}
+
 // A name above another of this server's zones exists, even if its own zone has nothing there.
 pub fn Config.has_zone_within(self, name: Name) -> Bool {
   @zones.any((apex, _) => apex.is_within(name))

@@ -26,6 +26,22 @@ pub fn Access.check(self, key: Name?, changes: [Change]) {
   if held.is_empty() { fail NotGranted { first: none } }
 }
 
+// Whether this is a key that has no grant for the whole of the zone, with every type.
+pub fn Access.is_narrow(self, key: Name?, apex: Name) -> Bool {
+  // A key that's kept from any set in the zone is narrow.
+  claim every name: Name, kind: Kind {
+    if key is some(signer) and name.is_within(apex) and not @lets(signer, name, kind) { result }
+  }
+
+  // One that may delete everything at the apex isn't, and nor is an unsigned update.
+  claim if key is none or @permits(key, [Change { name: apex, action: :delete_all }]) { not result }
+
+  signer = key else return false
+  not @grants.any(
+    grant => grant.key == signer and apex.is_within(grant.name) and grant.kinds is none
+  )
+}
+
 fn Grant.covers(self, change: Change) -> Bool {
   if not change.name.is_within(@name) { return false }
   kinds = @kinds else return true

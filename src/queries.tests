@@ -139,7 +139,7 @@ test "a referral with the smallest addresses leaves none out" {
     + List.filled_by(20, i => address("x", u8(i)))
     + [address("y", 1)]
   update = Update { apex: names.root, changes: (servers + glue).map(record => samples.add(record)) }
-  zones.apply(update, config)
+  zones.apply(update, config, none)
 
   request = parsed(with_edns(query("sub", a), 4_096)) else panic("a bad request")
   reply = receive(replies.write(request, answer(config, zones, request.question, :udp), :udp))

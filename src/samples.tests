@@ -44,7 +44,7 @@ pub fn new_zones() -> Zones {
 pub fn zones_with(records: [Record]) -> Zones {
   var zones = new_zones()
   changes = records.map(record => add(record))
-  zones.apply(Update { apex: named("a.test"), changes }, config())
+  zones.apply(Update { apex: named("a.test"), changes }, config(), none)
   zones
 }
 

@@ -146,6 +146,11 @@ pub fn State.settle(
     @zones.is_reachable(update.apex, config)
   }
 
+  // Nor does a narrow key's update grow the zone beyond 7 MiB.
+  claim if config.is_narrow(key, update.apex) {
+    @zones.leaves_room_for_others((old self).zones, update.apex)
+  }
+
   // A caller who is told of a failure can count on the zones being as they were.
   claim if result.rcode() != :no_error { identical(@zones, (old self).zones) }
 
@@ -154,7 +159,7 @@ pub fn State.settle(
   if not @verdicts.make_room(update.apex, key, now, max_verdicts) { return :no_room }
 
   var outcome = Outcome.applied
-  @zones.apply(update, config) catch refusal { outcome = :refused(refusal) }
+  @zones.apply(update, config, key) catch refusal { outcome = :refused(refusal) }
   @verdicts.remember(id, key, outcome.rcode(), now, deadline)
   outcome
 }

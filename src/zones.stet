@@ -97,7 +97,7 @@ pub fn Zones.configure(edit self, apex: Name, authority: Authority, name_servers
 // ## Updates
 
 // Makes all of an update's changes, or fails and makes none.
-pub fn Zones.apply(edit self, update: Update, config: Config) {
+pub fn Zones.apply(edit self, update: Update, config: Config, key: Name?) {
   // A refused update leaves every zone exactly as it was.
   claim if fails { identical(self, old self) }
 
@@ -108,6 +108,9 @@ pub fn Zones.apply(edit self, update: Update, config: Config) {
 
   // No update takes away a zone's last working name server.
   claim if (old self).is_reachable(update.apex, config) { @is_reachable(update.apex, config) }
+
+  // A narrow key never grows a zone beyond 7 MiB.
+  claim if config.is_narrow(key, update.apex) { @leaves_room_for_others(old self, update.apex) }
 
   apex = update.apex
   for condition in update.conditions {
@@ -307,6 +310,11 @@ spec fn Zones.is_reachable_with(
     host != names.root
       and (node.has(protocol.a) or node.has(protocol.aaaa) or config.zone_of(host) != apex)
   }
+}
+
+pub spec fn Zones.leaves_room_for_others(self, was: Zones, apex: Name) -> Bool {
+  before = was.zones.row(apex) else return true
+  @zones.row(apex) is some(after) and after.size <= max(before.size, 7 * 1024 * 1024)
 }
 
 spec fn Zones.holds(self, apex: Name, name: Name, kind: Kind, value: List<u8>) -> Bool {

@@ -1,12 +1,13 @@
 import server/saved_state
 import ./client { address, alias, name_server, named, note }
+import ./grants { Grant }
 import ./protocol { a, cname, ns, txt }
 import ./samples { add, delete, delete_name, delete_set, zones_with }
 import ./state { State }
 
 const apex = Name("test.a.")
 
-fn Zones.run(edit self, update: Update) { @apply(update, samples.config()) }
+fn Zones.run(edit self, update: Update) { @apply(update, samples.config(), none) }
 
 fn Zones.change(edit self, changes: List<Change>) { @run(Update { apex, changes }) }
 
@@ -192,6 +193,37 @@ test "a full zone takes a new record only in place of an old one" {
 
   zones.change([delete_name("new.a.test")])
   expect zones.zone(apex).size == max_zone_size - "new.a.test.".size - 16
+}
+
+// A grant for the key "job", and whether it lifts the lower limit.
+table Leave   | name: Str    | kinds: List<Kind>? | is_wide: Bool {
+  whole       | "a.test"     | none               | true
+  typed       | "a.test"     | [txt, a, ns]       | false
+  below       | "www.a.test" | none               | false
+  typed_below | "www.a.test" | [txt]              | false
+}
+
+test "a narrow key may grow a zone just to 7 MiB, and any other sender to 8" {
+  var config = samples.config(), zones = zones_with([note("www.a.test", "xx")])
+  leaves = [each(Leave.all), each(Leave.all)]
+  config.zones[apex].access.grants = [Grant { key: named("other"), name: apex }]
+    + leaves.map(held => Grant { key: named("job"), name: named(held.name), kinds: held.kinds })
+  config.zones[named("b.test")].access.grants = [Grant { key: named("job"), name: named("b.test") }]
+
+  key = each(none, some(named("job")))
+  size = (each(7, 8) << 20) + each(-1, 0, 1)
+  growth = each(-1, 0, 1)
+  if size > 8 << 20 { return }
+  zones.zones.put(apex, Zone { ..zones.zone(apex), size })
+
+  changes = [delete_set("www.a.test", txt), add(note("www.a.test", "y".repeat(2 + growth)))]
+  limit = if key is none or leaves.any(held => held.is_wide) { 8 << 20 } else { 7 << 20 }
+  if growth > 0 and size + growth > limit {
+    expect zones.apply(Update { apex, changes }, config, key) fails :zone_too_large
+  } else {
+    zones.apply(Update { apex, changes }, config, key)
+    expect zones.zone(apex).size == size + growth
+  }
 }
 
 // Whether the store would save an edit of the apex that didn't go through `apply`.
