@@ -25,7 +25,7 @@
 13. No secret appears in a reply, the log, an error message or the data folder.
 14. A name that's being swapped has its old records or its new ones at every moment, never both and
     never neither.
-15. No key can use up another's room for verdicts.
+15. No key can use up another's room for verdicts, and a narrow key never grows a zone beyond 7 MiB.
 
 ## Other rules
 
@@ -116,6 +116,8 @@
 ### Limits
 - An update is REFUSED if it would leave a record set over 3,800 bytes, a name over 16 KiB or a zone
   over 8 MiB. A record counts as its value and 12 bytes more, and a zone also counts each name once.
+- A key is narrow in a zone unless one of its grants there covers the apex and has no `types`. Its
+  update is REFUSED if, after any swap, it would make the zone larger and leave it over 7 MiB.
 - In each zone, each key has room for 100,000 verdicts, and unsigned updates together have another
   such room. An update whose own room is full gets SERVFAIL, until a verdict there expires.
 - Verdicts that were saved before keys had rooms are in the room for unsigned updates. An expired

@@ -92,6 +92,9 @@ address. certbot's `--dns-rfc2136-credentials` file is then:
 
 - The log names a signed update's key. A refusal over grants is logged as `not_granted`, with the
   first name and type that weren't covered.
+- A key is narrow in a zone unless it has a grant for the apex with no `types`, as deploy does. A narrow
+  key can grow the zone only to 7 MiB, which leaves the last of its 8 MiB for the others. **Narrow keys
+  share those 7 MiB, so they can crowd out each other's records.**
 - While a zone has `allow_unsigned`, grants confine nobody who can send from a listed address, since
   they can leave the signature off.
 - Keep the clocks within five minutes of each other. If the server's is set back, it gives BADTIME to
@@ -146,6 +149,8 @@ at the header of its reply. They share these gaps:
   to the server's: within the margin that it names (its fudge), and within 300 seconds.
 - A key's update is saved only if its grants cover every change, and every set that a swap removes.
   Each set that the key isn't granted keeps its records and its TTL.
+- A narrow key's update never makes a zone larger and leaves it over 7 MiB. Any key that's kept from
+  some set in the zone is narrow.
 - The address check passes every listed address, and the check of grants passes all that they permit.
 - A message by TCP is handled only once all of the bytes that its length announced have arrived.
 
@@ -210,7 +215,7 @@ at the header of its reply. They share these gaps:
 - That another address or other bytes give another fingerprint, that a room holds no more than
   100,000 verdicts, and that its places come back as they expire.
 - That the size which is kept for a zone is the total of its records. It's proved to move with each
-  update, and the 8 MiB limit is proved of that number.
+  update, and the limits of 7 and 8 MiB are proved of that number.
 - That a confirmed update and its verdict outlast a kill, a power failure or a bad disk, and that
   updates sent at the same moment take turns. That a query never sees half of a swap.
 - Answers to queries. Generated updates, and queries after them, are also compared with a plain model.

@@ -138,7 +138,7 @@ pub fn State.settle(
   }
 
   claim if result is :applied | :refused(_) and result.rcode() != :no_error {
-    (old self).zones.has_grounds(update, config, result.rcode())
+    (old self).zones.has_grounds(update, config, key, result.rcode())
   }
 
   // Whatever its verdict, it doesn't take away the zone's last working name server.

@@ -14,6 +14,9 @@ const transfer_timers: [u32; 3] = [7_200, 3_600, 1_209_600]
 // So that one client can't use up the memory that all of them share.
 const max_zone_size = 8 << 20
 
+// A narrow key can't grow a zone beyond this, which leaves the rest for those who look after it.
+const max_narrow_size = 7 << 20
+
 // What the config says of a zone's SOA record. `ttl` is also how long a resolver may remember that
 // a record is absent.
 pub data Authority { primary: Name, contact: Name, ttl: u32 }
@@ -102,7 +105,7 @@ pub fn Zones.apply(edit self, update: Update, config: Config, key: Name?) {
   claim if fails { identical(self, old self) }
 
   // An update is refused only for a failed precondition, or a result that would break a rule.
-  claim if fails refusal { (old self).has_grounds(update, config, refusal.rcode) }
+  claim if fails refusal { (old self).has_grounds(update, config, key, refusal.rcode) }
 
   claim if succeeds { @results_from(old self, update) }
 
@@ -122,6 +125,10 @@ pub fn Zones.apply(edit self, update: Update, config: Config, key: Name?) {
 
   zone = @zone(apex)
   size = @checked_size(apex, changed, zone.size)
+  if size > max(zone.size, max_narrow_size) and config.is_narrow(key, apex) {
+    fail Refusal.zone_too_large
+  }
+
   if not @has_working_server(apex, changed, config) and @has_working_server(apex, Map(), config) {
     fail Refusal.no_working_name_server
   }
@@ -430,7 +437,13 @@ spec fn rcode_if_unmet(condition: Condition) -> Rcode {
 
 // Whether an update has earned this error. It's that of the first precondition that fails, or if
 // they all hold, it's REFUSED for a result that isn't permitted.
-pub spec fn Zones.has_grounds(self, update: Update, config: Config, rcode: Rcode) -> Bool {
+pub spec fn Zones.has_grounds(
+  self,
+  update: Update,
+  config: Config,
+  key: Name?,
+  rcode: Rcode,
+) -> Bool {
   opaque
   apex = update.apex
   fails_a_condition = any at, condition in update.conditions {
@@ -444,6 +457,9 @@ pub spec fn Zones.has_grounds(self, update: Update, config: Config, rcode: Rcode
       and changed.size > 0
       and @zones.row(apex) is some(zone)
       and (not @permits(apex, changed, zone.size)
+        or (config.is_narrow(key, apex)
+          and @growth(apex, changed) > 0
+          and zone.size + @growth(apex, changed) > 7 * 1024 * 1024)
         or (@is_reachable(apex, config) and not @is_reachable_with(apex, changed, config)))
   }
 
