@@ -990,6 +990,36 @@ test "a zone with grants refuses an unsigned update, until it allows those" {
   })
 }
 
+// Gives a.test, which has no grants, some more fields.
+fn a_with(fields: Str) -> Text {
+  config_file.replace(`"name": "a.test",`, "\"name\": \"a.test\", {fields},")
+}
+
+fn expect_bad_config(text: Str, complaint: Str) {
+  files: [(Str, [u8])] = [("zones.json", text)]
+  scenarios.run(main, autostart: false, files: files, () => {
+    result = run_command(flags.join(" "))
+    expect result.exit_code == 2 and result.stderr.contains(complaint)
+  })
+}
+
+test "a zone that's closed to unsigned updates needs grants" {
+  expect_bad_config(a_with(`"allow_unsigned": false`), "a.test. needs `grants`")
+}
+
+test "allow_unsigned may be false with an empty list of grants, and true with none" {
+  with_server(() => {
+    restart_with(a_with(`"allow_unsigned": false, "grants": []`))
+    expect verdict("script", take_www(1)) == :refused
+    restart_with(a_with(`"allow_unsigned": true`))
+    expect verdict("script", take_www(1)) == :no_error
+  })
+}
+
+test "allow_unsigned can't be null" {
+  expect_bad_config(a_with(`"allow_unsigned": null`), "allow_unsigned")
+}
+
 fn verdict_as(signer: Signer, message: [u8]) -> Rcode {
   exchange(signer, signed(signer, message)).rcode
 }
