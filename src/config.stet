@@ -27,7 +27,7 @@ data ZoneEntry {
   ttl: Ttl = 300,
   allow_updates: List<addr.Net>,
   grants: List<GrantEntry>?,
-  allow_unsigned: Bool = false,
+  allow_unsigned: Bool?,
   swap_aliases: Bool = false,
 } where not name_servers.is_empty(), "a zone needs a name server"
 
@@ -85,6 +85,11 @@ pub fn read(path: Path) -> Config {
 }
 
 fn access_of(zone: ZoneEntry) -> Access {
+  // `allow_unsigned` always means what it says. If it's left out, it's grants that close a zone.
+  claim if succeeds {
+    result.allows_unsigned == (zone.allow_unsigned else (zone.grants is none))
+  }
+
   entries = zone.grants else return Access {}
   Access {
     grants: entries.map(entry => Grant {
@@ -92,7 +97,7 @@ fn access_of(zone: ZoneEntry) -> Access {
       name: name_of(entry.name else zone.name),
       kinds: entry.types.map(types => types.map(text => kind_of(text))),
     }),
-    allows_unsigned: zone.allow_unsigned,
+    allows_unsigned: zone.allow_unsigned == true,
   }
 }
 
