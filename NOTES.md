@@ -94,7 +94,8 @@
 
 ### Grants
 - A zone with `grants`, even an empty list, gives an unsigned update REFUSED, unless it has
-  `allow_unsigned`. In a zone without `grants`, that field has no effect.
+  `allow_unsigned` set to `true`. In a zone without `grants`, `true` has no effect, and `false` is a
+  bad config.
 - A signed update needs a grant for its key in its zone, and one that covers each change, even a
   change that would alter nothing. Otherwise it's REFUSED. Its preconditions may test anything in
   the zone.

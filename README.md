@@ -24,7 +24,7 @@ has:
 | `ttl` | The TTL of the SOA, of those first NS records and of negative answers. 300 if left out |
 | `allow_updates` | The networks that may update the zone. Anyone may query it |
 | `grants` | What each key may change. With this, even empty, the zone refuses unsigned updates. Without it, it refuses signed ones |
-| `allow_unsigned` | `true` lets the listed networks go on changing anything unsigned, in a zone with `grants` |
+| `allow_unsigned` | `true` lets the listed networks go on changing anything unsigned, in a zone with `grants`. `false` needs `grants`, even an empty list |
 | `swap_aliases` | `true` lets an added alias replace a name's addresses, and an added address its alias. `false` if left out |
 
 Every other record comes from an update, sent by an RFC 2136 client. Give each new update a new
@@ -144,7 +144,8 @@ at the header of its reply. They share these gaps:
 **Who may update**
 - An update is saved only if its zone lists the sender's address. It changes only names within that
   zone, and no other zone.
-- An unsigned update is saved only if its zone allows unsigned ones.
+- An unsigned update is saved only if its zone allows unsigned ones. Once a zone's entry in the config
+  is parsed, that's worked out as its `allow_unsigned` says, or else from whether it has `grants`.
 - A signed update is saved only if its MAC checked out under its key's secret, and its time was close
   to the server's: within the margin that it names (its fudge), and within 300 seconds.
 - A key's update is saved only if its grants cover every change, and every set that a swap removes.

@@ -90,6 +90,11 @@ fn access_of(zone: ZoneEntry) -> Access {
     result.allows_unsigned == (zone.allow_unsigned else (zone.grants is none))
   }
 
+  if zone.allow_unsigned == false and zone.grants is none {
+    which: LogLine = "zone {name_of(zone.name).display()}"
+    fail settings.invalid("--config", "{which} needs `grants`, since its `allow_unsigned` is false")
+  }
+
   entries = zone.grants else return Access {}
   Access {
     grants: entries.map(entry => Grant {
