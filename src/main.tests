@@ -1569,3 +1569,21 @@ test "when scripts each take away a working name server at once, one is left" {
     })
   })
 }
+
+// ## CAA records
+
+fn authorization(value: [u8]) -> Record {
+  Record { name: named("b.test"), kind: 257, ttl: 60, value: copy value }
+}
+
+test "a CAA record is served only if its tag is letters and digits" {
+  good = authorization(concat([[0, 5], "issue", "ca.example"]))
+  with_keys(() => {
+    for bad in [authorization([0, 0]), authorization([0, 3, 0x61, 0x20, 0x62])] {
+      expect verdict_as(deploy, update_b([add(bad)])) == :format_error
+    }
+
+    expect verdict_as(deploy, update_b([add(good)])) == :no_error
+    expect look_up("b.test", 257).answers == [good] and serial("b.test") == 2
+  })
+}
