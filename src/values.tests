@@ -62,6 +62,32 @@ test "a value that's too short or too long for its kind is malformed" {
     (15, [0]),
     (16, []),
     (16, [1, 'a', 2, 'b']),
+    (257, [0]),
+    (257, [0, 2, 'a']),
   ]
   for (kind, value) in cases { expect value_of(kind, value) is none }
+}
+
+// A CAA value has to be kept as it came if its tag is well formed (RFC 8659), and else refused.
+fn check_caa(flags: u8, tag: [u8], rest: [u8]) {
+  allowed = "abcdefghijklmnopqrstuvwxyzABCDEFGHIJKLMNOPQRSTUVWXYZ0123456789"
+  is_tag = not tag.is_empty() and tag.all(byte => allowed.bytes.has(byte))
+  value = concat([[flags, u8(tag.size)][..], tag, rest])
+  expect value_of(257, value) == if is_tag { some(value) } else { none }
+}
+
+test "a CAA value is well formed just when its tag is" (flags: u8, tag: List<u8>, rest: List<u8>) {
+  check_caa(flags, tag.first_items(255), rest)
+}
+
+test "a CAA tag may have any letter or digit, and no other byte, in each place" {
+  for size in [1, 2, 16, 255] {
+    for at in [0, size / 2, size - 1] {
+      for byte in 0..256 {
+        var tag = List.filled(size, u8('a'))
+        tag[at] = u8(byte)
+        check_caa(0, tag, "; any value")
+      }
+    }
+  }
 }
