@@ -57,6 +57,8 @@
   its size, so taking the inner zone out again undoes adding it. Its serial stays both times.
 - Any type of record may be stored, except DNAME, which is REFUSED. A TTL of 2^31 or more is FORMERR.
   Only the values of well-known types are checked, so a malformed HTTPS or DS record is served as sent.
+- A CAA value whose tag isn't one or more ASCII letters and digits is FORMERR, in a deletion or a
+  precondition too. So one that's already stored stays, and is served, until its set is deleted.
 - Names are stored in lower case, including those in the values of well-known types such as MX.
 - An unsigned retransmission is the same bytes, message ID included, from the same address within
   five minutes. It may come from any port, by UDP or TCP.

@@ -26,6 +26,14 @@ test "a missing name is told from a missing kind of record" {
   expect ask(zones, "www.a.test", each(a, soa)) == nothing(zones, :no_such_name)
 }
 
+test "a malformed CAA value that's already stored is still served, as its set grows" {
+  stored = Record { name: named("a.test"), kind: 257, ttl: 60, value: [0, 0] }
+  added = Record { ..stored, value: [0, 1, 'i'] }
+  var zones = zones_with([stored])
+  zones.apply(Update { apex: stored.name, changes: [samples.add(added)] }, samples.config(), none)
+  expect ask(zones, "a.test", 257) == answered([stored, added])
+}
+
 test "the innermost zone answers" {
   zones = samples.new_zones()
   expect ask(zones, "www.inner.a.test", a).authority == [zones.soa(named("inner.a.test"))]

@@ -3,8 +3,9 @@ import ./names
 import ./protocol { Kind }
 import ./requests { Entry }
 
-// A string is a length byte and that many more. `strings` is one or more of them.
-type Field = fixed(Size) | name | string | strings | rest
+// A string is a length byte and that many more. `strings` is one or more of them, and a `tag` is a
+// string of one or more ASCII letters and digits.
+type Field = fixed(Size) | name | string | strings | tag | rest
 
 // This has every kind whose names a client may compress (RFC 3597, section 4), since their pointers
 // would mean nothing in another message.
@@ -23,7 +24,7 @@ fn layout(kind: Kind) -> List<Field> {
     30 => [:name, :rest]                                 // NXT
     33 => [:fixed(6), :name]                             // SRV
     35 => [:fixed(4), :string, :string, :string, :name]  // NAPTR
-    257 => [:fixed(1), :string, :rest]                   // CAA
+    257 => [:fixed(1), :tag, :rest]                      // CAA
     else => [:rest]
   }
 }
@@ -43,6 +44,7 @@ pub fn read(message: [u8], entry: Entry) -> List<u8>? {
       :fixed(size) => at + size
       :string => try end_of_string(bytes, at)
       :strings => try end_of_strings(bytes, at)
+      :tag => try end_of_tag(bytes, at)
       :rest => bytes.size
     }
 
@@ -59,4 +61,14 @@ fn end_of_strings(bytes: [u8], start: Int) -> Int? {
   var at = try end_of_string(bytes, start)
   while at < bytes.size { at = try end_of_string(bytes, at) }
   at
+}
+
+fn end_of_tag(bytes: [u8], at: Int) -> Int? {
+  end = try end_of_string(bytes, at)
+  tag = try bytes.slice(at + 1, end)
+  if not tag.is_empty() and tag.all(byte => byte.is_letter() or byte.is_digit()) {
+    end
+  } else {
+    none
+  }
 }
