@@ -1587,3 +1587,31 @@ test "a CAA record is served only if its tag is letters and digits" {
     expect look_up("b.test", 257).answers == [good] and serial("b.test") == 2
   })
 }
+
+// ## The config's name servers
+
+fn served_by(hosts: [Text]) -> Text {
+  listed = hosts.map(server => "\"{server}\"").join(", ")
+  config_file.replace("a.test", "c.test").replace(`["ns.test"]`, "[{listed}]")
+}
+
+// A hundred of these make a set of just 3,800 bytes.
+fn numbered_servers(count: Size) -> List<Text> {
+  List.filled_by(count, i => "server{(i + 1).zero_pad(3)}.agency.example")
+}
+
+test "a config may list name servers up to the limit on a set, and repeats don't count" {
+  hosts = numbered_servers(100)
+  with_server(() => {
+    restart_with(served_by(hosts + ["SERVER001.agency.example."]))
+    expect verdict("script", update([add(note("c.test", "1"))], zone: "c.test")) == :no_error
+    expect resolve("c.test", ns, none).answers.map(record => protocol.target_of(record))
+      == hosts.map(server => named(server))
+  })
+}
+
+test "a config with name servers beyond the limit on a set is bad" {
+  one_letter_more = numbered_servers(99) + ["servers100.agency.example"]
+  hosts = each(one_letter_more, numbered_servers(300), numbered_servers(4_000))
+  expect_bad_config(served_by(hosts), "3,800 bytes")
+}
