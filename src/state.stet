@@ -31,9 +31,13 @@ pub State is saved_state.Stored {
     kept_name_servers = tx.keeps_rule("a zone never loses its last name server", has_name_servers)
     proved require kept_name_servers
 
-    // The serial advances when a zone changes, and only then. This one is proved, and never runs.
+    // These are proved, and never run.
     if not tx.skips_proof {
+      // The serial advances when a zone changes, and only then.
       proved require every apex: Name { after.zones.follows_at(before.zones, apex) }
+
+      // Whatever writes a name's records leaves it and each of its sets within the size limits.
+      proved require after.zones.kept_to_limits(before.zones)
     }
   }
 }

@@ -83,6 +83,7 @@ pub fn Zones.configure(edit self, apex: Name, authority: Authority, name_servers
   claim @zones.differs_only_at((old self).zones, apex)
   claim @zones.row(apex) is some(zone) and zone.authority == authority
   claim @follows_at(old self, apex)
+  claim @kept_to_limits(old self)
 
   if @zones.get(apex) is some(zone) {
     if zone.authority != authority {
@@ -108,6 +109,7 @@ pub fn Zones.apply(edit self, update: Update, config: Config, key: Name?) {
   claim if fails refusal { (old self).has_grounds(update, config, key, refusal.rcode) }
 
   claim if succeeds { @results_from(old self, update) }
+  claim @kept_to_limits(old self)
 
   // No update takes away a zone's last working name server.
   claim if (old self).is_reachable(update.apex, config) { @is_reachable(update.apex, config) }
@@ -381,6 +383,14 @@ pub spec fn Zones.follows_at(self, was: Zones, apex: Name) -> Bool {
   before = was.zones.row(apex) else return after.serial == 1 and @node(apex, apex).has(protocol.ns)
   is_same = after.authority == before.authority and @has_same_records(was, apex)
   after.serial == if is_same { before.serial } else { before.serial +% 1 }
+}
+
+// Whether each name that has changed is within the size limits, with all of its sets.
+pub spec fn Zones.kept_to_limits(self, was: Zones) -> Bool {
+  every apex: Name, name: Name {
+    row = @nodes.row((apex, name))
+    row is not some(node) or node.fits() or identical(row, was.nodes.row((apex, name)))
+  }
 }
 
 pub spec fn Zones.is_untouched_at(self, was: Zones, apex: Name) -> Bool {
