@@ -147,6 +147,8 @@
 
 ### The config
 - Its names have only letters, digits, `-`, `_` and `*`. So a reverse zone can't have a `/`.
+- A list of `name_servers` that would make a set of over 3,800 bytes is a bad config, even for a zone
+  that's already stored. A name that's repeated counts once.
 - A secret is standard base64, with its padding. A grant's types are in upper case, and its name
   can't be in an inner zone. A `null` for `grants`, or in a grant, is a bad config.
 - `swap_aliases` is `true` or `false`, and never `null`. Changing it changes no record, serial or

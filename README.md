@@ -19,7 +19,7 @@ has:
 | Field | Meaning |
 |-|-|
 | `name` | The name at the top of the zone |
-| `name_servers` | The NS records that a new zone starts with. The first is also the SOA's primary |
+| `name_servers` | The NS records that a new zone starts with, up to 3,800 bytes as a set. The first is also the SOA's primary |
 | `contact` | The SOA's mailbox, written as a name |
 | `ttl` | The TTL of the SOA, of those first NS records and of negative answers. 300 if left out |
 | `allow_updates` | The networks that may update the zone. Anyone may query it |
@@ -180,6 +180,8 @@ at the header of its reply. They share these gaps:
 **Every change, at startup too**
 - No change leaves an alias beside another record, or takes away a zone's last NS record. The store
   also checks these two at run time.
+- No change leaves a name that it writes, or a set there, over its size limit. For a new zone's name
+  servers, that's checked each time the config is read. That it then exits with 2 is only tested.
 - A zone's serial advances by one if its records or its SOA's settings changed, and otherwise stays.
   Bringing a zone in line with the config changes none of its other records.
 

@@ -4,6 +4,7 @@ import json { Json }
 import settings
 import ./grants { Access, Grant }
 import ./names { Name }
+import ./nodes { Node }
 import ./protocol { Kind }
 import ./secrets { Secret }
 import ./zones { Authority }
@@ -44,6 +45,8 @@ pub data ZoneConfig {
   access: Access = Access {},
   swaps_aliases: Bool = false,
 }
+  where not name_servers.is_empty()
+    and not Node.of_name_servers(name_servers, authority.ttl).is_too_large()
 
 pub data Config { zones: Map<Name, ZoneConfig>, keys: Map<Name, Secret> = Map() }
 
@@ -68,6 +71,11 @@ pub fn read(path: Path) -> Config {
       primary: name_servers[0],
       contact: name_of(entry.contact),
       ttl: u32(entry.ttl),
+    }
+
+    if Node.of_name_servers(name_servers, authority.ttl).is_too_large() {
+      which: LogLine = "zone {apex.display()}"
+      fail settings.invalid("--config", "{which} has `name_servers` of over 3,800 bytes as a set")
     }
 
     zones[apex] = ZoneConfig {

@@ -73,6 +73,7 @@ pub fn Zones.soa(self, apex: Name) -> Record {
 // name servers are only for a new zone, since updates may have changed them since.
 pub fn Zones.configure(edit self, apex: Name, authority: Authority, name_servers: [Name]) {
   require not name_servers.is_empty()
+  require not Node.of_name_servers(name_servers, authority.ttl).is_too_large()
 
   // A restart changes no record that an update made, and no other zone.
   claim every other: Name, name: Name {
