@@ -8,14 +8,15 @@
 1. Only an address that a zone lists can change it, and an update changes no other zone.
 2. An update happens completely or not at all. If a precondition fails, the zone is exactly as it
    was.
-3. An update that was confirmed is never lost, and queries see it from then on.
+3. An update that was confirmed is never lost, and queries see it from then on, except for records
+   that a delegation hides, which are kept but not served.
 4. Once an update has been tried against its zone, a retransmission gets the same verdict, and isn't
    applied again. It gets no error while an earlier copy may have been saved.
 5. An alias never shares its name with other records.
 6. A zone never loses its last name server, and no update takes away its last working one.
 7. The serial number advances when the zone changes, and only then.
-8. Any record set that was confirmed can be read whole, and a reply that isn't marked truncated
-   leaves nothing out. (A referral of over 65,535 bytes is truncated even by TCP.)
+8. Any record set that was confirmed can be read whole, unless a delegation hides it, and a reply that
+   isn't marked truncated leaves nothing out. (A referral of over 65,535 bytes is truncated even by TCP.)
 9. An update is checked, applied once and remembered in the same way by TCP as by UDP.
 10. However many connections one address opens or stalls, datagrams are still answered, updates are
     still saved, and other addresses can still connect.
@@ -148,7 +149,8 @@
 ### The config
 - Its names have only letters, digits, `-`, `_` and `*`. So a reverse zone can't have a `/`.
 - A list of `name_servers` that would make a set of over 3,800 bytes is a bad config, even for a zone
-  that's already stored. A name that's repeated counts once.
+  that's already stored. A name that's repeated counts once. A stored set that's already too large
+  stays, and its apex can be changed only by an update that brings it within the limit.
 - A secret is standard base64, with its padding. A grant's types are in upper case, and its name
   can't be in an inner zone. A `null` for `grants`, or in a grant, is a bad config.
 - `swap_aliases` is `true` or `false`, and never `null`. Changing it changes no record, serial or

@@ -32,14 +32,25 @@ message ID, and to retry one, send the same bytes again. One that's signed afres
 a new update. A random ID may repeat, and the update is then taken for a retry and isn't made. So a
 script that makes the same change often should count its IDs up.
 
+**After five minutes, read the records instead of resending.** By then an unsigned copy is a new update,
+which can undo a later change, and a signed one may get BADTIME. That doesn't mean that an earlier copy
+failed.
+
 | Verdict | Meaning |
 |-|-|
 | NOERROR | The whole update is on disk |
 | NXDOMAIN, YXDOMAIN, NXRRSET, YXRRSET | A precondition failed, and nothing changed |
 | REFUSED | The address isn't allowed, the zone needs a signature, the key isn't granted it, or the update would break a rule or a limit. Nothing changed |
-| NOTAUTH, NOTZONE, FORMERR | Its key, MAC or time is bad or its zone is unknown, it names something outside its zone, or it's malformed. Nothing changed |
+| NOTAUTH, NOTZONE, FORMERR | Its key, MAC or time is bad or its zone is unknown, it names something outside its zone, or it's malformed. This copy changed nothing |
 | SERVFAIL | The zone has had too many updates from this key, or too many unsigned ones, in the last few minutes. Nothing changed, so send it again later |
-| No reply, or a closed connection | It may or may not have been saved, so send it again. If the disk is full or failing, the log says so |
+| No reply, or a closed connection | It may or may not have been saved, so send it again within five minutes. If the disk is full or failing, the log says so |
+
+A signed update that was turned away for its address or its time isn't remembered. **It can still be
+applied while its time is accepted,** if anyone sends the same bytes from a listed address.
+
+Records that a delegation hides, at or below a name with NS records of its own, are kept but not
+served. A query for them gets the referral, so they're an exception to the rules that a confirmed
+record can be read.
 
 An update is REFUSED if it would take away a zone's last working name server, which is one whose host
 has its own address in the zone, or is in another zone. **A host in another zone isn't checked,** even
@@ -171,8 +182,8 @@ at the header of its reply. They share these gaps:
   fails, counting those with values last. If they all hold, it gets REFUSED, and only because its result
   would put an alias beside another record, leave no name server, take away the last one that works
   or break a size limit.
-- A zone that had a working name server still has one after any update and its swap. Reading a host's
-  name from its NS record is only tested.
+- A zone that had a working name server still has one after any update and its swap. Listing the NS
+  records, and reading their hosts' names, are only tested.
 - An update is given NOERROR only once the store says that its change is saved, or from a remembered
   verdict. The reply has that verdict's number and the request's ID.
 - An update that the store fails to save gets no reply.
@@ -205,7 +216,7 @@ at the header of its reply. They share these gaps:
   and truncating only when they don't fit are only tested.
 
 ## What's only tested
-- Reading the config and messages, and so that the update which is applied is the one that was sent,
+- Reading the config and messages, CAA tags included, and so that the update which is applied is the one that was sent,
   that a well-formed one isn't refused as malformed, and which zone a name belongs to.
 - Finding and reading a signature, which bytes its MAC covers, a query's time, and the signing of
   replies. HMAC comes from Stet's library, which says that no cryptographer has read it.
