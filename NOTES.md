@@ -16,7 +16,8 @@
 6. A zone never loses its last name server, and no update takes away its last working one.
 7. The serial number advances when the zone changes, and only then.
 8. Any record set that was confirmed can be read whole, unless a delegation hides it, and a reply that
-   isn't marked truncated leaves nothing out. (A referral of over 65,535 bytes is truncated even by TCP.)
+   isn't marked truncated leaves nothing out. (A referral of over 65,535 bytes is truncated even by
+   TCP.)
 9. An update is checked, applied once and remembered in the same way by TCP as by UDP.
 10. However many connections one address opens or stalls, datagrams are still answered, updates are
     still saved, and other addresses can still connect.
@@ -38,8 +39,8 @@
 - The alias, name server and size rules are about an update's result, not its steps. So one update
   can replace all of a zone's name servers, or turn a host into an alias.
 - A name server works if its host has its own A or AAAA record in the zone, or doesn't belong to
-  the zone, as in an inner one. The root name never works. A wildcard's address doesn't count, unless the
-  NS record names the wildcard itself.
+  the zone, as in an inner one. The root name never works. A wildcard's address doesn't count, unless
+  the NS record names the wildcard itself.
 - An update is REFUSED if the apex had a working name server and would be left with none, after any
   swap. That's remembered. A zone with none that works only has to keep an NS record.
 - Deleting every record at a zone's apex includes its name servers, so that's refused unless the

@@ -48,9 +48,10 @@ failed.
 A signed update that was turned away for its address or its time isn't remembered. **It can still be
 applied while its time is accepted,** if anyone sends the same bytes from a listed address.
 
-Records that a delegation hides, at or below a name with NS records of its own, are kept but not
-served. A query for them gets the referral, so they're an exception to the rules that a confirmed
-record can be read.
+NS records below the apex make a delegation, which hides the other records at that name and below it.
+Those are kept but not served, and a query for them gets the referral. That's an exception to the rules
+that a confirmed record can be read. Its own DS records, and its name servers' addresses in the
+referral, are still served.
 
 An update is REFUSED if it would take away a zone's last working name server, which is one whose host
 has its own address in the zone, or is in another zone. **A host in another zone isn't checked,** even
@@ -216,8 +217,9 @@ at the header of its reply. They share these gaps:
   and truncating only when they don't fit are only tested.
 
 ## What's only tested
-- Reading the config and messages, CAA tags included, and so that the update which is applied is the one that was sent,
-  that a well-formed one isn't refused as malformed, and which zone a name belongs to.
+- Reading the config and messages, and so that the update which is applied is the one that was sent,
+  that a well-formed one isn't refused as malformed, and which zone a name belongs to. That a malformed
+  value, such as a CAA record with a bad tag, is refused.
 - Finding and reading a signature, which bytes its MAC covers, a query's time, and the signing of
   replies. HMAC comes from Stet's library, which says that no cryptographer has read it.
 - That a new signed update is taken for a possible replay only once the clock has passed its time,
@@ -239,12 +241,12 @@ at the header of its reply. They share these gaps:
 
 The scripts in test/ run the built server. agency.py has 160 scripts race over eighty zones through a
 kill, and sends the largest messages and junk. busy_zone.py fills a zone's room for unsigned verdicts,
-and narrow_key.py has certbot take all that it can of a zone while deploy goes on. ipv6.py
-tries callers on IPv6 sockets, and is skipped on a machine with no IPv6. tcp.py sends messages in
-pieces, together and at their largest, and crowd.py has one address stall and overwork its
-connections. signed.py signs and checks with Python's HMAC, up to the largest messages. swaps.py swaps
-a name while it's being queried, and thousands in one message. No test runs certbot, Terraform or
-nsupdate themselves.
+and narrow_key.py has certbot take all that it can of a zone while deploy goes on. ipv6.py tries
+callers on IPv6 sockets, and is skipped on a machine with no IPv6. tcp.py sends messages in pieces,
+together and at their largest, and crowd.py has one address stall and overwork its connections.
+signed.py signs and checks with Python's HMAC, up to the largest messages. swaps.py swaps a name while
+it's being queried, and thousands in one message. No test runs certbot, Terraform or nsupdate
+themselves.
 
 ## The code
 | In src/ | Job |

@@ -151,7 +151,7 @@ pub fn State.settle(
   }
 
   // Nor does a narrow key's update grow the zone beyond 7 MiB.
-  claim if config.is_narrow(key, update.apex) {
+  claim if config.zones.get(update.apex) is some(zone) and zone.access.is_narrow(key, update.apex) {
     @zones.leaves_room_for_others((old self).zones, update.apex)
   }
 
