@@ -11,28 +11,51 @@ import ./client {
 }
 import ./protocol { Kind, Rcode, Record, a, aaaa, cname, ns, txt }
 import ./samples { add, delete, delete_name, delete_set }
+import ./scenes/configs {
+  ConfigFile, Grant, Key, Zone, certbot_grant, certbot_key, deploy_grant, deploy_key, distant_b,
+  keyed_b, keyed_config, open_a, plain_config, with_both_keys, without_keys,
+}
 import ./updates { Change, Condition, Update }
 
 with scenarios
 
 const flags: [Str] = ["--listen", "0.0.0.0:8090", "--config", "zones.json", "--data", "data"]
 
-const config_file = """
-  \{"zones": [
-    \{"name": "a.test", "name_servers": ["ns.test"], "contact": "ops.test",
-      "allow_updates": ["127.0.0.1/32"]},
-    \{"name": "b.test", "name_servers": ["ns.test"], "contact": "ops.test",
-      "allow_updates": ["10.9.0.0/16"]}
-  ]}
-  """
-
-fn with_server(scene: fn()) {
-  scenarios.run(main, settings: flags, files: [("zones.json", config_file)], scene)
+fn with_server(file: ConfigFile, scene: fn()) {
+  scenarios.run(main, settings: flags, files: [("zones.json", file.text())], scene)
 }
 
-fn restart_with(new_config: Str) {
+// The scene has to run the server itself.
+fn before_start(config_text: Str, scene: fn()) {
+  scenarios.run(main, autostart: false, files: [("zones.json", config_text)], scene)
+}
+
+// Its twelve bytes are too few.
+const short_secret = "c2hvcnQtc2VjcmV0"
+
+// The server has to exit with 2 and this complaint, and show no secret.
+fn expect_bad_config(text: Str, complaint: Str) {
+  before_start(text, () => {
+    result = run_command(flags.join(" "))
+    expect result.exit_code == 2 and result.stderr.contains(complaint)
+    for hidden in [deploy_secret, certbot_secret, short_secret] {
+      expect not (result.stderr + result.stdout).lower_ascii().contains(hidden[..8].lower_ascii())
+    }
+  })
+}
+
+// A config whose one zone, a.test, also has these fields. It's for those that a Zone can't hold.
+fn zone_text_with(fields: Str) -> Text {
+  """
+    \{"keys": [\{"name": "deploy", "secret": "{deploy_secret}"}],
+     "zones": [\{"name": "a.test", "name_servers": ["ns.test"], "contact": "ops.test",
+       "allow_updates": ["127.0.0.1/32"], {fields}}]}
+    """
+}
+
+fn restart_with(file: ConfigFile) {
   send_sigterm()
-  write_file("zones.json", new_config)
+  write_file("zones.json", file.text())
   start(flags.map(flag => Text(flag)))
 }
 
@@ -50,7 +73,7 @@ fn serial(zone: Str = "a.test") -> u32? {
 }
 
 test "a zone in the config has an SOA record" {
-  with_server(() => {
+  with_server(plain_config, () => {
     soa_query = query("A.test", protocol.soa)
     reply = send("reader", soa_query)
     expect reply[..12] == [0, 7, 0x85, 0, 0, 1, 0, 1, 0, 0, 0, 0]
@@ -60,7 +83,7 @@ test "a zone in the config has an SOA record" {
 }
 
 test "an unknown version of EDNS and SIG(0) are turned away" {
-  with_server(() => {
+  with_server(plain_config, () => {
     soa_query = query("a.test", protocol.soa)
     expect receive(send("client", with_edns(soa_query, 1232))).rcode == :no_error
     expect receive(send("client", with_edns(soa_query, 1232, version: 1))).rcode == :bad_version
@@ -69,16 +92,16 @@ test "an unknown version of EDNS and SIG(0) are turned away" {
 }
 
 test "a restart advances the serial only if the config changed the SOA record" {
-  with_server(() => {
-    restart_with(config_file)
+  with_server(plain_config, () => {
+    restart_with(plain_config)
     expect serial() == 1
-    restart_with(config_file.replace("ops.test", "help.test"))
+    restart_with(without_keys([Zone { ..open_a, contact: "help.test" }, distant_b]))
     expect serial() == 2
   })
 }
 
 test "a reply or a scrap gets no reply, and other bad requests get an error" {
-  with_server(() => {
+  with_server(plain_config, () => {
     soa_query = query("a.test", protocol.soa)
     expect send("client", send("client", soa_query)).is_empty()
     expect send("client", soa_query[..11]).is_empty()
@@ -88,18 +111,17 @@ test "a reply or a scrap gets no reply, and other bad requests get an error" {
 }
 
 test "a bad config stops the server from starting" {
-  (good, bad, complaint) = each(
-    ("b.test", "A.test.", "twice"),
-    ("b.test", "b..test", "domain name"),
-    (`["ns.test"]`, "[]", "name server"),
-    ("10.9.0.0/16", "10.9.0.0/33", "allow_updates"),
-    ("contact", "contract", "contract"),
+  (zone, complaint) = each(
+    (Zone { name: "A.test." }, "twice"),
+    (Zone { name: "b..test" }, "domain name"),
+    (Zone { name: "b.test", name_servers: [] }, "name server"),
+    (Zone { name: "b.test", allow_updates: ["10.9.0.0/33"] }, "allow_updates"),
   )
-  files: [(Str, [u8])] = [("zones.json", config_file.replace(good, bad))]
-  scenarios.run(main, autostart: false, files: files, () => {
-    result = run_command(flags.join(" "))
-    expect result.exit_code == 2 and result.stderr.contains(complaint)
-  })
+  expect_bad_config(without_keys([open_a, zone]).text(), complaint)
+}
+
+test "a misspelled field is a bad config" {
+  expect_bad_config(zone_text_with(`"contract": "ops.test"`), "contract")
 }
 
 // ## Updates
@@ -126,7 +148,7 @@ fn take_www(number: u8) -> List<u8> {
 }
 
 test "queries see a confirmed update, even after a power failure" {
-  with_server(() => {
+  with_server(plain_config, () => {
     since = checkpoint()
     expect verdict("script", take_www(1)) == :no_error
     expect since.was_logged("update of a.test. from 127.0.0.1: applied, serial 2")
@@ -142,7 +164,7 @@ test "queries see a confirmed update, even after a power failure" {
 }
 
 test "a stranger changes nothing, and learns nothing from a precondition" {
-  with_server(() => {
+  with_server(plain_config, () => {
     changes = [add(address("www.b.test", 1))]
     expect verdict("stranger", update(changes, zone: "b.test")) == :refused
     expect verdict("stranger", update(changes, [:name_unused(named("b.test"))], zone: "b.test"))
@@ -153,14 +175,14 @@ test "a stranger changes nothing, and learns nothing from a precondition" {
 }
 
 test "an update that's signed by SIG(0) isn't applied" {
-  with_server(() => {
+  with_server(plain_config, () => {
     expect verdict("script", with_sig0(take_www(1))) == :not_authorized
     expect serial() == 1
   })
 }
 
 test "when scripts race for a name, exactly one gets it" {
-  with_server(() => {
+  with_server(plain_config, () => {
     simulate(only: [], () => {
       verdicts = tasks.map_index(3, i => verdict("script-{i}", take_www(u8(i))))
       winner = verdicts.find(:no_error) else panic("nobody won")
@@ -173,7 +195,7 @@ test "when scripts race for a name, exactly one gets it" {
 }
 
 test "two updates that are fine alone can't break a rule together" {
-  with_server(() => {
+  with_server(plain_config, () => {
     expect verdict("script", update([add(name_server("a.test", "ns2.test"))])) == :no_error
     changes = [
       delete(name_server("a.test", "ns.test")),
@@ -190,7 +212,7 @@ test "two updates that are fine alone can't break a rule together" {
 }
 
 test "with a full disk, an update is logged and gets no reply, and queries go on" {
-  with_server(() => {
+  with_server(plain_config, () => {
     set_disk_fault(:full)
     since = checkpoint()
     expect verdict("script", take_www(1)) is none
@@ -203,19 +225,19 @@ test "with a full disk, an update is logged and gets no reply, and queries go on
 }
 
 test "an update whose sync fails gets no reply, since a restart may find it" {
-  with_server(() => {
+  with_server(plain_config, () => {
     set_disk_fault(:error)
     expect verdict("script", take_www(1)) is none
 
     set_disk_fault(:ok)
-    restart_with(config_file)
+    restart_with(plain_config)
     expect verdict("script", take_www(1)) == :no_error
     expect look_up("www.a.test", a).answers == [address("www.a.test", 1)] and serial() == 2
   })
 }
 
 test "a retransmission gets no error while a restart may find its first copy" {
-  with_server(() => {
+  with_server(plain_config, () => {
     set_disk_fault(:error)
     expect verdict("script", take_www(1)) is none
     expect verdict("script", take_www(1)) is none
@@ -227,7 +249,7 @@ test "a retransmission gets no error while a restart may find its first copy" {
 }
 
 test "a query doesn't see an update that's still being saved, and a shutdown waits for it" {
-  with_server(() => {
+  with_server(plain_config, () => {
     set_disk_fault(:slow(1s))
     since = checkpoint()
     (rcode, _) = tasks.all(
@@ -244,7 +266,7 @@ test "a query doesn't see an update that's still being saved, and a shutdown wai
 
 test "behind a slow disk, only 512 updates wait, and queries go on" {
   set_time_limit(120s)
-  with_server(() => {
+  with_server(plain_config, () => {
     set_disk_fault(:slow(1s))
     (verdicts, _) = tasks.all(
       () => tasks.map_index(520, i => {
@@ -263,7 +285,7 @@ test "behind a slow disk, only 512 updates wait, and queries go on" {
 }
 
 test "whatever fails, an update is whole or absent, and a confirmed one is kept" {
-  with_server(() => {
+  with_server(plain_config, () => {
     rcode = simulate(() => verdict("script", take_www(1)))
 
     found =
@@ -279,7 +301,7 @@ test "the largest set can be read at the longest name" {
   name = [63, 63, 63, 54].map(size => "x".repeat(size)).join(".") + ".a.test"
   record = Record { name: named(name), kind: 1_000, ttl: 60, value: List.filled(3_788, u8(1)) }
   expect record.name.to_wire().size == 255
-  with_server(() => {
+  with_server(plain_config, () => {
     expect verdict("script", update([add(record)])) == :no_error
     expect receive(send("reader", with_edns(query(name, 1_000), 4_096))).answers == [record]
     expect look_up(name, 1_000).is_truncated
@@ -290,18 +312,18 @@ test "the largest set can be read at the longest name" {
 
 test "a new SOA record in the config advances the serial once, and touches no other record" {
   (edited, primary, contact, ttl) = each(
-    (`["ns2.test", "ns.test"], "contact": "ops.test"`, "ns2.test", "ops.test", 300),
-    (`["ns.test"], "contact": "help.test"`, "ns.test", "help.test", 300),
-    (`["ns.test"], "contact": "ops.test", "ttl": 7`, "ns.test", "ops.test", 7),
+    (Zone { ..open_a, name_servers: ["ns2.test", "ns.test"] }, "ns2.test", "ops.test", 300),
+    (Zone { ..open_a, contact: "help.test" }, "ns.test", "help.test", 300),
+    (Zone { ..open_a, ttl: 7 }, "ns.test", "ops.test", 7),
   )
   var value = named(primary).to_wire() + named(contact).to_wire()
   for field in [3, 7_200, 3_600, 1_209_600, ttl] { value.put_be32(u32(field)) }
   soa = Record { name: named("a.test"), kind: protocol.soa, ttl: u32(ttl), value }
 
-  with_server(() => {
+  with_server(plain_config, () => {
     expect verdict("script", take_www(1)) == :no_error
     for _ in 0..2 {
-      restart_with(config_file.replace(`["ns.test"], "contact": "ops.test"`, edited))
+      restart_with(without_keys([edited, distant_b]))
       expect look_up("a.test", protocol.soa).answers == [soa]
     }
 
@@ -312,30 +334,30 @@ test "a new SOA record in the config advances the serial once, and touches no ot
 }
 
 test "a zone that's taken out isn't served or changed, and comes back as it was" {
-  with_server(() => {
+  with_server(plain_config, () => {
     expect verdict("script", take_www(1)) == :no_error
-    restart_with(config_file.replace("a.test", "c.test"))
+    restart_with(without_keys([Zone { name: "c.test" }, distant_b]))
     expect look_up("www.a.test", a).rcode == :refused
     expect verdict("script", free_www(2)) == :not_authorized
 
-    restart_with(config_file)
+    restart_with(plain_config)
     expect look_up("www.a.test", a).answers == [address("www.a.test", 1)] and serial() == 2
   })
 }
 
 test "taking an inner zone out again undoes adding it" {
-  with_server(() => {
+  with_server(plain_config, () => {
     expect verdict("script", take_www(1)) == :no_error
-    restart_with(config_file.replace("b.test", "www.a.test"))
+    restart_with(without_keys([open_a, Zone { name: "www.a.test" }]))
     expect look_up("www.a.test", a).answers.is_empty()
 
-    restart_with(config_file)
+    restart_with(plain_config)
     expect look_up("www.a.test", a).answers == [address("www.a.test", 1)] and serial() == 2
   })
 }
 
 test "a script can make its update depend on the SOA record that it read" {
-  with_server(() => {
+  with_server(plain_config, () => {
     seen = look_up("a.test", protocol.soa).answers[0]
     unchanged = Condition.set_equals(seen.name, seen.kind, Set.of([seen.value]))
     expect verdict("script", update([add(address("www.a.test", 1))], [unchanged])) == :no_error
@@ -348,7 +370,7 @@ test "a script can make its update depend on the SOA record that it read" {
 fn free_www(id: u8) -> List<u8> { update([delete_name("www.a.test")], id: id) }
 
 test "a retransmission gets its first verdict, from any port and after a power failure" {
-  with_server(() => {
+  with_server(plain_config, () => {
     expect verdict("script", take_www(1)) == :no_error
     expect verdict("script", take_www(2)) == :name_exists
     expect verdict("script", take_www(1)) == :no_error
@@ -363,7 +385,7 @@ test "a retransmission gets its first verdict, from any port and after a power f
 }
 
 test "a verdict lasts five minutes, and isn't renewed by a retransmission" {
-  with_server(() => {
+  with_server(plain_config, () => {
     expect verdict("script", take_www(1)) == :no_error
     move_clock(295s)
     expect verdict("script", take_www(1)) == :no_error
@@ -373,7 +395,7 @@ test "a verdict lasts five minutes, and isn't renewed by a retransmission" {
 }
 
 test "another ID or other contents make another update" {
-  with_server(() => {
+  with_server(plain_config, () => {
     expect verdict("script", free_www(1)) == :no_error
     expect verdict("script", take_www(1)) == :no_error
     expect look_up("www.a.test", a).answers.size == 1
@@ -383,14 +405,14 @@ test "another ID or other contents make another update" {
 }
 
 test "a verdict stands when the disk is full, or the caller is no longer allowed" {
-  with_server(() => {
+  with_server(plain_config, () => {
     expect verdict("script", take_www(1)) == :no_error
     set_disk_fault(:full)
     expect verdict("script", take_www(2)) is none
     expect verdict("script", take_www(1)) == :no_error
 
     set_disk_fault(:ok)
-    restart_with(config_file.replace("127.0.0.1", "127.0.0.2"))
+    restart_with(without_keys([Zone { ..open_a, allow_updates: ["127.0.0.2/32"] }, distant_b]))
     expect verdict("script", take_www(1)) == :no_error
     expect verdict("script", free_www(3)) == :refused
   })
@@ -398,15 +420,15 @@ test "a verdict stands when the disk is full, or the caller is no longer allowed
 
 test "a refusal of the caller isn't remembered" {
   message = update([add(address("www.b.test", 1))], zone: "b.test")
-  with_server(() => {
+  with_server(plain_config, () => {
     expect verdict("script", message) == :refused
-    restart_with(config_file.replace("10.9.0.0/16", "127.0.0.1/32"))
+    restart_with(without_keys([open_a, Zone { ..distant_b, allow_updates: ["127.0.0.1/32"] }]))
     expect verdict("script", message) == :no_error and serial("b.test") == 2
   })
 }
 
 test "copies that arrive together are applied once, and none is confirmed before it's saved" {
-  with_server(() => {
+  with_server(plain_config, () => {
     set_disk_fault(:slow(1s))
     simulate(only: [], () => {
       began = checkpoint().at
@@ -422,7 +444,7 @@ test "copies that arrive together are applied once, and none is confirmed before
 }
 
 test "whatever fails, a script that keeps retransmitting succeeds once" {
-  with_server(() => {
+  with_server(plain_config, () => {
     simulate(() => {
       for rcode in tasks.map_index(2, i => verdict("copy-{i}", take_www(1))) {
         expect rcode is none | some(:no_error)
@@ -453,8 +475,8 @@ fn send_from(machine: Str, message: [u8]) -> List<u8> {
 fn verdict_at(machine: Str, message: [u8]) -> Rcode { receive(send_from(machine, message)).rcode }
 
 test "each machine may update just the zones that list it" {
-  with_server(() => {
-    restart_with(config_file.replace("10.9.0.0/16", "10.0.0.2/32"))
+  listing_b = Zone { name: "b.test", allow_updates: ["10.0.0.2/32"] }
+  with_server(without_keys([open_a, listing_b]), () => {
     message = update([add(address("www.b.test", 1))], zone: "b.test")
     expect verdict_at("listed", take_www(1)) == :refused
     expect verdict_at("stranger", message) == :refused
@@ -466,8 +488,7 @@ test "each machine may update just the zones that list it" {
 }
 
 test "the same bytes from another address are another update" {
-  with_server(() => {
-    restart_with(config_file.replace("127.0.0.1/32", "10.0.0.2/31"))
+  with_server(without_keys([Zone { name: "a.test", allow_updates: ["10.0.0.2/31"] }]), () => {
     expect verdict_at("first", take_www(1)) == :no_error
     expect verdict_at("second", take_www(1)) == :name_exists
     expect verdict_at("stranger", take_www(1)) == :refused
@@ -489,7 +510,7 @@ fn call(connection: Str, messages: [List<u8>]) -> List<Received> {
 test "a set that's too large for a datagram is read by TCP" {
   records = List.filled_by(15, i => note("t.a.test", "{i}".pad_end(68, 'x')))
   plain = query("t.a.test", txt)
-  with_server(() => {
+  with_server(plain_config, () => {
     expect verdict("script", update(records.map(record => add(record)))) == :no_error
     expect serial() == 2
     by_udp = receive(send("reader", with_edns(plain, 1_232)))
@@ -507,7 +528,7 @@ fn tcp_verdict(connection: Str, message: List<u8>) -> Rcode? {
 }
 
 test "an update may arrive in pieces, and is remembered whichever way each copy comes" {
-  with_server(() => {
+  with_server(plain_config, () => {
     stream = framed(take_www(1))
     for byte in stream[..stream.size - 1] {
       expect write_bytes("tool", [byte], 1ms).bytes().is_empty()
@@ -529,7 +550,7 @@ test "an update may arrive in pieces, and is remembered whichever way each copy 
 
 test "a connection's messages are handled in order, and no reply waits for a later one" {
   www = query("www.a.test", a)
-  with_server(() => {
+  with_server(plain_config, () => {
     set_disk_fault(:slow(1s))
     expect call("tool", [www, take_www(1), www]).map(reply => reply.rcode) == [:no_such_name]
     [saved, after] = call("tool", [])[..] else panic("not two more replies")
@@ -548,7 +569,7 @@ test "an error by TCP is the one that a datagram gets, and leaves the connection
     [0, 7, 0x10, 0, 0, 0, 0, 0, 0, 0, 0, 0],
     with_edns(www, 1_232),
   ]
-  with_server(() => {
+  with_server(plain_config, () => {
     for message in messages {
       reply = write_bytes("tool", framed(message), 1s)
       expect reply.bytes() == framed(send("script", message)) and not reply.is_closed()
@@ -558,7 +579,7 @@ test "an error by TCP is the one that a datagram gets, and leaves the connection
 
 test "where a datagram would get no reply, the connection closes after its earlier replies" {
   www = query("www.a.test", a)
-  with_server(() => {
+  with_server(plain_config, () => {
     answer = send("reader", www)
     unanswered = each([], copy www[..3], answer, take_www(1))
     if unanswered == take_www(1) { set_disk_fault(:full) }
@@ -569,7 +590,7 @@ test "where a datagram would get no reply, the connection closes after its earli
 }
 
 test "a message that never arrives whole changes nothing" {
-  with_server(() => {
+  with_server(plain_config, () => {
     message = take_www(1)
     stream = framed(each(message, message + [0]))
     _ = write_bytes("tool", stream[..stream.size - 1], 1s)
@@ -580,7 +601,7 @@ test "a message that never arrives whole changes nothing" {
 }
 
 test "when scripts race for a name by UDP and TCP, one gets it, and its copies agree" {
-  with_server(() => {
+  with_server(plain_config, () => {
     simulate(only: [], () => {
       verdicts = tasks.map_index(4, i => {
         message = take_www(u8(i / 2))
@@ -594,7 +615,7 @@ test "when scripts race for a name by UDP and TCP, one gets it, and its copies a
 }
 
 test "whatever fails, an update by TCP is kept if it's confirmed, and is applied once" {
-  with_server(() => {
+  with_server(plain_config, () => {
     rcode = simulate(() => tcp_verdict("tool", take_www(1)))
     expect rcode is none or (rcode == :no_error and serial() == 2)
     expect tcp_verdict("again", take_www(1)) == :no_error and serial() == 2
@@ -602,7 +623,7 @@ test "whatever fails, an update by TCP is kept if it's confirmed, and is applied
 }
 
 test "a shutdown waits for an update by TCP" {
-  with_server(() => {
+  with_server(plain_config, () => {
     set_disk_fault(:slow(4s))
     since = checkpoint()
     (rcode, _) = tasks.all(
@@ -617,7 +638,7 @@ test "a shutdown waits for an update by TCP" {
 }
 
 test "a shutdown doesn't wait for a connection that's idle or stalled" {
-  with_server(() => {
+  with_server(plain_config, () => {
     expect tcp_verdict("idle", take_www(1)) == :no_error
     _ = write_bytes("silent", [], 1ms)
     _ = write_bytes("stalled", framed(free_www(2))[..each(1, 2, 9)], 1ms)
@@ -628,7 +649,7 @@ test "a shutdown doesn't wait for a connection that's idle or stalled" {
 }
 
 test "the server doesn't start unless UDP and TCP can have the same port" {
-  scenarios.run(main, autostart: false, files: [("zones.json", config_file)], () => {
+  before_start(plain_config.text(), () => {
     expect run_command(flags.join(" ").replace("8090", "0")).exit_code == 2
     if each(true, false) { listen_at("other", 8090) } else { udp_listen_at("other", 8090) }
     result = run_command(flags.join(" "))
@@ -638,7 +659,7 @@ test "the server doesn't start unless UDP and TCP can have the same port" {
 
 test "a client that's silent or stalls within a message is disconnected after ten seconds" {
   www = framed(query("www.a.test", a))
-  with_server(() => {
+  with_server(plain_config, () => {
     sent = (www + www)[..each(0, 1, 2, 9, www.size, www.size + 9)]
     expect not write_bytes_until("client", sent, 9s, _ => false).is_closed()
     expect write_bytes_until("client", [], 2s, _ => false).is_closed()
@@ -647,7 +668,7 @@ test "a client that's silent or stalls within a message is disconnected after te
 
 test "a message has 25 seconds to arrive, but a connection that's in use stays open" {
   www = query("www.a.test", a)
-  with_server(() => {
+  with_server(plain_config, () => {
     for _ in 0..8 {
       expect not write_bytes_until("busy", framed(www), 9s, _ => false).is_closed()
     }
@@ -660,7 +681,7 @@ test "a message has 25 seconds to arrive, but a connection that's in use stays o
 test "an address has 256 connections, and gets their room back" {
   set_time_limit(120s)
   www = query("www.a.test", a)
-  with_server(() => {
+  with_server(plain_config, () => {
     rcodes = tasks.map_index(260, i => {
       wait(1ms * i)
       tcp_verdict("client-{i}", www)
@@ -676,7 +697,7 @@ test "an address has 256 connections, and gets their room back" {
 
 test "behind a slow disk, one address's connections leave room for other updates" {
   set_time_limit(120s)
-  with_server(() => {
+  with_server(plain_config, () => {
     set_disk_fault(:slow(1s))
     _ = tasks.all(
       () => tasks.map_index(520, i => {
@@ -734,7 +755,7 @@ test "a resolver reads the whole of any confirmed set" (
     value: List.filled(value_size, u8(i)),
   })
 
-  with_server(() => {
+  with_server(plain_config, () => {
     for records in (chain + set).chunks(100) {
       expect verdict("script", update(records.map(record => add(record)))) == :no_error
     }
@@ -756,7 +777,7 @@ test "a resolver reads the whole of any referral that fits, and none of one that
   hosts = List.filled_by(count, i => "{i}".pad_end(label_size, 'x') + ".sub.a.test")
   servers = hosts.map(server => name_server("sub.a.test", server))
   glue = hosts.flat_map(server => List.filled_by(addresses, i => address(server, u8(i))))
-  with_server(() => {
+  with_server(plain_config, () => {
     for records in (servers + glue).chunks(700) {
       expect verdict("script", update(records.map(record => add(record)))) == :no_error
     }
@@ -775,51 +796,52 @@ test "a resolver reads the whole of any referral that fits, and none of one that
 
 // ## Signatures
 
-const both_grants =
-  `[{"key": "deploy"},` + `{"key": "certbot", "name": "_acme-challenge.b.test", "types": ["TXT"]}]`
+// Someone may put a secret where a name belongs.
+const secret_as_name = deploy_secret.first_bytes(40)
 
-const keyed_config = """
-  \{"keys": [
-    \{"name": "deploy", "secret": "{deploy_secret}"},
-    \{"name": "certbot", "secret": "{certbot_secret}"}
-  ], "zones": [
-    \{"name": "a.test", "name_servers": ["ns.test"], "contact": "ops.test",
-      "allow_updates": ["127.0.0.1/32"]},
-    \{"name": "b.test", "name_servers": ["ns.test"], "contact": "ops.test",
-      "allow_updates": ["127.0.0.1/32", "10.0.0.2/32"], "grants": {both_grants}}
-  ]}
-  """
-
-test "a bad key or grant stops the server from starting, and no secret is shown" {
-  like_a_name = deploy_secret.first_bytes(40)
-  (good, bad, complaint) = each(
-    (certbot_secret, "c2hvcnQtc2VjcmV0", "key 2 needs base64"),
-    (deploy_secret, "{deploy_secret}!", "key 1 needs base64"),
-    (`"name": "certbot"`, `"name": "Deploy."`, "key 2 repeats a name"),
-    (`"name": "deploy"`, "\"name\": \"{deploy_secret}\"", "domain name"),
-    ("\"secret\": \"{deploy_secret}", "\"{like_a_name}\": \"", "isn't allowed"),
-    ("\"{deploy_secret}\"", deploy_secret, "syntax"),
-    (`"key": "deploy"`, "\"key\": \"{like_a_name}\"", "grant 1 of b.test. has an unknown key"),
-    ("_acme-challenge.b.test", "www.a.test", "grant 2 of b.test. has a name outside"),
-    (`"name": "a.test"`, `"name": "_acme-challenge.b.test"`, "has a name outside"),
-    (`["TXT"]`, "[]", "empty"),
-    (`["TXT"]`, `["TXT", "TEXT"]`, "must be a type"),
-    (`["TXT"]`, "null", "types"),
-    (`"_acme-challenge.b.test"`, "null", "name"),
-    (both_grants, "null", "grants"),
-  )
-  files: [(Str, [u8])] = [("zones.json", keyed_config.replace(good, bad))]
-  scenarios.run(main, autostart: false, files: files, () => {
-    result = run_command(flags.join(" "))
-    expect result.exit_code == 2 and result.stderr.contains(complaint)
-    for text in [deploy_secret, certbot_secret, "c2hvcnQtc2VjcmV0"] {
-      expect not (result.stderr + result.stdout).lower_ascii().contains(text[..8].lower_ascii())
-    }
-  })
+test "a bad key stops the server from starting, and no secret is shown" {
+  cases: List<(List<Key>, Str)> = [
+    ([deploy_key, Key { ..certbot_key, secret: short_secret }], "key 2 needs base64"),
+    ([Key { ..deploy_key, secret: "{deploy_secret}!" }, certbot_key], "key 1 needs base64"),
+    ([deploy_key, Key { ..certbot_key, name: "Deploy." }], "key 2 repeats a name"),
+    ([Key { ..deploy_key, name: deploy_secret }, certbot_key], "domain name"),
+  ]
+  (keys, complaint) = each(cases)
+  expect_bad_config(ConfigFile { ..keyed_config, keys }.text(), complaint)
 }
 
-fn with_keys(scene: fn()) {
-  scenarios.run(main, settings: flags, files: [("zones.json", keyed_config)], scene)
+test "a key that can't be read stops the server from starting, and no secret is shown" {
+  (field, complaint) =
+    each(("\"{secret_as_name}\": \"\"", "isn't allowed"), ("\"secret\": {deploy_secret}", "syntax"))
+  expect_bad_config(`{"keys": [{"name": "deploy", ` + field + `}], "zones": []}`, complaint)
+}
+
+test "a bad grant stops the server from starting, and no secret is shown" {
+  cases: List<(List<Grant>, Str)> = [
+    ([Grant { key: secret_as_name }, certbot_grant], "grant 1 of b.test. has an unknown key"),
+    (
+      [deploy_grant, Grant { ..certbot_grant, name: "www.a.test" }],
+      "grant 2 of b.test. has a name outside",
+    ),
+    ([deploy_grant, Grant { ..certbot_grant, types: [] }], "empty"),
+    ([deploy_grant, Grant { ..certbot_grant, types: ["TXT", "TEXT"] }], "must be a type"),
+  ]
+  (grants, complaint) = each(cases)
+  expect_bad_config(with_both_keys([open_a, Zone { ..keyed_b, grants }]).text(), complaint)
+}
+
+test "a grant's name can't be in an inner zone" {
+  inner = Zone { name: "_acme-challenge.b.test" }
+  expect_bad_config(with_both_keys([inner, keyed_b]).text(), "has a name outside")
+}
+
+test "grants can't be null, and nor can a grant's name or types" {
+  (grants, complaint) = each(
+    (`"grants": null`, "grants"),
+    (`"grants": [{"key": "deploy", "name": null}]`, "name"),
+    (`"grants": [{"key": "deploy", "types": null}]`, "types"),
+  )
+  expect_bad_config(zone_text_with(grants), complaint)
 }
 
 // Signs with the present time, or one that's `ahead` of it.
@@ -864,7 +886,7 @@ fn rejection(signer: Signer, request: [u8]) -> u16 {
 
 test "another program's query is answered at its own time, and gets BADTIME at any other" {
   message = client.signed_elsewhere()
-  with_keys(() => {
+  with_server(keyed_config, () => {
     move_clock(Moment.from_seconds(1_700_000_000) - Clock.now())
     expect exchange(deploy, message).answers == look_up("b.test", protocol.soa).answers
 
@@ -880,7 +902,7 @@ test "another program's query is answered at its own time, and gets BADTIME at a
 }
 
 test "a bad key or MAC is reported before a bad time, and changes nothing" {
-  with_keys(() => {
+  with_server(keyed_config, () => {
     for (signer, error) in [
       (Signer { ..deploy, key: "nobody" }, 17),
       (Signer { ..deploy, algorithm: "hmac-sha512" }, 17),
@@ -899,7 +921,7 @@ test "a bad key or MAC is reported before a bad time, and changes nothing" {
 }
 
 test "a query's time has to be within its fudge, and within 300 seconds" {
-  with_keys(() => {
+  with_server(keyed_config, () => {
     for (ahead, fudge, rcode) in [
       (-200s, 300, Rcode.no_error),
       (-200s, 100, Rcode.bad_time),
@@ -913,7 +935,7 @@ test "a query's time has to be within its fudge, and within 300 seconds" {
 
 test "an error is signed too, even for a request that can't be read" {
   www = query("www.a.test", a)
-  with_keys(() => {
+  with_server(keyed_config, () => {
     for message in [
       www,
       query("elsewhere", a),
@@ -938,7 +960,7 @@ fn filler(name: Str, size: Size) -> Record {
 
 test "a signature counts toward a reply's size" {
   (fits, too_large) = (filler("s.a.test", 395), filler("t.a.test", 396))
-  with_keys(() => {
+  with_server(keyed_config, () => {
     expect verdict("script", update([add(fits), add(too_large)])) == :no_error
     request = signed(deploy, query("s.a.test", 65_280))
     expect send("script", request).size == 512 and exchange(deploy, request).answers == [fits]
@@ -955,8 +977,7 @@ test "with the longest names, it's the question that's left out and not the sign
   name = long_name("x", 240)
   signer = Signer { ..deploy, key: name }
   stranger = Signer { ..signer, algorithm: name }
-  with_keys(() => {
-    restart_with(keyed_config.replace("deploy", name))
+  with_server(ConfigFile { keys: [Key { ..deploy_key, name }], zones: [open_a] }, () => {
     request = signed(signer, query(name, a))
     reply = send("script", request)
     expect reply.size <= 512 and signer.open(request, reply).mac_size == 32
@@ -976,8 +997,7 @@ fn update_b(changes: List<Change>, conditions: List<Condition> = [], id: u8 = 7)
 
 test "a zone with grants refuses an unsigned update, until it allows those" {
   message = update_b([add(address("x.b.test", 1))])
-  with_keys(() => {
-    restart_with(keyed_config.replace(both_grants, each(both_grants, "[]")))
+  with_server(with_both_keys([open_a, each(keyed_b, Zone { ..keyed_b, grants: [] })]), () => {
     since = checkpoint()
     expect verdict("script", message) == :refused and serial("b.test") == 1
     expect since.was_logged("update of b.test. from 127.0.0.1: not_granted, x.b.test. A")
@@ -985,39 +1005,26 @@ test "a zone with grants refuses an unsigned update, until it allows those" {
     expect verdict("script", update_b([add(address("x.a.test", 1))])) == :not_in_zone
     expect verdict("script", take_www(1)) == :no_error
 
-    restart_with(keyed_config.replace(`"grants"`, `"allow_unsigned": true, "grants"`))
+    restart_with(with_both_keys([open_a, Zone { ..keyed_b, allow_unsigned: true }]))
     expect verdict("script", message) == :no_error and serial("b.test") == 2
   })
 }
 
-// Gives a.test, which has no grants, some more fields.
-fn a_with(fields: Str) -> Text {
-  config_file.replace(`"name": "a.test",`, "\"name\": \"a.test\", {fields},")
-}
-
-fn expect_bad_config(text: Str, complaint: Str) {
-  files: [(Str, [u8])] = [("zones.json", text)]
-  scenarios.run(main, autostart: false, files: files, () => {
-    result = run_command(flags.join(" "))
-    expect result.exit_code == 2 and result.stderr.contains(complaint)
-  })
-}
-
 test "a zone that's closed to unsigned updates needs grants" {
-  expect_bad_config(a_with(`"allow_unsigned": false`), "a.test. needs `grants`")
+  closed = Zone { name: "a.test", allow_unsigned: false }
+  expect_bad_config(without_keys([closed]).text(), "a.test. needs `grants`")
 }
 
 test "allow_unsigned may be false with an empty list of grants, and true with none" {
-  with_server(() => {
-    restart_with(a_with(`"allow_unsigned": false, "grants": []`))
+  with_server(without_keys([Zone { name: "a.test", allow_unsigned: false, grants: [] }]), () => {
     expect verdict("script", take_www(1)) == :refused
-    restart_with(a_with(`"allow_unsigned": true`))
+    restart_with(without_keys([Zone { name: "a.test", allow_unsigned: true }]))
     expect verdict("script", take_www(1)) == :no_error
   })
 }
 
 test "allow_unsigned can't be null" {
-  expect_bad_config(a_with(`"allow_unsigned": null`), "allow_unsigned")
+  expect_bad_config(zone_text_with(`"allow_unsigned": null`), "allow_unsigned")
 }
 
 fn verdict_as(signer: Signer, message: [u8]) -> Rcode {
@@ -1026,7 +1033,7 @@ fn verdict_as(signer: Signer, message: [u8]) -> Rcode {
 
 test "a signed update needs a grant in its zone, and an address that the zone lists" {
   message = update_b([add(address("www.b.test", 1))])
-  with_keys(() => {
+  with_server(keyed_config, () => {
     since = checkpoint()
     expect verdict_as(deploy, message) == :no_error and serial("b.test") == 2
     expect since.was_logged("update of b.test. with key deploy. from 127.0.0.1: applied, serial 2")
@@ -1047,7 +1054,7 @@ test "a signed update needs a grant in its zone, and an address that the zone li
 test "certbot may test anything, but changes only its challenges" {
   challenge = "_acme-challenge.b.test"
   changes = [add(note(challenge, "1")), add(note("x.{challenge}", "2"))]
-  with_keys(() => {
+  with_server(keyed_config, () => {
     request = signed(Signer { ..certbot, key: "CertBot" }, update_b(changes, [
       :name_in_use(named("b.test")),
     ]))
@@ -1076,10 +1083,11 @@ test "certbot may test anything, but changes only its challenges" {
 }
 
 test "a refusal over grants isn't remembered" {
-  with_keys(() => {
+  with_server(keyed_config, () => {
     request = signed(certbot, update_b([add(address("_acme-challenge.b.test", 1))]))
     expect exchange(certbot, request).rcode == :refused
-    restart_with(keyed_config.replace(`["TXT"]`, `["TXT", "TYPE1"]`))
+    wider = Grant { ..certbot_grant, types: ["TXT", "TYPE1"] }
+    restart_with(with_both_keys([open_a, Zone { ..keyed_b, grants: [deploy_grant, wider] }]))
     expect exchange(certbot, request).rcode == :no_error and serial("b.test") == 2
   })
 }
@@ -1100,7 +1108,7 @@ fn expect_b_free(serial_now: u32 = 3) {
 }
 
 test "a signed copy gets its verdict after a power failure, whatever its address or ID" {
-  with_keys(() => {
+  with_server(keyed_config, () => {
     var request = signed(deploy, take_b())
     loser = signed(deploy, take_b(), 1s)
     expect exchange(deploy, request).rcode == :no_error
@@ -1125,7 +1133,7 @@ test "a signed copy gets its verdict after a power failure, whatever its address
 test "a signed verdict lasts five minutes, and then for as long as its time is accepted" {
   (ahead, fudge, lasts) = each((290s, 300, 590s), (0s, 2, 300s), (-290s, 300, 300s))
   signer = Signer { ..deploy, fudge: u16(fudge) }
-  with_keys(() => {
+  with_server(keyed_config, () => {
     request = signed(signer, take_b(), ahead)
     expect exchange(signer, request).rcode == :no_error
     free_b()
@@ -1140,7 +1148,7 @@ test "a signed verdict lasts five minutes, and then for as long as its time is a
 }
 
 test "a new update with a bad time isn't made or remembered" {
-  with_keys(() => {
+  with_server(keyed_config, () => {
     request = signed(deploy, take_b(), 400s)
     expect exchange(deploy, request).rcode == :bad_time
     expect exchange(deploy, signed(deploy, take_b(), -400s)).rcode == :bad_time
@@ -1151,16 +1159,24 @@ test "a new update with a bad time isn't made or remembered" {
 }
 
 test "a signed verdict outlasts its grant, but not its key or its secret" {
-  with_keys(() => {
+  with_server(keyed_config, () => {
     request = signed(deploy, take_b())
     expect exchange(deploy, request).rcode == :no_error
     free_b()
 
-    restart_with(keyed_config.replace(both_grants, "[]"))
+    restart_with(with_both_keys([open_a, Zone { ..keyed_b, grants: [] }]))
     expect exchange(deploy, request).rcode == :no_error
-    restart_with(keyed_config.replace("deploy", "renamed"))
+    restart_with(ConfigFile {
+      keys: [Key { ..deploy_key, name: "renamed" }, certbot_key],
+      zones: [open_a, Zone { ..keyed_b, grants: [Grant { key: "renamed" }, certbot_grant] }],
+    })
+
     expect rejection(deploy, request) == 17
-    restart_with(keyed_config.replace(deploy_secret, certbot_secret))
+    restart_with(ConfigFile {
+      ..keyed_config,
+      keys: [Key { ..deploy_key, secret: certbot_secret }, certbot_key],
+    })
+
     expect rejection(deploy, request) == 16
     restart_with(keyed_config)
     expect exchange(deploy, request).rcode == :no_error
@@ -1169,7 +1185,7 @@ test "a signed verdict outlasts its grant, but not its key or its secret" {
 }
 
 test "whatever fails, signed copies that are sent together are applied once" {
-  with_keys(() => {
+  with_server(keyed_config, () => {
     request = signed(deploy, take_b())
     simulate(() => {
       _ = tasks.map_index(2, i => {
@@ -1184,7 +1200,7 @@ test "whatever fails, signed copies that are sent together are applied once" {
 }
 
 test "setting the clock back doesn't let a forgotten update be replayed" {
-  with_keys(() => {
+  with_server(keyed_config, () => {
     request = signed(deploy, take_b())
     expect exchange(deploy, request).rcode == :no_error
     jump = each(10m, 24h * 365)
@@ -1205,7 +1221,7 @@ test "setting the clock back doesn't let a forgotten update be replayed" {
 
 test "a copy with a bad time or address gets the verdict of one that's still being saved" {
   hasty = Signer { ..deploy, fudge: 0 }
-  with_keys(() => {
+  with_server(keyed_config, () => {
     set_disk_fault(:slow(3s))
     request = signed(hasty, take_b())
     replies = tasks.map_index(3, i => {
@@ -1220,7 +1236,7 @@ test "a copy with a bad time or address gets the verdict of one that's still bei
 
 test "a late copy gets no error while its first copy's fate is unknown" {
   hasty = Signer { ..deploy, fudge: 2 }
-  with_keys(() => {
+  with_server(keyed_config, () => {
     request = signed(hasty, take_b())
     set_disk_fault(:error)
     since = checkpoint()
@@ -1237,7 +1253,7 @@ test "a late copy gets no error while its first copy's fate is unknown" {
 }
 
 test "with a full disk, a signed update is still refused for its time" {
-  with_keys(() => {
+  with_server(keyed_config, () => {
     set_disk_fault(:full)
     expect send("script", signed(deploy, take_b())).is_empty()
     expect exchange(deploy, signed(deploy, take_b(), 1h)).rcode == :bad_time
@@ -1246,7 +1262,7 @@ test "with a full disk, a signed update is still refused for its time" {
 
 test "behind a slow disk, replays leave room for updates" {
   set_time_limit(120s)
-  with_keys(() => {
+  with_server(keyed_config, () => {
     stale = signed(deploy, take_b(), -1h)
     set_disk_fault(:slow(1s))
     replies = tasks.map_index(522, i => {
@@ -1260,7 +1276,7 @@ test "behind a slow disk, replays leave room for updates" {
 }
 
 test "no secret is in a reply, the log or the data" {
-  with_keys(() => {
+  with_server(keyed_config, () => {
     since = checkpoint()
     replies = [
       signed(deploy, take_b()),
@@ -1285,20 +1301,15 @@ test "no secret is in a reply, the log or the data" {
 
 const www_b = "www.b.test"
 
-fn swapping(setting: Str = "true", grants: Str = both_grants) -> Text {
-  keyed_config.replace(
-    "\"grants\": {both_grants}",
-    "\"swap_aliases\": {setting}, \"allow_unsigned\": true, \"grants\": {grants}",
-  )
-}
+const swapping_b = Zone { ..keyed_b, swap_aliases: true, allow_unsigned: true }
 
 fn to_cdn(name: Str = www_b) -> Record { alias(name, "cdn.example") }
 
 // Starts with www in b.test at one address, and the serial at 2.
-fn with_swaps(grants: Str = both_grants, scene: fn()) {
-  with_keys(() => {
+fn with_swaps(zone_b: Zone, scene: fn()) {
+  with_server(keyed_config, () => {
     expect verdict_as(deploy, take_b()) == :no_error
-    restart_with(swapping(grants: grants))
+    restart_with(with_both_keys([open_a, zone_b]))
     scene()
   })
 }
@@ -1313,7 +1324,7 @@ fn expect_holds(name: Str, records: [Record], serial_now: u32) {
 
 test "addresses are swapped for an alias and back, and a late copy doesn't swap them again" {
   addresses = [address(www_b, 2), address(www_b, 3), address6(www_b, 2)]
-  with_swaps(scene: () => {
+  with_swaps(swapping_b, () => {
     expect_holds(www_b, [address(www_b, 1)], 2)
     first = signed(deploy, update_b([add(to_cdn())]))
     expect exchange(deploy, first).rcode == :no_error
@@ -1333,7 +1344,7 @@ test "addresses are swapped for an alias and back, and a late copy doesn't swap 
 }
 
 test "nothing is swapped if both are added, the alias is deleted again or a precondition fails" {
-  with_swaps(scene: () => {
+  with_swaps(swapping_b, () => {
     for (message, rcode) in [
       (update_b([add(to_cdn()), add(address(www_b, 4))]), Rcode.refused),
       (update_b([add(address(www_b, 4)), add(to_cdn())]), Rcode.refused),
@@ -1348,7 +1359,7 @@ test "nothing is swapped if both are added, the alias is deleted again or a prec
 
 test "no other record gives way, unless the update deletes it" {
   x = "x.b.test"
-  with_swaps(scene: () => {
+  with_swaps(swapping_b, () => {
     expect verdict_as(deploy, update_b([add(address(x, 1)), add(note(x, "1"))])) == :no_error
     expect verdict_as(deploy, update_b([add(to_cdn()), add(to_cdn(x))])) == :refused
     expect verdict_as(deploy, update_b([add(to_cdn("b.test"))])) == :refused
@@ -1367,13 +1378,13 @@ test "no other record gives way, unless the update deletes it" {
 
 test "only a zone with the setting swaps, and changing that changes no record or verdict" {
   message = update_b([add(to_cdn())])
-  with_swaps(scene: () => {
+  with_swaps(swapping_b, () => {
     expect verdict("script", take_www(1)) == :no_error
     expect verdict("script", update([add(to_cdn("www.a.test"))])) == :refused and serial() == 2
 
-    restart_with(swapping("false"))
+    restart_with(with_both_keys([open_a, Zone { ..swapping_b, swap_aliases: false }]))
     expect verdict("script", message) == :refused
-    restart_with(swapping())
+    restart_with(with_both_keys([open_a, swapping_b]))
     expect verdict("script", message) == :refused
     expect_holds(www_b, [address(www_b, 1)], 2)
 
@@ -1385,15 +1396,13 @@ test "only a zone with the setting swaps, and changing that changes no record or
 }
 
 test "swap_aliases has to be true or false" {
-  files: [(Str, [u8])] = [("zones.json", swapping(each(`"yes"`, `"true"`, "1", "null", "[]")))]
-  scenarios.run(main, autostart: false, files: files, () => {
-    result = run_command(flags.join(" "))
-    expect result.exit_code == 2 and result.stderr.contains("swap_aliases")
-  })
+  setting = each(`"yes"`, `"true"`, "1", "null", "[]")
+  expect_bad_config(zone_text_with("\"swap_aliases\": {setting}"), "swap_aliases")
 }
 
-fn certbot_may(types: Str) -> Text {
-  "[\{\"key\": \"deploy\"}, \{\"key\": \"certbot\", \"types\": [{types}]}]"
+// b.test, where certbot may change these types at any name.
+fn certbot_may(types: List<Text>) -> Zone {
+  Zone { ..swapping_b, grants: [deploy_grant, Grant { key: "certbot", types }] }
 }
 
 fn expect_withheld(change: Change, uncovered: Str) {
@@ -1403,16 +1412,16 @@ fn expect_withheld(change: Change, uncovered: Str) {
 }
 
 test "a key swaps away only the sets that it's granted, and needs no grant for one that's absent" {
-  with_swaps(certbot_may(`"CNAME"`), () => {
+  with_swaps(certbot_may(["CNAME"]), () => {
     expect_withheld(add(to_cdn()), "www.b.test. A")
     expect_holds(www_b, [address(www_b, 1)], 2)
     expect verdict_as(certbot, update_b([add(to_cdn("new.b.test"))])) == :no_error
 
-    restart_with(swapping(grants: certbot_may(`"A", "AAAA"`)))
+    restart_with(with_both_keys([open_a, certbot_may(["A", "AAAA"])]))
     expect_withheld(add(address("new.b.test", 1)), "new.b.test. CNAME")
     expect verdict_as(certbot, update_b([add(address6(www_b, 1))])) == :no_error
 
-    restart_with(swapping(grants: certbot_may(`"A", "CNAME"`)))
+    restart_with(with_both_keys([open_a, certbot_may(["A", "CNAME"])]))
     expect_withheld(add(alias(www_b, "other.example")), "www.b.test. AAAA")
     expect_holds(www_b, [address(www_b, 1), address6(www_b, 1)], 4)
     expect verdict_as(certbot, update_b([add(address("new.b.test", 2))])) == :no_error
@@ -1423,7 +1432,7 @@ test "a key swaps away only the sets that it's granted, and needs no grant for o
 }
 
 test "a swap's grants are tested after the preconditions, and their refusal is remembered" {
-  with_swaps(certbot_may(`"CNAME"`), () => {
+  with_swaps(certbot_may(["CNAME"]), () => {
     guarded = update_b([add(to_cdn())], [:name_unused(named(www_b))])
     since = checkpoint()
     expect verdict_as(certbot, guarded) == :name_exists
@@ -1447,7 +1456,7 @@ fn is_alias_now() -> Bool {
 
 test "while scripts swap a name both ways at once, a resolver always gets one or the other" {
   records = [to_cdn(), address(www_b, 1)]
-  with_swaps(scene: () => {
+  with_swaps(swapping_b, () => {
     set_disk_fault(:slow(100ms))
     simulate(only: [], () => {
       _ = tasks.map_index(5, i => {
@@ -1470,7 +1479,7 @@ test "while scripts swap a name both ways at once, a resolver always gets one or
 }
 
 test "whatever fails, a swap is whole or absent, and a confirmed one is kept" {
-  with_swaps(scene: () => {
+  with_swaps(swapping_b, () => {
     rcode = simulate(() => verdict("script", update_b([add(to_cdn())])))
     if is_alias_now() {
       expect rcode is none | some(:no_error)
@@ -1492,7 +1501,7 @@ fn replace_name_servers(zone: Str, server: Str) -> List<Change> {
 
 // Starts with ns.b.test as b.test's only name server, at one address, and the serial at 3.
 fn with_own_name_server(scene: fn()) {
-  with_swaps(scene: () => {
+  with_swaps(swapping_b, () => {
     changes = replace_name_servers("b.test", ns_b) + [add(address(ns_b, 53))]
     expect verdict_as(deploy, update_b(changes)) == :no_error
     scene()
@@ -1536,8 +1545,7 @@ test "a name server may lose its address once another works, but an earlier refu
 
 test "a zone takes any update until it has a name server that works" {
   (apex, server) = ("c.test", "ns.c.test")
-  with_server(() => {
-    restart_with(config_file.replace("a.test", apex).replace("ns.test", server))
+  with_server(without_keys([Zone { name: apex, name_servers: [server] }]), () => {
     expect verdict("script", update([add(note(apex, "1"))], zone: apex)) == :no_error
     expect serial(apex) == 2
     expect verdict("script", update([add(address(server, 53))], zone: apex)) == :no_error
@@ -1548,12 +1556,13 @@ test "a zone takes any update until it has a name server that works" {
 
 test "a name server's host is checked unless the config has it in an inner zone" {
   changes = replace_name_servers("a.test", "ns.inner.a.test")
-  with_server(() => {
-    restart_with(config_file.replace("b.test", "inner.a.test"))
-    restart_with(config_file)
+  nested = without_keys([open_a, Zone { name: "inner.a.test" }])
+  with_server(plain_config, () => {
+    restart_with(nested)
+    restart_with(plain_config)
     expect verdict("script", update(changes)) == :refused
 
-    restart_with(config_file.replace("b.test", "inner.a.test"))
+    restart_with(nested)
     expect verdict("script", update(changes, id: 8)) == :no_error
   })
 }
@@ -1578,7 +1587,7 @@ fn authorization(value: [u8]) -> Record {
 
 test "a CAA record is served only if its tag is letters and digits" {
   good = authorization(concat([[0, 5], "issue", "ca.example"]))
-  with_keys(() => {
+  with_server(keyed_config, () => {
     for bad in [authorization([0, 0]), authorization([0, 3, 0x61, 0x20, 0x62])] {
       expect verdict_as(deploy, update_b([add(bad)])) == :format_error
     }
@@ -1590,11 +1599,6 @@ test "a CAA record is served only if its tag is letters and digits" {
 
 // ## The config's name servers
 
-fn served_by(hosts: [Text]) -> Text {
-  listed = hosts.map(server => "\"{server}\"").join(", ")
-  config_file.replace("a.test", "c.test").replace(`["ns.test"]`, "[{listed}]")
-}
-
 // A hundred of these make a set of just 3,800 bytes.
 fn numbered_servers(count: Size) -> List<Text> {
   List.filled_by(count, i => "server{(i + 1).zero_pad(3)}.agency.example")
@@ -1602,8 +1606,8 @@ fn numbered_servers(count: Size) -> List<Text> {
 
 test "a config may list name servers up to the limit on a set, and repeats don't count" {
   hosts = numbered_servers(100)
-  with_server(() => {
-    restart_with(served_by(hosts + ["SERVER001.agency.example."]))
+  zone = Zone { name: "c.test", name_servers: hosts + ["SERVER001.agency.example."] }
+  with_server(without_keys([zone]), () => {
     expect verdict("script", update([add(note("c.test", "1"))], zone: "c.test")) == :no_error
     expect resolve("c.test", ns, none).answers.map(record => protocol.target_of(record))
       == hosts.map(server => named(server))
@@ -1613,5 +1617,6 @@ test "a config may list name servers up to the limit on a set, and repeats don't
 test "a config with name servers beyond the limit on a set is bad" {
   one_letter_more = numbered_servers(99) + ["servers100.agency.example"]
   hosts = each(one_letter_more, numbered_servers(300), numbered_servers(4_000))
-  expect_bad_config(served_by(hosts), "3,800 bytes")
+  zone = Zone { name: "c.test", name_servers: hosts }
+  expect_bad_config(without_keys([zone]).text(), "3,800 bytes")
 }
