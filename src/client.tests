@@ -37,6 +37,11 @@ pub fn name_server(name: Str, host: Str) -> Record {
   Record { name: named(name), kind: protocol.ns, ttl: 60, value: named(host).to_wire() }
 }
 
+// A record whose value has this many bytes.
+pub fn filler(name: Str, kind: Kind, size: Size) -> Record {
+  Record { name: named(name), kind, ttl: 60, value: List.filled(size, u8(1)) }
+}
+
 // Returns a name as a message carries it, in the case that it's written in.
 fn spelled(name: Str) -> List<u8> {
   name.split('.').list().flat_map(label => concat([[u8(label.size)][..], label])) + [0]

@@ -6,8 +6,8 @@ import server/scenarios {
   udp_connect_to, write_bytes, write_file, host, close, listen_at, udp_listen_at, write_bytes_until,
 }
 import ./client {
-  Received, address, address6, alias, encode, framed, name_server, named, note, query, receive,
-  unframed, with_edns, with_sig0, Signer, certbot, certbot_secret, deploy, deploy_secret,
+  Received, address, address6, alias, encode, filler, framed, name_server, named, note, query,
+  receive, unframed, with_edns, with_sig0, Signer, certbot, certbot_secret, deploy, deploy_secret,
 }
 import ./protocol { Kind, Rcode, Record, a, aaaa, cname, ns, txt }
 import ./samples { add, delete, delete_name, delete_set }
@@ -141,10 +141,15 @@ fn verdict(client: Str, message: [u8]) -> Rcode? {
   if reply.is_empty() { none } else { receive(reply).rcode }
 }
 
-// Gives www an address and a note, unless the name is taken.
-fn take_www(number: u8) -> List<u8> {
-  changes = [add(address("www.a.test", number)), add(note("who.a.test", "{number}"))]
-  update(changes, [:name_unused(named("www.a.test"))], id: number)
+// An update that gives www an address and leaves a note, unless the name is taken.
+fn take_www(number: u8, zone: Str = "a.test") -> List<u8> {
+  changes = [add(address("www.{zone}", number)), add(note("who.{zone}", "{number}"))]
+  update(changes, [:name_unused(named("www.{zone}"))], number, zone)
+}
+
+// An update that deletes www.
+fn free_www(id: u8, zone: Str = "a.test") -> List<u8> {
+  update([delete_name("www.{zone}")], [], id, zone)
 }
 
 test "queries see a confirmed update, even after a power failure" {
@@ -299,7 +304,7 @@ test "whatever fails, an update is whole or absent, and a confirmed one is kept"
 
 test "the largest set can be read at the longest name" {
   name = [63, 63, 63, 54].map(size => "x".repeat(size)).join(".") + ".a.test"
-  record = Record { name: named(name), kind: 1_000, ttl: 60, value: List.filled(3_788, u8(1)) }
+  record = filler(name, 1_000, 3_788)
   expect record.name.to_wire().size == 255
   with_server(plain_config, () => {
     expect verdict("script", update([add(record)])) == :no_error
@@ -366,8 +371,6 @@ test "a script can make its update depend on the SOA record that it read" {
 }
 
 // ## Retransmissions
-
-fn free_www(id: u8) -> List<u8> { update([delete_name("www.a.test")], id: id) }
 
 test "a retransmission gets its first verdict, from any port and after a power failure" {
   with_server(plain_config, () => {
@@ -954,12 +957,8 @@ test "an error is signed too, even for a request that can't be read" {
   })
 }
 
-fn filler(name: Str, size: Size) -> Record {
-  Record { name: named(name), kind: 65_280, ttl: 60, value: List.filled(size, u8(1)) }
-}
-
 test "a signature counts toward a reply's size" {
-  (fits, too_large) = (filler("s.a.test", 395), filler("t.a.test", 396))
+  (fits, too_large) = (filler("s.a.test", 65_280, 395), filler("t.a.test", 65_280, 396))
   with_server(keyed_config, () => {
     expect verdict("script", update([add(fits), add(too_large)])) == :no_error
     request = signed(deploy, query("s.a.test", 65_280))
@@ -1094,31 +1093,22 @@ test "a refusal over grants isn't remembered" {
 
 // ## Signed retransmissions
 
-// Gives www in b.test an address, unless the name is taken.
-fn take_b() -> List<u8> {
-  update_b([add(address("www.b.test", 1))], [:name_unused(named("www.b.test"))])
-}
-
-fn free_b() {
-  expect verdict_as(deploy, update_b([delete_name("www.b.test")])) == :no_error
-}
-
 fn expect_b_free(serial_now: u32 = 3) {
   expect look_up("www.b.test", a).rcode == :no_such_name and serial("b.test") == serial_now
 }
 
 test "a signed copy gets its verdict after a power failure, whatever its address or ID" {
   with_server(keyed_config, () => {
-    var request = signed(deploy, take_b())
-    loser = signed(deploy, take_b(), 1s)
+    var request = signed(deploy, take_www(1, "b.test"))
+    loser = signed(deploy, take_www(1, "b.test"), 1s)
     expect exchange(deploy, request).rcode == :no_error
     expect exchange(deploy, loser).rcode == :name_exists
-    free_b()
+    expect verdict_as(deploy, free_www(2, "b.test")) == :no_error
     power_loss()
     start([])
 
     request[0] = 99
-    request[take_b().size + 1] = 'D'
+    request[take_www(1, "b.test").size + 1] = 'D'
     for machine in ["listed", "stranger"] {
       expect trusted(deploy, request, send_from(machine, request)).rcode == :no_error
       expect trusted(deploy, loser, send_from(machine, loser)).rcode == :name_exists
@@ -1134,12 +1124,14 @@ test "a signed verdict lasts five minutes, and then for as long as its time is a
   (ahead, fudge, lasts) = each((290s, 300, 590s), (0s, 2, 300s), (-290s, 300, 300s))
   signer = Signer { ..deploy, fudge: u16(fudge) }
   with_server(keyed_config, () => {
-    request = signed(signer, take_b(), ahead)
+    request = signed(signer, take_www(1, "b.test"), ahead)
     expect exchange(signer, request).rcode == :no_error
-    free_b()
+    expect verdict_as(deploy, free_www(2, "b.test")) == :no_error
 
     move_clock(lasts - 5s)
-    free_b()  // This clears any verdicts that have expired.
+
+    // This clears any verdicts that have expired.
+    expect verdict_as(deploy, free_www(2, "b.test")) == :no_error
     expect exchange(signer, request).rcode == :no_error
     move_clock(10s)
     expect exchange(signer, request).rcode == :bad_time
@@ -1149,9 +1141,9 @@ test "a signed verdict lasts five minutes, and then for as long as its time is a
 
 test "a new update with a bad time isn't made or remembered" {
   with_server(keyed_config, () => {
-    request = signed(deploy, take_b(), 400s)
+    request = signed(deploy, take_www(1, "b.test"), 400s)
     expect exchange(deploy, request).rcode == :bad_time
-    expect exchange(deploy, signed(deploy, take_b(), -400s)).rcode == :bad_time
+    expect exchange(deploy, signed(deploy, take_www(1, "b.test"), -400s)).rcode == :bad_time
     expect_b_free(1)
     move_clock(200s)
     expect exchange(deploy, request).rcode == :no_error
@@ -1160,9 +1152,9 @@ test "a new update with a bad time isn't made or remembered" {
 
 test "a signed verdict outlasts its grant, but not its key or its secret" {
   with_server(keyed_config, () => {
-    request = signed(deploy, take_b())
+    request = signed(deploy, take_www(1, "b.test"))
     expect exchange(deploy, request).rcode == :no_error
-    free_b()
+    expect verdict_as(deploy, free_www(2, "b.test")) == :no_error
 
     restart_with(with_both_keys([open_a, Zone { ..keyed_b, grants: [] }]))
     expect exchange(deploy, request).rcode == :no_error
@@ -1186,7 +1178,7 @@ test "a signed verdict outlasts its grant, but not its key or its secret" {
 
 test "whatever fails, signed copies that are sent together are applied once" {
   with_server(keyed_config, () => {
-    request = signed(deploy, take_b())
+    request = signed(deploy, take_www(1, "b.test"))
     simulate(() => {
       _ = tasks.map_index(2, i => {
         message = [u8(i)] + request[1..]
@@ -1201,13 +1193,13 @@ test "whatever fails, signed copies that are sent together are applied once" {
 
 test "setting the clock back doesn't let a forgotten update be replayed" {
   with_server(keyed_config, () => {
-    request = signed(deploy, take_b())
+    request = signed(deploy, take_www(1, "b.test"))
     expect exchange(deploy, request).rcode == :no_error
     jump = each(10m, 24h * 365)
     move_clock(jump)
-    free_b()
+    expect verdict_as(deploy, free_www(2, "b.test")) == :no_error
     move_clock(10m)
-    free_b()
+    expect verdict_as(deploy, free_www(2, "b.test")) == :no_error
     power_loss()
     start([])
 
@@ -1215,7 +1207,7 @@ test "setting the clock back doesn't let a forgotten update be replayed" {
     since = checkpoint()
     expect exchange(deploy, request).rcode == :bad_time and since.was_logged("possible_replay")
     expect_b_free()
-    expect verdict_as(deploy, take_b()) == :no_error
+    expect verdict_as(deploy, take_www(1, "b.test")) == :no_error
   })
 }
 
@@ -1223,7 +1215,7 @@ test "a copy with a bad time or address gets the verdict of one that's still bei
   hasty = Signer { ..deploy, fudge: 0 }
   with_server(keyed_config, () => {
     set_disk_fault(:slow(3s))
-    request = signed(hasty, take_b())
+    request = signed(hasty, take_www(1, "b.test"))
     replies = tasks.map_index(3, i => {
       wait([0s, 100ms, 2s][i])
       if i == 1 { send_from("stranger", request) } else { send("copy-{i}", request) }
@@ -1237,7 +1229,7 @@ test "a copy with a bad time or address gets the verdict of one that's still bei
 test "a late copy gets no error while its first copy's fate is unknown" {
   hasty = Signer { ..deploy, fudge: 2 }
   with_server(keyed_config, () => {
-    request = signed(hasty, take_b())
+    request = signed(hasty, take_www(1, "b.test"))
     set_disk_fault(:error)
     since = checkpoint()
     expect send("script", request).is_empty()
@@ -1255,15 +1247,15 @@ test "a late copy gets no error while its first copy's fate is unknown" {
 test "with a full disk, a signed update is still refused for its time" {
   with_server(keyed_config, () => {
     set_disk_fault(:full)
-    expect send("script", signed(deploy, take_b())).is_empty()
-    expect exchange(deploy, signed(deploy, take_b(), 1h)).rcode == :bad_time
+    expect send("script", signed(deploy, take_www(1, "b.test"))).is_empty()
+    expect exchange(deploy, signed(deploy, take_www(1, "b.test"), 1h)).rcode == :bad_time
   })
 }
 
 test "behind a slow disk, replays leave room for updates" {
   set_time_limit(120s)
   with_server(keyed_config, () => {
-    stale = signed(deploy, take_b(), -1h)
+    stale = signed(deploy, take_www(1, "b.test"), -1h)
     set_disk_fault(:slow(1s))
     replies = tasks.map_index(522, i => {
       wait(1ms * i)
@@ -1279,11 +1271,11 @@ test "no secret is in a reply, the log or the data" {
   with_server(keyed_config, () => {
     since = checkpoint()
     replies = [
-      signed(deploy, take_b()),
-      signed(certbot, take_b()),
-      signed(deploy, take_b(), 1h),
-      signed(Signer { ..certbot, key: "deploy" }, take_b()),
-      signed(Signer { ..certbot, key: "nobody" }, take_b()),
+      signed(deploy, take_www(1, "b.test")),
+      signed(certbot, take_www(1, "b.test")),
+      signed(deploy, take_www(1, "b.test"), 1h),
+      signed(Signer { ..certbot, key: "deploy" }, take_www(1, "b.test")),
+      signed(Signer { ..certbot, key: "nobody" }, take_www(1, "b.test")),
     ].flat_map(request => send("script", request))
     seen = concat([replies, since.log_lines().join(" "), since.output()])
     for text in [deploy_secret, certbot_secret] {
@@ -1308,7 +1300,7 @@ fn to_cdn(name: Str = www_b) -> Record { alias(name, "cdn.example") }
 // Starts with www in b.test at one address, and the serial at 2.
 fn with_swaps(zone_b: Zone, scene: fn()) {
   with_server(keyed_config, () => {
-    expect verdict_as(deploy, take_b()) == :no_error
+    expect verdict_as(deploy, take_www(1, "b.test")) == :no_error
     restart_with(with_both_keys([open_a, zone_b]))
     scene()
   })
@@ -1440,7 +1432,7 @@ test "a swap's grants are tested after the preconditions, and their refusal is r
 
     request = signed(certbot, update_b([add(to_cdn())]))
     expect exchange(certbot, request).rcode == :refused
-    free_b()
+    expect verdict_as(deploy, free_www(2, "b.test")) == :no_error
     expect exchange(certbot, request).rcode == :refused
     expect_b_free()
   })

@@ -1,5 +1,5 @@
 import server/saved_state
-import ./client { address, alias, name_server, named, note }
+import ./client { address, alias, filler, name_server, named, note }
 import ./grants { Grant }
 import ./protocol { a, cname, ns, txt }
 import ./samples { add, delete, delete_name, delete_set, zones_with }
@@ -170,10 +170,6 @@ test "a condition on the SOA record holds only until the zone changes" {
   update = Update { apex, conditions: [unchanged], changes: [add(address("www.a.test", 1))] }
   zones.run(update)
   expect zones.run(update) fails :set_differs
-}
-
-fn filler(name: Str, kind: Kind, size: Int) -> Record {
-  Record { name: named(name), kind, ttl: 60, value: List.filled(size, u8(0)) }
 }
 
 test "a set and a name have a largest size" {
