@@ -2,20 +2,25 @@
 import codec
 import tasks
 import server/scenarios {
-  move_clock, power_loss, set_disk_fault, wait, checkpoint, run_command, send_sigterm, start,
-  udp_connect_to, write_bytes, write_file, host, close, listen_at, udp_listen_at, write_bytes_until,
+  checkpoint, close, listen_at, move_clock, power_loss, run_command, send_sigterm, set_disk_fault,
+  start, udp_listen_at, wait, write_bytes, write_bytes_until, write_file,
 }
 import ./client {
-  Received, address, address6, alias, encode, filler, framed, name_server, named, note, query,
-  receive, unframed, with_edns, with_sig0, Signer, certbot, certbot_secret, deploy, deploy_secret,
+  Signer, address, address6, alias, certbot, certbot_secret, deploy, deploy_secret, filler, framed,
+  name_server, named, note, query, receive, unframed, with_edns, with_sig0,
 }
-import ./protocol { Kind, Rcode, Record, a, aaaa, cname, ns, txt }
+import ./protocol { Rcode, Record, a, cname, ns, txt }
 import ./samples { add, delete, delete_name, delete_set }
 import ./scenes/configs {
   ConfigFile, Grant, Key, Zone, certbot_grant, certbot_key, deploy_grant, deploy_key, distant_b,
   keyed_b, keyed_config, open_a, plain_config, with_both_keys, without_keys,
 }
-import ./updates { Change, Condition, Update }
+import ./scenes/steps {
+  Padding, call, exchange, exchange_by_tcp, expect_b_free, expect_holds, free_www, long_name,
+  look_up, rejection, resolve, send, send_from, serial, signed, take_www, tcp_verdict, to_cdn,
+  trusted, update, update_b, verdict, verdict_as, verdict_at,
+}
+import ./updates { Change, Condition }
 
 with scenarios
 
@@ -57,19 +62,6 @@ fn restart_with(file: ConfigFile) {
   send_sigterm()
   write_file("zones.json", file.text())
   start(flags.map(flag => Text(flag)))
-}
-
-// Returns the next datagram to arrive, which is empty if none does.
-fn send(client: Str, message: [u8]) -> List<u8> {
-  udp_connect_to(client, 8090)
-  write_bytes(client, message, 10s).bytes()
-}
-
-fn look_up(name: Str, kind: Kind) -> Received { receive(send("reader", query(name, kind))) }
-
-fn serial(zone: Str = "a.test") -> u32? {
-  soa = look_up(zone, protocol.soa).answers[0].value
-  soa.be32(soa.size - 20)
 }
 
 test "a zone in the config has an SOA record" {
@@ -125,32 +117,6 @@ test "a misspelled field is a bad config" {
 }
 
 // ## Updates
-
-fn update(
-  changes: List<Change>,
-  conditions: List<Condition> = [],
-  id: u8 = 7,
-  zone: Str = "a.test",
-) -> List<u8> {
-  encode(Update { apex: named(zone), conditions, changes }, id)
-}
-
-// Returns none if there's no reply.
-fn verdict(client: Str, message: [u8]) -> Rcode? {
-  reply = send(client, message)
-  if reply.is_empty() { none } else { receive(reply).rcode }
-}
-
-// An update that gives www an address and leaves a note, unless the name is taken.
-fn take_www(number: u8, zone: Str = "a.test") -> List<u8> {
-  changes = [add(address("www.{zone}", number)), add(note("who.{zone}", "{number}"))]
-  update(changes, [:name_unused(named("www.{zone}"))], number, zone)
-}
-
-// An update that deletes www.
-fn free_www(id: u8, zone: Str = "a.test") -> List<u8> {
-  update([delete_name("www.{zone}")], [], id, zone)
-}
 
 test "queries see a confirmed update, even after a power failure" {
   with_server(plain_config, () => {
@@ -463,20 +429,6 @@ test "whatever fails, a script that keeps retransmitting succeeds once" {
 
 // ## Callers on other machines
 
-// Sends from a machine with an address of its own. The server is 10.0.0.1, the first machine that a
-// test names is 10.0.0.2, and so on.
-fn send_from(machine: Str, message: [u8]) -> List<u8> {
-  host(machine).run_function(() => {
-    :ok(socket) = Udp.connect("10.0.0.1", 8090) else panic("no socket")
-    _ = Udp.write(socket, message)
-    var reply = List<u8>()
-    _ = tasks.limit_waits(10s, () => Udp.receive(socket, edit reply, 512))
-    reply
-  })
-}
-
-fn verdict_at(machine: Str, message: [u8]) -> Rcode { receive(send_from(machine, message)).rcode }
-
 test "each machine may update just the zones that list it" {
   listing_b = Zone { name: "b.test", allow_updates: ["10.0.0.2/32"] }
   with_server(without_keys([open_a, listing_b]), () => {
@@ -504,12 +456,6 @@ test "the same bytes from another address are another update" {
 
 // ## TCP
 
-// Sends the messages in one write, on a connection that stays open, and returns the replies.
-fn call(connection: Str, messages: [List<u8>]) -> List<Received> {
-  arrived = write_bytes(connection, messages.flat_map(message => framed(message)), 8s)
-  unframed(arrived.bytes()).map(reply => receive(reply))
-}
-
 test "a set that's too large for a datagram is read by TCP" {
   records = List.filled_by(15, i => note("t.a.test", "{i}".pad_end(68, 'x')))
   plain = query("t.a.test", txt)
@@ -523,11 +469,6 @@ test "a set that's too large for a datagram is read by TCP" {
     expect by_tcp.size == 2
     for reply in by_tcp { expect reply.answers == records and not reply.is_truncated }
   })
-}
-
-// Returns none if there's no reply.
-fn tcp_verdict(connection: Str, message: List<u8>) -> Rcode? {
-  call(connection, [message]).first()?.rcode
 }
 
 test "an update may arrive in pieces, and is remembered whichever way each copy comes" {
@@ -716,27 +657,6 @@ test "behind a slow disk, one address's connections leave room for other updates
   })
 }
 
-// Asks as a resolver does: by UDP, and then by TCP if that reply is truncated.
-fn resolve(name: Str, kind: Kind, edns_size: u16?) -> Received {
-  message = if edns_size is some(size) {
-    with_edns(query(name, kind), size)
-  } else {
-    query(name, kind)
-  }
-
-  by_udp = receive(send("reader", message))
-  if not by_udp.is_truncated { return by_udp }
-  [by_tcp] = call("resolver", [message])[..] else panic("a truncated reply, and none by TCP")
-  by_tcp
-}
-
-// Returns a name in a.test, of up to 255 bytes.
-fn long_name(first: Str, padding: Padding) -> Text {
-  labels = "x".repeat(padding).bytes.chunks(60).map(label => "{label.utf8_lossy()}.")
-  "{first}.{labels.join("")}a.test"
-}
-
-type Padding = Int where 0 <= it <= 240
 type SetSize = Int where 1 <= it <= 237
 type ChainSize = Int where 0 <= it <= 15
 
@@ -847,46 +767,6 @@ test "grants can't be null, and nor can a grant's name or types" {
   expect_bad_config(zone_text_with(grants), complaint)
 }
 
-// Signs with the present time, or one that's `ahead` of it.
-fn signed(signer: Signer, message: [u8], ahead: Duration = 0s) -> List<u8> {
-  signer.sign(message, Clock.now() + ahead)
-}
-
-// Checks that a reply is signed for its request, with the present time or else as BADTIME is.
-fn trusted(signer: Signer, request: [u8], reply: [u8]) -> Received {
-  opened = signer.open(request, reply)
-  received = receive(opened.rest)
-  expect opened.mac_size == 32
-  if opened.error == 18 {
-    expect received.rcode == :not_authorized and opened.other.size == 6
-    expect is_about_now(client.number(opened.other))
-    return Received { ..received, rcode: :bad_time }
-  }
-
-  expect (opened.error, opened.fudge, opened.other.size) == (0, 300, 0)
-    and is_about_now(opened.time)
-  received
-}
-
-fn is_about_now(seconds: Int) -> Bool { 0 <= Clock.now().seconds() - seconds <= 1 }
-
-fn exchange(signer: Signer, request: [u8], socket: Str = "script") -> Received {
-  trusted(signer, request, send(socket, request))
-}
-
-fn exchange_by_tcp(signer: Signer, request: [u8], connection: Str = "tool") -> Received {
-  [reply] =
-    unframed(write_bytes(connection, framed(request), 8s).bytes())[..] else panic("not one reply")
-  trusted(signer, request, reply)
-}
-
-// Returns the TSIG error in a reply of NOTAUTH with an empty MAC.
-fn rejection(signer: Signer, request: [u8]) -> u16 {
-  opened = signer.open(request, send("script", request))
-  expect receive(opened.rest).rcode == :not_authorized and opened.mac_size == 0
-  opened.error
-}
-
 test "another program's query is answered at its own time, and gets BADTIME at any other" {
   message = client.signed_elsewhere()
   with_server(keyed_config, () => {
@@ -990,10 +870,6 @@ test "with the longest names, it's the question that's left out and not the sign
 
 // ## Grants
 
-fn update_b(changes: List<Change>, conditions: List<Condition> = [], id: u8 = 7) -> List<u8> {
-  update(changes, conditions, id, zone: "b.test")
-}
-
 test "a zone with grants refuses an unsigned update, until it allows those" {
   message = update_b([add(address("x.b.test", 1))])
   with_server(with_both_keys([open_a, each(keyed_b, Zone { ..keyed_b, grants: [] })]), () => {
@@ -1024,10 +900,6 @@ test "allow_unsigned may be false with an empty list of grants, and true with no
 
 test "allow_unsigned can't be null" {
   expect_bad_config(zone_text_with(`"allow_unsigned": null`), "allow_unsigned")
-}
-
-fn verdict_as(signer: Signer, message: [u8]) -> Rcode {
-  exchange(signer, signed(signer, message)).rcode
 }
 
 test "a signed update needs a grant in its zone, and an address that the zone lists" {
@@ -1092,10 +964,6 @@ test "a refusal over grants isn't remembered" {
 }
 
 // ## Signed retransmissions
-
-fn expect_b_free(serial_now: u32 = 3) {
-  expect look_up("www.b.test", a).rcode == :no_such_name and serial("b.test") == serial_now
-}
 
 test "a signed copy gets its verdict after a power failure, whatever its address or ID" {
   with_server(keyed_config, () => {
@@ -1291,11 +1159,9 @@ test "no secret is in a reply, the log or the data" {
 
 // ## Swaps
 
-const www_b = "www.b.test"
+pub const www_b = "www.b.test"
 
 const swapping_b = Zone { ..keyed_b, swap_aliases: true, allow_unsigned: true }
-
-fn to_cdn(name: Str = www_b) -> Record { alias(name, "cdn.example") }
 
 // Starts with www in b.test at one address, and the serial at 2.
 fn with_swaps(zone_b: Zone, scene: fn()) {
@@ -1304,14 +1170,6 @@ fn with_swaps(zone_b: Zone, scene: fn()) {
     restart_with(with_both_keys([open_a, zone_b]))
     scene()
   })
-}
-
-// A query for any type gets an alias, so that's counted only where it was asked for.
-fn expect_holds(name: Str, records: [Record], serial_now: u32) {
-  found = [a, aaaa, cname, txt].flat_map(
-    kind => look_up(name, kind).answers.filter(record => record.kind == kind)
-  )
-  expect found == records and serial("b.test") == serial_now
 }
 
 test "addresses are swapped for an alias and back, and a late copy doesn't swap them again" {
