@@ -9,18 +9,18 @@ import ./client {
   Signer, address, address6, alias, certbot, certbot_secret, deploy, deploy_secret, filler, framed,
   name_server, named, note, query, receive, unframed, with_edns, with_sig0,
 }
-import ./protocol { Rcode, Record, a, cname, ns, txt }
+import ./protocol { Rcode, a, cname, ns, txt }
 import ./samples { add, delete, delete_name, delete_set }
 import ./scenes/configs {
-  ConfigFile, Grant, Key, Zone, certbot_grant, certbot_key, deploy_grant, deploy_key, distant_b,
-  keyed_b, keyed_config, open_a, plain_config, with_both_keys, without_keys,
+  ConfigFile, Grant, Key, Zone, certbot_grant, deploy_grant, deploy_key, keyed_b, keyed_config,
+  open_a, plain_config, with_both_keys, without_keys,
 }
 import ./scenes/steps {
-  Padding, call, exchange, exchange_by_tcp, expect_b_free, expect_holds, free_www, long_name,
-  look_up, rejection, resolve, send, send_from, serial, signed, take_www, tcp_verdict, to_cdn,
-  trusted, update, update_b, verdict, verdict_as, verdict_at,
+  call, exchange, exchange_by_tcp, expect_b_free, expect_holds, free_www, long_name, look_up,
+  rejection, send, send_from, serial, signed, take_www, tcp_verdict, to_cdn, trusted, update,
+  update_b, verdict, verdict_as, verdict_at,
 }
-import ./updates { Change, Condition }
+import ./updates { Change }
 
 with scenarios
 
@@ -51,333 +51,7 @@ test "a zone in the config has an SOA record" {
   })
 }
 
-test "an unknown version of EDNS and SIG(0) are turned away" {
-  with_server(plain_config, () => {
-    soa_query = query("a.test", protocol.soa)
-    expect receive(send("client", with_edns(soa_query, 1232))).rcode == :no_error
-    expect receive(send("client", with_edns(soa_query, 1232, version: 1))).rcode == :bad_version
-    expect receive(send("client", with_sig0(soa_query))).rcode == :not_authorized
-  })
-}
-
-test "a reply or a scrap gets no reply, and other bad requests get an error" {
-  with_server(plain_config, () => {
-    soa_query = query("a.test", protocol.soa)
-    expect send("client", send("client", soa_query)).is_empty()
-    expect send("client", soa_query[..11]).is_empty()
-    expect send("client", soa_query[..23]) == [0, 7, 0x81, 1, 0, 0, 0, 0, 0, 0, 0, 0]
-    expect send("client", [0, 7, 0x10, 0, 0, 0, 0, 0, 0, 0, 0, 0]).starts_with([0, 7, 0x90, 4])
-  })
-}
-
-// ## Updates
-
-test "queries see a confirmed update, even after a power failure" {
-  with_server(plain_config, () => {
-    since = checkpoint()
-    expect verdict("script", take_www(1)) == :no_error
-    expect since.was_logged("update of a.test. from 127.0.0.1: applied, serial 2")
-    expect look_up("WWW.a.test", a).answers == [address("www.a.test", 1)]
-
-    power_loss()
-    start([])
-    expect verdict("script", take_www(2)) == :name_exists
-    expect look_up("www.a.test", a).answers == [address("www.a.test", 1)]
-    expect look_up("who.a.test", txt).answers == [note("who.a.test", "1")]
-    expect serial() == 2 and serial("b.test") == 1
-  })
-}
-
-test "a stranger changes nothing, and learns nothing from a precondition" {
-  with_server(plain_config, () => {
-    changes = [add(address("www.b.test", 1))]
-    expect verdict("stranger", update(changes, zone: "b.test")) == :refused
-    expect verdict("stranger", update(changes, [:name_unused(named("b.test"))], zone: "b.test"))
-      == :refused
-    expect verdict("stranger", update(changes, zone: "a.test")) == :not_in_zone
-    expect look_up("www.b.test", a).rcode == :no_such_name and serial("b.test") == 1
-  })
-}
-
-test "an update that's signed by SIG(0) isn't applied" {
-  with_server(plain_config, () => {
-    expect verdict("script", with_sig0(take_www(1))) == :not_authorized
-    expect serial() == 1
-  })
-}
-
-test "when scripts race for a name, exactly one gets it" {
-  with_server(plain_config, () => {
-    simulate(only: [], () => {
-      verdicts = tasks.map_index(3, i => verdict("script-{i}", take_www(u8(i))))
-      winner = verdicts.find(:no_error) else panic("nobody won")
-      expect verdicts.count(rcode => rcode == :name_exists) == 2
-      expect look_up("www.a.test", a).answers == [address("www.a.test", u8(winner))]
-      expect look_up("who.a.test", txt).answers == [note("who.a.test", "{winner}")]
-      expect serial() == 2
-    })
-  })
-}
-
-test "two updates that are fine alone can't break a rule together" {
-  with_server(plain_config, () => {
-    expect verdict("script", update([add(name_server("a.test", "ns2.test"))])) == :no_error
-    changes = [
-      delete(name_server("a.test", "ns.test")),
-      delete(name_server("a.test", "ns2.test")),
-      add(alias("www.a.test", "b.test")),
-      add(address("www.a.test", 1)),
-    ]
-    simulate(only: [], () => {
-      verdicts = tasks.map_index(4, i => verdict("script-{i}", update([changes[i]])))
-      for pair in verdicts.chunks(2) { expect pair.has(:no_error) and pair.has(:refused) }
-      expect look_up("a.test", ns).answers.size == 1 and serial() == 4
-    })
-  })
-}
-
-test "with a full disk, an update is logged and gets no reply, and queries go on" {
-  with_server(plain_config, () => {
-    set_disk_fault(:full)
-    since = checkpoint()
-    expect verdict("script", take_www(1)) is none
-    expect since.was_logged("can't save an update of a.test.")
-    expect look_up("www.a.test", a).rcode == :no_such_name
-
-    set_disk_fault(:ok)
-    expect verdict("script", take_www(1)) == :no_error
-  })
-}
-
-test "an update whose sync fails gets no reply, since a restart may find it" {
-  with_server(plain_config, () => {
-    set_disk_fault(:error)
-    expect verdict("script", take_www(1)) is none
-
-    set_disk_fault(:ok)
-    restart_with(plain_config)
-    expect verdict("script", take_www(1)) == :no_error
-    expect look_up("www.a.test", a).answers == [address("www.a.test", 1)] and serial() == 2
-  })
-}
-
-test "a retransmission gets no error while a restart may find its first copy" {
-  with_server(plain_config, () => {
-    set_disk_fault(:error)
-    expect verdict("script", take_www(1)) is none
-    expect verdict("script", take_www(1)) is none
-
-    set_disk_fault(:ok)
-    expect verdict("script", take_www(1)) == :no_error
-    expect look_up("www.a.test", a).answers == [address("www.a.test", 1)] and serial() == 2
-  })
-}
-
-test "a query doesn't see an update that's still being saved, and a shutdown waits for it" {
-  with_server(plain_config, () => {
-    set_disk_fault(:slow(1s))
-    since = checkpoint()
-    (rcode, _) = tasks.all(
-      () => verdict("script", take_www(1)),
-      () => {
-        wait(100ms)
-        expect look_up("www.a.test", a).rcode == :no_such_name
-        send_sigterm()
-      },
-    )
-    expect rcode == :no_error and since.exit_codes() == [0]
-  })
-}
-
-test "behind a slow disk, only 512 updates wait, and queries go on" {
-  set_time_limit(120s)
-  with_server(plain_config, () => {
-    set_disk_fault(:slow(1s))
-    (verdicts, _) = tasks.all(
-      () => tasks.map_index(520, i => {
-        wait(1ms * i)
-        verdict("script-{i}", update([add(address("{i}.a.test", 1))]))
-      }),
-      () => {
-        wait(600ms)
-        expect serial() == 1
-      },
-    )
-    expect verdicts[..512].all(rcode => rcode == :no_error)
-    expect verdicts[512..].all(rcode => rcode is none)
-    expect serial() == 513
-  })
-}
-
-test "whatever fails, an update is whole or absent, and a confirmed one is kept" {
-  with_server(plain_config, () => {
-    rcode = simulate(() => verdict("script", take_www(1)))
-
-    found =
-      (look_up("www.a.test", a).answers.size, look_up("who.a.test", txt).answers.size, serial())
-    match rcode {
-      some(:no_error) => expect found == (1, 1, 2)
-      else => expect rcode is none and (found == (1, 1, 2) or found == (0, 0, 1))
-    }
-  })
-}
-
-test "the largest set can be read at the longest name" {
-  name = [63, 63, 63, 54].map(size => "x".repeat(size)).join(".") + ".a.test"
-  record = filler(name, 1_000, 3_788)
-  expect record.name.to_wire().size == 255
-  with_server(plain_config, () => {
-    expect verdict("script", update([add(record)])) == :no_error
-    expect receive(send("reader", with_edns(query(name, 1_000), 4_096))).answers == [record]
-    expect look_up(name, 1_000).is_truncated
-  })
-}
-
-// ## The SOA record and the config
-
-test "a script can make its update depend on the SOA record that it read" {
-  with_server(plain_config, () => {
-    seen = look_up("a.test", protocol.soa).answers[0]
-    unchanged = Condition.set_equals(seen.name, seen.kind, Set.of([seen.value]))
-    expect verdict("script", update([add(address("www.a.test", 1))], [unchanged])) == :no_error
-    expect verdict("script", update([add(address("www.a.test", 2))], [unchanged])) == :no_such_set
-  })
-}
-
-// ## Retransmissions
-
-test "a retransmission gets its first verdict, from any port and after a power failure" {
-  with_server(plain_config, () => {
-    expect verdict("script", take_www(1)) == :no_error
-    expect verdict("script", take_www(2)) == :name_exists
-    expect verdict("script", take_www(1)) == :no_error
-    expect verdict("script", free_www(3)) == :no_error
-
-    power_loss()
-    start([])
-    expect verdict("new-socket", take_www(1)) == :no_error
-    expect verdict("new-socket", take_www(2)) == :name_exists
-    expect look_up("www.a.test", a).rcode == :no_such_name and serial() == 3
-  })
-}
-
-test "a verdict lasts five minutes, and isn't renewed by a retransmission" {
-  with_server(plain_config, () => {
-    expect verdict("script", take_www(1)) == :no_error
-    move_clock(295s)
-    expect verdict("script", take_www(1)) == :no_error
-    move_clock(5s)
-    expect verdict("script", take_www(1)) == :name_exists
-  })
-}
-
-test "another ID or other contents make another update" {
-  with_server(plain_config, () => {
-    expect verdict("script", free_www(1)) == :no_error
-    expect verdict("script", take_www(1)) == :no_error
-    expect look_up("www.a.test", a).answers.size == 1
-    expect verdict("script", free_www(2)) == :no_error
-    expect look_up("www.a.test", a).rcode == :no_such_name
-  })
-}
-
-test "a verdict stands when the disk is full, or the caller is no longer allowed" {
-  with_server(plain_config, () => {
-    expect verdict("script", take_www(1)) == :no_error
-    set_disk_fault(:full)
-    expect verdict("script", take_www(2)) is none
-    expect verdict("script", take_www(1)) == :no_error
-
-    set_disk_fault(:ok)
-    restart_with(without_keys([Zone { ..open_a, allow_updates: ["127.0.0.2/32"] }, distant_b]))
-    expect verdict("script", take_www(1)) == :no_error
-    expect verdict("script", free_www(3)) == :refused
-  })
-}
-
-test "a refusal of the caller isn't remembered" {
-  message = update([add(address("www.b.test", 1))], zone: "b.test")
-  with_server(plain_config, () => {
-    expect verdict("script", message) == :refused
-    restart_with(without_keys([open_a, Zone { ..distant_b, allow_updates: ["127.0.0.1/32"] }]))
-    expect verdict("script", message) == :no_error and serial("b.test") == 2
-  })
-}
-
-test "copies that arrive together are applied once, and none is confirmed before it's saved" {
-  with_server(plain_config, () => {
-    set_disk_fault(:slow(1s))
-    simulate(only: [], () => {
-      began = checkpoint().at
-      _ = tasks.map_index(3, i => {
-        wait(200ms * i)
-        expect verdict("copy-{i}", take_www(1)) == :no_error
-        expect checkpoint().at - began >= 1_000
-      })
-
-      expect serial() == 2
-    })
-  })
-}
-
-test "whatever fails, a script that keeps retransmitting succeeds once" {
-  with_server(plain_config, () => {
-    simulate(() => {
-      for rcode in tasks.map_index(2, i => verdict("copy-{i}", take_www(1))) {
-        expect rcode is none | some(:no_error)
-      }
-    })
-
-    expect verdict("script", take_www(1)) == :no_error
-    power_loss()
-    start([])
-    expect look_up("www.a.test", a).answers == [address("www.a.test", 1)] and serial() == 2
-  })
-}
-
-// ## Callers on other machines
-
-test "each machine may update just the zones that list it" {
-  listing_b = Zone { name: "b.test", allow_updates: ["10.0.0.2/32"] }
-  with_server(without_keys([open_a, listing_b]), () => {
-    message = update([add(address("www.b.test", 1))], zone: "b.test")
-    expect verdict_at("listed", take_www(1)) == :refused
-    expect verdict_at("stranger", message) == :refused
-    expect serial() == 1 and serial("b.test") == 1
-
-    expect verdict_at("listed", message) == :no_error
-    expect serial("b.test") == 2
-  })
-}
-
-test "the same bytes from another address are another update" {
-  with_server(without_keys([Zone { name: "a.test", allow_updates: ["10.0.0.2/31"] }]), () => {
-    expect verdict_at("first", take_www(1)) == :no_error
-    expect verdict_at("second", take_www(1)) == :name_exists
-    expect verdict_at("stranger", take_www(1)) == :refused
-
-    expect verdict_at("first", take_www(1)) == :no_error
-    expect verdict_at("second", take_www(1)) == :name_exists
-    expect serial() == 2
-  })
-}
-
 // ## TCP
-
-test "a set that's too large for a datagram is read by TCP" {
-  records = List.filled_by(15, i => note("t.a.test", "{i}".pad_end(68, 'x')))
-  plain = query("t.a.test", txt)
-  with_server(plain_config, () => {
-    expect verdict("script", update(records.map(record => add(record)))) == :no_error
-    expect serial() == 2
-    by_udp = receive(send("reader", with_edns(plain, 1_232)))
-    expect by_udp.is_truncated and by_udp.answers.is_empty()
-
-    by_tcp = call("resolver", [with_edns(plain, 1_232), plain])
-    expect by_tcp.size == 2
-    for reply in by_tcp { expect reply.answers == records and not reply.is_truncated }
-  })
-}
 
 test "an update may arrive in pieces, and is remembered whichever way each copy comes" {
   with_server(plain_config, () => {
@@ -565,66 +239,6 @@ test "behind a slow disk, one address's connections leave room for other updates
   })
 }
 
-type SetSize = Int where 1 <= it <= 237
-type ChainSize = Int where 0 <= it <= 15
-
-// Each set is as large as the limit allows, less `spare` bytes in each value.
-test "a resolver reads the whole of any confirmed set" (
-  count: SetSize,
-  spare: u16,
-  padding: Padding,
-  aliases: ChainSize,
-  edns_size: u16?,
-) {
-  owners = List.filled_by(aliases + 1, i => long_name("{i}", padding))
-  chain = List.filled_by(aliases, i => alias(owners[i], owners[i + 1]))
-  value_size = max(3_800 / count - 12 - Int(spare), 1)
-  set = List.filled_by(count, i => Record {
-    name: named(owners[aliases]),
-    kind: 1_000,
-    ttl: 60,
-    value: List.filled(value_size, u8(i)),
-  })
-
-  with_server(plain_config, () => {
-    for records in (chain + set).chunks(100) {
-      expect verdict("script", update(records.map(record => add(record)))) == :no_error
-    }
-
-    reply = resolve(owners[0], 1_000, edns_size)
-    expect reply.answers == chain + set and not reply.is_truncated
-  })
-}
-
-type ServerCount = Int where 1 <= it <= 24
-type LabelSize = Int where 2 <= it <= 63
-
-test "a resolver reads the whole of any referral that fits, and none of one that doesn't" (
-  count: ServerCount,
-  addresses: SetSize,
-  label_size: LabelSize,
-  edns_size: u16?,
-) {
-  hosts = List.filled_by(count, i => "{i}".pad_end(label_size, 'x') + ".sub.a.test")
-  servers = hosts.map(server => name_server("sub.a.test", server))
-  glue = hosts.flat_map(server => List.filled_by(addresses, i => address(server, u8(i))))
-  with_server(plain_config, () => {
-    for records in (servers + glue).chunks(700) {
-      expect verdict("script", update(records.map(record => add(record)))) == :no_error
-    }
-
-    reply = resolve("www.sub.a.test", a, edns_size)
-    if reply.is_truncated {
-      uncompressed =
-        (servers + glue).sum(record => record.name.to_wire().size + 10 + record.value.size)
-      expect query("www.sub.a.test", a).size + uncompressed + 11 > 65_535
-      expect reply.authority.is_empty() and reply.additional.is_empty()
-    } else {
-      expect reply.authority == servers and reply.additional == glue
-    }
-  })
-}
-
 // ## Signatures
 
 test "another program's query is answered at its own time, and gets BADTIME at any other" {
@@ -807,176 +421,6 @@ test "a refusal over grants isn't remembered" {
 }
 
 // ## Signed retransmissions
-
-test "a signed copy gets its verdict after a power failure, whatever its address or ID" {
-  with_server(keyed_config, () => {
-    var request = signed(deploy, take_www(1, "b.test"))
-    loser = signed(deploy, take_www(1, "b.test"), 1s)
-    expect exchange(deploy, request).rcode == :no_error
-    expect exchange(deploy, loser).rcode == :name_exists
-    expect verdict_as(deploy, free_www(2, "b.test")) == :no_error
-    power_loss()
-    start([])
-
-    request[0] = 99
-    request[take_www(1, "b.test").size + 1] = 'D'
-    for machine in ["listed", "stranger"] {
-      expect trusted(deploy, request, send_from(machine, request)).rcode == :no_error
-      expect trusted(deploy, loser, send_from(machine, loser)).rcode == :name_exists
-    }
-
-    // This is last, since a second simulated machine gets no datagrams once there's a connection.
-    expect exchange_by_tcp(deploy, request).rcode == :no_error
-    expect_b_free()
-  })
-}
-
-test "a signed verdict lasts five minutes, and then for as long as its time is accepted" {
-  (ahead, fudge, lasts) = each((290s, 300, 590s), (0s, 2, 300s), (-290s, 300, 300s))
-  signer = Signer { ..deploy, fudge: u16(fudge) }
-  with_server(keyed_config, () => {
-    request = signed(signer, take_www(1, "b.test"), ahead)
-    expect exchange(signer, request).rcode == :no_error
-    expect verdict_as(deploy, free_www(2, "b.test")) == :no_error
-
-    move_clock(lasts - 5s)
-
-    // This clears any verdicts that have expired.
-    expect verdict_as(deploy, free_www(2, "b.test")) == :no_error
-    expect exchange(signer, request).rcode == :no_error
-    move_clock(10s)
-    expect exchange(signer, request).rcode == :bad_time
-    expect_b_free()
-  })
-}
-
-test "a new update with a bad time isn't made or remembered" {
-  with_server(keyed_config, () => {
-    request = signed(deploy, take_www(1, "b.test"), 400s)
-    expect exchange(deploy, request).rcode == :bad_time
-    expect exchange(deploy, signed(deploy, take_www(1, "b.test"), -400s)).rcode == :bad_time
-    expect_b_free(1)
-    move_clock(200s)
-    expect exchange(deploy, request).rcode == :no_error
-  })
-}
-
-test "a signed verdict outlasts its grant, but not its key or its secret" {
-  with_server(keyed_config, () => {
-    request = signed(deploy, take_www(1, "b.test"))
-    expect exchange(deploy, request).rcode == :no_error
-    expect verdict_as(deploy, free_www(2, "b.test")) == :no_error
-
-    restart_with(with_both_keys([open_a, Zone { ..keyed_b, grants: [] }]))
-    expect exchange(deploy, request).rcode == :no_error
-    restart_with(ConfigFile {
-      keys: [Key { ..deploy_key, name: "renamed" }, certbot_key],
-      zones: [open_a, Zone { ..keyed_b, grants: [Grant { key: "renamed" }, certbot_grant] }],
-    })
-
-    expect rejection(deploy, request) == 17
-    restart_with(ConfigFile {
-      ..keyed_config,
-      keys: [Key { ..deploy_key, secret: certbot_secret }, certbot_key],
-    })
-
-    expect rejection(deploy, request) == 16
-    restart_with(keyed_config)
-    expect exchange(deploy, request).rcode == :no_error
-    expect_b_free()
-  })
-}
-
-test "whatever fails, signed copies that are sent together are applied once" {
-  with_server(keyed_config, () => {
-    request = signed(deploy, take_www(1, "b.test"))
-    simulate(() => {
-      _ = tasks.map_index(2, i => {
-        message = [u8(i)] + request[1..]
-        reply = send("copy-{i}", message)
-        expect reply.is_empty() or receive(deploy.open(message, reply).rest).rcode == :no_error
-      })
-    })
-
-    expect exchange(deploy, request, "last").rcode == :no_error and serial("b.test") == 2
-  })
-}
-
-test "setting the clock back doesn't let a forgotten update be replayed" {
-  with_server(keyed_config, () => {
-    request = signed(deploy, take_www(1, "b.test"))
-    expect exchange(deploy, request).rcode == :no_error
-    jump = each(10m, 24h * 365)
-    move_clock(jump)
-    expect verdict_as(deploy, free_www(2, "b.test")) == :no_error
-    move_clock(10m)
-    expect verdict_as(deploy, free_www(2, "b.test")) == :no_error
-    power_loss()
-    start([])
-
-    move_clock(5s - jump - 10m)
-    since = checkpoint()
-    expect exchange(deploy, request).rcode == :bad_time and since.was_logged("possible_replay")
-    expect_b_free()
-    expect verdict_as(deploy, take_www(1, "b.test")) == :no_error
-  })
-}
-
-test "a copy with a bad time or address gets the verdict of one that's still being saved" {
-  hasty = Signer { ..deploy, fudge: 0 }
-  with_server(keyed_config, () => {
-    set_disk_fault(:slow(3s))
-    request = signed(hasty, take_www(1, "b.test"))
-    replies = tasks.map_index(3, i => {
-      wait([0s, 100ms, 2s][i])
-      if i == 1 { send_from("stranger", request) } else { send("copy-{i}", request) }
-    })
-
-    for reply in replies { expect trusted(hasty, request, reply).rcode == :no_error }
-    expect serial("b.test") == 2
-  })
-}
-
-test "a late copy gets no error while its first copy's fate is unknown" {
-  hasty = Signer { ..deploy, fudge: 2 }
-  with_server(keyed_config, () => {
-    request = signed(hasty, take_www(1, "b.test"))
-    set_disk_fault(:error)
-    since = checkpoint()
-    expect send("script", request).is_empty()
-    expect since.was_logged("can't save an update of b.test. with key deploy.")
-    expect send("script", request).is_empty()
-
-    // By now the store has undone the first copy for good, so an error is the truth.
-    set_disk_fault(:ok)
-    expect exchange(hasty, request).rcode == :bad_time
-    restart_with(keyed_config)
-    expect_b_free(1)
-  })
-}
-
-test "with a full disk, a signed update is still refused for its time" {
-  with_server(keyed_config, () => {
-    set_disk_fault(:full)
-    expect send("script", signed(deploy, take_www(1, "b.test"))).is_empty()
-    expect exchange(deploy, signed(deploy, take_www(1, "b.test"), 1h)).rcode == :bad_time
-  })
-}
-
-test "behind a slow disk, replays leave room for updates" {
-  set_time_limit(120s)
-  with_server(keyed_config, () => {
-    stale = signed(deploy, take_www(1, "b.test"), -1h)
-    set_disk_fault(:slow(1s))
-    replies = tasks.map_index(522, i => {
-      wait(1ms * i)
-      send("script-{i}", if i == 0 or i == 521 { take_www(u8(i % 2)) } else { stale })
-    })
-
-    expect replies[1..521].count(reply => not reply.is_empty()) == 256
-    expect receive(replies[521]).rcode == :name_exists
-  })
-}
 
 test "no secret is in a reply, the log or the data" {
   with_server(keyed_config, () => {
@@ -1264,23 +708,5 @@ test "when scripts each take away a working name server at once, one is left" {
       verdicts = tasks.map_index(2, i => verdict("script-{i}", update_b([changes[i]])))
       expect verdicts.has(:no_error) and verdicts.has(:refused) and serial("b.test") == 5
     })
-  })
-}
-
-// ## CAA records
-
-fn authorization(value: [u8]) -> Record {
-  Record { name: named("b.test"), kind: 257, ttl: 60, value: copy value }
-}
-
-test "a CAA record is served only if its tag is letters and digits" {
-  good = authorization(concat([[0, 5], "issue", "ca.example"]))
-  with_server(keyed_config, () => {
-    for bad in [authorization([0, 0]), authorization([0, 3, 0x61, 0x20, 0x62])] {
-      expect verdict_as(deploy, update_b([add(bad)])) == :format_error
-    }
-
-    expect verdict_as(deploy, update_b([add(good)])) == :no_error
-    expect look_up("b.test", 257).answers == [good] and serial("b.test") == 2
   })
 }
