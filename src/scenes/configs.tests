@@ -41,6 +41,8 @@ pub const keyed_b = Zone {
   grants: [deploy_grant, certbot_grant],
 }
 
+pub const swapping_b = Zone { ..keyed_b, swap_aliases: true, allow_unsigned: true }
+
 pub fn without_keys(zones: List<Zone>) -> ConfigFile { ConfigFile { zones } }
 
 pub fn with_both_keys(zones: List<Zone>) -> ConfigFile {

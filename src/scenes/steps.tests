@@ -5,7 +5,6 @@ import ../client {
   Received, Signer, address, alias, encode, framed, named, note, query, receive, unframed,
   with_edns,
 }
-import ../main { www_b }
 import ../protocol { Kind, Rcode, Record, a, aaaa, cname, txt }
 import ../samples { add, delete_name }
 import ../updates { Change, Condition, Update }
@@ -36,7 +35,7 @@ pub fn free_www(id: u8, zone: Str = "a.test") -> List<u8> {
   update([delete_name("www.{zone}")], [], id, zone)
 }
 
-pub fn to_cdn(name: Str = www_b) -> Record { alias(name, "cdn.example") }
+pub fn to_cdn(name: Str = "www.b.test") -> Record { alias(name, "cdn.example") }
 
 pub type Padding = Int where 0 <= it <= 240
 
