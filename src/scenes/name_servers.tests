@@ -1,7 +1,7 @@
 // The rule that no update takes away a zone's last working name server.
 import tasks
 import server/scenarios { checkpoint }
-import ../client { address, address6, deploy, name_server, note }
+import ../client { address, address6, deploy, filler, name_server, note }
 import ../main { restart_with, with_server }
 import ../protocol { a, ns }
 import ../samples { add, delete, delete_set }
@@ -84,6 +84,39 @@ test "a name server's host is checked unless the config has it in an inner zone"
 
     restart_with(nested)
     expect verdict("script", update(changes, id: 8)) == :no_error
+  })
+}
+
+test "a name server that a delegation hides still works while its host has an address" {
+  delegation = name_server(ns_b, "ns1.agency.example")
+  with_own_name_server(() => {
+    expect verdict("script", update_b([add(delegation)])) == :no_error
+    referral = look_up(ns_b, a)
+    expect referral.authority == [delegation]
+    expect referral.answers.is_empty() and referral.additional.is_empty()
+
+    since = checkpoint()
+    expect verdict("script", update_b([delete_set(ns_b, a)])) == :refused
+    expect since.was_logged("update of b.test. from 127.0.0.1: no_working_name_server, serial 3")
+
+    expect verdict("script", update_b([delete_set(ns_b, ns)])) == :no_error
+    expect_holds(ns_b, [address(ns_b, 53)], 4)
+  })
+}
+
+test "an update that would break another rule too is logged for that one" {
+  cases: List<(List<Change>, Str)> = [
+    ([delete_set("b.test", ns)], "no_name_server"),
+    ([add(to_cdn(ns_b))], "alias_not_alone"),
+    ([delete_set(ns_b, a), add(filler("big.b.test", 65_280, 3_789))], "name_too_large"),
+  ]
+  with_own_name_server(() => {
+    restart_with(with_both_keys([Zone { ..swapping_b, swap_aliases: false }]))
+    for (changes, word) in cases {
+      since = checkpoint()
+      expect verdict("script", update_b(changes)) == :refused
+      expect since.was_logged("update of b.test. from 127.0.0.1: {word}, serial 2")
+    }
   })
 }
 

@@ -30,6 +30,18 @@ test "a reply or a scrap gets no reply, and other bad requests get an error" {
   })
 }
 
+test "a reply holds sixteen aliases, and the last one's target isn't looked up" {
+  chain = List.filled_by(16, i => alias("h{i}.a.test", "h{i + 1}.a.test"))
+  records = chain + [address("h16.a.test", 1)]
+  with_server(plain_config, () => {
+    expect verdict("script", update(records.map(record => add(record)))) == :no_error
+    [whole, cut] = call("resolver", [query("h1.a.test", a), query("h0.a.test", a)])[..]
+      else panic("not two replies")
+    expect whole.answers == records[1..] and serial() == 2
+    expect cut.rcode == :no_error and cut.answers == chain
+  })
+}
+
 test "the largest set can be read at the longest name" {
   name = [63, 63, 63, 54].map(size => "x".repeat(size)).join(".") + ".a.test"
   record = filler(name, 1_000, 3_788)

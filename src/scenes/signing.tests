@@ -68,6 +68,15 @@ test "a query's time has to be within its fudge, and within 300 seconds" {
   })
 }
 
+test "an update with an unknown version of EDNS gets BADVERS, unless its time is bad" {
+  message = with_edns(update_b([add(address("v.b.test", 1))]), 1_232, version: 1)
+  with_server(keyed_config, () => {
+    expect exchange(deploy, signed(deploy, message)).rcode == :bad_version
+    expect exchange(deploy, signed(deploy, message, -400s)).rcode == :bad_time
+    expect look_up("v.b.test", a).rcode == :no_such_name
+  })
+}
+
 test "an error is signed too, even for a request that can't be read" {
   www = query("www.a.test", a)
   with_server(keyed_config, () => {

@@ -1,10 +1,10 @@
-// Unsigned updates by UDP.
+// What an update does, who may send one, and what races and failures leave of it.
 import tasks
 import server/scenarios { checkpoint, power_loss, send_sigterm, set_disk_fault, start, wait }
 import ../client { address, alias, deploy, name_server, named, note, with_sig0 }
 import ../main { restart_with, with_server }
 import ../protocol { Record, a, ns, txt }
-import ../samples { add, delete }
+import ../samples { add, delete, delete_set }
 import ../updates { Condition }
 import ./configs { Zone, keyed_config, open_a, plain_config, without_keys }
 import ./steps { look_up, serial, take_www, update, update_b, verdict, verdict_as, verdict_at }
@@ -36,6 +36,21 @@ test "a script can make its update depend on the SOA record that it read" {
   })
 }
 
+test "an added record gives its set its TTL, which has to be less than 2^31" {
+  (first, second) = (address("www.a.test", 1), Record { ..address("www.a.test", 2), ttl: 120 })
+  with_server(plain_config, () => {
+    expect verdict("script", update([add(first)])) == :no_error
+    for id in 1..=2 {
+      expect verdict("script", update([add(second)], id: u8(id))) == :no_error and serial() == 3
+      expect look_up("www.a.test", a).answers == [Record { ..first, ttl: 120 }, second]
+    }
+
+    expect verdict("script", update([add(Record { ..first, ttl: 2_147_483_648 })])) == :format_error
+    expect verdict("script", update([add(Record { ..first, ttl: 2_147_483_647 })])) == :no_error
+    expect serial() == 4
+  })
+}
+
 fn authorization(value: [u8]) -> Record {
   Record { name: named("b.test"), kind: 257, ttl: 60, value: copy value }
 }
@@ -49,6 +64,17 @@ test "a CAA record is served only if its tag is letters and digits" {
 
     expect verdict_as(deploy, update_b([add(good)])) == :no_error
     expect look_up("b.test", 257).answers == [good] and serial("b.test") == 2
+  })
+}
+
+test "a bad CAA value is malformed in a deletion or a precondition, but its set may be deleted" {
+  bad = authorization([0, 0])
+  holds_bad = Condition.set_equals(bad.name, bad.kind, Set.of([bad.value]))
+  with_server(keyed_config, () => {
+    expect verdict_as(deploy, update_b([delete(bad)])) == :format_error
+    expect verdict_as(deploy, update_b([], [holds_bad])) == :format_error
+    expect verdict_as(deploy, update_b([delete_set("b.test", bad.kind)])) == :no_error
+    expect serial("b.test") == 1
   })
 }
 
