@@ -1,113 +1,17 @@
 #!/usr/bin/env python3
-"""Runs the built server on real sockets: eighty zones, a kill, the largest messages and junk.
-
-The messages are built here from the RFCs, and share no code with the server.
-"""
-import itertools
-import json
-import os
+"""Runs the built server on real sockets: eighty zones, a kill, the largest messages and junk."""
 import random
 import socket
 import struct
-import subprocess
 import time
 from concurrent.futures import ThreadPoolExecutor
 
-PORT = int(os.environ["PORT"])
-SERVER = ("127.0.0.1", PORT)
+from support.client import exchange, look_up, rcode, serial
+from support.messages import A, AAAA, ANY, IN, MAX_DATAGRAM, NOERROR, NS, NXRRSET, PRIVATE, REFUSED
+from support.messages import TXT, below_zone, query, record, update, wire
+from support.server import SERVER, Server, zone_entry
+
 ZONES = [f"client{i}.test" for i in range(80)]
-A, NS, SOA, TXT, AAAA, OPT, PRIVATE = 1, 2, 6, 16, 28, 41, 65280
-IN, ANY = 1, 255
-NOERROR, REFUSED, NXRRSET = 0, 5, 8
-MAX_DATAGRAM = 65507
-ids = itertools.count()
-
-
-def wire(name):
-    return b"".join(bytes([len(label)]) + label.encode() for label in name.split(".")) + b"\0"
-
-
-def record(owner, kind, klass=IN, ttl=0, value=b""):
-    return owner + struct.pack(">HHIH", kind, klass, ttl, len(value)) + value
-
-
-def below_zone(label):
-    """A compressed name, which points to the zone's."""
-    return wire(label)[:-1] + b"\xc0\x0c"
-
-
-def update(zone, changes, conditions=()):
-    header = struct.pack(">6H", next(ids) % 65536, 0x2800, 1, len(conditions), len(changes), 0)
-    return header + wire(zone) + struct.pack(">HH", SOA, IN) + b"".join([*conditions, *changes])
-
-
-def exchange(message, source="127.0.0.1"):
-    """Retransmits until there's a reply, each time from a new socket."""
-    family, server = (socket.AF_INET6, ("::1", PORT)) if ":" in source else (socket.AF_INET, SERVER)
-    for _ in range(120):
-        with socket.socket(family, socket.SOCK_DGRAM) as client:
-            client.bind((source, 0))
-            client.settimeout(0.5)
-            client.sendto(message, server)
-            try:
-                reply = client.recv(65535)
-            except TimeoutError:
-                continue
-        assert reply[:2] == message[:2]
-        return reply
-    raise AssertionError("no reply")
-
-
-def rcode(message, source="127.0.0.1"):
-    return exchange(message, source)[3] & 15
-
-
-def look_up(name, kind):
-    question = wire(name) + struct.pack(">HH", kind, IN)
-    reply = exchange(struct.pack(">6H", 1, 0, 1, 0, 0, 1) + question + record(b"\0", OPT, 4096))
-    values, at = [], 12 + len(question)
-    for _ in range(int.from_bytes(reply[6:8], "big")):
-        assert reply[at:at + 2] == b"\xc0\x0c"
-        end = at + 12 + int.from_bytes(reply[at + 10:at + 12], "big")
-        values.append(reply[at + 12:end])
-        at = end
-    return values
-
-
-def serial(zone):
-    return int.from_bytes(look_up(zone, SOA)[0][-20:-16], "big")
-
-
-class Server:
-    def __init__(self, host="127.0.0.1", networks=dict.fromkeys(ZONES, "127.0.0.1/32")):
-        self.host, self.networks = host, networks
-
-    def __enter__(self):
-        zones = [
-            {"name": zone, "name_servers": ["ns.test"], "contact": "ops.test",
-             "allow_updates": [network]}
-            for zone, network in self.networks.items()
-        ]
-        with open("zones.json", "w") as file:
-            json.dump({"zones": zones}, file)
-        self.start()
-        return self
-
-    def start(self):
-        flags = ["--listen", f"{self.host}:{PORT}", "--config", "zones.json", "--data", "data"]
-        with open("server.log", "a") as log:
-            self.process = subprocess.Popen(
-                [os.environ["PROGRAM"], *flags], stdout=subprocess.PIPE, stderr=log)
-        assert self.process.stdout.readline().startswith(b"listening")
-
-    def __exit__(self, *_):
-        self.process.kill()
-        self.process.wait()
-        with open("server.log") as file:
-            log = file.read()
-        # A panic ends only its datagram's task, so the log is the one sign of it.
-        for sign in ("task stopped", "panic"):
-            assert sign not in log, log[log.index(sign):][:500]
 
 
 def counter(value, ttl=0):
@@ -131,9 +35,7 @@ def check_scripts_race_through_a_kill(server):
         scripts = [pool.submit(count_up, zone, 25) for zone in ZONES for _ in range(2)]
         while serial(ZONES[-1]) < 10 and not any(script.done() for script in scripts[-2:]):
             time.sleep(0.01)
-        server.process.kill()
-        server.process.wait()
-        server.start()
+        server.restart()
         for script in scripts:
             script.result()
     for zone in ZONES:
@@ -172,7 +74,7 @@ def check_full_zone_leaves_room_for_others():
 def check_largest_referral_is_truncated():
     """Its 190 name servers have 70,680 addresses, which is more than a header can count."""
     hosts = [bytes([1, byte]) + b"\xc0\x0c" for byte in range(256) if not 65 <= byte <= 90][:190]
-    with Server(networks={"a.io": "127.0.0.1/32"}):
+    with Server({"zones": [zone_entry("a.io")]}):
         for host in hosts:
             changes = [record(below_zone("sub"), NS, IN, 60, host)]
             changes += [record(host, A, IN, 60, i.to_bytes(4, "big")) for i in range(237)]
@@ -188,8 +90,7 @@ def check_junk_is_survived():
     samples = [
         update(ZONES[4], [record(below_zone("x"), NS, IN, 60, below_zone("y"))], [counter(50)]),
         update(ZONES[4], [record(below_zone("*"), TXT, IN, 60, b"\1a\2bc")]),
-        struct.pack(">6H", 1, 0, 1, 0, 0, 1) + wire(f"z.x.{ZONES[4]}") + b"\0\1\0\1"
-        + record(b"\0", OPT, 1232),
+        query(f"z.x.{ZONES[4]}", A, 1232),
     ]
     with socket.socket(socket.AF_INET, socket.SOCK_DGRAM) as client:
         for i in range(20000):
@@ -202,13 +103,11 @@ def check_junk_is_survived():
     assert look_up(ZONES[4], NS)
 
 
-if __name__ == "__main__":
-    with Server() as server:
-        check_scripts_race_through_a_kill(server)
-        check_stranger_is_refused()
-        check_largest_message_is_all_or_nothing()
-        check_full_zone_leaves_room_for_others()
-        check_junk_is_survived()
-        server.process.terminate()
-        assert server.process.wait(20) == 0
-    check_largest_referral_is_truncated()
+with Server({"zones": [zone_entry(zone) for zone in ZONES]}) as server:
+    check_scripts_race_through_a_kill(server)
+    check_stranger_is_refused()
+    check_largest_message_is_all_or_nothing()
+    check_full_zone_leaves_room_for_others()
+    check_junk_is_survived()
+    server.expect_clean_stop(20)
+check_largest_referral_is_truncated()

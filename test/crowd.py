@@ -5,9 +5,11 @@ import resource
 import select
 import time
 
-from agency import A, NOERROR, Server, rcode, serial, update
-from tcp import NETWORKS, ZONE, Connection, add_address, ask, delegate, framed, query
+from support.client import Connection, ask, delegate, rcode, serial
+from support.messages import A, NOERROR, add_address, framed, query, update
+from support.server import Server, zone_entry
 
+ZONE = "a.test"
 labels = (f"n{i}" for i in itertools.count())
 
 
@@ -65,19 +67,19 @@ def check_clients_that_stop_reading():
 
 def check_clients_that_keep_it_busy(server):
     """Each reply is truncated, so it takes long to work out and never has to wait to be read."""
-    delegate(range(17, 25))
+    delegate(ZONE, range(17, 25))
     opened = open_many(256, framed(query("www.sub.a.test", A)) * 1000)
     for _ in range(10):
         expect_others_are_served()
-    server.process.terminate()
-    assert len(opened) == 256 and server.process.wait(10) == 0
+    assert len(opened) == 256
+    server.expect_clean_stop(10)
 
 
 _, most_files = resource.getrlimit(resource.RLIMIT_NOFILE)
 resource.setrlimit(resource.RLIMIT_NOFILE, (most_files, most_files))
-with Server(networks=NETWORKS) as server:
-    delegate(range(1, 9))
-    delegate(range(9, 17))
+with Server({"zones": [zone_entry(ZONE)]}) as server:
+    delegate(ZONE, range(1, 9))
+    delegate(ZONE, range(9, 17))
     check_stalled_connections()
     check_clients_that_stop_reading()
     check_clients_that_keep_it_busy(server)

@@ -3,29 +3,30 @@
 import os
 import socket
 
-from agency import ANY, NOERROR, REFUSED, Server, below_zone, counter, rcode, record, serial, update
-from tcp import ask
+from support.client import ask, rcode, serial
+from support.messages import ANY, NOERROR, NONE, REFUSED, YXDOMAIN, add_address, below_zone, record
+from support.messages import update
+from support.server import Server, zone_entry
 
-NETWORKS = {"four.test": "127.0.0.1/32", "six.test": "::1/128"}
-NONE, YXDOMAIN = 254, 6
+CONFIG = {"zones": [zone_entry("four.test"), zone_entry("six.test", allow_updates=["::1/128"])]}
 MAPPED = "[::ffff:127.0.0.1]"  # An IPv6 socket for IPv4 callers, and only those on this machine.
 
 
 def take_name(zone):
     """Succeeds once, so a second NOERROR can only be a remembered one."""
-    return update(zone, [counter(1, 60)], [record(below_zone("count"), ANY, NONE)])
+    return update(zone, [add_address("www", 1)], [record(below_zone("www"), ANY, NONE)])
 
 
 def check_ipv4_caller_is_the_same_on_either_socket():
     message = take_name("four.test")
-    with Server(MAPPED, NETWORKS):
+    with Server(CONFIG, MAPPED):
         assert rcode(message, source="127.0.0.2") == REFUSED
         assert rcode(take_name("six.test")) == REFUSED
         assert rcode(message) == NOERROR
         assert rcode(message, source="127.0.0.2") == REFUSED
         assert ask(message).rcode == NOERROR
         assert ask(message, source="127.0.0.2").rcode == REFUSED
-    with Server("127.0.0.1", NETWORKS):
+    with Server(CONFIG, "127.0.0.1"):
         assert rcode(message) == NOERROR
         assert rcode(take_name("four.test")) == YXDOMAIN
         assert serial("four.test") == 2
@@ -35,7 +36,7 @@ def check_ipv4_caller_is_the_same_on_either_socket():
 
 def check_ipv6_caller_needs_an_ipv6_network():
     message = take_name("six.test")
-    with Server("[::1]", NETWORKS):
+    with Server(CONFIG, "[::1]"):
         assert rcode(take_name("four.test"), source="::1") == REFUSED
         assert rcode(message, source="::1") == NOERROR
         assert rcode(message, source="::1") == NOERROR

@@ -1,10 +1,14 @@
 #!/usr/bin/env python3
 """Has certbot take all that it can of a zone in the built server, and checks that deploy goes on."""
-from agency import ANY, NOERROR, REFUSED, TXT, Server, below_zone, look_up, rcode, record, serial
-from agency import update, wire
-from busy_zone import ROOM, SERVFAIL, flood
-from signed import CHALLENGE, GRANTS, ZONE, Signed, note, restart, verdict, write_config
-from tcp import add_address
+from support.client import flood, look_up, rcode, serial
+from support.messages import ANY, NOERROR, REFUSED, SERVFAIL, TXT, add_address, below_zone, note
+from support.messages import record, update, wire
+from support.server import VERDICT_ROOM, Server, zone_entry
+from support.signing import Signed, key_entry, verdict
+
+ZONE, CHALLENGE = "b.test", "_acme-challenge"
+KEYS = [key_entry("deploy"), key_entry("certbot")]
+GRANTS = [{"key": "deploy"}, {"key": "certbot", "name": f"{CHALLENGE}.{ZONE}", "types": ["TXT"]}]
 
 
 def large_note(number, letter=b"x"):
@@ -21,16 +25,16 @@ def check_last_mebibyte_is_left():
     apex_size = len(f"{ZONE}.") + 12 + len(wire("ns.test"))
     count = ((7 << 20) - apex_size) // (len(f"n0000.{CHALLENGE}.{ZONE}.") + 12 + 3600)
     for number in range(count):
-        assert verdict("certbot", [large_note(number)]) == NOERROR
+        assert verdict("certbot", ZONE, [large_note(number)]) == NOERROR
     refused = Signed("certbot", update(ZONE, [large_note(count)]))
     assert refused.send().rcode == REFUSED and serial(ZONE) == 1 + count
 
     for number in range(count, count + 11):
-        assert verdict("deploy", [large_note(number)]) == NOERROR
+        assert verdict("deploy", ZONE, [large_note(number)]) == NOERROR
     assert refused.send().rcode == REFUSED
-    assert verdict("certbot", [note(CHALLENGE, b"\0")]) == REFUSED
-    assert verdict("certbot", [delete_notes("n0000"), large_note(0, b"y")]) == NOERROR
-    assert verdict("certbot", [delete_notes("n0001")]) == NOERROR
+    assert verdict("certbot", ZONE, [note(CHALLENGE, b"\0")]) == REFUSED
+    assert verdict("certbot", ZONE, [delete_notes("n0000"), large_note(0, b"y")]) == NOERROR
+    assert verdict("certbot", ZONE, [delete_notes("n0001")]) == NOERROR
     assert look_up(f"n0001.{CHALLENGE}.{ZONE}", TXT) == [] and serial(ZONE) == count + 14
     return count + 4
 
@@ -43,19 +47,18 @@ def check_full_room_leaves_the_others(server, held):
     before = serial(ZONE)
     first = no_change(0)
     assert first.send().rcode == NOERROR
-    flood(range(held + 1, ROOM), lambda number: no_change(number).bytes, NOERROR)
+    flood(range(held + 1, VERDICT_ROOM), lambda number: no_change(number).bytes, NOERROR)
 
     for label in ("before", "after"):
-        assert no_change(ROOM).send().rcode == SERVFAIL
+        assert no_change(VERDICT_ROOM).send().rcode == SERVFAIL
         assert first.send().rcode == NOERROR
-        assert verdict("deploy", [add_address(label, 1)]) == NOERROR
+        assert verdict("deploy", ZONE, [add_address(label, 1)]) == NOERROR
         assert rcode(update(ZONE, [add_address(label, 2)])) == NOERROR
-        restart(server)
+        server.restart()
     assert serial(ZONE) == before + 4
 
 
-with Server(networks={"a.test": "127.0.0.1/32"}) as server:
-    write_config(grants=GRANTS, allow_unsigned=True)
-    restart(server)
+zone = zone_entry(ZONE, grants=GRANTS, allow_unsigned=True)
+with Server({"keys": KEYS, "zones": [zone]}) as server:
     held = check_last_mebibyte_is_left()
     check_full_room_leaves_the_others(server, held)

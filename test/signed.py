@@ -2,108 +2,27 @@
 """Runs signed messages through the built server, with Python's HMAC and a real clock."""
 import base64
 import glob
-import hmac
-import json
 import os
-import struct
-import subprocess
 import time
 
-from agency import A, ANY, IN, MAX_DATAGRAM, NOERROR, OPT, PORT, PRIVATE, REFUSED, SOA, TXT
-from agency import Server, below_zone, exchange, look_up, rcode, record, serial, update, wire
-from tcp import Connection, Reply, add_address, framed, query
+from support.client import exchange, look_up, rcode, serial
+from support.messages import A, ANY, BADKEY, BADSIG, BADTIME, FORMERR, IN, MAX_DATAGRAM, NOERROR
+from support.messages import OPT, PRIVATE, REFUSED, SOA, TXT, Reply, add_address, below_zone, note
+from support.messages import query, record, update
+from support.server import Server, log, run_with_bad_config, zone_entry
+from support.signing import SECRETS, Signed, count_additional, key_entry, verdict
 
 ZONE, CHALLENGE = "b.test", "_acme-challenge"
-TSIG = 250
-FORMERR, NOTAUTH, BADSIG, BADKEY, BADTIME = 1, 9, 16, 17, 18
-SECRETS = {"deploy": bytes(range(32)), "certbot": bytes(range(32, 64)), "nobody": bytes(32)}
-ALGORITHM = wire("hmac-sha256")
+KEYS = [key_entry("deploy"), key_entry("certbot")]
 GRANTS = [{"key": "deploy"}, {"key": "certbot", "name": f"{CHALLENGE}.{ZONE}", "types": ["TXT"]}]
 
 
-def write_config(keys=("deploy", "certbot"), secrets=SECRETS, **access):
-    common = {"name_servers": ["ns.test"], "contact": "ops.test"}
-    config = {
-        "keys": [{"name": key, "secret": base64.b64encode(secrets[key]).decode()} for key in keys],
-        "zones": [
-            {"name": "a.test", "allow_updates": ["127.0.0.1/32"], **common},
-            {"name": ZONE, "allow_updates": ["127.0.0.1/32", "127.0.0.3/32"], **common, **access},
-        ],
-    }
-    with open("zones.json", "w") as file:
-        json.dump(config, file)
-
-
-def restart(server):
-    server.process.kill()
-    server.process.wait()
-    server.start()
-
-
-def mac_of(key, content, fields):
-    variables = wire(key) + struct.pack(">HI", ANY, 0) + ALGORITHM + fields
-    return hmac.digest(SECRETS[key], content + variables, "sha256")
-
-
-def count_additional(message, change):
-    return message[:11] + bytes([message[11] + change]) + message[12:]
-
-
-class Signed:
-    def __init__(self, key, message, at=None, fudge=300):
-        self.key = key.lower()
-        timers = int(at or time.time()).to_bytes(6, "big") + struct.pack(">H", fudge)
-        self.mac = mac_of(self.key, message, timers + bytes(4))
-        value = ALGORITHM + timers + framed(self.mac) + message[:2] + bytes(4)
-        self.bytes = count_additional(message, 1) + record(wire(key), TSIG, ANY, 0, value)
-
-    def send(self, source="127.0.0.1", by_tcp=False):
-        """Checks the reply's signature. Its rcode becomes the TSIG error, if there is one."""
-        if by_tcp:
-            with Connection(source) as connection:
-                connection.sendall(framed(self.bytes))
-                raw = connection.read(int.from_bytes(connection.read(2), "big"))
-        else:
-            raw = exchange(self.bytes, source)
-        reply = Reply(raw)
-        name, value = reply.additional.pop()
-        assert name == self.key and value.startswith(ALGORITHM) and raw[:2] == self.bytes[:2]
-        timers, rest = value[13:21], value[21:]
-        mac, rest = rest[2:2 + rest[1]], rest[2 + rest[1]:]
-        reply.size, reply.time = len(raw), int.from_bytes(timers[:6], "big")
-        error = int.from_bytes(rest[2:4], "big")
-        if error:
-            assert reply.rcode == NOTAUTH
-            reply.rcode = error
-        if error in (BADKEY, BADSIG):
-            assert mac == b""
-            return reply
-        unsigned = rest[:2] + count_additional(raw, -1)[2:-len(wire(name)) - 10 - len(value)]
-        assert mac == mac_of(self.key, framed(self.mac) + unsigned, timers + rest[2:])
-        server_time = int.from_bytes(rest[6:], "big") if error else reply.time
-        assert abs(server_time - time.time()) < 60
-        return reply
-
-
-def verdict(key, changes, conditions=(), zone=ZONE, **how):
-    return Signed(key, update(zone, changes, conditions)).send(**how).rcode
-
-
-def note(label, text=b"\1x"):
-    return record(below_zone(label), TXT, IN, 60, text)
-
-
-def log():
-    with open("server.log") as file:
-        return file.read()
-
-
 def check_deploy_needs_its_grant_and_address():
-    assert verdict("deploy", [add_address("www", 1)]) == NOERROR and serial(ZONE) == 2
+    assert verdict("deploy", ZONE, [add_address("www", 1)]) == NOERROR and serial(ZONE) == 2
     assert "update of b.test. with key deploy. from 127.0.0.1: applied" in log()
     assert rcode(update(ZONE, [add_address("x", 1)])) == REFUSED
-    assert verdict("deploy", [add_address("x", 1)], source="127.0.0.2") == REFUSED
-    assert verdict("deploy", [add_address("x", 1)], zone="a.test") == REFUSED
+    assert verdict("deploy", ZONE, [add_address("x", 1)], source="127.0.0.2") == REFUSED
+    assert verdict("deploy", "a.test", [add_address("x", 1)]) == REFUSED
     assert rcode(update("a.test", [add_address("x", 1)])) == NOERROR and serial("a.test") == 2
 
 
@@ -112,13 +31,13 @@ def check_certbot_is_confined():
         return [record(below_zone(label), ANY, ANY)]
 
     changes = [note(CHALLENGE), note(f"x.{CHALLENGE}")]
-    assert verdict("CertBot", changes, in_use("www"), by_tcp=True) == NOERROR
-    assert verdict("certbot", [note("www")]) == REFUSED
+    assert verdict("CertBot", ZONE, changes, in_use("www"), by_tcp=True) == NOERROR
+    assert verdict("certbot", ZONE, [note("www")]) == REFUSED
     assert "with key certbot. from 127.0.0.1: not_granted, www.b.test. TXT" in log()
-    assert verdict("certbot", [add_address(CHALLENGE, 1)]) == REFUSED
-    assert verdict("certbot", [record(below_zone(CHALLENGE), ANY, ANY)]) == REFUSED
+    assert verdict("certbot", ZONE, [add_address(CHALLENGE, 1)]) == REFUSED
+    assert verdict("certbot", ZONE, [record(below_zone(CHALLENGE), ANY, ANY)]) == REFUSED
     changes = [note(CHALLENGE, b"\1y"), record(below_zone("none"), A, ANY)]
-    assert verdict("certbot", changes, in_use("none")) == REFUSED and serial(ZONE) == 3
+    assert verdict("certbot", ZONE, changes, in_use("none")) == REFUSED and serial(ZONE) == 3
 
 
 def check_bad_signatures():
@@ -137,8 +56,8 @@ def check_bad_signatures():
 def check_copies_are_applied_once(server):
     first = Signed("deploy", update(ZONE, [add_address("r", 1)]))
     assert first.send().rcode == NOERROR
-    assert verdict("deploy", [record(below_zone("r"), A, ANY)]) == NOERROR
-    restart(server)
+    assert verdict("deploy", ZONE, [record(below_zone("r"), A, ANY)]) == NOERROR
+    server.restart()
     first.bytes = b"\xff\xff" + first.bytes[2:]
     assert first.send("127.0.0.3", by_tcp=True).rcode == NOERROR
     assert first.send("127.0.0.2").rcode == NOERROR
@@ -153,7 +72,7 @@ def check_copies_are_applied_once(server):
 def check_signature_counts_toward_size():
     changes = [record(below_zone(label), PRIVATE, IN, 60, bytes(size))
                for label, size in [("s", 395), ("t", 396)]]
-    assert verdict("deploy", changes) == NOERROR
+    assert verdict("deploy", ZONE, changes) == NOERROR
     fits = Signed("deploy", query(f"s.{ZONE}", PRIVATE)).send()
     assert fits.size == 512 and fits.answers == [(f"s.{ZONE}", bytes(395))]
     asking, answers = query(f"t.{ZONE}", PRIVATE), [(f"t.{ZONE}", bytes(396))]
@@ -177,16 +96,19 @@ def check_largest_messages():
 
 
 def check_config_changes(server):
-    flags = ["--listen", f"127.0.0.1:{PORT}", "--config", "zones.json", "--data", "data"]
-    for bad in [{"secrets": {**SECRETS, "deploy": b"short-secret"}},
-                {"grants": [{"key": "deploy", "name": "www.a.test"}]}]:
-        write_config(**bad)
-        result = subprocess.run([os.environ["PROGRAM"], *flags], capture_output=True)
-        assert result.returncode == 2 and b"c2hvcnQ" not in result.stdout + result.stderr
-    write_config(["deploy"], grants=GRANTS[:1], allow_unsigned=True)
-    restart(server)
+    for bad in [
+        {"keys": [key_entry("deploy", b"short-secret")], "zones": [zone_entry(ZONE)]},
+        {"keys": KEYS, "zones": [
+            zone_entry("a.test"),
+            zone_entry(ZONE, grants=[{"key": "deploy", "name": "www.a.test"}]),
+        ]},
+    ]:
+        result = run_with_bad_config(bad)
+        assert b"c2hvcnQ" not in result.stdout + result.stderr
+    relaxed = zone_entry(ZONE, grants=[{"key": "deploy"}], allow_unsigned=True)
+    server.restart({"keys": [key_entry("deploy")], "zones": [relaxed]})
     assert rcode(update(ZONE, [add_address("x", 1)])) == NOERROR and serial(ZONE) == 10
-    assert verdict("certbot", [note(CHALLENGE)]) == BADKEY
+    assert verdict("certbot", ZONE, [note(CHALLENGE)]) == BADKEY
 
 
 def check_no_secret_was_written():
@@ -198,15 +120,13 @@ def check_no_secret_was_written():
                 assert form[:24] not in contents, path
 
 
-if __name__ == "__main__":
-    with Server(networks={"a.test": "127.0.0.1/32"}) as server:
-        write_config(grants=GRANTS)
-        restart(server)
-        check_deploy_needs_its_grant_and_address()
-        check_certbot_is_confined()
-        check_bad_signatures()
-        check_copies_are_applied_once(server)
-        check_signature_counts_toward_size()
-        check_largest_messages()
-        check_config_changes(server)
-        check_no_secret_was_written()
+keyed = zone_entry(ZONE, allow_updates=["127.0.0.1/32", "127.0.0.3/32"], grants=GRANTS)
+with Server({"keys": KEYS, "zones": [zone_entry("a.test"), keyed]}) as server:
+    check_deploy_needs_its_grant_and_address()
+    check_certbot_is_confined()
+    check_bad_signatures()
+    check_copies_are_applied_once(server)
+    check_signature_counts_toward_size()
+    check_largest_messages()
+    check_config_changes(server)
+    check_no_secret_was_written()

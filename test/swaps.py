@@ -1,20 +1,24 @@
 #!/usr/bin/env python3
 """Swaps addresses for aliases on the built server: through a kill, under queries and at full size."""
 import itertools
-import os
 import socket
 import string
-import subprocess
 from concurrent.futures import ThreadPoolExecutor
 
-from agency import A, AAAA, ANY, IN, NOERROR, PORT, PRIVATE, REFUSED, TXT
-from agency import Server, below_zone, exchange, look_up, rcode, record, serial, update, wire
-from signed import ZONE, Signed, note, restart, verdict, write_config
-from tcp import NONE, Reply, add_address, ask, query
+from support.client import ask, exchange, look_up, rcode, serial
+from support.messages import A, AAAA, ANY, CNAME, IN, NOERROR, NONE, PRIVATE, REFUSED, TXT, YXRRSET
+from support.messages import Reply, add_address, below_zone, note, query, record, update, wire
+from support.server import Server, run_with_bad_config, zone_entry
+from support.signing import Signed, key_entry, verdict
 
-CNAME, YXRRSET = 5, 7
+ZONE = "b.test"
 CDN = wire("cdn.example")
-ACCESS = {"keys": ["deploy"], "grants": [{"key": "deploy"}], "allow_unsigned": True}
+
+
+def config(**settings):
+    """b.test has these settings, and a.test never swaps."""
+    zone = zone_entry(ZONE, grants=[{"key": "deploy"}], allow_unsigned=True, **settings)
+    return {"keys": [key_entry("deploy")], "zones": [zone_entry("a.test"), zone]}
 
 
 def v4(host):
@@ -41,29 +45,25 @@ def held(label):
 
 
 def check_setting_changes_nothing(server):
-    write_config(**ACCESS)
-    restart(server)
-    for zone, labels in [(ZONE, ["www", "x", *"abcdefg"]), ("a.test", ["x", *"abcdefgh"])]:
-        for label in labels:
-            assert rcode(update(zone, [add_address(label, 1)])) == NOERROR
-    assert verdict("deploy", [add_alias("www")]) == REFUSED
-    write_config(**ACCESS, swap_aliases=True)
-    restart(server)
-    assert held("www") == {A: [v4(1)]} and serial(ZONE) == 10
+    for zone, label in [(ZONE, "www"), (ZONE, "x"), ("a.test", "x")]:
+        assert rcode(update(zone, [add_address(label, 1)])) == NOERROR
+    assert verdict("deploy", ZONE, [add_alias("www")]) == REFUSED
+    server.restart(config(swap_aliases=True))
+    assert held("www") == {A: [v4(1)]} and serial(ZONE) == 3
 
 
 def check_there_and_back(server):
     first = Signed("deploy", update(ZONE, [add_alias("www")]))
-    assert first.send().rcode == NOERROR and serial(ZONE) == 11
+    assert first.send().rcode == NOERROR and serial(ZONE) == 4
     assert look_up(f"www.{ZONE}", A) == [CDN]
 
     has_alias = record(below_zone("www"), CNAME, ANY)
     back = update(ZONE, [add_address("www", 2), add_address6("www", 2)], [has_alias])
-    assert ask(back).rcode == NOERROR and serial(ZONE) == 12
+    assert ask(back).rcode == NOERROR and serial(ZONE) == 5
     assert held("www") == {A: [v4(2)], AAAA: [v6(2)]}
-    assert verdict("deploy", [add_address("www", 3)]) == NOERROR
+    assert verdict("deploy", ZONE, [add_address("www", 3)]) == NOERROR
 
-    restart(server)
+    server.restart()
     assert first.send().rcode == NOERROR
     for changes, conditions, expected in [
         ([add_alias("www"), add_address("www", 4)], [], REFUSED),
@@ -71,35 +71,32 @@ def check_there_and_back(server):
         ([add_alias("www"), record(below_zone("www"), CNAME, NONE, 0, CDN)], [], NOERROR),
         ([add_alias("www")], [record(below_zone("www"), A, NONE)], YXRRSET),
     ]:
-        assert verdict("deploy", changes, conditions) == expected
-        assert held("www") == {A: [v4(2), v4(3)], AAAA: [v6(2)]} and serial(ZONE) == 13
+        assert verdict("deploy", ZONE, changes, conditions) == expected
+        assert held("www") == {A: [v4(2), v4(3)], AAAA: [v6(2)]} and serial(ZONE) == 6
 
 
 def check_nothing_else_gives_way():
-    assert verdict("deploy", [note("x")]) == NOERROR
-    assert verdict("deploy", [add_alias("x")]) == REFUSED
-    assert held("x") == {A: [v4(1)], TXT: [b"\1x"]} and serial(ZONE) == 14
+    assert verdict("deploy", ZONE, [note("x")]) == NOERROR
+    assert verdict("deploy", ZONE, [add_alias("x")]) == REFUSED
+    assert held("x") == {A: [v4(1)], TXT: [b"\1x"]} and serial(ZONE) == 7
     changes = [add_alias("x"), record(below_zone("x"), TXT, ANY), add_alias("www")]
-    assert verdict("deploy", changes) == NOERROR and serial(ZONE) == 15
+    assert verdict("deploy", ZONE, changes) == NOERROR and serial(ZONE) == 8
     assert held("x") == held("www") == {CNAME: [CDN]}
 
-    assert verdict("deploy", [note("x")]) == REFUSED
-    assert verdict("deploy", [note("x"), add_address6("x", 5)]) == NOERROR
-    assert held("x") == {AAAA: [v6(5)], TXT: [b"\1x"]} and serial(ZONE) == 16
+    assert verdict("deploy", ZONE, [note("x")]) == REFUSED
+    assert verdict("deploy", ZONE, [note("x"), add_address6("x", 5)]) == NOERROR
+    assert held("x") == {AAAA: [v6(5)], TXT: [b"\1x"]} and serial(ZONE) == 9
 
 
 def check_other_zones_and_bad_settings():
-    assert rcode(update("a.test", [add_alias("x")])) == REFUSED and serial("a.test") == 10
-    write_config(**ACCESS, swap_aliases="yes")
-    flags = ["--listen", f"127.0.0.1:{PORT}", "--config", "zones.json", "--data", "data"]
-    result = subprocess.run([os.environ["PROGRAM"], *flags], capture_output=True)
-    assert result.returncode == 2 and b"swap_aliases" in result.stderr
+    assert rcode(update("a.test", [add_alias("x")])) == REFUSED and serial("a.test") == 2
+    assert b"swap_aliases" in run_with_bad_config(config(swap_aliases="yes")).stderr
 
 
 def check_resolver_sees_one_or_the_other():
     def swap_often(change):
         for _ in range(100):
-            assert verdict("deploy", [change]) == NOERROR
+            assert verdict("deploy", ZONE, [change]) == NOERROR
 
     with ThreadPoolExecutor(4) as pool:
         changes = [add_alias("www"), add_address("www", 1)] * 2
@@ -137,7 +134,7 @@ def largest(changes):
     return padded(65535 - len(padded(0).bytes))
 
 
-with Server(networks={"a.test": "127.0.0.1/32"}) as server:
+with Server(config()) as server:
     check_setting_changes_nothing(server)
     check_there_and_back(server)
     check_nothing_else_gives_way()

@@ -1,90 +1,15 @@
 #!/usr/bin/env python3
 """Runs the built server over real TCP: pieces, half-closed connections and the largest messages."""
 import socket
-import struct
 import time
 
-from agency import A, ANY, IN, NOERROR, NS, OPT, PRIVATE, REFUSED, SERVER, TXT
-from agency import Server, below_zone, exchange, look_up, rcode, record, serial, update, wire
+from support.client import Connection, ask, delegate, exchange, look_up, rcode, serial
+from support.messages import A, ANY, AXFR, IN, NOERROR, NONE, NOTIMP, NXDOMAIN, PRIVATE, REFUSED
+from support.messages import TXT, YXDOMAIN, Reply, add_address, below_zone, framed, query, record
+from support.messages import update
+from support.server import Server, zone_entry
 
 ZONE = "a.test"
-NETWORKS = {ZONE: "127.0.0.1/32"}
-NONE, AXFR = 254, 252
-NXDOMAIN, NOTIMP, YXDOMAIN = 3, 4, 6
-
-
-def query(name, kind, edns_size=None):
-    opt = record(b"\0", OPT, edns_size) if edns_size else b""
-    header = struct.pack(">6H", 1, 0, 1, 0, 0, bool(opt))
-    return header + wire(name) + struct.pack(">HH", kind, IN) + opt
-
-
-def add_address(label, host):
-    return record(below_zone(label), A, IN, 60, bytes([10, 0, 0, host]))
-
-
-def framed(message):
-    return struct.pack(">H", len(message)) + message
-
-
-def read_name(message, at):
-    labels, end = [], None
-    while message[at]:
-        if message[at] >= 0xC0:
-            end = end or at + 2
-            at = int.from_bytes(message[at:at + 2], "big") & 0x3FFF
-        else:
-            labels.append(message[at + 1:at + 1 + message[at]].decode())
-            at += 1 + message[at]
-    return ".".join(labels), end or at + 1
-
-
-class Reply:
-    """Each section is a list of (name, value), without the OPT record."""
-
-    def __init__(self, message):
-        self.rcode, self.is_truncated = message[3] & 15, bool(message[2] & 2)
-        at, sections = read_name(message, 12)[1] + 4, []
-        for count in struct.unpack(">3H", message[6:12]):
-            sections.append([])
-            for _ in range(count):
-                name, at = read_name(message, at)
-                kind, _, _, size = struct.unpack(">HHIH", message[at:at + 10])
-                at += 10 + size
-                if kind != OPT:
-                    sections[-1].append((name, message[at - size:at]))
-        assert at == len(message)
-        self.answers, self.authority, self.additional = sections
-
-
-class Connection(socket.socket):
-    def __init__(self, source="127.0.0.1"):
-        family = socket.AF_INET6 if ":" in source else socket.AF_INET
-        super().__init__(family)
-        self.setsockopt(socket.IPPROTO_TCP, socket.TCP_NODELAY, 1)
-        self.settimeout(30)
-        self.bind((source, 0))
-        self.connect(("::1", SERVER[1]) if ":" in source else SERVER)
-
-    def read(self, size):
-        data = b""
-        while len(data) < size:
-            piece = self.recv(size - len(data))
-            assert piece, "closed with no reply"
-            data += piece
-        return data
-
-    def reply(self):
-        return Reply(self.read(int.from_bytes(self.read(2), "big")))
-
-    def ask(self, message):
-        self.sendall(framed(message))
-        return self.reply()
-
-
-def ask(message, source="127.0.0.1"):
-    with Connection(source) as connection:
-        return connection.ask(message)
 
 
 def check_large_set_is_read():
@@ -108,8 +33,7 @@ def check_update_in_pieces_is_remembered(server):
             time.sleep(0.002)
         assert connection.reply().rcode == NOERROR and serial(ZONE) == 3
         assert rcode(message) == NOERROR
-        server.process.kill()
-        server.process.wait()
+        server.kill()
     server.start()
     assert ask(message).rcode == NOERROR
     assert ask(take_www()).rcode == YXDOMAIN and serial(ZONE) == 3
@@ -148,25 +72,13 @@ def check_scraps_change_nothing():
         assert len(connection.reply().answers) == 1 and connection.recv(1) == b""
 
 
-def delegate(numbers):
-    """Gives sub these name servers, each with 200 addresses, and returns the addresses."""
-    changes, glue = [], []
-    for n in numbers:
-        host = below_zone(f"ns{n}.sub")
-        changes.append(record(below_zone("sub"), NS, IN, 60, host))
-        changes += [record(host, A, IN, 60, bytes([10, 1, n, i])) for i in range(200)]
-        glue += [(f"ns{n}.sub.a.test", bytes([10, 1, n, i])) for i in range(200)]
-    assert ask(update(ZONE, changes)).rcode == NOERROR
-    return glue
-
-
 def check_referral_is_whole_or_truncated():
-    glue = delegate(range(1, 9))
+    glue = delegate(ZONE, range(1, 9))
     assert Reply(exchange(query("www.sub.a.test", A, 4096))).is_truncated and serial(ZONE) == 5
     whole = ask(query("www.sub.a.test", A))
     assert len(whole.authority) == 8 and whole.additional == glue and not whole.is_truncated
-    delegate(range(9, 17))
-    delegate(range(17, 25))
+    delegate(ZONE, range(9, 17))
+    delegate(ZONE, range(17, 25))
     cut = ask(query("www.sub.a.test", A))
     assert cut.is_truncated and cut.answers + cut.authority + cut.additional == []
     assert serial(ZONE) == 7
@@ -212,18 +124,16 @@ def check_update_is_not_taken_for_another_protocol():
         assert framed(message).startswith(start) and ask(message).rcode == NOERROR
 
 
-if __name__ == "__main__":
-    with Server(networks=NETWORKS) as server:
-        check_large_set_is_read()
-        check_update_in_pieces_is_remembered(server)
-        check_half_closed_client_gets_its_replies()
-        check_stranger_may_only_query()
-        check_scraps_change_nothing()
-        check_referral_is_whole_or_truncated()
-        check_late_reader_loses_nothing_when_its_connection_closes()
-        check_one_address_has_200_connections()
-        check_largest_message_is_applied()
-        check_update_is_not_taken_for_another_protocol()
-        with Connection():
-            server.process.terminate()
-            assert server.process.wait(5) == 0
+with Server({"zones": [zone_entry(ZONE)]}) as server:
+    check_large_set_is_read()
+    check_update_in_pieces_is_remembered(server)
+    check_half_closed_client_gets_its_replies()
+    check_stranger_may_only_query()
+    check_scraps_change_nothing()
+    check_referral_is_whole_or_truncated()
+    check_late_reader_loses_nothing_when_its_connection_closes()
+    check_one_address_has_200_connections()
+    check_largest_message_is_applied()
+    check_update_is_not_taken_for_another_protocol()
+    with Connection():
+        server.expect_clean_stop(5)
