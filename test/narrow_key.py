@@ -1,9 +1,9 @@
 #!/usr/bin/env python3
 """Has certbot take all that it can of a zone in the built server, and checks that deploy goes on."""
 from support.client import flood, look_up, rcode, serial
-from support.messages import ANY, NOERROR, REFUSED, SERVFAIL, TXT, add_address, below_zone, note
-from support.messages import record, update, wire
-from support.server import VERDICT_ROOM, Server, zone_entry
+from support.messages import A, ANY, NOERROR, REFUSED, SERVFAIL, TXT, add_address, add_address6
+from support.messages import add_alias, below_zone, note, record, update, v4, wire
+from support.server import VERDICT_ROOM, Server, log, zone_entry
 from support.signing import Signed, key_entry, verdict
 
 ZONE, CHALLENGE = "b.test", "_acme-challenge"
@@ -58,7 +58,22 @@ def check_full_room_leaves_the_others(server, held):
     assert serial(ZONE) == before + 4
 
 
+def check_size_is_judged_after_a_swap(server):
+    """The zone is over 7 MiB. This alias is smaller than an AAAA record, and larger than an A."""
+    grants = GRANTS + [{"key": "web", "types": ["A", "AAAA", "CNAME"]}]
+    swapping = zone_entry(ZONE, grants=grants, swap_aliases=True)
+    server.restart({"keys": KEYS + [key_entry("web")], "zones": [swapping]})
+    alias = add_alias("m", wire("cdn.example"))
+    assert verdict("deploy", ZONE, [add_address6("m", 1)]) == NOERROR
+    assert verdict("web", ZONE, [alias]) == NOERROR
+    assert verdict("web", ZONE, [add_address("m", 1)]) == NOERROR
+    assert verdict("web", ZONE, [alias]) == REFUSED
+    assert "with key web. from 127.0.0.1: zone_too_large" in log()
+    assert look_up(f"m.{ZONE}", A) == [v4(1)]
+
+
 zone = zone_entry(ZONE, grants=GRANTS, allow_unsigned=True)
 with Server({"keys": KEYS, "zones": [zone]}) as server:
     held = check_last_mebibyte_is_left()
     check_full_room_leaves_the_others(server, held)
+    check_size_is_judged_after_a_swap(server)

@@ -1,13 +1,13 @@
 #!/usr/bin/env python3
 """Swaps addresses for aliases on the built server: through a kill, under queries and at full size."""
 import itertools
-import socket
 import string
 from concurrent.futures import ThreadPoolExecutor
 
 from support.client import ask, exchange, look_up, rcode, serial
-from support.messages import A, AAAA, ANY, CNAME, IN, NOERROR, NONE, PRIVATE, REFUSED, TXT, YXRRSET
-from support.messages import Reply, add_address, below_zone, note, query, record, update, wire
+from support.messages import A, AAAA, ANY, CNAME, NOERROR, NONE, PRIVATE, REFUSED, TXT, YXRRSET
+from support.messages import Reply, add_address, add_address6, add_alias, below_zone, note, query
+from support.messages import record, update, v4, v6, wire
 from support.server import Server, run_with_bad_config, zone_entry
 from support.signing import Signed, key_entry, verdict
 
@@ -21,22 +21,6 @@ def config(**settings):
     return {"keys": [key_entry("deploy")], "zones": [zone_entry("a.test"), zone]}
 
 
-def v4(host):
-    return bytes([10, 0, 0, host])
-
-
-def v6(host):
-    return socket.inet_pton(socket.AF_INET6, f"2001:db8::{host}")
-
-
-def add_alias(label, target=CDN):
-    return record(below_zone(label), CNAME, IN, 60, target)
-
-
-def add_address6(label, host):
-    return record(below_zone(label), AAAA, IN, 60, v6(host))
-
-
 def held(label):
     """A query for any type gets an alias, so that's counted only where it was asked for."""
     sets = {kind: look_up(f"{label}.{ZONE}", kind) for kind in (A, AAAA, CNAME, TXT)}
@@ -47,13 +31,13 @@ def held(label):
 def check_setting_changes_nothing(server):
     for zone, label in [(ZONE, "www"), (ZONE, "x"), ("a.test", "x")]:
         assert rcode(update(zone, [add_address(label, 1)])) == NOERROR
-    assert verdict("deploy", ZONE, [add_alias("www")]) == REFUSED
+    assert verdict("deploy", ZONE, [add_alias("www", CDN)]) == REFUSED
     server.restart(config(swap_aliases=True))
     assert held("www") == {A: [v4(1)]} and serial(ZONE) == 3
 
 
 def check_there_and_back(server):
-    first = Signed("deploy", update(ZONE, [add_alias("www")]))
+    first = Signed("deploy", update(ZONE, [add_alias("www", CDN)]))
     assert first.send().rcode == NOERROR and serial(ZONE) == 4
     assert look_up(f"www.{ZONE}", A) == [CDN]
 
@@ -66,10 +50,10 @@ def check_there_and_back(server):
     server.restart()
     assert first.send().rcode == NOERROR
     for changes, conditions, expected in [
-        ([add_alias("www"), add_address("www", 4)], [], REFUSED),
-        ([add_address("www", 4), add_alias("www")], [], REFUSED),
-        ([add_alias("www"), record(below_zone("www"), CNAME, NONE, 0, CDN)], [], NOERROR),
-        ([add_alias("www")], [record(below_zone("www"), A, NONE)], YXRRSET),
+        ([add_alias("www", CDN), add_address("www", 4)], [], REFUSED),
+        ([add_address("www", 4), add_alias("www", CDN)], [], REFUSED),
+        ([add_alias("www", CDN), record(below_zone("www"), CNAME, NONE, 0, CDN)], [], NOERROR),
+        ([add_alias("www", CDN)], [record(below_zone("www"), A, NONE)], YXRRSET),
     ]:
         assert verdict("deploy", ZONE, changes, conditions) == expected
         assert held("www") == {A: [v4(2), v4(3)], AAAA: [v6(2)]} and serial(ZONE) == 6
@@ -77,9 +61,9 @@ def check_there_and_back(server):
 
 def check_nothing_else_gives_way():
     assert verdict("deploy", ZONE, [note("x")]) == NOERROR
-    assert verdict("deploy", ZONE, [add_alias("x")]) == REFUSED
+    assert verdict("deploy", ZONE, [add_alias("x", CDN)]) == REFUSED
     assert held("x") == {A: [v4(1)], TXT: [b"\1x"]} and serial(ZONE) == 7
-    changes = [add_alias("x"), record(below_zone("x"), TXT, ANY), add_alias("www")]
+    changes = [add_alias("x", CDN), record(below_zone("x"), TXT, ANY), add_alias("www", CDN)]
     assert verdict("deploy", ZONE, changes) == NOERROR and serial(ZONE) == 8
     assert held("x") == held("www") == {CNAME: [CDN]}
 
@@ -89,7 +73,7 @@ def check_nothing_else_gives_way():
 
 
 def check_other_zones_and_bad_settings():
-    assert rcode(update("a.test", [add_alias("x")])) == REFUSED and serial("a.test") == 2
+    assert rcode(update("a.test", [add_alias("x", CDN)])) == REFUSED and serial("a.test") == 2
     assert b"swap_aliases" in run_with_bad_config(config(swap_aliases="yes")).stderr
 
 
@@ -99,7 +83,7 @@ def check_resolver_sees_one_or_the_other():
             assert verdict("deploy", ZONE, [change]) == NOERROR
 
     with ThreadPoolExecutor(4) as pool:
-        changes = [add_alias("www"), add_address("www", 1)] * 2
+        changes = [add_alias("www", CDN), add_address("www", 1)] * 2
         scripts = [pool.submit(swap_often, change) for change in changes]
         while not all(script.done() for script in scripts):
             answers = Reply(exchange(query(f"www.{ZONE}", A))).answers
@@ -118,7 +102,7 @@ def check_largest_swap_is_all_or_nothing():
 
     for changes, after in [(aliases, {CNAME: [b"\0"]}), (addresses, {A: [v4(1)]})]:
         before = (serial(ZONE), held(labels[0]))
-        for last, expected in [([add_alias("x")], REFUSED), ([], NOERROR)]:
+        for last, expected in [([add_alias("x", CDN)], REFUSED), ([], NOERROR)]:
             assert (serial(ZONE), held(labels[0])) == before
             message = largest(changes + last)
             assert len(message.bytes) == 65535 and message.send(by_tcp=True).rcode == expected

@@ -1,5 +1,6 @@
 """Builds DNS messages and reads replies, from the RFCs and with none of the server's code."""
 import itertools
+import socket
 import struct
 
 A, NS, CNAME, SOA, TXT, AAAA, OPT, TSIG, AXFR, PRIVATE = 1, 2, 5, 6, 16, 28, 41, 250, 252, 65280
@@ -24,8 +25,24 @@ def record(owner, kind, klass=IN, ttl=0, value=b""):
     return owner + struct.pack(">HHIH", kind, klass, ttl, len(value)) + value
 
 
+def v4(host):
+    return bytes([10, 0, 0, host])
+
+
+def v6(host):
+    return socket.inet_pton(socket.AF_INET6, f"2001:db8::{host}")
+
+
 def add_address(label, host):
-    return record(below_zone(label), A, IN, 60, bytes([10, 0, 0, host]))
+    return record(below_zone(label), A, IN, 60, v4(host))
+
+
+def add_address6(label, host):
+    return record(below_zone(label), AAAA, IN, 60, v6(host))
+
+
+def add_alias(label, target):
+    return record(below_zone(label), CNAME, IN, 60, target)
 
 
 def note(label, text=b"\1x"):

@@ -7,7 +7,12 @@ import time
 from .client import Connection, exchange
 from .messages import ANY, BADKEY, BADSIG, NOTAUTH, TSIG, Reply, framed, record, update, wire
 
-SECRETS = {"deploy": bytes(range(32)), "certbot": bytes(range(32, 64)), "nobody": bytes(32)}
+SECRETS = {
+    "deploy": bytes(range(32)),
+    "certbot": bytes(range(32, 64)),
+    "web": bytes(range(64, 96)),
+    "nobody": bytes(32),
+}
 ALGORITHM = wire("hmac-sha256")
 
 
