@@ -1,4 +1,6 @@
 // The config file, which lists the zones to serve and the keys that may sign.
+part config/checks
+
 import addr
 import json { Json }
 import settings
@@ -43,7 +45,7 @@ pub data ZoneConfig {
   name_servers: List<Name>,
   allow_updates: List<addr.Net>,
   access: Access = Access {},
-  swaps_aliases: Bool = false,
+  swap_aliases: Bool = false,
 }
   where not name_servers.is_empty()
     and not Node.of_name_servers(name_servers, authority.ttl).is_too_large()
@@ -58,92 +60,49 @@ fn kind_of(text: KindText) -> Kind {
 
 pub fn read(path: Path) -> Config {
   file = settings.json_file<ConfigFile>(path)
-  keys = read_keys(file.keys)
-  var zones = Map<Name, ZoneConfig>()
-  for entry in file.zones {
-    apex = name_of(entry.name)
-    if zones.has(apex) {
-      fail settings.invalid("--config", "lists {entry.name} twice")
-    }
-
-    name_servers = entry.name_servers.map(text => name_of(text))
-    authority = Authority {
-      primary: name_servers[0],
-      contact: name_of(entry.contact),
-      ttl: u32(entry.ttl),
-    }
-
-    if Node.of_name_servers(name_servers, authority.ttl).is_too_large() {
-      which: LogLine = "zone {apex.display()}"
-      fail settings.invalid("--config", "{which} has `name_servers` of over 3,800 bytes as a set")
-    }
-
-    zones[apex] = ZoneConfig {
-      authority,
-      name_servers,
-      allow_updates: entry.allow_updates,
-      access: access_of(entry),
-      swaps_aliases: entry.swap_aliases,
-    }
+  check_keys(file.keys)
+  check_zones(file.zones)
+  config = Config {
+    zones: Map.of(file.zones, entry => (name_of(entry.name), zone_config_of(entry))),
+    keys: Map.of(file.keys, entry => (name_of(entry.name), secret_of(entry))),
   }
 
-  config = Config { zones, keys }
-  config.check_grants()
+  check_grants(config)
   config
+}
+
+fn secret_of(key: KeyEntry) -> Secret {
+  secrets.parse(key.secret) else panic("`check_keys` has passed it")
+}
+
+fn zone_config_of(zone: ZoneEntry) -> ZoneConfig {
+  name_servers = zone.name_servers.map(text => name_of(text))
+  ZoneConfig {
+    authority: Authority {
+      primary: name_servers[0],
+      contact: name_of(zone.contact),
+      ttl: u32(zone.ttl),
+    },
+    name_servers,
+    allow_updates: zone.allow_updates,
+    access: access_of(zone),
+    swap_aliases: zone.swap_aliases,
+  }
 }
 
 fn access_of(zone: ZoneEntry) -> Access {
   // `allow_unsigned` always means what it says. If it's left out, it's grants that close a zone.
-  claim if succeeds {
-    result.allows_unsigned == (zone.allow_unsigned else (zone.grants is none))
-  }
+  claim result.allow_unsigned == (zone.allow_unsigned else (zone.grants is none))
 
-  if zone.allow_unsigned == false and zone.grants is none {
-    which: LogLine = "zone {name_of(zone.name).display()}"
-    fail settings.invalid("--config", "{which} needs `grants`, since its `allow_unsigned` is false")
-  }
-
-  entries = zone.grants else return Access {}
+  entries = zone.grants else return Access { allow_unsigned: zone.allow_unsigned != false }
   Access {
     grants: entries.map(entry => Grant {
       key: name_of(entry.key),
       name: name_of(entry.name else zone.name),
       kinds: entry.types.map(types => types.map(text => kind_of(text))),
     }),
-    allows_unsigned: zone.allow_unsigned == true,
+    allow_unsigned: zone.allow_unsigned == true,
   }
-}
-
-// A complaint doesn't quote a grant's key, where someone may have put the secret.
-fn Config.check_grants(self) {
-  for apex, zone in @zones {
-    for at, grant in zone.access.grants {
-      which: LogLine = "grant {at + 1} of {apex.display()}"
-      if not @keys.has(grant.key) {
-        fail settings.invalid("--config", "{which} has an unknown key")
-      }
-
-      if @zone_of(grant.name) != apex {
-        fail settings.invalid("--config", "{which} has a name outside its zone")
-      }
-    }
-  }
-}
-
-// A complaint quotes nothing from a key, since even its name may be a misplaced secret.
-fn read_keys(entries: [KeyEntry]) -> Map<Name, Secret> {
-  var keys = Map<Name, Secret>()
-  for at, entry in entries {
-    name = name_of(entry.name)
-    if keys.has(name) {
-      fail settings.invalid("--config", "key {at + 1} repeats a name")
-    }
-
-    keys[name] = secrets.parse(entry.secret)
-      else fail settings.invalid("--config", "key {at + 1} needs base64 of at least 16 bytes")
-  }
-
-  keys
 }
 
 // Returns the apex of the innermost zone that the name is in.

@@ -7,7 +7,7 @@ import ./zones { Zones }
 // A key's leave to change a name and those below it. With no `kinds`, it's for all of them.
 pub data Grant { key: Name, name: Name, kinds: List<Kind>? = none }
 
-pub data Access { grants: List<Grant> = [], allows_unsigned: Bool = true }
+pub data Access { grants: List<Grant> = [], allow_unsigned: Bool = true }
 
 // Why an update is refused. `first` is the first of its changes that no grant covers, if any.
 pub data NotGranted { first: Change? }
@@ -16,7 +16,7 @@ pub data NotGranted { first: Change? }
 pub fn Access.check(self, key: Name?, changes: [Change]) {
   claim succeeds == @permits(key, changes)
 
-  if key is none and @allows_unsigned { return }
+  if key is none and @allow_unsigned { return }
 
   held = @grants.filter(grant => key == grant.key)
   for change in changes {
@@ -59,7 +59,7 @@ pub spec fn Access.lets(self, key: Name, name: Name, kind: Kind) -> Bool {
 
 // The rules in NOTES.md.
 pub spec fn Access.permits(self, key: Name?, changes: [Change]) -> Bool {
-  signer = key else return @allows_unsigned
+  signer = key else return @allow_unsigned
   has_a_grant = any grant in @grants { grant.key == signer }
   has_a_grant and every change in changes {
     match change.action {

@@ -8,7 +8,7 @@ const access = Access {
     Grant { key: Name("certbot."), name: Name("test.a.www."), kinds: [a] },
     Grant { key: Name("deploy."), name: Name("test.a.") },
   ],
-  allows_unsigned: false,
+  allow_unsigned: false,
 }
 
 fn check_as(key: Str, changes: [Change]) { access.check(named(key), changes) }
@@ -52,7 +52,7 @@ test "even an update with no changes needs a grant" {
 }
 
 test "allowing unsigned updates gives no key anything more" {
-  relaxed = Access { ..access, allows_unsigned: true }
+  relaxed = Access { ..access, allow_unsigned: true }
   changes = [delete_name("www.a.test")]
   relaxed.check(none, changes)
   expect access.check(none, changes) fails NotGranted { .. }

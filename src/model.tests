@@ -81,7 +81,7 @@ fn Fact.value(self) -> List<u8> {
 
 // ## The model
 
-data Model { ttls: Map<Fact, u32>, serial: u32 = 1, swaps_aliases: Bool = false }
+data Model { ttls: Map<Fact, u32>, serial: u32 = 1, swap_aliases: Bool = false }
 
 fn Model.set(self, owner: Owner, of_type: Type) -> List<Fact> {
   @ttls.keys().filter(fact => fact.owner == owner and fact.of_type == of_type)
@@ -168,7 +168,7 @@ fn Model.receive(edit self, message: Message) -> Rcode {
 
   var next = copy self
   for action in message.actions { next.act(action) }
-  if @swaps_aliases {
+  if @swap_aliases {
     for owner in Owner.all { next.swap(message, owner) }
   }
 
@@ -230,7 +230,7 @@ fn bytes_of(message: Message, id: u8, now: Moment) -> List<u8> {
 }
 
 // This leaves out the check of a signature's time, so the State has to stop a late copy by itself.
-fn deliver(edit state: State, bytes: [u8], now: Moment, swaps_aliases: Bool) -> Rcode {
+fn deliver(edit state: State, bytes: [u8], now: Moment, swap_aliases: Bool) -> Rcode {
   update = admitted(bytes)
   signing = signatures.check(samples.keys(), bytes)
   signature = if signing is :right(checked) { some(checked) } else { none }
@@ -240,7 +240,7 @@ fn deliver(edit state: State, bytes: [u8], now: Moment, swaps_aliases: Bool) -> 
   }
 
   access.check(signature?.key, update.changes) catch _ { return :refused }
-  zone = ZoneConfig { ..samples.config().zones[update.apex], access, swaps_aliases }
+  zone = ZoneConfig { ..samples.config().zones[update.apex], access, swap_aliases }
   swap = swaps.plan(state.zones, update, zone, signature?.key)
   whole = if swap is :made(longer) { longer } else { update }
   state.settle(id, whole, samples.config(), signature?.key, now, signature?.deadline()).rcode()
@@ -292,7 +292,7 @@ fn compare(steps: [Step]) {
       :send(message) => {
         rcode = if message.is_granted() { model.receive(message) } else { :refused }
         bytes = bytes_of(message, u8(sent.size), now)
-        expect deliver(edit state, bytes, now, model.swaps_aliases) == rcode
+        expect deliver(edit state, bytes, now, model.swap_aliases) == rcode
         sent.push(Sent { message, bytes, rcode, decided: now })
       }
       :resend(choice) => {
@@ -307,10 +307,10 @@ fn compare(steps: [Step]) {
           }
         }
 
-        expect deliver(edit state, earlier.bytes, now, model.swaps_aliases) == earlier.rcode
+        expect deliver(edit state, earlier.bytes, now, model.swap_aliases) == earlier.rcode
       }
       :wait_3_minutes => now += 3m
-      :toggle_swaps => model.swaps_aliases = not model.swaps_aliases
+      :toggle_swaps => model.swap_aliases = not model.swap_aliases
     }
 
     expect_same(state, model)

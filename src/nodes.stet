@@ -5,7 +5,7 @@ import ./protocol { Kind, Record }
 
 // A set fits in the largest reply by UDP. This leaves room for the header, the longest question and
 // an OPT record.
-const max_set_size = 3_800
+pub const max_set_size = 3_800
 
 // Each change to a name rewrites all of its records.
 const max_node_size = 16 << 10

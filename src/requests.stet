@@ -1,4 +1,4 @@
-// Splits a datagram into its sections. The records' names aren't expanded here, since that's work
+// Splits a message into its sections. The records' names aren't expanded here, since that's work
 // that any stranger could ask for.
 import ./names { Name }
 import ./protocol { Kind, header_size }
@@ -37,7 +37,7 @@ pub fn Header.opcode(self) -> Opcode {
   }
 }
 
-// Returns none for a datagram that gets no reply. That includes a reply, since two servers that
+// Returns none for a message that gets no reply. That includes a reply, since two servers that
 // answered each other's would never stop.
 pub fn read_header(message: [u8]) -> Header? {
   if message.size < header_size { return none }

@@ -2,7 +2,7 @@
 import codec { Base64Options }
 import sha256
 
-const min_size = 16
+pub const min_size = 16
 
 pub type Secret { bytes: secret List<u8> }
 

@@ -15,8 +15,8 @@ pub type Swap =
 // A swap deletes records, so a key needs the same grants as if it had sent those deletions itself.
 pub fn plan(zones: Zones, update: Update, zone: ZoneConfig, key: Name?) -> Swap {
   // A zone without the setting never swaps, and one with it does whenever the key may.
-  claim if not zone.swaps_aliases { result is :nothing }
-  claim if result is :nothing and zone.swaps_aliases { makes_way([], zones, update) }
+  claim if not zone.swap_aliases { result is :nothing }
+  claim if result is :nothing and zone.swap_aliases { makes_way([], zones, update) }
   claim if result is :withheld(_) {
     any deletions: List<Change> {
       makes_way(deletions, zones, update)
@@ -32,7 +32,7 @@ pub fn plan(zones: Zones, update: Update, zone: ZoneConfig, key: Name?) -> Swap 
     zone.access.permits(key, whole.changes)
   }
 
-  if not zone.swaps_aliases { return :nothing }
+  if not zone.swap_aliases { return :nothing }
   deletions = deletions_for(zones, update)
   if deletions.is_empty() { return :nothing }
   zone.access.check(key, deletions) catch refusal { return :withheld(refusal) }
