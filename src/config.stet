@@ -7,6 +7,7 @@ import settings
 import ./grants { Access, Grant }
 import ./names { Name }
 import ./nodes { Node }
+import ./policies { Policy }
 import ./protocol { Kind }
 import ./secrets { Secret }
 import ./zones { Authority }
@@ -40,17 +41,11 @@ data KeyEntry is Json { name: NameText, secret: Text }
 
 data ConfigFile is Json { keys: List<KeyEntry> = [], zones: List<ZoneEntry> }
 
-pub data ZoneConfig {
-  authority: Authority,
-  name_servers: List<Name>,
-  allow_updates: List<addr.Net>,
-  access: Access = Access {},
-  swap_aliases: Bool = false,
-}
+pub data ZoneConfig { authority: Authority, name_servers: List<Name>, policy: Policy }
   where not name_servers.is_empty()
     and not Node.of_name_servers(name_servers, authority.ttl).is_too_large()
 
-pub data Config { zones: Map<Name, ZoneConfig>, keys: Map<Name, Secret> = Map() }
+pub data Config { zones: Map<Name, ZoneConfig>, keys: Map<Name, Secret> }
 
 fn name_of(text: NameText) -> Name { names.parse(text) else panic("its type says that it parses") }
 
@@ -62,11 +57,10 @@ pub fn read(path: Path) -> Config {
   file = settings.json_file<ConfigFile>(path)
   check_keys(file.keys)
   check_zones(file.zones)
-  config = Config {
-    zones: Map.of(file.zones, entry => (name_of(entry.name), zone_config_of(entry))),
-    keys: Map.of(file.keys, entry => (name_of(entry.name), secret_of(entry))),
-  }
-
+  config = Config(
+    Map.of(file.zones, entry => (name_of(entry.name), zone_config_of(entry))),
+    Map.of(file.keys, entry => (name_of(entry.name), secret_of(entry))),
+  )
   check_grants(config)
   config
 }
@@ -84,9 +78,11 @@ fn zone_config_of(zone: ZoneEntry) -> ZoneConfig {
       ttl: u32(zone.ttl),
     },
     name_servers,
-    allow_updates: zone.allow_updates,
-    access: access_of(zone),
-    swap_aliases: zone.swap_aliases,
+    policy: Policy {
+      allow_updates: zone.allow_updates,
+      access: access_of(zone),
+      swap_aliases: zone.swap_aliases,
+    },
   }
 }
 
@@ -105,6 +101,21 @@ fn access_of(zone: ZoneEntry) -> Access {
   }
 }
 
+// Tells each zone's policy of the zones inside it.
+pub fn Config.new(
+  take zones: Map<Name, ZoneConfig>,
+  take keys: Map<Name, Secret> = Map(),
+) -> Config {
+  var config = Config { zones, keys }
+  for apex in config.zones.keys() {
+    if apex.parent() is some(parent) and config.zone_of(parent) is some(outer) {
+      config.zones[outer].policy.inner_zones.push(apex)
+    }
+  }
+
+  config
+}
+
 // Returns the apex of the innermost zone that the name is in.
 pub fn Config.zone_of(self, name: Name) -> Name? {
   claim if result is some(found) { @zones.has(found) and name.is_within(found) }
@@ -118,10 +129,6 @@ pub fn Config.zone_of(self, name: Name) -> Name? {
   }
 
   apex
-}
-
-pub fn Config.is_narrow(self, key: Name?, apex: Name) -> Bool {
-  @zones.get(apex) is some(zone) and zone.access.is_narrow(key, apex)
 }
 
 // A name above another of this server's zones exists, even if its own zone has nothing there.

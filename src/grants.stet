@@ -1,8 +1,7 @@
 // What each key may change in a zone.
 import ./names { Name }
 import ./protocol { Kind }
-import ./updates { Change, Update }
-import ./zones { Zones }
+import ./updates { Change }
 
 // A key's leave to change a name and those below it. With no `kinds`, it's for all of them.
 pub data Grant { key: Name, name: Name, kinds: List<Kind>? = none }
@@ -70,22 +69,4 @@ pub spec fn Access.permits(self, key: Name?, changes: [Change]) -> Bool {
       }
     }
   }
-}
-
-// Whatever a key's update holds, each set that the key wasn't granted keeps its records and its
-// TTL.
-pub proof fn leaves_the_rest(
-  access: Access,
-  key: Name,
-  update: Update,
-  was: Zones,
-  after: Zones,
-  name: Name,
-  kind: Kind,
-) {
-  require access.permits(key, update.changes) and after.results_from(was, update)
-  require not access.lets(key, name, kind)
-  claim after.has_same_set(was, update.apex, name, kind)
-
-  zones.unedited_set_stays(was, after, update, name, kind)
 }

@@ -17,13 +17,13 @@ pub fn admit(config: Config, caller: Addr, request: Request, message: [u8]) -> U
   // An update gets through only for a zone that lists its caller's address.
   claim if succeeds {
     config.zones.get(result.apex) is some(zone)
-      and any network in zone.allow_updates { network.contains(caller) }
+      and any network in zone.policy.allow_updates { network.contains(caller) }
   }
 
   // A caller that the zone lists is never turned away for its address.
   claim if fails :not_allowed {
     config.zones.get(request.question.name) is some(zone)
-      and every network in zone.allow_updates { not network.contains(caller) }
+      and every network in zone.policy.allow_updates { not network.contains(caller) }
   }
 
   // It's for the zone that it names, has as many changes as were sent, and each is inside that
@@ -38,7 +38,9 @@ pub fn admit(config: Config, caller: Addr, request: Request, message: [u8]) -> U
   if request.question.kind != protocol.soa { fail Refusal.malformed }
   if request.question.class != class_internet { fail Refusal.unknown_zone }
   zone = config.zones.get(apex) else fail Refusal.unknown_zone
-  if not zone.allow_updates.any(network => network.contains(caller)) { fail Refusal.not_allowed }
+  if not zone.policy.allow_updates.any(network => network.contains(caller)) {
+    fail Refusal.not_allowed
+  }
 
   conditions = read_conditions(config, apex, message, request.answers)
   changes = request.authority.map(entry => Change {

@@ -2,8 +2,8 @@
 // records. The world is small, so that updates often meet the same ones.
 import addr
 import ./client { encode, named, parsed, query, receive }
-import ./config { ZoneConfig }
-import ./grants { Access, Grant }
+import ./config { Config }
+import ./grants { Grant }
 import ./intake
 import ./names { Name }
 import ./protocol { Kind, Rcode, Record }
@@ -210,15 +210,17 @@ fn change_of(action: Action) -> Change {
 
 const caller = addr.Addr.v4(0x0a01_0001)
 
-fn admitted(bytes: [u8]) -> Update {
-  intake.admit(samples.config(), caller, parsed(bytes) else panic("malformed"), bytes)
+fn new_config() -> Config {
+  var served = Config { ..samples.config(), keys: samples.keys() }
+  served.zones[named("a.test")].policy.access.grants = [
+    Grant { key: named("deploy"), name: named("a.test") },
+    Grant { key: named("certbot"), name: named("www.a.test"), kinds: [12, 5, 1] },
+  ]
+  served
 }
 
-const access = Access {
-  grants: [
-    Grant { key: Name("deploy."), name: Name("test.a.") },
-    Grant { key: Name("certbot."), name: Name("test.a.www."), kinds: [12, 5, 1] },
-  ],
+fn admitted(served: Config, bytes: [u8]) -> Update {
+  intake.admit(served, caller, parsed(bytes) else panic("malformed"), bytes)
 }
 
 fn bytes_of(message: Message, id: u8, now: Moment) -> List<u8> {
@@ -230,20 +232,20 @@ fn bytes_of(message: Message, id: u8, now: Moment) -> List<u8> {
 }
 
 // This leaves out the check of a signature's time, so the State has to stop a late copy by itself.
-fn deliver(edit state: State, bytes: [u8], now: Moment, swap_aliases: Bool) -> Rcode {
-  update = admitted(bytes)
-  signing = signatures.check(samples.keys(), bytes)
+fn deliver(edit state: State, served: Config, bytes: [u8], now: Moment) -> Rcode {
+  update = admitted(served, bytes)
+  signing = signatures.check(served.keys, bytes)
   signature = if signing is :right(checked) { some(checked) } else { none }
   id = match signature {
     some(signed) => verdicts.signed_fingerprint(update.apex, signed.mac)
     none => verdicts.fingerprint(update.apex, caller, bytes)
   }
 
-  access.check(signature?.key, update.changes) catch _ { return :refused }
-  zone = ZoneConfig { ..samples.config().zones[update.apex], access, swap_aliases }
-  swap = swaps.plan(state.zones, update, zone, signature?.key)
+  policy = served.zones[update.apex].policy
+  policy.access.check(signature?.key, update.changes) catch _ { return :refused }
+  swap = swaps.plan(state.zones, update, policy, signature?.key)
   whole = if swap is :made(longer) { longer } else { update }
-  state.settle(id, whole, samples.config(), signature?.key, now, signature?.deadline()).rcode()
+  state.settle(id, whole, policy, signature?.key, now, signature?.deadline()).rcode()
 }
 
 fn Model.records(self, owner: Owner, of_type: Type) -> Set<Record> {
@@ -264,9 +266,9 @@ fn expect_same(state: State, model: Model) {
 }
 
 // Every alias leads outside the zone, so none is followed.
-fn expect_seen(state: State, model: Model, owner: Owner, of_type: Type) {
+fn expect_seen(state: State, served: Config, model: Model, owner: Owner, of_type: Type) {
   request = parsed(query(owner.text, of_type.kind)) else panic("malformed")
-  answer = queries.answer(samples.config(), state.zones, request.question, :udp)
+  answer = queries.answer(served, state.zones, request.question, :udp)
   reply = receive(replies.write(request, answer, :udp))
 
   expect reply.rcode == if model.count(owner) > 0 { :no_error } else { :no_such_name }
@@ -283,6 +285,7 @@ data Sent { message: Message, bytes: List<u8>, rcode: Rcode, decided: Moment }
 
 fn compare(steps: [Step]) {
   var state = State { zones: samples.new_zones() }, sent = List<Sent>(), now = Moment.epoch() + 1h
+  var served = new_config()
   var model = Model {
     ttls: Map.of_pairs([(Fact { owner: :apex, of_type: :name_server, host: :first }, u32(60))]),
   }
@@ -292,7 +295,7 @@ fn compare(steps: [Step]) {
       :send(message) => {
         rcode = if message.is_granted() { model.receive(message) } else { :refused }
         bytes = bytes_of(message, u8(sent.size), now)
-        expect deliver(edit state, bytes, now, model.swap_aliases) == rcode
+        expect deliver(edit state, served, bytes, now) == rcode
         sent.push(Sent { message, bytes, rcode, decided: now })
       }
       :resend(choice) => {
@@ -307,17 +310,20 @@ fn compare(steps: [Step]) {
           }
         }
 
-        expect deliver(edit state, earlier.bytes, now, model.swap_aliases) == earlier.rcode
+        expect deliver(edit state, served, earlier.bytes, now) == earlier.rcode
       }
       :wait_3_minutes => now += 3m
-      :toggle_swaps => model.swap_aliases = not model.swap_aliases
+      :toggle_swaps => {
+        model.swap_aliases = not model.swap_aliases
+        served.zones[named("a.test")].policy.swap_aliases = model.swap_aliases
+      }
     }
 
     expect_same(state, model)
   }
 
   for owner in Owner.all {
-    for of_type in Type.all { expect_seen(state, model, owner, of_type) }
+    for of_type in Type.all { expect_seen(state, served, model, owner, of_type) }
   }
 }
 
@@ -380,5 +386,5 @@ test "no condition or change is lost or altered on the way in" (
     conditions.push_unique(:set_equals(fact.owner.full_name(), fact.of_type.kind, values))
   }
 
-  expect admitted(bytes) == Update { apex, conditions, changes }
+  expect admitted(new_config(), bytes) == Update { apex, conditions, changes }
 }

@@ -30,7 +30,7 @@ test "a malformed CAA value that's already stored is still served, as its set gr
   stored = Record { name: named("a.test"), kind: 257, ttl: 60, value: [0, 0] }
   added = Record { ..stored, value: [0, 1, 'i'] }
   var zones = zones_with([stored])
-  zones.apply(Update { apex: stored.name, changes: [samples.add(added)] }, samples.config(), none)
+  zones.apply(Update { apex: stored.name, changes: [samples.add(added)] }, samples.policy(), none)
   expect ask(zones, "a.test", 257) == answered([stored, added])
 }
 
@@ -147,7 +147,7 @@ test "a referral with the smallest addresses leaves none out" {
     + List.filled_by(20, i => address("x", u8(i)))
     + [address("y", 1)]
   update = Update { apex: names.root, changes: (servers + glue).map(record => samples.add(record)) }
-  zones.apply(update, config, none)
+  zones.apply(update, zone.policy, none)
 
   request = parsed(with_edns(query("sub", a), 4_096)) else panic("a bad request")
   reply = receive(replies.write(request, answer(config, zones, request.question, :udp), :udp))

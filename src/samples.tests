@@ -3,29 +3,31 @@ import addr
 import ./client { certbot, deploy, named }
 import ./config { Config, ZoneConfig }
 import ./names { Name }
+import ./policies { Policy }
 import ./protocol { Kind, Record }
 import ./secrets { Secret }
 import ./updates { Change, Update }
 import ./zones { Authority, Zones }
 
-fn zone_config(networks: Str) -> ZoneConfig {
+pub fn zone_config(networks: Str) -> ZoneConfig {
+  allow_updates = addr.parse_nets(networks) catch _ { panic("not a list of networks") }
   ZoneConfig {
     authority: Authority { primary: named("ns.test"), contact: named("ops.test"), ttl: 60 },
     name_servers: [named("ns.test")],
-    allow_updates: addr.parse_nets(networks) catch _ { panic("not a list of networks") },
+    policy: Policy { allow_updates },
   }
 }
 
 pub fn config() -> Config {
-  Config {
-    zones: Map.of_pairs([
-      (named("a.test"), zone_config("10.1.0.0/16,2001:db8::/32")),
-      (named("b.test"), zone_config("10.2.0.0/16")),
-      (named("deep.down.a.test"), zone_config("10.4.0.0/16")),
-      (named("inner.a.test"), zone_config("10.3.0.0/16")),
-    ]),
-  }
+  Config(Map.of_pairs([
+    (named("a.test"), zone_config("10.1.0.0/16,2001:db8::/32")),
+    (named("b.test"), zone_config("10.2.0.0/16")),
+    (named("deep.down.a.test"), zone_config("10.4.0.0/16")),
+    (named("inner.a.test"), zone_config("10.3.0.0/16")),
+  ]))
 }
+
+pub fn policy(zone: Str = "a.test") -> Policy { config().zones[named(zone)].policy }
 
 pub fn keys() -> Map<Name, Secret> {
   Map.of(
@@ -44,7 +46,7 @@ pub fn new_zones() -> Zones {
 pub fn zones_with(records: [Record]) -> Zones {
   var zones = new_zones()
   changes = records.map(record => add(record))
-  zones.apply(Update { apex: named("a.test"), changes }, config(), none)
+  zones.apply(Update { apex: named("a.test"), changes }, policy(), none)
   zones
 }
 

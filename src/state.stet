@@ -1,8 +1,8 @@
 // The stored data, and the rules that every change to it has to follow.
 import server/saved_state
 import server/store
-import ./config { Config }
 import ./names { Name }
+import ./policies { Policy }
 import ./protocol { Rcode }
 import ./updates { Refusal, Update }
 import ./verdicts { Fingerprint, Verdicts }
@@ -72,7 +72,7 @@ pub fn State.settle(
   edit self,
   id: Fingerprint,
   update: Update,
-  config: Config,
+  policy: Policy,
   key: Name?,  // The key that signed it, if any.
   now: Moment,
   deadline: Moment? = none,  // When its signature, if it has one, stops being accepted.
@@ -142,16 +142,16 @@ pub fn State.settle(
   }
 
   claim if result is :applied | :refused(_) and result.rcode() != :no_error {
-    (old self).zones.has_grounds(update, config, key, result.rcode())
+    (old self).zones.has_grounds(update, policy, key, result.rcode())
   }
 
   // Whatever its verdict, it doesn't take away the zone's last working name server.
-  claim if (old self).zones.is_reachable(update.apex, config) {
-    @zones.is_reachable(update.apex, config)
+  claim if (old self).zones.is_reachable(update.apex, policy) {
+    @zones.is_reachable(update.apex, policy)
   }
 
   // Nor does a narrow key's update grow the zone beyond 7 MiB.
-  claim if config.zones.get(update.apex) is some(zone) and zone.access.is_narrow(key, update.apex) {
+  claim if policy.access.is_narrow(key, update.apex) {
     @zones.leaves_room_for_others((old self).zones, update.apex)
   }
 
@@ -163,7 +163,7 @@ pub fn State.settle(
   if not @verdicts.make_room(update.apex, key, now, max_verdicts) { return :no_room }
 
   var outcome = Outcome.applied
-  @zones.apply(update, config, key) catch refusal { outcome = :refused(refusal) }
+  @zones.apply(update, policy, key) catch refusal { outcome = :refused(refusal) }
   @verdicts.remember(id, key, outcome.rcode(), now, deadline)
   outcome
 }

@@ -7,7 +7,7 @@ const start = Moment.epoch()
 fn State.add_host(edit self, zone: Str, number: u8, now: Moment) -> Rcode {
   update = Update { apex: named(zone), changes: [add(address("www.{zone}", number))] }
   id = verdicts.fingerprint(update.apex, :v4(1), [number])
-  @settle(id, update, samples.config(), none, now, max_verdicts: 2).rcode()
+  @settle(id, update, samples.policy(zone), none, now, max_verdicts: 2).rcode()
 }
 
 test "an update whose verdict can't be remembered isn't made or confirmed until there's room" {
@@ -42,16 +42,16 @@ type Count = Int where 1 <= it <= 24
 fn check_rooms(bursts: [Burst]) {
   var state = State { zones: samples.new_zones() }, now = start, sent = 0
   var decided = Map<(Bool, Sender), List<Moment>>()
-  config = samples.config()
   for Burst { wait, is_in_b, sender, count } in bursts {
     now += 1m * wait
-    update = Update { apex: named(if is_in_b { "b.test" } else { "a.test" }), changes: [] }
+    zone = if is_in_b { "b.test" } else { "a.test" }
+    (update, policy) = (Update { apex: named(zone), changes: [] }, samples.policy(zone))
     edit own = decided.get_or_insert((is_in_b, sender), [])
     own.retain(moment => now - moment < 5m)
     for _ in 0..count {
       sent += 1
       id = verdicts.signed_fingerprint(update.apex, "{sent}")
-      outcome = state.settle(id, update, config, sender.key, now, max_verdicts: room_size)
+      outcome = state.settle(id, update, policy, sender.key, now, max_verdicts: room_size)
       expect outcome == if own.size < room_size { :applied } else { :no_room }
       if outcome is :applied { own.push(now) }
     }
@@ -76,7 +76,7 @@ type Minutes = Int where 0 <= it <= 60
 fn State.try_signed(edit self, number: Number, now: Moment) -> Outcome {
   update = Update { apex: named("a.test"), changes: [add(address("www.a.test", u8(number)))] }
   id = verdicts.signed_fingerprint(update.apex, [u8(number)])
-  @settle(id, update, samples.config(), named("deploy"), now, deadline: start + 1m * number)
+  @settle(id, update, samples.policy(), named("deploy"), now, deadline: start + 1m * number)
 }
 
 test "however the clock jumps, no signed update is tried twice" (attempts: List<Attempt>) {

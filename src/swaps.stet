@@ -1,8 +1,8 @@
 // Swaps a name's addresses for an alias, or back, by adding deletions to the end of an update.
-import ./config { ZoneConfig }
 import ./grants { NotGranted }
 import ./names { Name }
 import ./nodes { Node }
+import ./policies { Policy }
 import ./protocol { Kind, a, aaaa, cname }
 import ./updates { Change, Update }
 import ./zones { Zones }
@@ -13,29 +13,29 @@ pub type Swap =
   | withheld(NotGranted)  // Nothing gives way, so the update will be refused.
 
 // A swap deletes records, so a key needs the same grants as if it had sent those deletions itself.
-pub fn plan(zones: Zones, update: Update, zone: ZoneConfig, key: Name?) -> Swap {
+pub fn plan(zones: Zones, update: Update, policy: Policy, key: Name?) -> Swap {
   // A zone without the setting never swaps, and one with it does whenever the key may.
-  claim if not zone.swap_aliases { result is :nothing }
-  claim if result is :nothing and zone.swap_aliases { makes_way([], zones, update) }
+  claim if not policy.swap_aliases { result is :nothing }
+  claim if result is :nothing and policy.swap_aliases { makes_way([], zones, update) }
   claim if result is :withheld(_) {
     any deletions: List<Change> {
       makes_way(deletions, zones, update)
         and deletions.size > 0
-        and not zone.access.permits(key, deletions)
+        and not policy.access.permits(key, deletions)
     }
   }
 
   claim if result is :made(whole) { is_swap_of(whole, zones, update) }
 
   // A swap gives a key nothing that it wasn't granted.
-  claim if result is :made(whole) and zone.access.permits(key, update.changes) {
-    zone.access.permits(key, whole.changes)
+  claim if result is :made(whole) and policy.access.permits(key, update.changes) {
+    policy.access.permits(key, whole.changes)
   }
 
-  if not zone.swap_aliases { return :nothing }
+  if not policy.swap_aliases { return :nothing }
   deletions = deletions_for(zones, update)
   if deletions.is_empty() { return :nothing }
-  zone.access.check(key, deletions) catch refusal { return :withheld(refusal) }
+  policy.access.check(key, deletions) catch refusal { return :withheld(refusal) }
   :made(Update { ..update, changes: update.changes + deletions })
 }
 

@@ -7,6 +7,7 @@ import server/saved_state
 import ./config { Config }
 import ./grants { NotGranted }
 import ./intake
+import ./policies { Policy }
 import ./protocol { Rcode, Transport }
 import ./queries
 import ./replies { Reply }
@@ -113,11 +114,11 @@ fn run_update(config: Config, request: Request, message: Message, signature: Sig
   }
 
   // Its key, or its lack of one, permits it in its zone, and any signature was timely just now.
-  claim before save(_, saved, served, _, signed) {
+  claim before save(_, saved, used, _, signed) {
     signed == signature
-      and identical(served, config)
-      and config.zones.get(saved.apex) is some(settings)
-      and settings.access.permits(signature?.key, saved.changes)
+      and config.zones.get(saved.apex) is some(zone)
+      and identical(used, zone.policy)
+      and used.access.permits(signature?.key, saved.changes)
   }
 
   claim before save(_, _, _, _, _) {
@@ -198,8 +199,8 @@ fn run_update(config: Config, request: Request, message: Message, signature: Sig
   }
 
   subject = describe_update(update, signature)
-  zone = config.zones[update.apex]
-  zone.access.check(signature?.key, update.changes) catch refusal {
+  policy = config.zones[update.apex].policy
+  policy.access.check(signature?.key, update.changes) catch refusal {
     Log.line("{subject} from {caller}: {describe_refusal(refusal)}")
     return :refused
   }
@@ -207,7 +208,7 @@ fn run_update(config: Config, request: Request, message: Message, signature: Sig
   semaphore.with_permit(
     WaitingUpdates,
     0s,
-    () => save(id, update, config, caller, signature),
+    () => save(id, update, policy, caller, signature),
   ) catch e {
     if e is error.Error(failure) { Log.line("can't save an {subject}: {failure}") }
 
@@ -218,7 +219,7 @@ fn run_update(config: Config, request: Request, message: Message, signature: Sig
 
 spec fn is_forbidden(config: Config, update: Update, signature: Signature?) -> Bool {
   config.zones.get(update.apex) is some(zone)
-    and not zone.access.permits(signature?.key, update.changes)
+    and not zone.policy.access.permits(signature?.key, update.changes)
 }
 
 fn saved_verdict(id: Fingerprint) -> Rcode? {
@@ -259,7 +260,7 @@ fn verdict_in_turn(id: Fingerprint) -> Rcode? {
 fn save(
   id: Fingerprint,
   update: Update,
-  config: Config,
+  policy: Policy,
   caller: Addr,
   signature: Signature?,
 ) -> Rcode {
@@ -267,12 +268,12 @@ fn save(
   // zones as they are in its turn, in a change that the store has saved.
   claim before State.settle(state, settled_id, settled, served, signer, _, deadline, _) {
     settled_id == id
-      and identical(served, config)
+      and identical(served, policy)
       and signer == signature?.key
       and deadline == signature?.deadline()
       and any swaps.plan(zones, planned, settings, key) returned swap {
         identical((zones, planned), (state.zones, update))
-          and identical(config.zones.get(update.apex), some(settings))
+          and identical(settings, policy)
           and key == signature?.key
           and identical(settled, if swap is :made(whole) { whole } else { update })
       }
@@ -280,9 +281,8 @@ fn save(
 
   // A key that may make the update's own changes may make all that are settled.
   claim before State.settle(_, _, settled, _, _, _, _, _) {
-    if config.zones.get(update.apex) is some(zone)
-        and zone.access.permits(signature?.key, update.changes) {
-      zone.access.permits(signature?.key, settled.changes)
+    if policy.access.permits(signature?.key, update.changes) {
+      policy.access.permits(signature?.key, settled.changes)
     }
   }
 
@@ -300,9 +300,9 @@ fn save(
       now == (old tx).now and room == 100_000
     }
 
-    swap = swaps.plan(state.zones, update, config.zones[update.apex], signature?.key)
+    swap = swaps.plan(state.zones, update, policy, signature?.key)
     whole = if swap is :made(longer) { longer } else { update }
-    outcome = state.settle(id, whole, config, signature?.key, tx.now, signature?.deadline())
+    outcome = state.settle(id, whole, policy, signature?.key, tx.now, signature?.deadline())
     subject = describe_update(update, signature)
     serial = state.zones.zone(update.apex).serial
     if swap is :withheld(refusal) and outcome is :refused(:alias_not_alone) {

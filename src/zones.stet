@@ -2,9 +2,10 @@
 part proofs/zones
 
 import server/store
-import ./config { Config }
+import ./grants { Access }
 import ./names { Name }
 import ./nodes { Node }
+import ./policies { Policy }
 import ./protocol { Kind, Rcode, Record, target_of }
 import ./updates { Change, Condition, Refusal, Update }
 
@@ -102,21 +103,23 @@ pub fn Zones.configure(edit self, apex: Name, authority: Authority, name_servers
 // ## Updates
 
 // Makes all of an update's changes, or fails and makes none.
-pub fn Zones.apply(edit self, update: Update, config: Config, key: Name?) {
+pub fn Zones.apply(edit self, update: Update, policy: Policy, key: Name?) {
   // A refused update leaves every zone exactly as it was.
   claim if fails { identical(self, old self) }
 
   // An update is refused only for a failed precondition, or a result that would break a rule.
-  claim if fails refusal { (old self).has_grounds(update, config, key, refusal.rcode) }
+  claim if fails refusal { (old self).has_grounds(update, policy, key, refusal.rcode) }
 
   claim if succeeds { @results_from(old self, update) }
   claim @kept_to_limits(old self)
 
   // No update takes away a zone's last working name server.
-  claim if (old self).is_reachable(update.apex, config) { @is_reachable(update.apex, config) }
+  claim if (old self).is_reachable(update.apex, policy) { @is_reachable(update.apex, policy) }
 
   // A narrow key never grows a zone beyond 7 MiB.
-  claim if config.is_narrow(key, update.apex) { @leaves_room_for_others(old self, update.apex) }
+  claim if policy.access.is_narrow(key, update.apex) {
+    @leaves_room_for_others(old self, update.apex)
+  }
 
   apex = update.apex
   for condition in update.conditions {
@@ -128,11 +131,11 @@ pub fn Zones.apply(edit self, update: Update, config: Config, key: Name?) {
 
   zone = @zone(apex)
   size = @checked_size(apex, changed, zone.size)
-  if size > max(zone.size, max_narrow_size) and config.is_narrow(key, apex) {
+  if size > max(zone.size, max_narrow_size) and policy.access.is_narrow(key, apex) {
     fail Refusal.zone_too_large
   }
 
-  if not @has_working_server(apex, changed, config) and @has_working_server(apex, Map(), config) {
+  if not @has_working_server(apex, changed, policy) and @has_working_server(apex, Map(), policy) {
     fail Refusal.no_working_name_server
   }
 
@@ -164,15 +167,15 @@ fn Zones.checked_size(self, apex: Name, changed: Map<Name, Node>, size_now: Int)
 }
 
 // Whether the zone would have a name server that works, with these nodes in place of its own.
-fn Zones.has_working_server(self, apex: Name, changed: Map<Name, Node>, config: Config) -> Bool {
-  claim result == @is_reachable_with(apex, changed, config)
+fn Zones.has_working_server(self, apex: Name, changed: Map<Name, Node>, policy: Policy) -> Bool {
+  claim result == @is_reachable_with(apex, changed, policy)
 
   (changed.get(apex) else @node(apex, apex)).records(apex, protocol.ns).any(server => {
     host = target_of(server)
     if host == names.root { return false }
-    if config.zone_of(host) != apex { return true }
+    if not host.is_within(apex) { return true }
     node = changed.get(host) else @node(apex, host)
-    node.has(protocol.a) or node.has(protocol.aaaa)
+    node.has(protocol.a) or node.has(protocol.aaaa) or policy.is_in_inner_zone(host)
   })
 }
 
@@ -304,21 +307,22 @@ pub spec fn Zones.results_from(self, was: Zones, update: Update) -> Bool {
 }
 
 // Whether the zone has a name server that works, by the rule in NOTES.md.
-pub spec fn Zones.is_reachable(self, apex: Name, config: Config) -> Bool {
-  @is_reachable_with(apex, Map(), config)
+pub spec fn Zones.is_reachable(self, apex: Name, policy: Policy) -> Bool {
+  @is_reachable_with(apex, Map(), policy)
 }
 
 spec fn Zones.is_reachable_with(
   self,
   apex: Name,
   changed: Map<Name, Node>,
-  config: Config,
+  policy: Policy,
 ) -> Bool {
   any server in (changed.get(apex) else @node(apex, apex)).records(apex, protocol.ns) {
     host = target_of(server)
     node = changed.get(host) else @node(apex, host)
-    host != names.root
-      and (node.has(protocol.a) or node.has(protocol.aaaa) or config.zone_of(host) != apex)
+    is_elsewhere = not host.is_within(apex)
+      or any inner in policy.inner_zones { host.is_within(inner) }
+    host != names.root and (node.has(protocol.a) or node.has(protocol.aaaa) or is_elsewhere)
   }
 }
 
@@ -451,7 +455,7 @@ spec fn rcode_if_unmet(condition: Condition) -> Rcode {
 pub spec fn Zones.has_grounds(
   self,
   update: Update,
-  config: Config,
+  policy: Policy,
   key: Name?,
   rcode: Rcode,
 ) -> Bool {
@@ -468,10 +472,10 @@ pub spec fn Zones.has_grounds(
       and changed.size > 0
       and @zones.row(apex) is some(zone)
       and (not @permits(apex, changed, zone.size)
-        or (config.is_narrow(key, apex)
+        or (policy.access.is_narrow(key, apex)
           and @growth(apex, changed) > 0
           and zone.size + @growth(apex, changed) > 7 * 1024 * 1024)
-        or (@is_reachable(apex, config) and not @is_reachable_with(apex, changed, config)))
+        or (@is_reachable(apex, policy) and not @is_reachable_with(apex, changed, policy)))
   }
 
   fails_a_condition or (@meets_all(update) and rcode == :refused and breaks_a_rule)

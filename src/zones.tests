@@ -7,7 +7,7 @@ import ./state { State }
 
 const apex = Name("test.a.")
 
-fn Zones.run(edit self, update: Update) { @apply(update, samples.config(), none) }
+fn Zones.run(edit self, update: Update) { @apply(update, samples.policy(), none) }
 
 fn Zones.change(edit self, changes: List<Change>) { @run(Update { apex, changes }) }
 
@@ -200,11 +200,10 @@ table Leave   | name: Str    | kinds: List<Kind>? | is_wide: Bool {
 }
 
 test "a narrow key may grow a zone just to 7 MiB, and any other sender to 8" {
-  var config = samples.config(), zones = zones_with([note("www.a.test", "xx")])
+  var policy = samples.policy(), zones = zones_with([note("www.a.test", "xx")])
   leaves = [each(Leave.all), each(Leave.all)]
-  config.zones[apex].access.grants = [Grant { key: named("other"), name: apex }]
+  policy.access.grants = [Grant { key: named("other"), name: apex }]
     + leaves.map(held => Grant { key: named("job"), name: named(held.name), kinds: held.kinds })
-  config.zones[named("b.test")].access.grants = [Grant { key: named("job"), name: named("b.test") }]
 
   key = each(none, some(named("job")))
   size = (each(7, 8) << 20) + each(-1, 0, 1)
@@ -215,9 +214,9 @@ test "a narrow key may grow a zone just to 7 MiB, and any other sender to 8" {
   changes = [delete_set("www.a.test", txt), add(note("www.a.test", "y".repeat(2 + growth)))]
   limit = if key is none or leaves.any(held => held.is_wide) { 8 << 20 } else { 7 << 20 }
   if growth > 0 and size + growth > limit {
-    expect zones.apply(Update { apex, changes }, config, key) fails :zone_too_large
+    expect zones.apply(Update { apex, changes }, policy, key) fails :zone_too_large
   } else {
-    zones.apply(Update { apex, changes }, config, key)
+    zones.apply(Update { apex, changes }, policy, key)
     expect zones.zone(apex).size == size + growth
   }
 }

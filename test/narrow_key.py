@@ -73,7 +73,9 @@ def check_size_is_judged_after_a_swap(server):
 
 
 zone = zone_entry(ZONE, grants=GRANTS, allow_unsigned=True)
-with Server({"keys": KEYS, "zones": [zone]}) as server:
+# certbot may change all of a.test, which makes it no less narrow in b.test.
+other = zone_entry("a.test", grants=[{"key": "certbot"}])
+with Server({"keys": KEYS, "zones": [other, zone]}) as server:
     held = check_last_mebibyte_is_left()
     check_full_room_leaves_the_others(server, held)
     check_size_is_judged_after_a_swap(server)

@@ -52,7 +52,7 @@ fn describe_size(size: Int) -> LogLine {
 // where someone may have put the secret.
 fn check_grants(config: Config) {
   for apex, zone in config.zones {
-    for at, grant in zone.access.grants {
+    for at, grant in zone.policy.access.grants {
       which: LogLine = "grant {at + 1} of {apex.display()}"
       if not config.keys.has(grant.key) {
         fail settings.invalid("--config", "{which} has an unknown key")

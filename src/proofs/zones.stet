@@ -29,13 +29,31 @@ proof fn equal_node_is_left(node: Node, same: Node, changes: [Change], name: Nam
 }
 
 // Whether no change edits this set, or deletes everything at its name.
-pub spec fn spares(changes: [Change], name: Name, kind: Kind) -> Bool {
+spec fn spares(changes: [Change], name: Name, kind: Kind) -> Bool {
   every change in changes {
     change.name != name or (change.action.kind() is some(edited) and edited != kind)
   }
 }
 
-pub proof fn unedited_set_stays(was: Zones, after: Zones, update: Update, name: Name, kind: Kind) {
+// Whatever a key's update holds, each set that the key wasn't granted keeps its records and its
+// TTL.
+pub proof fn leaves_the_rest(
+  access: Access,
+  key: Name,
+  update: Update,
+  was: Zones,
+  after: Zones,
+  name: Name,
+  kind: Kind,
+) {
+  require access.permits(key, update.changes) and after.results_from(was, update)
+  require not access.lets(key, name, kind)
+  claim after.has_same_set(was, update.apex, name, kind)
+
+  unedited_set_stays(was, after, update, name, kind)
+}
+
+proof fn unedited_set_stays(was: Zones, after: Zones, update: Update, name: Name, kind: Kind) {
   require after.results_from(was, update) and spares(update.changes, name, kind)
   claim after.has_same_set(was, update.apex, name, kind)
 
