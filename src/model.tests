@@ -3,6 +3,7 @@
 import addr
 import ./client { encode, named, parsed, query, receive }
 import ./config { Config }
+import ./envelopes { Envelope }
 import ./grants { Grant }
 import ./intake
 import ./names { Name }
@@ -14,7 +15,6 @@ import ./signatures
 import ./state { State }
 import ./swaps
 import ./updates { Change, Condition, Update }
-import ./verdicts
 
 table Owner | text: Str {
   apex      | "a.test"
@@ -237,15 +237,16 @@ fn deliver(edit state: State, served: Config, bytes: [u8], now: Moment) -> Rcode
   signing = signatures.check(served.keys, bytes)
   signature = if signing is :right(checked) { some(checked) } else { none }
   id = match signature {
-    some(signed) => verdicts.signed_fingerprint(update.apex, signed.mac)
-    none => verdicts.fingerprint(update.apex, caller, bytes)
+    some(signed) => envelopes.signed_fingerprint(update.apex, signed.mac)
+    none => envelopes.fingerprint(update.apex, caller, bytes)
   }
 
+  envelope = Envelope { id, caller, credential: signature?.credential() }
   policy = served.zones[update.apex].policy
-  policy.access.check(signature?.key, update.changes) catch _ { return :refused }
-  swap = swaps.plan(state.zones, update, policy, signature?.key)
+  policy.access.check(envelope.key(), update.changes) catch _ { return :refused }
+  swap = swaps.plan(state.zones, update, policy, envelope.key())
   whole = if swap is :made(longer) { longer } else { update }
-  state.settle(id, whole, policy, signature?.key, now, signature?.deadline()).rcode()
+  state.settle(envelope, whole, policy, now).rcode()
 }
 
 fn Model.records(self, owner: Owner, of_type: Type) -> Set<Record> {

@@ -1,4 +1,5 @@
 // Checks the signature on a request, and signs its reply (TSIG, RFC 8945).
+import ./envelopes { Credential }
 import ./names { Name }
 import ./protocol { Rcode, class_any, header_size, tsig }
 import ./requests { Entry }
@@ -121,6 +122,9 @@ pub fn Signature.deadline(self) -> Moment {
 
   Moment.from_seconds(@time + Int(min(@fudge, max_fudge)) + 1)
 }
+
+// This is only for a signature that has been timely, as `deadline` is.
+pub fn Signature.credential(self) -> Credential { Credential { key: @key, deadline: @deadline() } }
 
 // ## Replies
 

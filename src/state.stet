@@ -1,11 +1,12 @@
 // The stored data, and the rules that every change to it has to follow.
 import server/saved_state
 import server/store
+import ./envelopes { Envelope, Fingerprint }
 import ./names { Name }
 import ./policies { Policy }
 import ./protocol { Rcode }
 import ./updates { Refusal, Update }
-import ./verdicts { Fingerprint, Verdicts }
+import ./verdicts { Verdicts }
 import ./zones { Zones }
 
 pub data State { zones: Zones = Zones.new(), verdicts: Verdicts = Verdicts.new() }
@@ -70,45 +71,45 @@ pub fn Outcome.rcode(self) -> Rcode {
 // change to the store, so a crash can't keep one and lose the other.
 pub fn State.settle(
   edit self,
-  id: Fingerprint,
+  envelope: Envelope,
   update: Update,
   policy: Policy,
-  key: Name?,  // The key that signed it, if any.
   now: Moment,
-  deadline: Moment? = none,  // When its signature, if it has one, stops being accepted.
   max_verdicts: Int = verdicts.max_per_room,
 ) -> Outcome {
   // A retransmission gets the verdict that's remembered, and changes nothing.
-  claim if (old self).verdicts.recall(id, now) is some(rcode) {
+  claim if (old self).verdicts.recall(envelope.id, now) is some(rcode) {
     result == :repeated(rcode) and identical(self, old self)
   }
 
   // No other update is taken for a retransmission, and each is tried unless its own room is
   // full, or it's signed and may have been tried before.
-  claim if result is :repeated(_) { (old self).verdicts.recall(id, now) is not none }
-  claim if result is :no_room { @verdicts.count(update.apex, key) >= max_verdicts }
+  claim if result is :repeated(_) { (old self).verdicts.recall(envelope.id, now) is not none }
+  claim if result is :no_room { @verdicts.count(update.apex, envelope.key()) >= max_verdicts }
   claim if result is :too_late {
-    deadline is some(end)
-      and (old self).verdicts.may_have_tried(id, end)
+    envelope.credential is some(signed)
+      and (old self).verdicts.may_have_tried(envelope.id, signed.deadline)
       and identical(self, old self)
   }
 
   // An update takes one place in its own sender's room, and none in any other.
-  claim if result is :applied | :refused(_) { @verdicts.is_in_room(id, key) }
-  claim every other: Fingerprint, sender: Name? {
-    if (other != id or sender != key) and @verdicts.is_in_room(other, sender) {
-      (old self).verdicts.is_in_room(other, sender)
+  claim if result is :applied | :refused(_) { @verdicts.is_in_room(envelope.id, envelope.key()) }
+  claim every other: Fingerprint, key: Name? {
+    if (other != envelope.id or key != envelope.key()) and @verdicts.is_in_room(other, key) {
+      (old self).verdicts.is_in_room(other, key)
     }
   }
 
   // A signed update is tried at most once, whatever the clock says: trying it leaves a mark that
   // stops it from being tried again, and no other update takes that mark away.
-  claim if deadline is some(end) and result is :applied | :refused(_) {
-    not (old self).verdicts.may_have_tried(id, end) and @verdicts.may_have_tried(id, end)
+  claim if envelope.credential is some(signed) and result is :applied | :refused(_) {
+    not (old self).verdicts.may_have_tried(envelope.id, signed.deadline)
+      and @verdicts.may_have_tried(envelope.id, signed.deadline)
   }
 
   claim every other: Fingerprint, end: Moment {
-    if (other != id or deadline == end) and (old self).verdicts.may_have_tried(other, end) {
+    if (other != envelope.id or envelope.credential?.deadline == end)
+        and (old self).verdicts.may_have_tried(other, end) {
       @verdicts.may_have_tried(other, end)
     }
   }
@@ -117,8 +118,9 @@ pub fn State.settle(
   // later, whichever other updates are settled meanwhile.
   claim if result is :applied | :refused(_) {
     every later: Moment {
-      is_kept = later < now + 5m or (deadline is some(end) and later < end)
-      @verdicts.recall(id, later) == if is_kept { some(result.rcode()) } else { none }
+      is_kept =
+        later < now + 5m or (envelope.credential is some(signed) and later < signed.deadline)
+      @verdicts.recall(envelope.id, later) == if is_kept { some(result.rcode()) } else { none }
     }
   }
 
@@ -130,7 +132,7 @@ pub fn State.settle(
 
   // No verdict is remembered but the one that was just decided.
   claim every other: Fingerprint, later: Moment {
-    if (other != id or result is :no_room | :too_late)
+    if (other != envelope.id or result is :no_room | :too_late)
         and @verdicts.recall(other, later) is some(rcode) {
       (old self).verdicts.recall(other, later) == rcode
     }
@@ -142,7 +144,7 @@ pub fn State.settle(
   }
 
   claim if result is :applied | :refused(_) and result.rcode() != :no_error {
-    (old self).zones.has_grounds(update, policy, key, result.rcode())
+    (old self).zones.has_grounds(update, policy, envelope.key(), result.rcode())
   }
 
   // Whatever its verdict, it doesn't take away the zone's last working name server.
@@ -151,19 +153,23 @@ pub fn State.settle(
   }
 
   // Nor does a narrow key's update grow the zone beyond 7 MiB.
-  claim if policy.access.is_narrow(key, update.apex) {
+  claim if policy.access.is_narrow(envelope.key(), update.apex) {
     @zones.leaves_room_for_others((old self).zones, update.apex)
   }
 
   // A caller who is told of a failure can count on the zones being as they were.
   claim if result.rcode() != :no_error { identical(@zones, (old self).zones) }
 
-  if @verdicts.recall(id, now) is some(rcode) { return :repeated(rcode) }
-  if deadline is some(end) and @verdicts.may_have_tried(id, end) { return :too_late }
-  if not @verdicts.make_room(update.apex, key, now, max_verdicts) { return :no_room }
+  if @verdicts.recall(envelope.id, now) is some(rcode) { return :repeated(rcode) }
+  if envelope.credential is some(signed)
+      and @verdicts.may_have_tried(envelope.id, signed.deadline) {
+    return :too_late
+  }
+
+  if not @verdicts.make_room(update.apex, envelope.key(), now, max_verdicts) { return :no_room }
 
   var outcome = Outcome.applied
-  @zones.apply(update, policy, key) catch refusal { outcome = :refused(refusal) }
-  @verdicts.remember(id, key, outcome.rcode(), now, deadline)
+  @zones.apply(update, policy, envelope.key()) catch refusal { outcome = :refused(refusal) }
+  @verdicts.remember(envelope, outcome.rcode(), now)
   outcome
 }

@@ -1,13 +1,16 @@
+import addr
 import ./client { address, named }
+import ./envelopes { Credential }
 import ./samples { add }
 
 const start = Moment.epoch()
+const caller = addr.Addr.v4(1)
 
 // Settles an update that adds one address, where there's room for two verdicts.
 fn State.add_host(edit self, zone: Str, number: u8, now: Moment) -> Rcode {
   update = Update { apex: named(zone), changes: [add(address("www.{zone}", number))] }
-  id = verdicts.fingerprint(update.apex, :v4(1), [number])
-  @settle(id, update, samples.policy(zone), none, now, max_verdicts: 2).rcode()
+  id = envelopes.fingerprint(update.apex, caller, [number])
+  @settle(Envelope { id, caller }, update, samples.policy(zone), now, max_verdicts: 2).rcode()
 }
 
 test "an update whose verdict can't be remembered isn't made or confirmed until there's room" {
@@ -50,8 +53,10 @@ fn check_rooms(bursts: [Burst]) {
     own.retain(moment => now - moment < 5m)
     for _ in 0..count {
       sent += 1
-      id = verdicts.signed_fingerprint(update.apex, "{sent}")
-      outcome = state.settle(id, update, policy, sender.key, now, max_verdicts: room_size)
+      id = envelopes.signed_fingerprint(update.apex, "{sent}")
+      credential = sender.key.map(key => Credential { key, deadline: now + 5m })
+      envelope = Envelope { id, caller, credential }
+      outcome = state.settle(envelope, update, policy, now, max_verdicts: room_size)
       expect outcome == if own.size < room_size { :applied } else { :no_room }
       if outcome is :applied { own.push(now) }
     }
@@ -75,8 +80,9 @@ type Minutes = Int where 0 <= it <= 60
 // Each number is a signed update with a deadline of its own, which passed its time check.
 fn State.try_signed(edit self, number: Number, now: Moment) -> Outcome {
   update = Update { apex: named("a.test"), changes: [add(address("www.a.test", u8(number)))] }
-  id = verdicts.signed_fingerprint(update.apex, [u8(number)])
-  @settle(id, update, samples.policy(), named("deploy"), now, deadline: start + 1m * number)
+  id = envelopes.signed_fingerprint(update.apex, [u8(number)])
+  credential = Credential { key: named("deploy"), deadline: start + 1m * number }
+  @settle(Envelope { id, caller, credential }, update, samples.policy(), now)
 }
 
 test "however the clock jumps, no signed update is tried twice" (attempts: List<Attempt>) {

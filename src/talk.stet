@@ -5,6 +5,7 @@ import semaphore { Semaphore }
 import server/rules
 import server/saved_state
 import ./config { Config }
+import ./envelopes { Envelope, Fingerprint }
 import ./grants { NotGranted }
 import ./intake
 import ./policies { Policy }
@@ -16,7 +17,7 @@ import ./signatures { Signature, Signing }
 import ./state { Outcome, State, database }
 import ./swaps
 import ./updates { Update }
-import ./verdicts { Fingerprint, Verdicts }
+import ./verdicts { Verdicts }
 
 pub const time_limit = 5s  // For each message. A shutdown waits for those that have begun.
 
@@ -109,46 +110,51 @@ fn unsupported_feature(request: Request) -> Rcode? {
 // signature has a right MAC.
 fn run_update(config: Config, request: Request, message: Message, signature: Signature?) -> Rcode? {
   // Nothing is saved but an update that was admitted for this caller.
-  claim before save(_, saved, _, sender, _) {
-    last intake.admit(caller: sender) returned admitted and identical(admitted, saved)
+  claim before save(envelope: sent, update: saved) {
+    last intake.admit(caller: sent.caller) returned admitted and identical(admitted, saved)
   }
 
-  // Its key, or its lack of one, permits it in its zone, and any signature was timely just now.
-  claim before save(_, saved, used, _, signed) {
-    signed == signature
+  // It's saved with its own signature's key and deadline, under its own zone's policy.
+  claim before save(envelope: sent, update: saved, policy: used) {
+    sent.key() == signature?.key
+      and sent.credential?.deadline == signature?.deadline()
       and config.zones.get(saved.apex) is some(zone)
       and identical(used, zone.policy)
-      and used.access.permits(signature?.key, saved.changes)
   }
 
-  claim before save(_, _, _, _, _) {
+  // Its key, or its lack of one, permits it there, and any signature was timely just now.
+  claim before save(update: saved, policy: used) {
+    used.access.permits(signature?.key, saved.changes)
+  }
+
+  claim before save {
     signature is not some(signed) or any Clock.now() returned now { signed.is_timely(now) }
   }
 
   // It's the sender's own address and bytes that are checked, and that a verdict is kept under.
   claim before intake.admit(_, from, _, bytes) { from == message.caller and bytes == message.bytes }
-  claim before verdicts.fingerprint(_, from, bytes) {
+  claim before envelopes.fingerprint(_, from, bytes) {
     from == message.caller and bytes == message.bytes
   }
 
   // A signed update's verdict is kept under its zone and its MAC alone.
-  claim before verdicts.signed_fingerprint(apex, mac) {
+  claim before envelopes.signed_fingerprint(apex, mac) {
     apex == request.question.name and signature is some(signed) and mac == signed.mac
   }
 
   claim if signature is none {
-    verdicts.signed_fingerprint never called
+    envelopes.signed_fingerprint never called
   } else {
-    verdicts.fingerprint never called
+    envelopes.fingerprint never called
   }
 
   claim before saved_verdict(sought) {
-    verdicts.fingerprint returned sought or verdicts.signed_fingerprint returned sought
+    envelopes.fingerprint returned sought or envelopes.signed_fingerprint returned sought
   }
 
-  claim before refuse_unless_tried(sought, _) { verdicts.signed_fingerprint returned sought }
-  claim before save(saved, _, _, _, _) {
-    verdicts.fingerprint returned saved or verdicts.signed_fingerprint returned saved
+  claim before refuse_unless_tried(sought, _) { envelopes.signed_fingerprint returned sought }
+  claim before save(envelope: sent) {
+    envelopes.fingerprint returned sent.id or envelopes.signed_fingerprint returned sent.id
   }
 
   // NOERROR comes only from a change that was saved, just now or for an earlier copy.
@@ -173,14 +179,14 @@ fn run_update(config: Config, request: Request, message: Message, signature: Sig
   }
 
   // A verdict that was saved is the one that's given.
-  claim every save(_, _, _, _, _) returned rcode { result == rcode }
+  claim every save returned rcode { result == rcode }
   claim every saved_verdict(_) returned verdict { verdict is none or result == verdict }
   claim every verdict_in_turn(_) returned verdict { verdict is none or result == verdict }
 
   caller = message.caller
   id = match signature {
-    some(signed) => verdicts.signed_fingerprint(request.question.name, signed.mac)
-    none => verdicts.fingerprint(request.question.name, caller, message.bytes)
+    some(signed) => envelopes.signed_fingerprint(request.question.name, signed.mac)
+    none => envelopes.fingerprint(request.question.name, caller, message.bytes)
   }
 
   // This comes first, so that a saved verdict stands even if the disk has since failed, or the
@@ -198,18 +204,15 @@ fn run_update(config: Config, request: Request, message: Message, signature: Sig
     return refusal.rcode
   }
 
-  subject = describe_update(update, signature)
+  envelope = Envelope { id, caller, credential: signature?.credential() }
+  subject = describe_update(update, envelope)
   policy = config.zones[update.apex].policy
-  policy.access.check(signature?.key, update.changes) catch refusal {
+  policy.access.check(envelope.key(), update.changes) catch refusal {
     Log.line("{subject} from {caller}: {describe_refusal(refusal)}")
     return :refused
   }
 
-  semaphore.with_permit(
-    WaitingUpdates,
-    0s,
-    () => save(id, update, policy, caller, signature),
-  ) catch e {
+  semaphore.with_permit(WaitingUpdates, 0s, () => save(envelope, update, policy)) catch e {
     if e is error.Error(failure) { Log.line("can't save an {subject}: {failure}") }
 
     // Even if this copy had no effect, a restart may find an earlier one whose sync failed.
@@ -257,37 +260,26 @@ fn verdict_in_turn(id: Fingerprint) -> Rcode? {
 
 // Returns once the verdict is on disk. Updates take turns, so no other comes between this one's
 // preconditions and its changes.
-fn save(
-  id: Fingerprint,
-  update: Update,
-  policy: Policy,
-  caller: Addr,
-  signature: Signature?,
-) -> Rcode {
+fn save(envelope: Envelope, update: Update, policy: Policy) -> Rcode {
   // The answer is what `settle` said of this very update, with any swap that's planned for the
   // zones as they are in its turn, in a change that the store has saved.
-  claim before State.settle(state, settled_id, settled, served, signer, _, deadline, _) {
-    settled_id == id
-      and identical(served, policy)
-      and signer == signature?.key
-      and deadline == signature?.deadline()
-      and any swaps.plan(zones, planned, settings, key) returned swap {
-        identical((zones, planned), (state.zones, update))
-          and identical(settings, policy)
-          and key == signature?.key
+  claim before State.settle(state, sent, settled, used, _, _) {
+    identical((sent, used), (envelope, policy))
+      and any swaps.plan(zones, planned, planned_by, key) returned swap {
+        identical((zones, planned, planned_by, key), (state.zones, update, policy, envelope.key()))
           and identical(settled, if swap is :made(whole) { whole } else { update })
       }
   }
 
   // A key that may make the update's own changes may make all that are settled.
-  claim before State.settle(_, _, settled, _, _, _, _, _) {
-    if policy.access.permits(signature?.key, update.changes) {
-      policy.access.permits(signature?.key, settled.changes)
+  claim before State.settle(update: settled) {
+    if policy.access.permits(envelope.key(), update.changes) {
+      policy.access.permits(envelope.key(), settled.changes)
     }
   }
 
   claim if succeeds {
-    any State.settle(_, _, _, _, _, _, _, _) returned outcome { outcome.rcode() == result }
+    any State.settle returned outcome { outcome.rcode() == result }
   }
 
   claim if succeeds {
@@ -296,27 +288,29 @@ fn save(
 
   database.change(rules.no_caller(), (state, tx) => {
     // Its five minutes start now, and its sender has all the room that NOTES.md gives it.
-    claim before State.settle(_, _, _, _, _, now, _, room) {
-      now == (old tx).now and room == 100_000
+    claim before State.settle(now: began, max_verdicts: room) {
+      began == (old tx).now and room == 100_000
     }
 
-    swap = swaps.plan(state.zones, update, policy, signature?.key)
+    swap = swaps.plan(state.zones, update, policy, envelope.key())
     whole = if swap is :made(longer) { longer } else { update }
-    outcome = state.settle(id, whole, policy, signature?.key, tx.now, signature?.deadline())
-    subject = describe_update(update, signature)
+    outcome = state.settle(envelope, whole, policy, tx.now)
+    subject = describe_update(update, envelope)
     serial = state.zones.zone(update.apex).serial
     if swap is :withheld(refusal) and outcome is :refused(:alias_not_alone) {
-      tx.log_after_commit("{subject} from {caller}: {describe_refusal(refusal)}, serial {serial}")
+      tx.log_after_commit(
+        "{subject} from {envelope.caller}: {describe_refusal(refusal)}, serial {serial}"
+      )
     } else {
-      tx.log_after_commit("{subject} from {caller}: {describe(outcome)}, serial {serial}")
+      tx.log_after_commit("{subject} from {envelope.caller}: {describe(outcome)}, serial {serial}")
     }
 
     outcome.rcode()
   })
 }
 
-fn describe_update(update: Update, signature: Signature?) -> LogLine {
-  signed = signature else return "update of {update.apex.display()}"
+fn describe_update(update: Update, envelope: Envelope) -> LogLine {
+  signed = envelope.credential else return "update of {update.apex.display()}"
   "update of {update.apex.display()} with key {signed.key.display()}"
 }
 

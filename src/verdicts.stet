@@ -1,7 +1,6 @@
 // Remembers what each update was told, so that a retransmission is told the same.
-import addr { Addr }
-import sha256
 import server/store
+import ./envelopes { Envelope, Fingerprint }
 import ./names { Name }
 import ./protocol { Rcode }
 import ./spans { Spans }
@@ -14,19 +13,6 @@ pub const max_per_room = 100_000
 
 // Each new verdict clears up to this many old ones, which keeps ahead of them with no long pause.
 const sweep_size = 16
-
-// Identifies an update: its zone's apex, and a hash of what its copies have in common.
-pub type Fingerprint = (Name, [u8; 32])
-
-// An unsigned update's copies have the same bytes, and come from the same address.
-pub fn fingerprint(apex: Name, caller: Addr, message: [u8]) -> Fingerprint {
-  (apex, sha256.sha256(concat(["{caller} ", message])))
-}
-
-// A signed one's have the same MAC, whatever their address, their ID or the spelling of their key.
-pub fn signed_fingerprint(apex: Name, mac: [u8]) -> Fingerprint {
-  (apex, sha256.sha256(concat(["signed ", mac])))
-}
 
 // A signed update has a `key`, and a `deadline` when its time stops being accepted. A verdict that
 // was saved before keys had rooms has no `key`.
@@ -99,13 +85,8 @@ fn Verdicts.forget(edit self, id: Fingerprint) {
 }
 
 // A signed update's verdict lasts at least until its deadline.
-pub fn Verdicts.remember(
-  edit self,
-  id: Fingerprint,
-  key: Name?,
-  rcode: Rcode,
-  now: Moment,
-  deadline: Moment? = none,
-) {
-  @rows.put(id, Verdict { rcode, expires: max(now + lifetime, deadline else now), deadline, key })
+pub fn Verdicts.remember(edit self, envelope: Envelope, rcode: Rcode, now: Moment) {
+  deadline = envelope.credential?.deadline
+  expires = max(now + lifetime, deadline else now)
+  @rows.put(envelope.id, Verdict { rcode, expires, deadline, key: envelope.key() })
 }
