@@ -6,15 +6,15 @@ import server/rules
 import server/saved_state
 import ./config { Config }
 import ./envelopes { Envelope, Fingerprint }
-import ./grants { NotGranted }
 import ./intake
+import ./log_lines
 import ./policies { Policy }
 import ./protocol { Rcode, Transport }
 import ./queries
 import ./replies { Reply }
 import ./requests { Header, Request }
 import ./signatures { Signature, Signing }
-import ./state { Outcome, State, database }
+import ./state { State, database }
 import ./swaps
 import ./updates { Update }
 import ./verdicts { Verdicts }
@@ -205,15 +205,16 @@ fn run_update(config: Config, request: Request, message: Message, signature: Sig
   }
 
   envelope = Envelope { id, caller, credential: signature?.credential() }
-  subject = describe_update(update, envelope)
   policy = config.zones[update.apex].policy
   policy.access.check(envelope.key(), update.changes) catch refusal {
-    Log.line("{subject} from {caller}: {describe_refusal(refusal)}")
+    Log.line(log_lines.not_granted(envelope, update.apex, refusal))
     return :refused
   }
 
   semaphore.with_permit(WaitingUpdates, 0s, () => save(envelope, update, policy)) catch e {
-    if e is error.Error(failure) { Log.line("can't save an {subject}: {failure}") }
+    if e is error.Error(failure) {
+      Log.line(log_lines.not_saved(envelope, update.apex, failure))
+    }
 
     // Even if this copy had no effect, a restart may find an earlier one whose sync failed.
     none
@@ -295,37 +296,8 @@ fn save(envelope: Envelope, update: Update, policy: Policy) -> Rcode {
     swap = swaps.plan(state.zones, update, policy, envelope.key())
     whole = if swap is :made(longer) { longer } else { update }
     outcome = state.settle(envelope, whole, policy, tx.now)
-    subject = describe_update(update, envelope)
     serial = state.zones.zone(update.apex).serial
-    if swap is :withheld(refusal) and outcome is :refused(:alias_not_alone) {
-      tx.log_after_commit(
-        "{subject} from {envelope.caller}: {describe_refusal(refusal)}, serial {serial}"
-      )
-    } else {
-      tx.log_after_commit("{subject} from {envelope.caller}: {describe(outcome)}, serial {serial}")
-    }
-
+    tx.log_after_commit(log_lines.settled(envelope, update.apex, swap, outcome, serial))
     outcome.rcode()
   })
-}
-
-fn describe_update(update: Update, envelope: Envelope) -> LogLine {
-  signed = envelope.credential else return "update of {update.apex.display()}"
-  "update of {update.apex.display()} with key {signed.key.display()}"
-}
-
-fn describe(outcome: Outcome) -> Str {
-  match outcome {
-    :applied => "applied"
-    :refused(refusal) => refusal.name
-    :repeated(_) => "repeated"
-    :no_room => "too_many_updates"
-    :too_late => "possible_replay"
-  }
-}
-
-fn describe_refusal(refusal: NotGranted) -> LogLine {
-  change = refusal.first else return "not_granted"
-  kind = if change.action.kind() is some(one) { protocol.kind_name(one) } else { "ANY" }
-  "not_granted, {change.name.display()} {kind}"
 }
