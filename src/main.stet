@@ -12,10 +12,12 @@ import tasks
 import server/rules
 import server/saved_state
 import ./config { Config }
+import ./gate
 import ./names { Name }
 import ./state { database }
-import ./talk { WaitingRefusals, WaitingUpdates }
+import ./talk
 import ./tcp
+import ./turns { WaitingRefusals, WaitingUpdates }
 import ./udp
 import ./zones
 
@@ -23,12 +25,13 @@ import ./zones
 // every update.
 claim never uses saved_state.Database.change except [
   configure_zones,
-  talk.save,
-  talk.verdict_in_turn,
+  turns.save,
+  turns.verdict_in_turn,
 ]
 
-claim never uses talk.save except [talk.run_update]
-claim never uses state.State.settle except [talk.save]
+claim never uses gate.run_update except [talk.respond]
+claim never uses turns.save except [gate.run_update]
+claim never uses state.State.settle except [turns.save]
 claim never uses zones.Zones.apply except [state.State.settle]
 claim never uses zones.Zones.configure except [configure_zones]
 
@@ -73,8 +76,8 @@ fn main() {
   with saved_state.Store = database.open_in(options.data.path()) {
     database.upkeep().run(() => {
       configure_zones(served)
-      with WaitingUpdates = Semaphore.new(talk.max_waiting_updates),
-          WaitingRefusals = Semaphore.new(talk.max_waiting_refusals) {
+      with WaitingUpdates = Semaphore.new(turns.max_waiting_updates),
+          WaitingRefusals = Semaphore.new(turns.max_waiting_refusals) {
         serve_until_stopped(options.listen, served)
       }
     })

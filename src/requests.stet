@@ -1,7 +1,11 @@
 // Splits a message into its sections. The records' names aren't expanded here, since that's work
 // that any stranger could ask for.
+import addr { Addr }
 import ./names { Name }
-import ./protocol { Kind, header_size }
+import ./protocol { Kind, Transport, header_size }
+
+// A datagram, or one of a connection's messages, as it arrived.
+pub data Message { caller: Addr, transport: Transport, bytes: List<u8> }
 
 pub type Opcode = query | update | other
 

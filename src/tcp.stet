@@ -6,7 +6,8 @@ import tasks
 import server/listener { Connection }
 import server/slots
 import ./config { Config }
-import ./talk { Message }
+import ./requests { Message }
+import ./talk
 
 const max_silence = 10s
 

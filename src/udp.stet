@@ -3,7 +3,8 @@ import error
 import net
 import tasks
 import ./config { Config }
-import ./talk { Message }
+import ./requests { Message }
+import ./talk
 
 const max_datagram_size = 65_535
 
