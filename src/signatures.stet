@@ -113,6 +113,16 @@ pub fn Signature.is_timely(self, now: Moment) -> Bool {
   (now.seconds() - @time).abs() <= min(@fudge, max_fudge)
 }
 
+// Returns none if the request is unsigned, or its key, its MAC and its time are all good.
+pub fn Signing.error(self, now: Moment) -> Rcode? {
+  match self {
+    :unsigned => none
+    :malformed => :format_error
+    :unknown_key(_) | :wrong_mac(_) => :not_authorized
+    :right(signature) => if signature.is_timely(now) { none } else { :bad_time }
+  }
+}
+
 // Returns the first moment when its time is too old. That has to be in a Moment's range, as it is
 // for any signature that has been timely.
 pub fn Signature.deadline(self) -> Moment {

@@ -4,7 +4,7 @@ import ./gate
 import ./protocol { Rcode }
 import ./queries
 import ./replies { Reply }
-import ./requests { Header, Message, Request }
+import ./requests { Header, Message, Opcode, Request }
 import ./signatures { Signing }
 import ./state { database }
 
@@ -47,13 +47,13 @@ pub fn respond(config: Config, message: Message) -> List<u8>? {
   request = requests.read(header, message.bytes)
     else return turn_away(config, header, signing, :format_error)
 
-  reply = if objection(request, signing, Clock.now()) is some(rcode) {
-    Reply { rcode }
-  } else if header.opcode() is :query {
-    queries.answer(config, database.state().zones, request.question, message.transport)
-  } else {
-    signature = if signing is :right(checked) { some(checked) } else { none }
-    Reply { rcode: try gate.run_update(config, request, message, signature) }
+  reply = match route(header.opcode(), signing.error(Clock.now()), unsupported_feature(request)) {
+    :error(rcode) => Reply { rcode }
+    :query => queries.answer(config, database.state().zones, request.question, message.transport)
+    :update => {
+      signature = if signing is :right(checked) { some(checked) } else { none }
+      Reply { rcode: try gate.run_update(config, request, message, signature) }
+    }
   }
 
   seal = signing.seal(config.keys, reply.rcode, Clock.now())
@@ -64,18 +64,15 @@ fn turn_away(config: Config, header: Header, signing: Signing, rcode: Rcode) -> 
   replies.header_only(header, rcode, signing.seal(config.keys, rcode, Clock.now()))
 }
 
-// Returns the error for a request that's to go no further, whatever it asks.
-fn objection(request: Request, signing: Signing, now: Moment) -> Rcode? {
-  if signing is :unknown_key(_) | :wrong_mac(_) { return :not_authorized }
+type Route = error(Rcode) | query | update
 
-  // An update's time is checked later, since a retransmission's may have run out.
-  unsupported = unsupported_feature(request)
-  if request.header.opcode() is :update and unsupported is none { return none }
-  if signing is :right(signature) and not signature.is_timely(now) {
-    :bad_time
-  } else {
-    unsupported
-  }
+// An update with a bad time still goes to the gate, since it may be a retransmission whose verdict
+// is remembered. One with an unsupported feature can't have been tried.
+table route(opcode: Opcode, signature_error: Rcode?, unsupported: Rcode?) -> Route {
+  :update | none or some(:bad_time) | none        => :update
+  _       | some(rcode)             | _           => :error(rcode)
+  _       | none                    | some(rcode) => :error(rcode)
+  _       | none                    | none        => :query
 }
 
 fn unsupported_feature(request: Request) -> Rcode? {
