@@ -141,6 +141,7 @@ pub fn State.settle(
   // A new verdict of NOERROR means that the update was made, and any other was earned.
   claim if result is not :repeated(_) and result.rcode() == :no_error {
     @zones.results_from((old self).zones, update)
+      and @zones.kept_the_rules((old self).zones, update, policy, envelope.key())
   }
 
   claim if result is :applied | :refused(_) and result.rcode() != :no_error {
@@ -148,8 +149,8 @@ pub fn State.settle(
   }
 
   // Whatever its verdict, it doesn't take away the zone's last working name server.
-  claim if (old self).zones.is_reachable(update.apex, policy) {
-    @zones.is_reachable(update.apex, policy)
+  claim if (old self).zones.has_working_server(update.apex, policy) {
+    @zones.has_working_server(update.apex, policy)
   }
 
   // Nor does a narrow key's update grow the zone beyond 7 MiB.

@@ -189,14 +189,16 @@ pub proof fn spares_what_was_accepted(
   was: Zones,
   after: Zones,
   update: Update,
+  policy: Policy,
+  key: Name?,
   name: Name,
   kind: Kind,
 ) {
-  require after.results_from(was, update) and was.zones.row(update.apex) is not none
+  require after.kept_the_rules(was, update, policy, key) and was.zones.row(update.apex) is not none
   require was.node(update.apex, name).keeps_alias_alone()
   claim not gives_way(was, update, name, kind)
 
   // A set gives way only where an alias would sit beside one of these.
-  zones.accepted_alias_is_alone(was, after, update, name, a)
-  zones.accepted_alias_is_alone(was, after, update, name, aaaa)
+  zones.accepted_alias_is_alone(was, after, update, policy, key, name, a)
+  zones.accepted_alias_is_alone(was, after, update, policy, key, name, aaaa)
 }

@@ -1,5 +1,5 @@
 // The stored zones. Other modules can change them only through the methods here and in its parts.
-part zones/updating, zones/terms, proofs/zones
+part zones/updating, zones/rules, zones/terms, proofs/zones
 
 import server/store
 import ./grants { Access }
@@ -11,12 +11,6 @@ import ./updates { Change, Condition, Refusal, Update }
 
 // The SOA's refresh, retry and expire times, in seconds. Only a secondary server would use them.
 const transfer_timers: [u32; 3] = [7_200, 3_600, 1_209_600]
-
-// So that one client can't use up the memory that all of them share.
-const max_zone_size = 8 << 20
-
-// A narrow key can't grow a zone beyond this, which leaves the rest for those who look after it.
-const max_narrow_size = 7 << 20
 
 // What the config says of a zone's SOA record. `ttl` is also how long a resolver may remember that
 // a record is absent.

@@ -84,10 +84,12 @@ pub proof fn accepted_alias_is_alone(
   was: Zones,
   after: Zones,
   update: Update,
+  policy: Policy,
+  key: Name?,
   name: Name,
   kind: Kind,
 ) {
-  require after.results_from(was, update) and was.zones.row(update.apex) is not none
+  require after.kept_the_rules(was, update, policy, key) and was.zones.row(update.apex) is not none
   require was.node(update.apex, name).keeps_alias_alone() and kind != protocol.cname
   claim not (was.would_have(update, name, protocol.cname) and was.would_have(update, name, kind))
 

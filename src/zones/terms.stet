@@ -106,14 +106,25 @@ spec fn rcode_if_unmet(condition: Condition) -> Rcode {
 
 // ## The rules on an update's result
 
-// The rules and limits of NOTES.md, for a zone of this size.
-spec fn Zones.permits(self, apex: Name, changed: Map<Name, Node>, size: Int) -> Bool {
+// All of the rules and limits that NOTES.md puts on an update's result, for a zone of this size.
+spec fn Zones.permits(
+  self,
+  apex: Name,
+  changed: Map<Name, Node>,
+  size: Int,
+  policy: Policy,
+  key: Name?,
+) -> Bool {
   opaque
   each_is_allowed = every name, node in changed {
     not node.shares_an_alias() and (name != apex or node.has(protocol.ns)) and node.fits()
   }
 
-  each_is_allowed and size + @growth(apex, changed) <= 8 * 1024 * 1024
+  growth = @growth(apex, changed)
+  mebibytes = if growth > 0 and policy.access.is_narrow(key, apex) { 7 } else { 8 }
+  keeps_a_server =
+    @would_have_working_server(apex, changed, policy) or not @has_working_server(apex, policy)
+  each_is_allowed and size + growth <= mebibytes * 1024 * 1024 and keeps_a_server
 }
 
 spec fn Zones.growth(self, apex: Name, changed: Map<Name, Node>) -> Int {
@@ -125,12 +136,22 @@ spec fn weight(name: Name, node: Node) -> Int {
   if node.sets.size == 0 { 0 } else { Text(name).size + node.weight() }
 }
 
-// Whether the zone has a name server that works, by the rule in NOTES.md.
-pub spec fn Zones.is_reachable(self, apex: Name, policy: Policy) -> Bool {
-  @is_reachable_with(apex, Map(), policy)
+// Whether a name server works, given what the zone holds at its host's name.
+spec fn server_works(host: Name, node: Node, apex: Name, policy: Policy) -> Bool {
+  is_elsewhere = not host.is_within(apex)
+    or any inner in policy.inner_zones { host.is_within(inner) }
+  host != names.root and (node.has(protocol.a) or node.has(protocol.aaaa) or is_elsewhere)
 }
 
-spec fn Zones.is_reachable_with(
+pub spec fn Zones.has_working_server(self, apex: Name, policy: Policy) -> Bool {
+  any server in @node(apex, apex).records(apex, protocol.ns) {
+    host = target_of(server)
+    server_works(host, @node(apex, host), apex, policy)
+  }
+}
+
+// Whether it would have one with these nodes in place of its own.
+spec fn Zones.would_have_working_server(
   self,
   apex: Name,
   changed: Map<Name, Node>,
@@ -138,10 +159,7 @@ spec fn Zones.is_reachable_with(
 ) -> Bool {
   any server in (changed.get(apex) else @node(apex, apex)).records(apex, protocol.ns) {
     host = target_of(server)
-    node = changed.get(host) else @node(apex, host)
-    is_elsewhere = not host.is_within(apex)
-      or any inner in policy.inner_zones { host.is_within(inner) }
-    host != names.root and (node.has(protocol.a) or node.has(protocol.aaaa) or is_elsewhere)
+    server_works(host, changed.get(host) else @node(apex, host), apex, policy)
   }
 }
 
@@ -152,7 +170,7 @@ pub spec fn Zones.leaves_room_for_others(self, was: Zones, apex: Name) -> Bool {
 
 // ## What a verdict means
 
-// All that NOERROR promises.
+// What NOERROR promises, along with `kept_the_rules`.
 pub spec fn Zones.results_from(self, was: Zones, update: Update) -> Bool {
   apex = update.apex
 
@@ -176,21 +194,23 @@ pub spec fn Zones.results_from(self, was: Zones, update: Update) -> Bool {
     true
   }
 
-  was.meets_all(update)
-    and made_changes
-    and left_others
-    and kept_count
-    and @is_permitted_after(was, update)
+  was.meets_all(update) and made_changes and left_others and kept_count
 }
 
 // Whether the update kept to the rules and the limits, and the zone's size followed its records.
-spec fn Zones.is_permitted_after(self, was: Zones, update: Update) -> Bool {
+pub spec fn Zones.kept_the_rules(
+  self,
+  was: Zones,
+  update: Update,
+  policy: Policy,
+  key: Name?,
+) -> Bool {
   apex = update.apex
   before = was.zones.row(apex) else return true
   after = @zones.row(apex) else return false
   any changed: Map<Name, Node> {
     was.would_change(apex, update.changes, changed)
-      and (changed.size == 0 or was.permits(apex, changed, before.size))
+      and (changed.size == 0 or was.permits(apex, changed, before.size, policy, key))
       and after.size == before.size + was.growth(apex, changed)
   }
 }
@@ -216,11 +236,7 @@ pub spec fn Zones.has_grounds(
     @would_change(apex, update.changes, changed)
       and changed.size > 0
       and @zones.row(apex) is some(zone)
-      and (not @permits(apex, changed, zone.size)
-        or (policy.access.is_narrow(key, apex)
-          and @growth(apex, changed) > 0
-          and zone.size + @growth(apex, changed) > 7 * 1024 * 1024)
-        or (@is_reachable(apex, policy) and not @is_reachable_with(apex, changed, policy)))
+      and not @permits(apex, changed, zone.size, policy, key)
   }
 
   fails_a_condition or (@meets_all(update) and rcode == :refused and breaks_a_rule)

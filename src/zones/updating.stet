@@ -10,10 +10,13 @@ pub fn Zones.apply(edit self, update: Update, policy: Policy, key: Name?) {
   claim if fails refusal { (old self).has_grounds(update, policy, key, refusal.rcode) }
 
   claim if succeeds { @results_from(old self, update) }
+  claim if succeeds { @kept_the_rules(old self, update, policy, key) }
   claim @kept_to_limits(old self)
 
   // No update takes away a zone's last working name server.
-  claim if (old self).is_reachable(update.apex, policy) { @is_reachable(update.apex, policy) }
+  claim if (old self).has_working_server(update.apex, policy) {
+    @has_working_server(update.apex, policy)
+  }
 
   // A narrow key never grows a zone beyond 7 MiB.
   claim if policy.access.is_narrow(key, update.apex) {
@@ -22,22 +25,14 @@ pub fn Zones.apply(edit self, update: Update, policy: Policy, key: Name?) {
 
   apex = update.apex
   for condition in update.conditions {
-    if @objection(apex, condition) is some(refusal) { fail refusal }
+    if @condition_failure(apex, condition) is some(refusal) { fail refusal }
   }
 
   changed = @changed_nodes(apex, update.changes)
   if changed.is_empty() { return }
 
   zone = @zone(apex)
-  size = @checked_size(apex, changed, zone.size)
-  if size > max(zone.size, max_narrow_size) and policy.access.is_narrow(key, apex) {
-    fail Refusal.zone_too_large
-  }
-
-  if not @has_working_server(apex, changed, policy) and @has_working_server(apex, Map(), policy) {
-    fail Refusal.no_working_name_server
-  }
-
+  size = @check_result(apex, changed, zone.size, policy, key)
   @put_nodes(apex, changed)
   @zones.put(apex, Zone { ..zone, serial: zone.serial +% 1, size })
   prove every name, node in changed {
@@ -48,7 +43,7 @@ pub fn Zones.apply(edit self, update: Update, policy: Policy, key: Name?) {
 }
 
 // Returns none if the condition holds.
-fn Zones.objection(self, apex: Name, condition: Condition) -> Refusal? {
+fn Zones.condition_failure(self, apex: Name, condition: Condition) -> Refusal? {
   claim (result is none) == @meets(apex, condition)
   claim if result is some(refusal) { refusal.rcode == rcode_if_unmet(condition) }
 
@@ -121,37 +116,6 @@ fn Zones.changed_nodes(self, apex: Name, changes: [Change]) -> Map<Name, Node> {
 
   drafts.retain((name, node) => node != @node(apex, name))
   drafts
-}
-
-// Returns the size that the zone would have with these nodes, or fails if they'd break a rule.
-fn Zones.checked_size(self, apex: Name, changed: Map<Name, Node>, size_now: Int) -> Int {
-  claim succeeds == @permits(apex, changed, size_now)
-  claim if succeeds { result == size_now + @growth(apex, changed) }
-  claim if fails refusal { refusal.rcode == :refused }
-
-  var size = size_now
-  for name, node in changed {
-    if not node.keeps_alias_alone() { fail Refusal.alias_not_alone }
-    if name == apex and not node.has(protocol.ns) { fail Refusal.no_name_server }
-    if node.is_too_large() { fail Refusal.name_too_large }
-    size += footprint(name, node) - footprint(name, @node(apex, name))
-  }
-
-  if size > max_zone_size { fail Refusal.zone_too_large }
-  size
-}
-
-// Whether the zone would have a name server that works, with these nodes in place of its own.
-fn Zones.has_working_server(self, apex: Name, changed: Map<Name, Node>, policy: Policy) -> Bool {
-  claim result == @is_reachable_with(apex, changed, policy)
-
-  (changed.get(apex) else @node(apex, apex)).records(apex, protocol.ns).any(server => {
-    host = target_of(server)
-    if host == names.root { return false }
-    if not host.is_within(apex) { return true }
-    node = changed.get(host) else @node(apex, host)
-    node.has(protocol.a) or node.has(protocol.aaaa) or policy.is_in_inner_zone(host)
-  })
 }
 
 fn Zones.put_nodes(edit self, apex: Name, changed: Map<Name, Node>) {
