@@ -106,14 +106,29 @@ pub fn Config.new(
   take zones: Map<Name, ZoneConfig>,
   take keys: Map<Name, Secret> = Map(),
 ) -> Config {
+  // It adds only zones that are really inside, since a name server's host in one isn't checked.
+  claim if lists_only_inner_zones(old zones) { lists_only_inner_zones(result.zones) }
+
   var config = Config { zones, keys }
   for apex in config.zones.keys() {
+    invariant every name: Name { config.zones.has(name) == (old zones).has(name) }
+    invariant if lists_only_inner_zones(old zones) { lists_only_inner_zones(config.zones) }
+
     if apex.parent() is some(parent) and config.zone_of(parent) is some(outer) {
+      prove apex != outer and apex.is_within(outer)
       config.zones[outer].policy.inner_zones.push(apex)
     }
   }
 
   config
+}
+
+spec fn lists_only_inner_zones(served: Map<Name, ZoneConfig>) -> Bool {
+  every apex, zone in served {
+    every inner in zone.policy.inner_zones {
+      served.has(inner) and inner != apex and inner.is_within(apex)
+    }
+  }
 }
 
 // Returns the apex of the innermost zone that the name is in.

@@ -1,4 +1,5 @@
-// Decides whether an update may go to the store, by its time, its caller and its key's grants.
+// Decides whether an update may go to the store, by its time, its caller, its key's grants and
+// whether there's room for it to wait.
 import error
 import semaphore
 import ./config { Config }

@@ -29,7 +29,7 @@ proof fn equal_node_is_left(node: Node, same: Node, changes: [Change], name: Nam
 }
 
 // Whether no change edits this set, or deletes everything at its name.
-spec fn spares(changes: [Change], name: Name, kind: Kind) -> Bool {
+pub spec fn spares(changes: [Change], name: Name, kind: Kind) -> Bool {
   every change in changes {
     change.name != name or (change.action.kind() is some(edited) and edited != kind)
   }
@@ -53,7 +53,7 @@ pub proof fn leaves_the_rest(
   unedited_set_stays(was, after, update, name, kind)
 }
 
-proof fn unedited_set_stays(was: Zones, after: Zones, update: Update, name: Name, kind: Kind) {
+pub proof fn unedited_set_stays(was: Zones, after: Zones, update: Update, name: Name, kind: Kind) {
   require after.results_from(was, update) and spares(update.changes, name, kind)
   claim after.has_same_set(was, update.apex, name, kind)
 
