@@ -1,24 +1,83 @@
 # DNS changes by datagram
-An authoritative DNS server over UDP and TCP, whose zones are changed by dynamic updates in the style
-of RFC 2136. It checks any signature, the caller's address and the key's grants, tests the update's
-preconditions, and journals all of its changes or none before it answers. Once an update has been
-tried, a retransmission gets the same verdict for five minutes, or up to ten if it's signed.
+This is an authoritative DNS server for people whose scripts change DNS records, such as an agency that
+deploys sites for many clients. A script sends a dynamic update (RFC 2136), which says what must already
+exist or be absent, and then lists records to add and delete. The server saves all of those changes or
+none of them before it answers, so scripts can safely run at the same moment. If a reply is lost, the
+script can send the update again within five minutes and get the same answer, which is called its
+verdict. Queries and updates both work by UDP and by TCP.
+
+## Trying it
+You need Stet and Python 3. In the project's folder, build the server and start it. It serves
+example.com, and keeps its records in the folder `data`.
+
+```sh
+stet build
+tmp/main --listen 127.0.0.1:5300 --config zones.example.json --data data
+```
+
+Once it prints `listening on 127.0.0.1:5300`, run this in another terminal. It gives www.example.com
+an address, on the precondition that the name isn't in use, and then reads the record back. It writes
+the messages out by hand so that you need no DNS tools. A real script would use an RFC 2136 client.
+
+```sh
+python3 - <<'EOF'
+import random, socket, struct
+
+def send(opcode, counts, body):
+    header = struct.pack(">6H", random.getrandbits(16), opcode << 11, *counts)
+    with socket.socket(type=socket.SOCK_DGRAM) as udp:
+        udp.settimeout(5)
+        udp.sendto(header + body, ("127.0.0.1", 5300))
+        return udp.recv(512)
+
+QUERY, UPDATE, A, SOA, ANY, IN, NONE = 0, 5, 1, 6, 255, 1, 254
+apex = b"\x07example\x03com\x00"
+www = b"\x03www" + apex
+
+zone = apex + struct.pack(">HH", SOA, IN)
+www_is_unused = www + struct.pack(">HHIH", ANY, NONE, 0, 0)
+add_address = www + struct.pack(">HHIH", A, IN, 300, 4) + socket.inet_aton("192.0.2.1")
+rcode = send(UPDATE, [1, 1, 1, 0], zone + www_is_unused + add_address)[3] & 15
+print("update:", {0: "NOERROR", 6: "YXDOMAIN"}.get(rcode, rcode))
+
+reply = send(QUERY, [1, 0, 0, 0], www + struct.pack(">HH", A, IN))
+print("www.example.com:", socket.inet_ntoa(reply[-4:]) if reply[7] else "no address")
+EOF
+```
+
+It prints:
+
+    update: NOERROR
+    www.example.com: 192.0.2.1
+
+The server logs `update of example.com. from 127.0.0.1: applied, serial 2`. If you run the script again,
+the name is in use, so the update gets YXDOMAIN and changes nothing.
 
 ## Running it
-    stet build
-    tmp/main --listen 127.0.0.1:5300 --config zones.example.json --data data
+The server takes UDP and TCP at the same address and port, and doesn't start unless it has both. So the
+port can't be 0. It logs a line for each update that reaches its zone, and stops cleanly at SIGTERM.
 
 **After the first start, set `DATA_THERE=1`** in its environment, so that it won't start without its
-data. Otherwise a mistyped folder serves every client an empty zone.
+data. Otherwise a mistyped folder serves every client an empty zone. The first start logs a warning
+about that.
 
-It takes UDP and TCP at the same address and port, and doesn't start unless it has both. So the port
-can't be 0. It logs a line for each update that reaches its zone, and stops cleanly at SIGTERM.
-The config is read at startup. As [zones.example.json](zones.example.json) shows, each zone in it
-has:
+### Backups
+Each start logs a line that begins `backup: the server doesn't know of any backup outside this machine`.
+It's a reminder from Stet's store, and the server runs normally. **The server makes no backups,** and the
+data folder has the only copy of the records that updates have made.
+
+- To make backups, do as the line says. `stet deploy backup` writes the tool out/backup, which copies a
+  running server's data. Set `BACKUP_SENT` to the folder where `out/backup send` writes its receipt.
+  This project's tests don't try that tool.
+- If the data needs no backup, as in the example above, set `BACKUP_SENT=none`, and the line goes away.
+
+### The config
+The config is read at startup. As [zones.example.json](zones.example.json) shows, each zone in it has
+these fields:
 
 | Field | Meaning |
 |-|-|
-| `name` | The name at the top of the zone |
+| `name` | The name at the top of the zone, which is called its apex |
 | `name_servers` | The NS records that a new zone starts with, up to 3,800 bytes as a set. The first is also the SOA's primary |
 | `contact` | The SOA's mailbox, written as a name |
 | `ttl` | The TTL of the SOA, of those first NS records and of negative answers. 300 if left out |
@@ -27,10 +86,14 @@ has:
 | `allow_unsigned` | `true` lets the listed networks go on changing anything unsigned, in a zone with `grants`. `false` needs `grants`, even an empty list |
 | `swap_aliases` | `true` lets an added alias replace a name's addresses, and an added address its alias. `false` if left out |
 
-Every other record comes from an update, sent by an RFC 2136 client. Give each new update a new
-message ID, and to retry one, send the same bytes again. One that's signed afresh at a later time is
-a new update. A random ID may repeat, and the update is then taken for a retry and isn't made. So a
-script that makes the same change often should count its IDs up.
+### Sending updates
+The config gives a zone its SOA and its first NS records, and every other record comes from an update.
+Once an update has been tried, a retransmission gets the same verdict for five minutes, or up to ten if
+it's signed.
+
+Give each new update a new message ID, and to retry one, send the same bytes again. One that's signed
+afresh at a later time is a new update. A random ID may repeat, and the update is then taken for a retry
+and isn't made. So a script that makes the same change often should count its IDs up.
 
 **After five minutes, read the records instead of resending.** By then an unsigned copy is a new update,
 which can undo a later change, and a signed one may get BADTIME. That doesn't mean that an earlier copy
@@ -49,7 +112,7 @@ A signed update that was turned away for its address or its time isn't remembere
 applied while its time is accepted,** if anyone sends the same bytes from a listed address.
 
 NS records below the apex make a delegation, which hides the other records at that name and below it.
-Those are kept but not served, and a query for them gets the referral. That's an exception to the rules
+Those are kept but not served, and a query for them gets the referral. That's an exception to the rule
 that a confirmed record can be read. Its own DS records, and its name servers' addresses in the
 referral, are still served.
 
@@ -144,14 +207,11 @@ an alias and addresses (A or AAAA) at one name:
   hand needs to be saved.
 
 ## What's proved
-The proofs about updates hold for UDP and TCP alike. They start from an update as it was read, and end
-at the header of its reply. They share these gaps:
-- They say which updates may be saved, and what happens to one that reaches the store. That a good
-  update gets that far, and isn't dropped or refused on the way, is only tested.
-- Whether one name is below another is only tested. That decides which zone and which grants cover it.
-- They take the libraries' word for how tables and connections work, and for which addresses a network
-  has.
-- They don't rule out a panic, which would end just that datagram or connection.
+`stet prove` proves each statement in this section for every input, by UDP and TCP alike. The proofs
+start from an update as it was read, and end at the header of its reply. They take Stet's libraries at
+their word for how tables and connections work, and for which addresses a network has. They don't rule
+out a panic, which would end just that datagram or connection. They also rely on jobs that are
+[only tested](#whats-only-tested), which the next section lists under the same headings.
 
 **Who may update**
 - An update is saved only if its zone lists the sender's address. It changes only names within that
@@ -183,8 +243,8 @@ at the header of its reply. They share these gaps:
   fails, counting those with values last. If they all hold, it gets REFUSED, and only because its result
   would put an alias beside another record, leave no name server, take away the last one that works
   or break a size limit.
-- A zone that had a working name server still has one after any update and its swap. Listing the NS
-  records, and reading their hosts' names, are only tested.
+- The size that's kept for a zone moves by just what each update adds and removes.
+- A zone that had a working name server still has one after any update and its swap.
 - An update is given NOERROR only once the store says that its change is saved, or from a remembered
   verdict. The reply has that verdict's number and the request's ID.
 - An update that the store fails to save gets no reply.
@@ -193,7 +253,7 @@ at the header of its reply. They share these gaps:
 - No change leaves an alias beside another record, or takes away a zone's last NS record. The store
   also checks these two at run time.
 - No change leaves a name that it writes, or a set there, over its size limit. For a new zone's name
-  servers, that's checked each time the config is read. That it then exits with 2 is only tested.
+  servers, that's checked each time the config is read.
 - A zone's serial advances by one if its records or its SOA's settings changed, and otherwise stays.
   Bringing a zone in line with the config changes none of its other records.
 
@@ -202,62 +262,104 @@ at the header of its reply. They share these gaps:
   from just the zone and the MAC if the update is signed.
 - A verdict is remembered for just five minutes, or until its signature's time is too old if that's
   later. Other updates can't cut that short, but setting the machine's clock shortens or lengthens it.
-- While a verdict is remembered, a copy changes nothing, and gets that verdict from the store. That it
-  still gets it once the config no longer allows the update is only tested.
-- A signed update is tried at most once, however the clock is set and whatever other updates come.
-  That all of its copies have the same fingerprint, time and fudge is only tested.
+- While a verdict is remembered, a copy that reaches the store changes nothing, and gets that verdict.
+- Of signed updates with the same fingerprint, time and fudge, at most one is ever tried, however the
+  clock is set and whatever other updates come.
 - The store tries every other update that reaches it, unless its own room's count is 100,000
   (SERVFAIL) or it's taken for a possible replay. In both cases no zone changes, and no verdict is kept.
 - An update's verdict is kept in its own key's room, or the one for unsigned updates, and it puts none
-  in any other. Counting a room's verdicts is only tested.
+  in any other.
 
-**Referrals**
+**Queries**
 - A referral is put together with all of its name servers and all of the zone's addresses for them,
-  or else its reply is marked truncated. Choosing the referral, listing and writing a set's records,
-  and truncating only when they don't fit are only tested.
+  or else its reply is marked truncated.
 
 ## What's only tested
-- Reading the config and messages, and so that the update which is applied is the one that was sent,
-  that a well-formed one isn't refused as malformed, and which zone a name belongs to. That a malformed
-  value, such as a CAA record with a bad tag, is refused.
-- Finding and reading a signature, which bytes its MAC covers, a query's time, and the signing of
-  replies. HMAC comes from Stet's library, which says that no cryptographer has read it.
-- That a new signed update is taken for a possible replay only once the clock has passed its time,
-  and that a copy with a bad time or address waits for an earlier one to be saved.
-- That no secret is in a reply, the log, an error message or the data. Once the config is read, the
-  compiler keeps the secrets' bytes inside one small module.
-- The rest of a reply, the protocol's numbers, and the SOA record's bytes, which a precondition may
-  test.
-- That another address or other bytes give another fingerprint, that a room holds no more than
-  100,000 verdicts, and that its places come back as they expire.
-- That the size which is kept for a zone is the total of its records. It's proved to move with each
-  update, and the limits of 7 and 8 MiB are proved of that number.
-- That a confirmed update and its verdict outlast a kill, a power failure or a bad disk, and that
-  updates sent at the same moment take turns. That a query never sees half of a swap.
-- Answers to queries. Generated updates, and queries after them, are also compared with a plain model.
-  Generated sets and referrals are read back as a resolver would, by UDP and then by TCP.
-- The order of a connection's replies, its closing, its limits, and that one address can't crowd out
-  the others.
+Nothing in this section is proved. `stet test --scripts` checks it on examples, on generated inputs and
+through simulated failures.
 
-The scripts in test/ run the built server. agency.py has 160 scripts race over eighty zones through a
-kill, and sends the largest messages and junk. busy_zone.py fills a zone's room for unsigned verdicts,
-and narrow_key.py has certbot take all that it can of a zone while deploy goes on. ipv6.py tries
-callers on IPv6 sockets, and is skipped on a machine with no IPv6. tcp.py sends messages in pieces,
-together and at their largest, and crowd.py has one address stall and overwork its connections.
-signed.py signs and checks with Python's HMAC, up to the largest messages. swaps.py swaps a name while
-it's being queried, and thousands in one message. No test runs certbot, Terraform or nsupdate
-themselves.
+**Who may update**
+- The config and messages are read correctly, so the update that's applied is the one that was sent. A
+  malformed value, such as a CAA record with a bad tag, is refused.
+- A good update reaches the store, and isn't dropped or refused on the way.
+- The server can tell whether one name is below another, and which zone a name belongs to. That decides
+  which grants cover it, and whether a name server's host is in another zone.
+- A signature is found and read, its MAC covers the right bytes, a query's time is checked, and replies
+  are signed. HMAC comes from Stet's library, which says that no cryptographer has read it.
+- No secret is in a reply, the log, an error message or the data. Once the config is read, the compiler
+  keeps the secrets' bytes inside one small module.
+
+**Swaps**
+- A query never sees half of a swap.
+
+**What a verdict means**
+- A confirmed update and its verdict outlast a kill, a power failure or a bad disk.
+- Updates that are sent at the same moment take turns.
+- To find a working name server, all of the zone's NS records are listed, and their hosts' names read.
+- The size that's kept for a zone is the total of its records. The limits of 7 and 8 MiB are applied to
+  that number.
+- The rest of a reply is right, and so are the protocol's numbers and the SOA record's bytes, which a
+  precondition may test.
+
+**Every change, at startup too**
+- With a bad config, such as one with too many name servers, the server exits with 2.
+
+**Retransmissions**
+- All copies of a signed update have the same fingerprint, time and fudge. Another address or other
+  bytes give an unsigned update another fingerprint.
+- A copy still gets its verdict once the config no longer allows the update.
+- A new signed update is taken for a possible replay only once the clock has passed its time.
+- A copy with a bad time or address waits for an earlier one to be saved.
+- A room's verdicts are counted correctly, so it holds no more than 100,000, and its places come back
+  as they expire.
+
+**Queries**
+- Queries get the right answers. Generated updates, and queries after them, are also compared with a
+  plain model.
+- The right referral is chosen, a set's records are all listed and written, and a reply is truncated
+  only when they don't fit. Generated sets and referrals are read back as a resolver would, by UDP and
+  then by TCP.
+
+**Connections**
+- A connection's replies come in order, it's closed and limited as described above, and one address
+  can't crowd out the others.
+
+No test runs certbot, Terraform or nsupdate themselves.
 
 ## The code
+A change has to pass `stet prove --thorough` and `stet test --thorough --scripts`. An update passes
+through talk, gate, turns, state and zones, in that order.
+
 | In src/ | Job |
 |-|-|
-| main, config | Starting up |
-| udp, tcp, talk | Receiving messages each way, and working out the reply to either |
+| main, config, config/checks | Starting up, and reading and checking the config |
+| udp, tcp, talk | Receiving messages each way, and routing each to its reply |
 | names, requests, values, replies, protocol | The wire format |
 | signatures, secrets | Checking a request's signature, and signing its reply |
-| intake, updates, grants | Checking an update's caller, reading what it asks for, and what its key may change |
-| zones, nodes | The stored records, and applying an update to them |
+| updates, envelopes, policies | What an update asks for, who sent it, and its zone's settings |
+| gate, intake, grants | Checking an update's time, its caller, its form and its key's grants |
+| turns, state | An update's turn at the store, and the rules on every saved change |
+| verdicts, spans | Retransmissions and replays |
 | swaps | The deletions that make way for an update's aliases and addresses |
-| proofs/zones | Lemmas for the claims in zones |
-| verdicts, spans, state | Retransmissions, replays, and the rules on every saved change |
+| zones, nodes | The stored records |
+| zones/updating, zones/rules | Applying an update, and the rules on its result |
+| zones/terms, proofs/zones | The words that the claims about zones use, and their lemmas |
+| log_lines | What the log says of an update |
 | queries | Answering queries |
+
+A module's tests are beside it, and src/model.tests has the plain model. The tests in src/scenes/ run
+the real main on a simulated network, disk and clock. They're arranged by subject, and share the helpers
+in configs.tests and steps.tests.
+
+The scripts in test/ run the built server. They share test/support/, which has none of the server's code.
+
+| In test/ | What it does |
+|-|-|
+| agency.py | Has 160 scripts race over eighty zones through a kill, and sends the largest messages and junk |
+| busy_zone.py | Fills a zone's room for unsigned verdicts |
+| narrow_key.py | Has certbot take all that it can of a zone while deploy goes on |
+| ipv6.py | Tries callers on IPv6 sockets, and is skipped on a machine with no IPv6 |
+| tcp.py | Sends messages in pieces, together and at their largest |
+| crowd.py | Has one address stall and overwork its connections |
+| signed.py | Signs and checks with Python's HMAC, up to the largest messages |
+| swaps.py | Swaps a name while it's being queried, and thousands in one message |
